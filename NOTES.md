@@ -1,0 +1,20 @@
+# Notes
+
+## Open questions
+- **What counts as a live page?** A rule may only send visitors to a page on the webmaster's list.
+  But such lists tend to leave out pictures and downloads, so a rule also has to leave alone whatever
+  the web servers have served in the last 7 days.
+- **Is the query part of an address?** It's taken to be, since `news.php?id=1` and `news.php?id=2`
+  are different pages. So a visit counts as rescued only if the list has its query too.
+- **Which requests have failed?** Those answered with 404 or 410. No redirect cures a 403 or a 500,
+  so those are only totalled.
+- **Is a visit a visitor?** Yes. No IP addresses are taken, so one person's two requests are two visits.
+
+## Rules that must always hold
+1. A proposed rule never takes visitors away from a live page.
+2. The proposed rules never create a redirect loop, among themselves or with the site's redirects.
+3. Every address that a rule claims to rescue lands on a live page.
+4. Each failed visit is credited to at most one rule.
+5. Encoded and plain spellings of one address are counted together.
+6. A robot's request never counts as a visit.
+7. A batch of requests that was accepted is never lost, and a retry under its key isn't counted again.
