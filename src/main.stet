@@ -1,0 +1,47 @@
+// Totals a website's failed requests, and proposes the redirects that would rescue the most visits.
+// NOTES.md lists the rules that must always hold, and README.md says what checks each of them.
+
+import cores
+import settings
+import system
+import server/auth
+import server/config
+import server/http
+import server/saved_state
+import ./pages
+import ./state { database }
+
+const webmaster_role = 1
+
+fn add_routes(edit router: http.Router<Text>) {
+  pages.add_routes(edit router)
+  router.health("/healthz", () => true)
+}
+
+fn sign_in(request: http.SignInRequest, webmasters: config.Tokens) -> auth.SignIn<Text> {
+  auth.by_proof(auth.verify_token(request.bearer(), webmasters), webmaster_role)
+}
+
+fn main() {
+  system.private_file_modes()  // so that this machine's other users can't read what it saves
+  host = settings.host("HOST") else "127.0.0.1"
+  port = settings.port("PORT") else 8080
+  webmasters = config.tokens_from_env("WEBMASTER_TOKENS")
+  http_config = http.Config { max_body: 65_536, staff_role: webmaster_role }
+
+  // Check the settings first, since opening the data may upgrade it, and that can't be undone.
+  http_config.validate(host)
+  with saved_state.Store = database.open() {
+    cores.each(config.core_count(port), _ => {
+      http.serve(
+        host,
+        port,
+        http_config,
+        request => sign_in(request, webmasters),
+        http.coded_errors,
+        add_routes,
+        store: database.upkeep(),
+      )
+    })
+  }
+}

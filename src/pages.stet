@@ -1,0 +1,49 @@
+// The routes for the list of live pages.
+import error
+import json { Json }
+import server/http { Request, Response, Staff }
+import server/verbs { Verbs }
+import ./address { Address }
+import ./state { database }
+
+const max_pages = 100_000
+
+pub fn add_routes(edit router: http.Router<Text>) {
+  router.with(http.Options { max_body: 32 << 20, cpu: 30s, memory: 1 << 30 }, group => {
+    group.write("PUT /pages", replace_list)
+    group.read("GET /pages", show_list)
+  })
+}
+
+type Written = List<Text> where it.size <= max_pages, "can have at most 100,000 pages"
+data Pages is Json { pages: Written }
+data Saved is Json { pages: Int }
+
+// A page that was left out would lose its protection, so one bad entry refuses the whole list.
+fn read_pages(written: [Text]) -> Set<Address> {
+  var pages = Set<Address>()
+  for index, text in written {
+    pages.add(
+      address.read(text) else fail error.bad_request(
+        "pages[{index}] isn't an address of this site",
+        code: "bad_page",
+      )
+    )
+  }
+
+  pages
+}
+
+fn replace_list(caller: Staff<Text>, request: Request, list: Pages) -> Response {
+  pages = request.compute(() => Frozen.of(read_pages(list.pages)))
+  database.write(request, caller, (state, _) => {
+    state.set_live_pages(pages)
+    http.json_of(200, Saved { pages: pages.size })
+  })
+}
+
+data Listed is Json { pages: List<Text> }
+
+fn show_list(_: Staff<Text>, request: Request) -> Listed {
+  database.read(request, state => Listed { pages: state.live_pages().map(page => page.text()) })
+}

@@ -1,0 +1,28 @@
+// The stored data.
+import server/saved_state
+import server/store
+import ./address { Address }
+
+pub type State {
+  // The list is always replaced as a whole, so it's a single row.
+  page_lists: store.Table<Text, PageList> = store.Table(),
+}
+
+pub State is store.Tables
+
+pub State is saved_state.Stored {
+  fn rules(_before: State, _after: State, edit _tx: saved_state.Tx) {}
+}
+
+pub const database = saved_state.Database<State>.new()
+
+data PageList { pages: Set<Address> }
+
+const current_list = "current"
+
+// Returns the pages that the webmaster says are live.
+pub fn State.live_pages(self) -> Set<Address> { @page_lists.get(current_list)?.pages else Set() }
+
+pub fn State.set_live_pages(edit self, take pages: Set<Address>) {
+  @page_lists.put(current_list, PageList { pages })
+}
