@@ -18,3 +18,10 @@
 5. Encoded and plain spellings of one address are counted together.
 6. A robot's request never counts as a visit.
 7. A batch of requests that was accepted is never lost, and a retry under its key isn't counted again.
+
+## Other rules
+- Upper and lower case are different addresses, and so are `/a` and `/a/`. The order of a query's
+  parameters matters too.
+- Escapes are undone however deeply they're nested, so a file that's really named `%41` is taken for `A`.
+- Bytes that are valid both as UTF-8 and as TIS-620 are read as UTF-8, unless another part of the
+  address can only be TIS-620.

@@ -1,6 +1,7 @@
-// Addresses within the site.
+// Addresses within the site, each with a single spelling.
+import ./spelling
 
-// The longest address, in bytes. A Thai letter takes three.
+// The longest address once it's unified, in bytes. A Thai letter takes three.
 pub const max_size = 2_000
 
 // The query has no `?`, and is empty if there's none.
@@ -11,12 +12,66 @@ pub fn Address.text(self) -> Text {
   if @query == "" { @path } else { "{@path}?{@query}" }
 }
 
-// Reads a path that may have a query and a fragment. Returns none if it doesn't begin with a slash,
-// or is too long.
+const visible = ascii_set_where(byte => byte is '!'..='~')
+
+// A star stays escaped, so that in a rule it can only be the wildcard.
+const plain_in_path = visible.without(`%/?#\*"<>`)
+const plain_in_query = visible.without(`%&=+#\"<>`)
+
+// Reads a path that may have a query and a fragment, however it's encoded. Returns none if it
+// doesn't begin with a slash, or is too long.
 pub fn read(written: Str) -> Address? {
   if not written.starts_with("/") { return none }
-  (path, query) = written.cut('#').0.cut('?')
-  address = Address { path, query: query else "" }
+  (path, rest) = written.cut('#').0.cut('?')
+  segments = path.split('/').list()
+  parameters = parameters_of(rest else "")
+  is_legacy = segments.any(spelling.is_legacy)
+    or parameters.any(parameter => parameter.any(part => spelling.is_legacy(part)))
+
+  address = Address {
+    path: unify_path(segments, is_legacy),
+    query: unify_query(parameters, is_legacy),
+  }
+
   if address.text().size > max_size { return none }
   address
+}
+
+// Doubled slashes, `.` and `..` are resolved, as a web server would.
+fn unify_path(segments: [Str], is_legacy: Bool) -> Text {
+  var names = List<Text>(), is_folder = false
+  for segment in segments {
+    name = spelling.unify(segment, plain_in_path, is_legacy)
+    is_folder = name is "" | "." | ".."
+    if name == ".." { _ = names.pop() }
+    if not is_folder { names.push(name) }
+  }
+
+  if is_folder { names.push("") }
+  "/" + names.join("/")
+}
+
+// A name, and then its value if it has one, as they were written.
+type Parameter = List<Text>
+
+fn parameters_of(query: Str) -> List<Parameter> {
+  var parameters = List<Parameter>()
+  for pair in query.replace("+", " ").split('&') {
+    if pair == "" { continue }
+    (name, rest) = pair.cut('=')
+    parameters.push(if rest is some(value) { [name, value] } else { [name] })
+  }
+
+  parameters
+}
+
+// These are added to a link as it's shared, and don't choose a page.
+fn is_tracking(name: Str) -> Bool { name.starts_with("utm_") or name is "fbclid" | "gclid" }
+
+fn unify_query(parameters: [Parameter], is_legacy: Bool) -> Text {
+  parameters
+    .map(parameter => parameter.map(part => spelling.unify(part, plain_in_query, is_legacy)))
+    .filter(parameter => not is_tracking(parameter[0]))
+    .map(parameter => parameter.join("="))
+    .join("&")
 }

@@ -1,0 +1,96 @@
+fn unified(written: Str) -> Text? { read(written).map(address => address.text()) }
+
+test "every encoding of a Thai address gives the plain one" {
+  written = each(
+    "/ข่าว/1.html",
+    "/%E0%B8%82%E0%B9%88%E0%B8%B2%E0%B8%A7/1.html",
+    "/%e0%b8%82%e0%b9%88%e0%b8%b2%e0%b8%a7/%31%2Ehtml",
+    "/%25E0%25B8%2582%25E0%25B9%2588%25E0%25B8%25B2%25E0%25B8%25A7/1.html",
+    "/%A2%E8%D2%C7/1.html",
+    "/%u0E02%u0E48%u0E32%u0E27/1.html",
+    `/\xE0\xB8\x82\xE0\xB9\x88\xE0\xB8\xB2\xE0\xB8\xA7/1.html`,
+    `/\xa2\xe8\xd2\xc7/1.html`,
+    "/ข%E0%B9%88าว/1.html",
+  )
+
+  expect unified(written) == "/ข่าว/1.html"
+}
+
+test "each folder may have its own encoding" {
+  expect unified("/%A2%E8%D2%C7/%E0%B8%A3%E0%B8%96?q=%C3%B6") == "/ข่าว/รถ?q=รถ"
+  expect unified("/%A2%96%A4") == "/ข–ค"
+}
+
+test "bytes that could be in either code are UTF-8, unless the rest of the address isn't" {
+  expect unified("/%C3%B6") == "/ö"
+  expect unified("/%A2%E8%D2%C7/%C3%B6") == "/ข่าว/รถ"
+}
+
+test "Thai marks that look the same are the same" {
+  expect unified("/น\u{E4D}\u{E49}\u{E32}") == "/น้ำ" and unified("/น\u{E49}\u{E4D}\u{E32}") == "/น้ำ"
+  expect unified("/ผ\u{E49}\u{E39}") == "/ผ\u{E39}\u{E49}"
+}
+
+test "what would change an address's meaning stays escaped" {
+  expect unified("/a%2fb%3Fc%23d e*") == "/a%2Fb%3Fc%23d%20e%2A"
+  expect unified("/a?x=1%262&y=a+b%2B") == "/a?x=1%262&y=a%20b%2B"
+  expect unified("/100%") == "/100%25" and unified("/%FF%0A") == "/%FF%0A"
+}
+
+test "dots and doubled slashes are resolved, but case and a final slash matter" {
+  expect unified("//a/./b/%2E%2E//C/") == "/a/C/"
+  expect unified("/a/b/..") == "/a/" and unified("/../..") == "/" and unified("/a") == "/a"
+}
+
+test "a fragment and tracking parameters are dropped" {
+  expect unified("/a?utm_source=line&id=7&fbclid=x&print#top") == "/a?id=7&print"
+  expect unified("/a?gclid=1") == "/a" and unified("/a?") == "/a"
+}
+
+test "the limit on size is the same for every spelling" {
+  expect unified("/a" + "%E0%B8%81".repeat(666)) == "/a" + "ก".repeat(666)
+  expect unified("/ab" + "%A1".repeat(666)) is none
+  expect unified("") is none and unified("a") is none
+}
+
+type Letter = Int where 0x01 <= it <= 0x3A  // from ก, as an offset in the Thai block
+type Encoding = plain | utf8 | lowercase | twice | javascript | logged
+
+fn encode(character: Char, encoding: Encoding) -> Text {
+  text = "{character}"
+  escaped = text.bytes.percent_encode(ascii_set(""))
+  match encoding {
+    :plain => text
+    :utf8 => escaped
+    :lowercase => escaped.lower_ascii()
+    :twice => escaped.replace("%", "%25")
+    :javascript => "%u{Int(character).hex(4)}"
+    :logged => escaped.replace("%", `\x`)
+  }
+}
+
+test "any name is one address, however each character is encoded" (name: List<(Char, Encoding)>) {
+  // These separate the parts of an address, so escaping one makes another address.
+  characters = name
+    .filter(((character, _)) => character is not '/' | '?' | '#')
+    .filter(((character, how)) => how != :javascript or Int(character) <= 0xFFFF)
+
+  plain = characters.map(((character, _)) => "{character}").join("")
+  encoded = characters.map(((character, how)) => encode(character, how)).join("")
+  expect read("/{encoded}") == read("/{plain}")
+}
+
+test "any Thai name is one address in TIS-620 and in plain" (letters: List<Letter>) {
+  plain = letters.map(letter => "{Char(u32(0x0E00 + letter))}").join("")
+  encoded = letters.map(letter => "%{(0xA0 + letter).hex(2)}").join("")
+  expect read("/%A2%E8%D2%C7/{encoded}") == read("/ข่าว/{plain}")
+}
+
+const awkward =
+  `/ . % 25 2F 2e E0 %C3%B6 %A2 %FF %u 0E01 \ x ? & = + # utm_ ก o %u0E4D %u0E48 %u0E38 า %u0308`
+
+test "a unified address reads back as itself" (choices: List<u8>) {
+  pieces = awkward.words().list()
+  written = "/" + choices.map(choice => pieces[choice % pieces.size]).join("")
+  if read(written) is some(address) { expect read(address.text()) == address }
+}

@@ -1,0 +1,100 @@
+// Reduces the many ways to write one piece of an address, such as a folder's name, to just one.
+import unicode
+
+// Returns the bytes that a piece stands for. Escapes that have themselves been escaped, as in
+// %25E0, are undone too, since mail programs and link trackers often encode a link once more.
+fn unescape(written: [u8]) -> List<u8> {
+  var bytes = List<u8>()
+  for byte in written {
+    bytes.push(byte)
+    while undo_last_escape(edit bytes) {}
+  }
+
+  bytes
+}
+
+// If the bytes end with an escape, replaces it with what it stands for and returns true. \xE0 is
+// how Apache and nginx log a raw byte, and %u0E01 comes from JavaScript's escape().
+fn undo_last_escape(edit bytes: List<u8>) -> Bool {
+  for marker in ["%", `\x`] {
+    if last_escape(bytes, marker, 2) is some(value) {
+      bytes.truncate(bytes.size - marker.size - 2)
+      bytes.push(u8(value))
+      return true
+    }
+  }
+
+  character = Char.of(u32(last_escape(bytes, "%u", 4) else return false)) else return false
+  bytes.truncate(bytes.size - 6)
+  bytes.extend("{character}")
+  true
+}
+
+// Returns the number at the end of the bytes, if they end with the marker and so many hex digits.
+fn last_escape(bytes: [u8], marker: Str, digits: Size) -> Int? {
+  if bytes.size < digits or not bytes[..bytes.size - digits].ends_with(marker) { return none }
+  bytes[bytes.size - digits..].parse_digits(16)
+}
+
+// Windows-874 is TIS-620, the Thai national code, with a little punctuation added.
+fn windows_874_char(byte: u8) -> Char? {
+  match byte {
+    0..=0x7F | 0xA0 => Char(byte)
+    0xA1..=0xDA | 0xDF..=0xFB => Char(0x0E00 + u32(byte - 0xA0))
+    0x80 => '€'
+    0x85 => '…'
+    0x91..=0x97 => "‘’“”•–—".char_list()[byte - 0x91]
+    else => none
+  }
+}
+
+fn from_windows_874(bytes: [u8]) -> Text? {
+  var text = ""
+  for byte in bytes { text.push_char(try windows_874_char(byte)) }
+
+  text
+}
+
+// Returns whether a piece can only be read as Windows-874.
+pub fn is_legacy(written: Str) -> Bool {
+  bytes = unescape(written)
+  bytes.utf8() is none and from_windows_874(bytes) is not none
+}
+
+fn has_thai(text: Str) -> Bool { text.chars.any(character => character is 'ก'..='๛') }
+
+// A few short words in Windows-874 are also valid UTF-8: รถ has the bytes of ö. Those are read as
+// UTF-8, unless the rest of the address shows that it's in the legacy code.
+fn decode(bytes: [u8], in_legacy_address: Bool) -> Text? {
+  utf8 = bytes.utf8() else return from_windows_874(bytes)
+  if in_legacy_address and not has_thai(utf8) { from_windows_874(bytes) else utf8 } else { utf8 }
+}
+
+// The vowel ำ is often typed as its two halves, which look the same and which NFC doesn't join.
+fn join_sara_am(text: Str) -> Text {
+  var joined = text.replace("\u{E4D}\u{E32}", "\u{E33}")
+  for tone in '\u{E48}'..='\u{E4B}' {
+    joined = joined.replace("\u{E4D}{tone}\u{E32}", "{tone}\u{E33}")
+  }
+
+  joined
+}
+
+// Returns the one spelling of a piece, which is readable text in which only the ASCII characters
+// that aren't in `plain` are escaped. Bytes that aren't text in either code stay escaped.
+pub fn unify(written: Str, plain: AsciiSet, in_legacy_address: Bool) -> Text {
+  bytes = unescape(written)
+  if bytes.is_ascii() { return bytes.percent_encode(plain) }
+  text = decode(bytes, in_legacy_address) else return bytes.percent_encode(plain)
+
+  var unified = ""
+  for character in unicode.nfc(join_sara_am(text)).chars {
+    if Int(character) < 0x80 {
+      unified.add("{character}".bytes.percent_encode(plain))
+    } else {
+      unified.push_char(character)
+    }
+  }
+
+  unified
+}
