@@ -8,6 +8,7 @@ import server/auth
 import server/config
 import server/http
 import server/saved_state
+import ./links { Hosts }
 import ./pages
 import ./state { database }
 
@@ -22,16 +23,26 @@ fn sign_in(request: http.SignInRequest, webmasters: config.Tokens) -> auth.SignI
   auth.by_proof(auth.verify_token(request.bearer(), webmasters), webmaster_role)
 }
 
+fn read_hosts() -> Hosts {
+  names = settings.list("SITE_HOSTS") else []
+  if names.is_empty() or names.any(name => name.has('/') or name.has(':')) {
+    fail settings.invalid("SITE_HOSTS", "must list the site's host names, with no scheme or port")
+  }
+
+  Hosts { names: names.map(name => name.lower_ascii()) }
+}
+
 fn main() {
   system.private_file_modes()  // so that this machine's other users can't read what it saves
   host = settings.host("HOST") else "127.0.0.1"
   port = settings.port("PORT") else 8080
+  hosts = read_hosts()
   webmasters = config.tokens_from_env("WEBMASTER_TOKENS")
   http_config = http.Config { max_body: 65_536, staff_role: webmaster_role }
 
   // Check the settings first, since opening the data may upgrade it, and that can't be undone.
   http_config.validate(host)
-  with saved_state.Store = database.open() {
+  with settings.Given = settings.give(hosts), saved_state.Store = database.open() {
     cores.each(config.core_count(port), _ => {
       http.serve(
         host,

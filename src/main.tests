@@ -4,7 +4,9 @@ import server/scenarios { Reply, TestClient, anonymous, as_user, kill, start }
 
 with scenarios
 
-const environment: List<Str> = ["WEBMASTER_TOKENS=malee:[REDACTED]"]
+const environment: List<Str> = [
+  "SITE_HOSTS=www.moc.go.th,MOC.go.th", "WEBMASTER_TOKENS=malee:[REDACTED]",
+]
 
 fn with_server(scene: fn()) { scenarios.run(main, settings: environment, scene) }
 
@@ -20,7 +22,7 @@ test "a list of pages replaces the last one, and survives a crash" {
   with_server(() => {
     expect webmaster().get("/pages").json_at("pages") == "[]"
     expect put_pages(["/old"]).status() == 200
-    expect put_pages(["/a", "/b?id=1", "/a#top"]).int_at("pages") == 2
+    expect put_pages(["/a", "/b?id=1", "https://moc.go.th/%61#top"]).int_at("pages") == 2
     kill()
     start([])
     expect webmaster().get("/pages").json_at("pages") == `["/a","/b?id=1"]`
@@ -30,7 +32,7 @@ test "a list of pages replaces the last one, and survives a crash" {
 test "a list with a bad page changes nothing" {
   with_server(() => {
     _ = put_pages(["/a"])
-    refused = put_pages(["/b", "c"])
+    refused = put_pages(["/b", each("c", "https://example.com/c")])
     expect refused.status() == 400 and refused.contains("pages[1]")
     expect webmaster().get("/pages").json_at("pages") == `["/a"]`
   })

@@ -1,9 +1,11 @@
 // The routes for the list of live pages.
 import error
 import json { Json }
+import settings
 import server/http { Request, Response, Staff }
 import server/verbs { Verbs }
 import ./address { Address }
+import ./links { Hosts }
 import ./state { database }
 
 const max_pages = 100_000
@@ -20,11 +22,11 @@ data Pages is Json { pages: Written }
 data Saved is Json { pages: Int }
 
 // A page that was left out would lose its protection, so one bad entry refuses the whole list.
-fn read_pages(written: [Text]) -> Set<Address> {
+fn read_pages(hosts: Hosts, written: [Text]) -> Set<Address> {
   var pages = Set<Address>()
   for index, text in written {
     pages.add(
-      address.read(text) else fail error.bad_request(
+      hosts.address(text) else fail error.bad_request(
         "pages[{index}] isn't an address of this site",
         code: "bad_page",
       )
@@ -35,7 +37,8 @@ fn read_pages(written: [Text]) -> Set<Address> {
 }
 
 fn replace_list(caller: Staff<Text>, request: Request, list: Pages) -> Response {
-  pages = request.compute(() => Frozen.of(read_pages(list.pages)))
+  hosts = settings.Given<Hosts>.get()
+  pages = request.compute(() => Frozen.of(read_pages(hosts, list.pages)))
   database.write(request, caller, (state, _) => {
     state.set_live_pages(pages)
     http.json_of(200, Saved { pages: pages.size })

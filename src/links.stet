@@ -1,0 +1,66 @@
+// Reads the URLs in a log or a list of pages, which may be whole, relative or another site's.
+import url
+import ./address { Address }
+
+// The host names that the site goes by, in lower case.
+pub data Hosts { names: List<Text> }
+
+// Stands for the site in a URL whose scheme and host weren't given. No real host has this name.
+const unnamed_host = "site.invalid"
+
+// Another site's URL is kept without its query, which may hold what somebody searched for.
+pub type Link = here(Address) | elsewhere(Text)
+
+pub fn Link.text(self) -> Text {
+  match self {
+    :here(page) => page.text()
+    :elsewhere(other) => other
+  }
+}
+
+// Logs hold characters that a URL mustn't. Escaping them doesn't change the address.
+const plain_in_url = ascii_set_where(byte => byte is '!'..='~').without(`\`)
+
+fn escaped(written: Str) -> Text { written.bytes.percent_encode(plain_in_url) }
+
+// In a request, `//a/b` is a path, and doesn't name the host `a`.
+fn whole_url(written: Str) -> Text {
+  if written.starts_with("/") {
+    "http://{unnamed_host}{escaped(written)}"
+  } else {
+    escaped(written)
+  }
+}
+
+// Reads a whole URL, or a path within the site. Returns none if it's neither, or is too long.
+pub fn Hosts.link(self, written: Str) -> Link? {
+  whole = whole_url(written)
+  parts = try Url.raw_parts(whole)
+  scheme = (try parts.scheme).lower_ascii()
+  host = (try parts.host).lower_ascii().trim_suffix(".")
+  path = if parts.path == "" { "/" } else { parts.path }
+  if scheme is "http" | "https" and (host == unnamed_host or @names.has(host)) {
+    return :here(try address.read("{path}?{parts.query else ""}"))
+  }
+
+  other = "{scheme}://{host}{(try address.read(path)).path}"
+  if other.size > address.max_size { return none }
+  :elsewhere(other)
+}
+
+// Like `link`, but returns none for another site's URL too.
+pub fn Hosts.address(self, written: Str) -> Address? {
+  :here(page) = try @link(written) else return none
+  page
+}
+
+// Returns the whole URL that a Location header names, in the response to `requested`.
+pub fn resolve(requested: Str, location: Str) -> Text? {
+  url.resolve_as_written(whole_url(requested), escaped(location))
+}
+
+// Returns whether a redirect certainly asks for the very URL that was just requested. One that
+// only changes the scheme, the host or the spelling leads to the same address, but isn't a loop.
+pub fn is_same_url(requested: Str, location: Str) -> Bool {
+  resolve(requested, location) == whole_url(requested)
+}
