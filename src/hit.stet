@@ -1,0 +1,58 @@
+// Turns a line of a web server's log into what it says about the site.
+import json { Json }
+import ./address { Address }
+import ./links { Hosts, Link }
+import ./robots
+
+pub type Status = Int where 100 <= it <= 599
+
+// One request, as a web server posts it.
+pub data Line is Json {
+  url: Text,
+  status: Status,
+  method: Text = "GET",
+  location: Text? = none,
+  referrer: Text? = none,
+  user_agent: Text? = none,
+  time: Moment? = none,
+}
+
+pub type Answer = served | missing | moved(Link)
+
+pub data Hit {
+  address: Address,
+  answer: Answer?,  // none if the response doesn't say whether the page is there
+  is_error: Bool,
+  is_robot: Bool,
+  time: Moment?,
+}
+
+pub fn Hit.is_failed_visit(self) -> Bool { @answer is some(:missing) and not @is_robot }
+
+// Returns none if the line isn't about this site, or is a redirect that doesn't say where to.
+pub fn read(hosts: Hosts, line: Line) -> Hit? {
+  page = try hosts.address(line.url)
+
+  // A form's response says nothing about where a link to the same address leads.
+  answer: Answer? = match line.status {
+    _ if line.method is not "GET" | "HEAD" => none
+    200..=299 | 304 => :served
+    404 | 410 => :missing
+    301 | 302 | 303 | 307 | 308 => {
+      location = try line.location
+      if location.trim() is "" | "-" { return none }
+      target = try hosts.link(try links.resolve(line.url, location))
+      is_respelling = target == :here(page) and not links.is_same_url(line.url, location)
+      if is_respelling { none } else { :moved(target) }
+    }
+    else => none
+  }
+
+  Hit {
+    address: page,
+    answer,
+    is_error: line.status >= 400,
+    is_robot: robots.is_robot(line.method, page.path, line.user_agent),
+    time: line.time,
+  }
+}

@@ -1,0 +1,27 @@
+const hosts = Hosts { names: ["moc.go.th"] }
+
+fn answer_to(line: Line) -> Answer? { (read(hosts, line) else panic("unreadable")).answer }
+
+test "a status says whether the page is there" {
+  expect answer_to(Line { url: "/a", status: each(200, 206, 304) }) == Answer.served
+  expect answer_to(Line { url: "/a", status: each(404, 410) }) == Answer.missing
+  expect answer_to(Line { url: "/a", status: each(401, 403, 500) }) is none
+}
+
+test "a redirect says where the page has gone" {
+  line = Line { url: "/a/b", status: each(301, 302, 303, 307, 308), location: "c" }
+  expect answer_to(line) == Answer.moved(:here(Address { path: "/a/c" }))
+}
+
+test "a redirect to itself is kept, but not one to HTTPS or after a form" {
+  line = Line { url: "/a", status: 302, location: "/a" }
+  expect answer_to(line) == Answer.moved(:here(Address { path: "/a" }))
+  expect answer_to(Line { ..line, location: "https://moc.go.th/a" }) is none
+  expect answer_to(Line { ..line, method: "POST" }) is none
+}
+
+test "another site's line, or a redirect to nowhere, can't be read" {
+  expect read(hosts, Line { url: "http://example.com/", status: 404 }) is none
+  expect read(hosts, Line { url: "/a", status: 301 }) is none
+  expect read(hosts, Line { url: "/a", status: 301, location: each("", "-") }) is none
+}

@@ -1,0 +1,33 @@
+const chrome =
+  "Mozilla/5.0 (Windows NT 10.0; Win64; x64) AppleWebKit/537.36 Chrome/131.0 Safari/537.36"
+
+test "crawlers, previewers and scripts are robots" {
+  agent = each(
+    "Mozilla/5.0 (compatible; Googlebot/2.1; +http://www.google.com/bot.html)",
+    "Mozilla/5.0 (Linux; Android 5.0) Mobile Safari/537.36 (compatible; Bytespider)",
+    "facebookexternalhit/1.1;line-poker/1.0",
+    "curl/8.5.0",
+    "Python-urllib/3.11",
+    "-",
+    "",
+  )
+
+  expect is_robot("GET", "/a", agent)
+}
+
+test "browsers are people, even inside LINE or Facebook" {
+  agent = each(
+    chrome,
+    "Mozilla/5.0 (iPhone; CPU iPhone OS 17_5 like Mac OS X) Mobile/15E148 Safari Line/14.9.0",
+    "Mozilla/5.0 (Linux; Android 14; SM-A546E) Mobile Safari/537.36 [FB_IAB/FB4A;FBAV/470.0;]",
+    "Mozilla/5.0 (Linux; Android 10; CUBOT X30) Chrome/120.0 Mobile Safari/537.36",
+  )
+
+  expect not is_robot("GET", "/a", agent)
+}
+
+test "a log without agents is taken for people" { expect not is_robot("GET", "/a", none) }
+
+test "a probe or a HEAD is a robot's, whatever it calls itself" {
+  expect is_robot("GET", "/blog/wp-login.php", chrome) and is_robot("HEAD", "/a", chrome)
+}
