@@ -31,3 +31,5 @@
 - A redirect that only changes the scheme, the host name or the spelling is ignored. So a loop between
   HTTP and HTTPS isn't found, and a redirect from `/a` to `https://site/a` is only seen as a loop if
   the request was posted as that same whole URL.
+- An address is whatever its latest response says, by `time` and then by order of arrival. That
+  includes responses to robots. A `time` in the future is taken as the time of arrival.

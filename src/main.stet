@@ -10,17 +10,37 @@ import server/http
 import server/saved_state
 import ./links { Hosts }
 import ./pages
+import ./requests
 import ./state { database }
 
+// A web server may only post its logs. Every other route is for staff, which is the webmaster.
+const server_role = 0
 const webmaster_role = 1
+
+data Callers { webmasters: config.Tokens, servers: config.Tokens }
 
 fn add_routes(edit router: http.Router<Text>) {
   pages.add_routes(edit router)
+  requests.add_routes(edit router)
   router.health("/healthz", () => true)
 }
 
-fn sign_in(request: http.SignInRequest, webmasters: config.Tokens) -> auth.SignIn<Text> {
-  auth.by_proof(auth.verify_token(request.bearer(), webmasters), webmaster_role)
+fn sign_in(request: http.SignInRequest, callers: Callers) -> auth.SignIn<Text> {
+  if auth.verify_token(request.bearer(), callers.webmasters) is some(proof) {
+    return auth.by_proof(proof, webmaster_role)
+  }
+
+  auth.by_proof(auth.verify_token(request.bearer(), callers.servers), server_role)
+}
+
+fn read_callers() -> Callers {
+  webmasters = config.tokens_from_env("WEBMASTER_TOKENS")
+  servers = config.tokens_from_env("SERVER_TOKENS")
+  if servers.overlaps(webmasters) or servers.names().any(name => webmasters.has(name)) {
+    fail settings.invalid("SERVER_TOKENS", "can't share a name or a token with WEBMASTER_TOKENS")
+  }
+
+  Callers { webmasters, servers }
 }
 
 fn read_hosts() -> Hosts {
@@ -37,7 +57,7 @@ fn main() {
   host = settings.host("HOST") else "127.0.0.1"
   port = settings.port("PORT") else 8080
   hosts = read_hosts()
-  webmasters = config.tokens_from_env("WEBMASTER_TOKENS")
+  callers = read_callers()
   http_config = http.Config { max_body: 65_536, staff_role: webmaster_role }
 
   // Check the settings first, since opening the data may upgrade it, and that can't be undone.
@@ -48,7 +68,7 @@ fn main() {
         host,
         port,
         http_config,
-        request => sign_in(request, webmasters),
+        request => sign_in(request, callers),
         http.coded_errors,
         add_routes,
         store: database.upkeep(),

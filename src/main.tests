@@ -1,11 +1,14 @@
 // These tests run the real server on a simulated network, disk and clock.
 import json
+import tasks
 import server/scenarios { Reply, TestClient, anonymous, as_user, kill, start }
+import ./hit { Line }
 
 with scenarios
 
 const environment: List<Str> = [
-  "SITE_HOSTS=www.moc.go.th,MOC.go.th", "WEBMASTER_TOKENS=malee:[REDACTED]",
+  "SITE_HOSTS=www.moc.go.th,MOC.go.th", "SERVER_TOKENS=web1:[REDACTED]",
+  "WEBMASTER_TOKENS=malee:[REDACTED]",
 ]
 
 fn with_server(scene: fn()) { scenarios.run(main, settings: environment, scene) }
@@ -13,6 +16,16 @@ fn with_server(scene: fn()) { scenarios.run(main, settings: environment, scene) 
 fn webmaster() -> TestClient {
   as_user("malee").with_header("authorization", "Bearer [REDACTED]")
 }
+
+fn web_server() -> TestClient {
+  as_user("web1").with_header("authorization", "Bearer [REDACTED]")
+}
+
+fn post(lines: List<Line>, client: TestClient = web_server()) -> Reply {
+  client.post("/requests", json.object().put("requests", lines).finish())
+}
+
+fn missing(url: Str) -> Line { Line { url, status: 404 } }
 
 fn put_pages(live: List<Text>) -> Reply {
   webmaster().put("/pages", json.object().put("pages", live).finish())
@@ -38,9 +51,61 @@ test "a list with a bad page changes nothing" {
   })
 }
 
-test "a stranger can't read or change the list" {
+test "a stranger may do nothing, and a web server may only post its log" {
   with_server(() => {
-    expect anonymous().get("/pages").status() == 401
-    expect anonymous().put("/pages", `{"pages":[]}`).status() == 401
+    for (method, path) in scenarios.served_routes() {
+      if path == "/healthz" { continue }
+      body = if method is "PUT" | "POST" { "\{}" } else { "" }
+      expect anonymous().call(method, path, body).status() == 401
+      expect (web_server().call(method, path, body).status() == 403)
+        == ("{method} {path}" != "POST /requests")
+    }
+  })
+}
+
+test "each request is totalled once, and a bad URL doesn't spoil its batch" {
+  with_server(() => {
+    receipt = post([
+      missing("/a"),
+      missing("http://example.com/proxy-probe"),
+      Line { ..missing("/a"), user_agent: "Googlebot/2.1" },
+      Line { url: "/b", status: 200 },
+      Line { url: "/c", status: 500 },
+      Line { url: "/a", status: 410 },
+    ])
+
+    expect receipt.body == `{"accepted":5,"unreadable":[1]}`
+    expect webmaster().get("/totals").body
+      == `{"requests":6,"failed_visits":2,"other_errors":1,"answered":1,"robots":1,"unreadable":1}`
+  })
+}
+
+test "a batch that's malformed or too long counts for nothing" {
+  with_server(() => {
+    expect web_server().post("/requests", `{"requests":[{"url":"/a","status":99}]}`).status() == 400
+    expect post(List.filled(2_001, missing("/a"))).status() == 400
+    expect webmaster().get("/totals").int_at("requests") == 0
+  })
+}
+
+test "batches that arrive together are all counted" {
+  with_server(() => {
+    statuses = simulate(only: [], () => tasks.map_index(3, _ => post([missing("/a")]).status()))
+    expect statuses == [200, 200, 200]
+    expect webmaster().get("/totals").int_at("failed_visits") == 3
+  })
+}
+
+test "whatever fails, an accepted batch is kept, and a retry isn't counted again" {
+  with_server(() => {
+    client = web_server().with_header("idempotency-key", "batch-1")
+    batch = [missing("/a"), missing("/b")]
+    first = simulate(() => post(batch, client))
+    if first.end is :status(200) {
+      expect webmaster().get("/totals").int_at("failed_visits") == 2
+    }
+
+    expect post(batch, client).status() == 200
+    expect webmaster().get("/totals").int_at("failed_visits") == 2
   })
 }

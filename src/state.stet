@@ -2,16 +2,22 @@
 import server/saved_state
 import server/store
 import ./address { Address }
+import ./traffic { Traffic }
 
 pub type State {
   // The list is always replaced as a whole, so it's a single row.
   page_lists: store.Table<Text, PageList> = store.Table(),
+  pub traffic: Traffic = Traffic.new(),
 }
 
 pub State is store.Tables
 
 pub State is saved_state.Stored {
-  fn rules(_before: State, _after: State, edit _tx: saved_state.Tx) {}
+  fn rules(before: State, after: State, edit tx: saved_state.Tx) {
+    by_address = after.traffic.records.total_change(before.traffic.records, it => it.failed_visits)
+    in_total = after.traffic.totals.failed_visits - before.traffic.totals.failed_visits
+    tx.guard_rule("each failed visit is counted at exactly one address", by_address == in_total)
+  }
 }
 
 pub const database = saved_state.Database<State>.new()

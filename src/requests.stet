@@ -1,0 +1,47 @@
+// The routes that take the web servers' logs.
+import json { Json }
+import settings
+import server/http { Request, Response, SignedIn, Staff }
+import server/verbs { Verbs }
+import ./hit { Line }
+import ./links { Hosts }
+import ./state { database }
+import ./traffic { Totals }
+
+const max_batch = 2_000
+
+pub fn add_routes(edit router: http.Router<Text>) {
+  router.with(http.Options { max_body: 16 << 20, cpu: 10s }, group => {
+    group.write("POST /requests", add_batch)
+  })
+
+  router.read("GET /totals", show_totals)
+}
+
+type Lines = List<Line> where it.size <= max_batch, "can have at most 2,000 requests"
+data Batch is Json { requests: Lines }
+
+// `unreadable` has the positions of the lines that couldn't be read.
+data Receipt is Json { accepted: Int, unreadable: List<Int> }
+
+// Anyone on the internet can put a bad URL in a log, so one doesn't refuse the rest of its batch.
+fn add_batch(caller: SignedIn<Text>, request: Request, batch: Batch) -> Response {
+  hosts = settings.Given<Hosts>.get()
+  hits = request.compute(() => batch.requests.map(line => hit.read(hosts, line)))
+  database.write(request, caller, (state, tx) => {
+    state.traffic.drop_expired(tx.now, max_batch)
+    var unreadable = List<Int>()
+    for index, line in hits {
+      if line is some(found) {
+        state.traffic.add(found, tx.now)
+      } else {
+        state.traffic.add_unreadable()
+        unreadable.push(index)
+      }
+    }
+
+    http.json_of(200, Receipt { accepted: hits.size - unreadable.size, unreadable })
+  })
+}
+
+fn show_totals(_: Staff<Text>) -> Totals { database.state().traffic.totals }

@@ -1,0 +1,89 @@
+// What the web servers have reported so far.
+import json { Json }
+import server/store
+import ./address { Address }
+import ./hit { Answer, Hit }
+
+pub const max_addresses = 200_000
+
+// How long an address counts as being in use after it was served.
+pub const served_lasts = 7 * 24h
+
+// Each request is counted in `requests`, and in exactly one of the others.
+pub data Totals is Json {
+  requests: Size = 0,
+  failed_visits: Size = 0,
+  other_errors: Size = 0,
+  answered: Size = 0,
+  robots: Size = 0,
+  unreadable: Size = 0,
+}
+
+// An address's failed visits, and the latest response that said whether it's there.
+pub data Record { failed_visits: Size, answer: Answer, answered_at: Moment }
+
+// Has the records that say nothing but when an address was served.
+pub data RecordIndexes { only_served_at: store.Index<Moment> }
+
+RecordIndexes is store.Indexes<Address, Record> {
+  fn add_keys(edit self, _page: Address, record: Record) {
+    if record.answer is :served and record.failed_visits == 0 {
+      @only_served_at.add(record.answered_at)
+    }
+  }
+}
+
+pub type Traffic {
+  pub readonly totals: Totals = Totals {},
+  pub readonly records: store.Table<Address, Record, store.InMemory, RecordIndexes> =
+    store.Table.new(max_rows: max_addresses),
+}
+
+pub Traffic is store.Tables
+
+pub fn Traffic.new() -> Traffic { Traffic {} }
+
+// No real query has a #. A search page is served with endless queries, and they share one record.
+const any_query = "#"
+
+pub fn Traffic.add_unreadable(edit self) {
+  @totals.requests += 1
+  @totals.unreadable += 1
+}
+
+pub fn Traffic.add(edit self, request: Hit, now: Moment) {
+  @totals.count(request)
+  answer = request.answer else return
+
+  // A server whose clock is ahead mustn't keep its answer the latest for ever.
+  time = min(request.time else now, now)
+  var page = request.address
+  if not @records.has(page) {
+    // Scanners try addresses without end, so they aren't given records.
+    if answer is :missing and request.is_robot { return }
+    if answer is :served and page.query != "" { page.query = any_query }
+  }
+
+  var record = @records.get(page) else Record { failed_visits: 0, answer, answered_at: time }
+  if request.is_failed_visit() { record.failed_visits += 1 }
+  if time >= record.answered_at { record = Record { ..record, answer, answered_at: time } }
+  @records.put(page, record)
+}
+
+fn Totals.count(edit self, request: Hit) {
+  @requests += 1
+  if request.is_robot {
+    @robots += 1
+  } else if request.is_failed_visit() {
+    @failed_visits += 1
+  } else if request.is_error {
+    @other_errors += 1
+  } else {
+    @answered += 1
+  }
+}
+
+// Makes room, by dropping up to `limit` records that no longer say anything.
+pub fn Traffic.drop_expired(edit self, now: Moment, limit: Int) {
+  _ = @records.remove_range_by(it => it.only_served_at, :before(now - served_lasts), limit)
+}

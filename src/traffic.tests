@@ -1,0 +1,53 @@
+const start = Moment.epoch()
+const page = Address { path: "/a" }
+
+fn visit(answer: Answer, time: Moment? = none) -> Hit {
+  Hit { address: page, answer, is_error: answer is :missing, is_robot: false, time }
+}
+
+test "the latest answer is kept, whatever order the logs arrive in" {
+  var traffic = Traffic {}
+  traffic.add(visit(:served, start + 2h), start + 3h)
+  traffic.add(visit(:missing, start + 1h), start + 3h)
+  expect traffic.records.get(page) is some(Record { failed_visits: 1, answer: :served, .. })
+  traffic.add(visit(:missing, start + 2h), start + 3h)
+  expect traffic.records.get(page) is some(Record { failed_visits: 2, answer: :missing, .. })
+}
+
+test "a time far in the future doesn't outrank later requests" {
+  var traffic = Traffic {}
+  traffic.add(visit(:served, start + 100_000h), start)
+  traffic.add(visit(:missing), start + 1s)
+  expect traffic.records.get(page)?.answer == Answer.missing
+}
+
+test "a robot adds no visit and no dead address, but can show that a page has gone" {
+  var traffic = Traffic {}
+  robot = Hit { ..visit(:missing), is_robot: true }
+  traffic.add(robot, start)
+  expect traffic.records.size() == 0
+  traffic.add(visit(:served), start)
+  traffic.add(robot, start)
+  expect traffic.records.get(page) is some(Record { failed_visits: 0, answer: :missing, .. })
+  expect traffic.totals == Totals { requests: 3, robots: 2, answered: 1 }
+}
+
+test "a page's served queries share a record" {
+  var traffic = Traffic {}
+  for n in 0..3 {
+    traffic.add(Hit { ..visit(:served), address: Address { ..page, query: "q={n}" } }, start)
+  }
+
+  expect traffic.records.size() == 1
+}
+
+test "a served address is dropped after a week, unless it has failed visits" {
+  var traffic = Traffic {}
+  traffic.add(visit(:missing), start)
+  traffic.add(visit(:served), start)
+  traffic.add(Hit { ..visit(:served), address: Address { path: "/b" } }, start)
+  traffic.drop_expired(start + 168h, 10)
+  expect traffic.records.size() == 2
+  traffic.drop_expired(start + 168h + 1s, 10)
+  expect traffic.records.all().keys() == [page]
+}
