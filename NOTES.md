@@ -33,3 +33,5 @@
   the request was posted as that same whole URL.
 - An address is whatever its latest response says, by `time` and then by order of arrival. That
   includes responses to robots. A `time` in the future is taken as the time of arrival.
+- Only an address's first 100 referrers and first 100 spellings are tallied, and no spelling of over
+  4,000 bytes. The visits still count. A referrer on another site is kept without its query.

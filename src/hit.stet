@@ -21,6 +21,8 @@ pub type Answer = served | missing | moved(Link)
 
 pub data Hit {
   address: Address,
+  spelling: Text,  // the URL as it was posted, up to its query
+  referrer: Link?,
   answer: Answer?,  // none if the response doesn't say whether the page is there
   is_error: Bool,
   is_robot: Bool,
@@ -50,6 +52,8 @@ pub fn read(hosts: Hosts, line: Line) -> Hit? {
 
   Hit {
     address: page,
+    spelling: line.url.cut('?').0,
+    referrer: if line.referrer is some(written) { hosts.link(written) } else { none },
     answer,
     is_error: line.status >= 400,
     is_robot: robots.is_robot(line.method, page.path, line.user_agent),

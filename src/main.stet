@@ -8,6 +8,7 @@ import server/auth
 import server/config
 import server/http
 import server/saved_state
+import ./failures
 import ./links { Hosts }
 import ./pages
 import ./requests
@@ -22,6 +23,10 @@ data Callers { webmasters: config.Tokens, servers: config.Tokens }
 fn add_routes(edit router: http.Router<Text>) {
   pages.add_routes(edit router)
   requests.add_routes(edit router)
+  router.with(http.Options { cpu: 60s, time_limit: 2m, memory: 4 << 30 }, reports => {
+    failures.add_routes(edit reports)
+  })
+
   router.health("/healthz", () => true)
 }
 

@@ -109,3 +109,52 @@ test "whatever fails, an accepted batch is kept, and a retry isn't counted again
     expect webmaster().get("/totals").int_at("failed_visits") == 2
   })
 }
+
+test "an address's spellings are counted together, with the pages that link to it" {
+  with_server(() => {
+    _ = post([
+      missing("/a"),
+      Line { ..missing("/%A2%E8%D2%C7"), referrer: "https://www.moc.go.th/%A2" },
+      Line { ..missing("/%A2%E8%D2%C7?fbclid=1"), referrer: "https://moc.go.th/ข" },
+      Line { ..missing("/ข่าว"), referrer: "https://www.google.com/search?q=private" },
+      Line { ..missing("/%E0%B8%82%E0%B9%88%E0%B8%B2%E0%B8%A7"), referrer: "-" },
+      Line { ..missing("/ข่าว"), referrer: "https://spam.example/", user_agent: "AhrefsBot" },
+    ])
+
+    reply = webmaster().get("/failures")
+    expect reply.int_at("total") == 2 and reply.text_at("failures.0.address") == "/ข่าว"
+    expect reply.int_at("failures.0.visits") == 4 and reply.int_at("failures.0.spellings.size") == 3
+    expect reply.json_at("failures.0.spellings.0") == `{"text":"/%A2%E8%D2%C7","visits":2}`
+    expect reply.json_at("failures.0.referrers")
+      == `[{"text":"/ข","visits":2},{"text":"https://www.google.com/search","visits":1}]`
+
+    expect webmaster().get("/failures?offset=1&limit=1").text_at("failures.0.address") == "/a"
+    expect webmaster().get("/failures?offset=3").json_at("failures") == "[]"
+  })
+}
+
+fn moved(url: Str, location: Str) -> Line { Line { url, status: 301, location } }
+
+test "each failure says how its address stands now" {
+  with_server(() => {
+    _ = put_pages(["/b"])
+    _ = post([missing("/a"), missing("/b"), missing("/c"), missing("/d")])
+    _ = post([Line { url: "/c", status: 200 }, moved("/d", "/b")])
+    reply = webmaster().get("/failures")
+    expect List.filled_by(4, i => reply.text_at("failures.{i}.now"))
+      == ["dead", "listed", "served", "redirected"]
+  })
+}
+
+test "the webmaster can start the count afresh, and keeps the list of pages" {
+  with_server(() => {
+    _ = put_pages(["/b"])
+    _ = post([Line { ..missing("/a"), referrer: "/b" }])
+    expect webmaster().delete("/requests").status() == 204
+    expect webmaster().get("/totals").int_at("requests") == 0
+    _ = post([missing("/a")])
+    reply = webmaster().get("/failures")
+    expect reply.int_at("failures.0.visits") == 1 and reply.json_at("failures.0.referrers") == "[]"
+    expect webmaster().get("/pages").json_at("pages") == `["/b"]`
+  })
+}

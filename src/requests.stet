@@ -13,6 +13,7 @@ const max_batch = 2_000
 pub fn add_routes(edit router: http.Router<Text>) {
   router.with(http.Options { max_body: 16 << 20, cpu: 10s }, group => {
     group.write("POST /requests", add_batch)
+    group.write("DELETE /requests", forget_all)
   })
 
   router.read("GET /totals", show_totals)
@@ -45,3 +46,8 @@ fn add_batch(caller: SignedIn<Text>, request: Request, batch: Batch) -> Response
 }
 
 fn show_totals(_: Staff<Text>) -> Totals { database.state().traffic.totals }
+
+// Each change removes a part, so that the web servers' batches aren't kept waiting.
+fn forget_all(caller: Staff<Text>) {
+  while not database.change(caller, (state, _) => state.traffic.forget_some(5_000)) {}
+}

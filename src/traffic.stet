@@ -3,6 +3,7 @@ import json { Json }
 import server/store
 import ./address { Address }
 import ./hit { Answer, Hit }
+import ./tallies { Tallies }
 
 pub const max_addresses = 200_000
 
@@ -37,6 +38,8 @@ pub type Traffic {
   pub readonly totals: Totals = Totals {},
   pub readonly records: store.Table<Address, Record, store.InMemory, RecordIndexes> =
     store.Table.new(max_rows: max_addresses),
+  pub readonly referrers: Tallies = Tallies.new(),
+  pub readonly spellings: Tallies = Tallies.new(),
 }
 
 pub Traffic is store.Tables
@@ -65,7 +68,12 @@ pub fn Traffic.add(edit self, request: Hit, now: Moment) {
   }
 
   var record = @records.get(page) else Record { failed_visits: 0, answer, answered_at: time }
-  if request.is_failed_visit() { record.failed_visits += 1 }
+  if request.is_failed_visit() {
+    record.failed_visits += 1
+    @spellings.add(page, request.spelling)
+    if request.referrer is some(link) { @referrers.add(page, link.text()) }
+  }
+
   if time >= record.answered_at { record = Record { ..record, answer, answered_at: time } }
   @records.put(page, record)
 }
@@ -86,4 +94,20 @@ fn Totals.count(edit self, request: Hit) {
 // Makes room, by dropping up to `limit` records that no longer say anything.
 pub fn Traffic.drop_expired(edit self, now: Moment, limit: Int) {
   _ = @records.remove_range_by(it => it.only_served_at, :before(now - served_lasts), limit)
+}
+
+// Forgets addresses until about `rows` rows are gone. Returns true once nothing is left.
+pub fn Traffic.forget_some(edit self, rows: Int) -> Bool {
+  var removed = 0
+  for (page, record) in @records.all().limit(rows).to_list() {
+    if removed >= rows { break }
+    @records.remove(page)
+    removed += 1 + @referrers.forget(page) + @spellings.forget(page)
+    @totals.failed_visits -= record.failed_visits
+    @totals.requests -= record.failed_visits
+  }
+
+  if @records.size() > 0 { return false }
+  @totals = Totals {}
+  true
 }

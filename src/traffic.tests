@@ -2,7 +2,15 @@ const start = Moment.epoch()
 const page = Address { path: "/a" }
 
 fn visit(answer: Answer, time: Moment? = none) -> Hit {
-  Hit { address: page, answer, is_error: answer is :missing, is_robot: false, time }
+  Hit {
+    address: page,
+    spelling: "/a",
+    referrer: none,
+    answer,
+    is_error: answer is :missing,
+    is_robot: false,
+    time,
+  }
 }
 
 test "the latest answer is kept, whatever order the logs arrive in" {
@@ -50,4 +58,16 @@ test "a served address is dropped after a week, unless it has failed visits" {
   expect traffic.records.size() == 2
   traffic.drop_expired(start + 168h + 1s, 10)
   expect traffic.records.all().keys() == [page]
+}
+
+test "the totals still add up when the traffic is half forgotten" {
+  var traffic = Traffic {}
+  for path in ["/a", "/b", "/b"] {
+    traffic.add(Hit { ..visit(:missing), address: Address { path } }, start)
+  }
+
+  traffic.add_unreadable()
+  expect not traffic.forget_some(2)
+  expect traffic.totals == Totals { requests: 3, failed_visits: 2, unreadable: 1 }
+  expect traffic.forget_some(2) and traffic.totals == Totals {}
 }

@@ -1,0 +1,64 @@
+// The route that lists the addresses where visits have failed.
+import json { Json }
+import server/http { Request, Staff }
+import server/verbs { Verbs }
+import ./address { Address }
+import ./hit { Answer }
+import ./state { State, database }
+import ./tallies { Tally }
+
+pub fn add_routes(edit router: http.Router<Text>) { router.read("GET /failures", list) }
+
+const tallies_shown = 5
+
+type PageSize = Int where 1 <= it <= 1_000
+data Wanted is http.Query { offset: Size = 0, limit: PageSize = 50 }
+
+// A listed page that fails is either wrongly listed, or is asked for in a spelling that the web
+// server doesn't know.
+type Standing = dead | listed | served | redirected
+
+fn standing(answer: Answer, is_listed: Bool) -> Standing {
+  match answer {
+    :served => :served
+    :moved(_) => :redirected
+    :missing => if is_listed { :listed } else { :dead }
+  }
+}
+
+data Failure {
+  address: Text,
+  visits: Int,
+  now: Standing,
+  referrers: List<Tally>,
+  spellings: List<Tally>,
+}
+
+data Failures is Json { total: Int, failures: List<Failure> }
+
+fn list(_: Staff<Text>, request: Request, wanted: Wanted) -> Failures {
+  database.read(request, state => most_visited(state, wanted))
+}
+
+fn most_visited(state: State, wanted: Wanted) -> Failures {
+  var failed = List<(Address, Int, Answer)>()
+  for row in state.traffic.records.all() {
+    record = row.value()
+    if record.failed_visits > 0 {
+      failed.push((row.key(), record.failed_visits, record.answer))
+    }
+  }
+
+  failed.sort_by_int(((_, visits, _)) => -visits)
+  live = state.live_pages()
+  shown = failed[min(wanted.offset, failed.size)..].first_items(wanted.limit)
+  failures = shown.map(((page, visits, answer)) => Failure {
+    address: page.text(),
+    visits,
+    now: standing(answer, live.has(page)),
+    referrers: state.traffic.referrers.commonest(page, tallies_shown),
+    spellings: state.traffic.spellings.commonest(page, tallies_shown),
+  })
+
+  Failures { total: failed.size, failures }
+}
