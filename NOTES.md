@@ -35,3 +35,4 @@
   includes responses to robots. A `time` in the future is taken as the time of arrival.
 - Only an address's first 100 referrers and first 100 spellings are tallied, and no spelling of over
   4,000 bytes. The visits still count. A referrer on another site is kept without its query.
+- A listed page that's known to redirect is never captured, but nobody counts as rescued to it.

@@ -158,3 +158,29 @@ test "the webmaster can start the count afresh, and keeps the list of pages" {
     expect webmaster().get("/pages").json_at("pages") == `["/b"]`
   })
 }
+
+test "chains say where they end, and a loop goes once it's mended" {
+  with_server(() => {
+    _ = put_pages(["/live"])
+    _ = post([
+      moved("/a", "/%A2"),
+      moved("/ข", "https://moc.go.th/live"),
+      moved("/b", "/b2"),
+      moved("/b2", "/gone"),
+      missing("/gone"),
+      moved("/c", "/c2"),
+      moved("/c2", "https://example.com/"),
+      moved("/x", "/y"),
+      moved("/y", "/x"),
+    ])
+
+    reply = webmaster().get("/redirects")
+    expect reply.json_at("chains.0") == `{"addresses":["/a","/ข","/live"],"ends":"live"}`
+    expect reply.text_at("chains.1.ends") == "dead"
+      and reply.text_at("chains.2.ends") == "other_site"
+    expect reply.int_at("total_chains") == 3 and reply.json_at("loops") == `[["/x","/y"]]`
+
+    _ = post([Line { url: "/y", status: 200 }])
+    expect webmaster().get("/redirects").json_at("loops") == "[]"
+  })
+}

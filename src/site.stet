@@ -1,0 +1,31 @@
+// The site as it stands at one moment, which is all that the reports are worked out from.
+import ./address { Address }
+import ./chains { Redirects }
+import ./traffic { Traffic }
+
+pub data DeadAddress { address: Address, visits: Size }
+
+pub data Site {
+  live: Set<Address>,  // where a rule may send visitors
+  in_use: Set<Text>,   // the paths that no rule may capture
+  dead: List<DeadAddress>,
+  redirects: Redirects,
+}
+
+pub fn survey(listed: Set<Address>, reported: Traffic, now: Moment) -> Site {
+  var in_use = Set.of(listed.map(page => page.path))
+  var dead = List<DeadAddress>(), redirects = Redirects()
+  for row in reported.records.all() {
+    (page, record) = (row.key(), row.value())
+    match record.answer {
+      :served => if now - record.answered_at <= traffic.served_lasts { in_use.add(page.path) }
+      :moved(target) => redirects[page] = target
+      :missing => if record.failed_visits > 0 and not listed.has(page) {
+        dead.push(DeadAddress { address: page, visits: record.failed_visits })
+      }
+    }
+  }
+
+  live = listed.filter(page => not redirects.has(page))
+  Site { live, in_use, dead, redirects }
+}
