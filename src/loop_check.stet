@@ -1,0 +1,87 @@
+// Decides whether a set of rules is sure not to send anyone round a loop.
+//
+// A rule applies to every address that it matches, and not only to those in the logs, so this
+// reasons about patterns. It may refuse rules that would have been safe, but never the reverse.
+import ./address { Address }
+import ./chains { Redirects }
+import ./rule { Pattern, Rule }
+
+// How many rules in a row may apply to a path before it has to have become lighter.
+const max_rewrites = 8
+
+// How many more redirects may follow once one of the site's own has handed a visitor to a rule.
+const max_hops = 10
+
+// The site's own redirects apply first. Among the rules, any order is allowed for.
+pub fn is_loop_free(rules: [Rule], redirects: Redirects) -> Bool {
+  if not settles(rules, none, 0, max_rewrites) { return false }
+  for _, link in redirects {
+    :here(page) = link else continue
+    if redirects.has(page) or not rules.any(rule => rule.from.matches(page.path)) { continue }
+    if not ends_within(rules, redirects, page, max_hops) { return false }
+  }
+
+  true
+}
+
+fn ends_within(rules: [Rule], redirects: Redirects, page: Address, hops: Size) -> Bool {
+  if redirects.get(page) is some(link) {
+    :here(next) = link else return true
+    return hops > 0 and ends_within(rules, redirects, next, hops - 1)
+  }
+
+  for rule in rules {
+    next = rule.apply(page) else continue
+    if hops == 0 or not ends_within(rules, redirects, next, hops - 1) { return false }
+  }
+
+  true
+}
+
+// Returns whether, within `steps` more rewrites, every path that's `known` to begin and end so is
+// either left alone or weighs less than at first. It has gained `growth` so far. A path can't get
+// lighter for ever, so /web/* to /* is safe, even though it may apply to its own result.
+fn settles(rules: [Rule], known: Pattern?, growth: Int, steps: Size) -> Bool {
+  for rule in rules {
+    grown = growth + growth_of(rule)
+    if grown < 0 or not may_match(known, rule.from) { continue }
+    if steps == 0 or not settles(rules, known_after(known, rule), grown, steps - 1) { return false }
+  }
+
+  true
+}
+
+// Any measure would be sound. With this one, renaming a folder or an ending costs nothing, and
+// dropping an ending pays for a move into a deeper folder.
+fn weight(text: Str) -> Int {
+  text.bytes.count(byte => byte == '/') + 3 * text.bytes.count(byte => byte == '.')
+}
+
+fn growth_of(rule: Rule) -> Int {
+  added = weight(rule.to.folder) + weight(rule.to.ending)
+  added - weight(rule.from.folder) - weight(rule.from.ending)
+}
+
+fn may_match(known: Pattern?, pattern: Pattern) -> Bool {
+  Pattern { folder, ending } = known else return true
+  (folder.starts_with(pattern.folder) or pattern.folder.starts_with(folder))
+    and (ending.ends_with(pattern.ending) or pattern.ending.ends_with(ending))
+}
+
+// A rule that only changes the ending leaves what's known of the folder, and the other way round,
+// unless a slash lets the two overlap.
+fn known_after(known: Pattern?, rule: Rule) -> Pattern {
+  Pattern { folder, ending } = known else return rule.to
+  keeps_folder = rule.from.folder == rule.to.folder
+    and folder.size > rule.from.folder.size
+    and not rule.from.ending.has('/')
+
+  keeps_ending = rule.from.ending == rule.to.ending
+    and ending.size > rule.from.ending.size
+    and not ending.has('/')
+
+  Pattern {
+    folder: if keeps_folder { folder } else { rule.to.folder },
+    ending: if keeps_ending { ending } else { rule.to.ending },
+  }
+}

@@ -1,0 +1,42 @@
+import ./links { Link }
+import ./samples { rule_of }
+
+fn allows(rules: [Str], existing: [(Str, Str)] = []) -> Bool {
+  redirects =
+    Map.of(existing, ((from, to)) => (Address { path: from }, Link.here(Address { path: to })))
+  is_loop_free(rules.map(rule_of), redirects)
+}
+
+test "the rules that redesigns call for are allowed together" {
+  expect allows([
+    "/old/* /ข่าวประชาสัมพันธ์/เก่า/*",
+    "/web/* /*",
+    "/*.htm /*.html",
+    "/*.asp /th/*.php",
+    "/blog/*.html /blog/*/",
+    "/docs/*.php /documents/*",
+    "/*index.php /*",
+    "/files/*.pdf /download/*.pdf",
+  ])
+}
+
+test "rules that undo each other are refused" {
+  expect not allows(["/a/* /a/*"])
+  expect not allows(["/a/* /b/*", "/b/* /c/*", "/c/* /a/*"])
+  expect not allows(["/*.htm /*.html", "/a/*.html /a/*.htm"])
+  expect not allows(["/web/* /*", "/a/* /web/a/*"])
+  expect not allows(["/a/*.asp /b/*.php", "/b/x/*.php /a/x/*.asp"])
+}
+
+test "a rule that would lengthen a path for ever is refused" {
+  expect not allows([each("/a/* /a/b/*", "/* /*.html")])
+}
+
+test "a rule may not close a loop with the site's own redirects" {
+  expect not allows(["/old/* /new/*"], [("/new/a", "/x"), ("/x", "/old/a")])
+  expect allows(["/old/* /new/*"], [("/older/a", "/old/a"), ("/new/a", "/x")])
+}
+
+test "a loop that's already there doesn't rule out the folder that it's in" {
+  expect allows(["/old/* /new/*"], [("/old/a", "/old/b"), ("/old/b", "/old/a")])
+}
