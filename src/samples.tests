@@ -1,5 +1,8 @@
-// Lets tests write rules as the webmaster sees them.
+// Lets tests write rules and sites as the webmaster sees them.
+import ./address { Address }
+import ./links { Link }
 import ./rule { Pattern, Rule }
+import ./site { DeadAddress, Site }
 
 fn pattern(written: Str) -> Pattern {
   (folder, ending) = written.cut('*')
@@ -13,3 +16,14 @@ pub fn rule_of(written: Str) -> Rule {
 }
 
 pub fn text_of(rule: Rule) -> Text { "{rule.from.text()} {rule.to.text()}" }
+
+fn page(written: Str) -> Address { address.read(written) else panic("a sample is an address") }
+
+pub fn site_of(live: [Str], dead: [(Str, Size)], existing: [(Str, Str)] = []) -> Site {
+  Site {
+    live: Set.of(live.map(page)),
+    in_use: Set.of(live.map(written => page(written).path)),
+    dead: dead.map(((written, visits)) => DeadAddress { address: page(written), visits }),
+    redirects: Map.of(existing, ((from, to)) => (page(from), Link.here(page(to)))),
+  }
+}
