@@ -36,3 +36,8 @@
 - Only an address's first 100 referrers and first 100 spellings are tallied, and no spelling of over
   4,000 bytes. The visits still count. A referrer on another site is kept without its query.
 - A listed page that's known to redirect is never captured, but nobody counts as rescued to it.
+- A dead address is compared with the live pages that have the same query and share the most names
+  with the end of its path. A web page is never matched with a picture or a download. If more than 16
+  pages are equally alike, the address suggests no rule, though another's rule may still rescue it.
+- A rule starts from a folder at most 12 deep. It may change or drop an ending, but not add one to a
+  name that had none.

@@ -1,0 +1,80 @@
+// Guesses which live pages a dead address has become, and which rules would lead there.
+import ./address { Address }
+import ./path_parts { is_page, stem_and_ending }
+import ./rule { Pattern, Rule }
+
+// A name that more live pages than this share says nothing about where a page went.
+const max_lookalikes = 16
+
+// What a dead address has to share with a page: the last names of its stem, its query, and whether
+// it's a web page.
+type Likeness = (Text, Text, Bool)
+
+// Returns the address's likenesses, from the closest, which is the whole stem, to its last name.
+fn likenesses_of(page: Address) -> List<Likeness> {
+  stem = stem_and_ending(page.path).0
+  var tails: List<Text> = [stem]
+  var starts = List<Size>()
+  for at, byte in stem.bytes {
+    if byte == '/' { starts.push(at + 1) }
+  }
+
+  for start in starts.last_items(path_parts.max_depth) { tails.push(stem[start..]) }
+
+  is_web_page = is_page(page.path)
+  tails.map(tail => (copy tail, copy page.query, is_web_page))
+}
+
+// Each likeness has the positions of its pages, up to one more than could be of use.
+pub type Lookalikes { pages: List<Address>, by_likeness: Map<Likeness, List<Size>> }
+
+pub fn Lookalikes.new(live: Set<Address>) -> Lookalikes {
+  pages = live.keys()
+  var by_likeness = Map<Likeness, List<Size>>()
+  for position, page in pages {
+    for likeness in likenesses_of(page) {
+      edit alike = by_likeness.get_or_insert(likeness, [])
+      if alike.size <= max_lookalikes { alike.push(position) }
+    }
+  }
+
+  Lookalikes { pages, by_likeness }
+}
+
+// Returns the paths of the live pages that share the most names with the end of the dead address.
+pub fn Lookalikes.of(self, dead: Address) -> List<Text> {
+  for likeness in likenesses_of(dead) {
+    alike = @by_likeness.get(likeness) else continue
+    if alike.size > max_lookalikes { break }
+    return alike.map(position => @pages[position].path)
+  }
+
+  []
+}
+
+// Higher is closer. Among lookalikes, the best is under the same folders and has the same ending.
+pub fn closeness(dead: Str, live: Str) -> (Int, Bool) {
+  (
+    path_parts.folders_of(dead).count(folder => live.starts_with(folder)),
+    stem_and_ending(dead).1 == stem_and_ending(live).1,
+  )
+}
+
+// Returns the rules that send the dead path to the live one, from the widest to the narrowest,
+// since a wide one may turn out to capture a live page.
+pub fn rules_between(dead: Str, live: Str) -> List<Rule> {
+  var rules = List<Rule>()
+  for from in path_parts.patterns_of(dead) {
+    middle = dead[from.folder.size..dead.size - from.ending.size]
+    for ending in path_parts.endings_of(live) {
+      // An ending can't be added to everything, as the rule would then match its own results.
+      if from.ending == "" and ending != "" { continue }
+      folder = live[..live.size - ending.size].strip_suffix(middle) else continue
+      if not folder.ends_with("/") { continue }
+      to = Pattern { folder, ending }
+      if to != from { rules.push(Rule { from, to }) }
+    }
+  }
+
+  rules
+}
