@@ -41,3 +41,6 @@
   pages are equally alike, the address suggests no rule, though another's rule may still rescue it.
 - A rule starts from a folder at most 12 deep. It may change or drop an ending, but not add one to a
   name that had none.
+- A rule that rescues a single address is only proposed if no other live page is as like that address.
+- A rule is passed over if it can't be shown to be free of loops. It may still send an address that it
+  doesn't claim into a loop that the site already has.

@@ -1,0 +1,69 @@
+// Gathers the rules that are worth considering, and what each would do by itself.
+import ./lookalikes { Lookalikes, closeness, rules_between }
+import ./path_parts { patterns_of }
+import ./rule { Pattern, Rule }
+import ./site { Site }
+
+// Only one rule can start from a pattern, so only its best supported destinations are tried.
+const max_destinations = 8
+
+// `matched` and `rescued` are positions in the site's dead addresses. The rule `is_clear` if for
+// some address, it leads to the one page that's closer than any other.
+pub data Candidate { rule: Rule, is_clear: Bool, matched: Frozen<List<Size>>, rescued: List<Size> }
+
+data Support { visits: Int = 0, is_clear: Bool = false }
+
+// For each pattern that a rule could start from, where the dead addresses suggest that it goes.
+type Suggestions = Map<Pattern, Map<Pattern, Support>>
+
+pub fn find(website: Site) -> List<Candidate> {
+  suggestions = suggest(website)
+  var matches = Map<Pattern, List<Size>>()
+  for position, dead in website.dead {
+    for pattern in patterns_of(dead.address.path) {
+      if suggestions.has(pattern) { matches.get_or_insert(pattern, []).push(position) }
+    }
+  }
+
+  var found = List<Candidate>()
+  for from, positions in matches {
+    matched = Frozen.of(positions)
+    destinations = suggestions[from].entry_list().sorted_by(entry => -entry.value.visits)
+    for entry in destinations.first_items(max_destinations) {
+      rule = Rule { from, to: entry.key }
+      rescued = positions.filter(position => {
+        rule.apply(website.dead[position].address) is some(target) and website.live.has(target)
+      })
+
+      // One address that could as well have gone elsewhere is no evidence.
+      is_clear = entry.value.is_clear
+      if is_clear or rescued.size > 1 { found.push(Candidate { rule, is_clear, matched, rescued }) }
+    }
+  }
+
+  found
+}
+
+fn suggest(website: Site) -> Suggestions {
+  var capturing = Set<Pattern>()
+  for path in website.in_use { capturing.extend(patterns_of(path)) }
+
+  index = Lookalikes.new(website.live)
+  var suggestions = Suggestions()
+  for dead in website.dead {
+    alike = index.of(dead.address)
+    scores = alike.map(path => closeness(dead.address.path, path))
+    for at, path in alike {
+      is_clear = scores.count(score => score >= scores[at]) == 1
+      for rule in rules_between(dead.address.path, path) {
+        if capturing.has(rule.from) { continue }
+        edit support =
+          suggestions.get_or_insert(rule.from, Map()).get_or_insert(rule.to, Support {})
+        support.visits += dead.visits
+        if is_clear { support.is_clear = true }
+      }
+    }
+  }
+
+  suggestions
+}
