@@ -11,6 +11,7 @@ import server/saved_state
 import ./failures
 import ./links { Hosts }
 import ./pages
+import ./proposals
 import ./redirects
 import ./requests
 import ./state { database }
@@ -26,6 +27,7 @@ fn add_routes(edit router: http.Router<Text>) {
   requests.add_routes(edit router)
   router.with(http.Options { cpu: 60s, time_limit: 2m, memory: 4 << 30 }, reports => {
     failures.add_routes(edit reports)
+    proposals.add_routes(edit reports)
     redirects.add_routes(edit reports)
   })
 

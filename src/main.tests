@@ -1,7 +1,7 @@
 // These tests run the real server on a simulated network, disk and clock.
 import json
 import tasks
-import server/scenarios { Reply, TestClient, anonymous, as_user, kill, start }
+import server/scenarios { Reply, TestClient, anonymous, as_user, kill, start, wait }
 import ./hit { Line }
 
 with scenarios
@@ -182,5 +182,34 @@ test "chains say where they end, and a loop goes once it's mended" {
 
     _ = post([Line { url: "/y", status: 200 }])
     expect webmaster().get("/redirects").json_at("loops") == "[]"
+  })
+}
+
+test "rules are ranked by people's visits, in any spelling, and say what order to install them in" {
+  with_server(() => {
+    _ = put_pages(["/", "/news/1.html", "/news/2.html", "/about/history.php"])
+    robot = Line { ..missing("/about/history.asp"), user_agent: "bingbot/2.0" }
+    _ = post([robot, robot, robot, missing("/about/history.asp"), missing("/nowhere")])
+    _ = post([missing("/ข่าว/1.html"), missing("/ข่าว/2.html"), missing("/%A2%E8%D2%C7/2.html")])
+
+    reply = webmaster().get("/proposals?examples=1")
+    expect reply.int_at("dead_visits") == 5 and reply.int_at("rescued_visits") == 4
+    expect reply.json_at("rules.0")
+      == `{"from":"/ข่าว/*","to":"/news/*","order":1,"visits":3,"addresses":2,"examples":[`
+        + `{"from":"/ข่าว/2.html","to":"/news/2.html","visits":2}]}`
+
+    expect reply.text_at("rules.1.from") == "/*.asp" and reply.int_at("rules.1.visits") == 1
+    expect webmaster().get("/proposals?limit=1").int_at("rules.size") == 1
+    expect webmaster().get("/proposals?limit=0").status() == 400
+  })
+}
+
+test "a picture that's still served isn't captured, until a week has passed without it" {
+  with_server(() => {
+    _ = put_pages(["/new/a.html"])
+    _ = post([missing("/old/a.html"), Line { url: "/old/logo.png", status: 200 }])
+    expect webmaster().get("/proposals").text_at("rules.0.from") == "/old/*.html"
+    wait(169h)
+    expect webmaster().get("/proposals").text_at("rules.0.from") == "/old/*"
   })
 }

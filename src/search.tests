@@ -71,3 +71,91 @@ test "a rule that would loop gives way to a narrower one" {
 test "an empty site or an empty log gives no rules" {
   expect proposed([], [("/a", 1)]).is_empty() and proposed(["/a"], []).is_empty()
 }
+
+// What follows is a model of a web server with the rules installed. It reads them as the webmaster
+// is shown them, and calls none of the code that matches, checks or credits them.
+
+type Folder = root | a | b | a_b | b_a
+type Name = x | y | index
+type Ending = bare | slash | htm | html
+data Place { folder: Folder, name: Name, ending: Ending }
+
+fn Place.path(self) -> Text {
+  folder = if @folder is :root { "" } else { "/" + @folder.name.replace("_", "/") }
+  ending = match @ending {
+    :bare => ""
+    :slash => "/"
+    else => ".{@ending.name}"
+  }
+
+  "{folder}/{@name.name}{ending}"
+}
+
+// Returns the position of the first rule that matches, and where it sends the path.
+fn redirect(rules: [Text], path: Str) -> (Int, Text)? {
+  for position, written in rules {
+    [from, to] = written.words().list() else panic("a rule has two patterns")
+    [before, after] = from.split('*').list() else panic("a pattern has one star")
+    middle = (path.strip_prefix(before) else continue).strip_suffix(after) else continue
+    return (position, to.replace("*", middle))
+  }
+
+  none
+}
+
+fn meets_a_rule_for_ever(rules: [Text], existing: Map<Text, Text>, start: Str) -> Bool {
+  var path: Text = start, last_rule = 0
+  for hop in 0..120 {
+    if existing.get(path) is some(next) {
+      path = next
+    } else {
+      path = (redirect(rules, path) else return false).1
+      last_rule = hop
+    }
+  }
+
+  last_rule > 60
+}
+
+test "the installed rules do just what was promised" (
+  pages: List<Place>,
+  failures: List<Place>,
+  moves: List<(Place, Place)>,
+) {
+  live = pages.map(place => place.path())
+  existing =
+    Map.of(moves, ((from, to)) => (from.path(), to.path())).filter((from, _) => not live.has(from))
+
+  var visits = Map<Text, Int>()
+  for path in failures.map(place => place.path()) {
+    if not live.has(path) and not existing.has(path) { visits.increment(path) }
+  }
+
+  website = site_of(
+    live.map(path => path[..]),
+    visits.map((path, count) => (path[..], Size(count))),
+    existing.map((from, to) => (from[..], to[..])),
+  )
+
+  proposals = best_plan(website, 50).proposals()
+  installed = proposals.sorted_by(proposal => proposal.position)
+  rules = installed.map(proposal => text_of(proposal.rule))
+  expect proposals.map(proposal => -proposal.visits).is_sorted()
+  expect live.all(path => redirect(rules, path) is none)
+
+  var rescued = List.filled(rules.size, 0)
+  for path, count in visits {
+    if redirect(rules, path) is some((position, target)) and live.has(target) {
+      rescued[position] += count
+    }
+  }
+
+  expect installed.map(proposal => proposal.visits) == rescued
+  for folder in Folder.all {
+    for name in Name.all {
+      for ending in Ending.all {
+        expect not meets_a_rule_for_ever(rules, existing, Place { folder, name, ending }.path())
+      }
+    }
+  }
+}
