@@ -5,8 +5,8 @@ import ./address { Address }
 import ./traffic { Traffic }
 
 pub type State {
-  // The list is always replaced as a whole, so it's a single row.
-  page_lists: store.Table<Text, PageList> = store.Table(),
+  // The list is replaced in one change, which a row for each page would make too long.
+  page_chunks: store.Table<Int, PageChunk> = store.Table(),
   pub traffic: Traffic = Traffic.new(),
 }
 
@@ -22,13 +22,22 @@ pub State is saved_state.Stored {
 
 pub const database = saved_state.Database<State>.new()
 
-data PageList { pages: Set<Address> }
+data PageChunk { pages: List<Address> }
 
-const current_list = "current"
+// Even with the longest addresses, this keeps a row under the megabyte that the store asks for.
+const pages_per_chunk = 400
 
 // Returns the pages that the webmaster says are live.
-pub fn State.live_pages(self) -> Set<Address> { @page_lists.get(current_list)?.pages else Set() }
+pub fn State.live_pages(self) -> Set<Address> {
+  var pages = Set<Address>()
+  for row in @page_chunks.all() { pages.extend(row.value().pages) }
 
-pub fn State.set_live_pages(edit self, take pages: Set<Address>) {
-  @page_lists.put(current_list, PageList { pages })
+  pages
+}
+
+pub fn State.set_live_pages(edit self, pages: Set<Address>) {
+  @page_chunks.clear()
+  for chunk in pages.keys().chunks(pages_per_chunk) {
+    @page_chunks.insert(@page_chunks.size(), PageChunk { pages: chunk })
+  }
 }
