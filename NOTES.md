@@ -44,3 +44,5 @@
 - A rule that rescues a single address is only proposed if no other live page is as like that address.
 - A rule is passed over if it can't be shown to be free of loops. It may still send an address that it
   doesn't claim into a loop that the site already has.
+- Dead addresses suggest rules in order of their visits, and stop after two or three million
+  suggestions, or fewer if they're long. Those that are left are still credited to the rules.

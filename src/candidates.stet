@@ -7,6 +7,11 @@ import ./site { Site }
 // Only one rule can start from a pattern, so only its best supported destinations are tried.
 const max_destinations = 8
 
+// Each dead address can suggest hundreds of rules, so this bounds the memory and the time that they
+// take. The most visited addresses suggest theirs first.
+const max_suggested_bytes = 1 << 30
+const bytes_per_suggestion = 300  // apart from its paths
+
 // `matched` and `rescued` are positions in the site's dead addresses. The rule `is_clear` if for
 // some address, it leads to the one page that's closer than any other.
 pub data Candidate { rule: Rule, is_clear: Bool, matched: Frozen<List<Size>>, rescued: List<Size> }
@@ -17,7 +22,7 @@ data Support { visits: Int = 0, is_clear: Bool = false }
 type Suggestions = Map<Pattern, Map<Pattern, Support>>
 
 pub fn find(website: Site) -> List<Candidate> {
-  suggestions = suggest(website)
+  suggestions = suggest(website, max_suggested_bytes)
   var matches = Map<Pattern, List<Size>>()
   for position, dead in website.dead {
     for pattern in patterns_of(dead.address.path) {
@@ -44,18 +49,20 @@ pub fn find(website: Site) -> List<Candidate> {
   found
 }
 
-fn suggest(website: Site) -> Suggestions {
+fn suggest(website: Site, max_bytes: Int) -> Suggestions {
   var capturing = Set<Pattern>()
   for path in website.in_use { capturing.extend(patterns_of(path)) }
 
   index = Lookalikes.new(website.live)
-  var suggestions = Suggestions()
-  for dead in website.dead {
+  var suggestions = Suggestions(), bytes = 0
+  for dead in website.dead.sorted_by(dead => -dead.visits) {
+    if bytes >= max_bytes { break }
     alike = index.of(dead.address)
     scores = alike.map(path => closeness(dead.address.path, path))
     for at, path in alike {
       is_clear = scores.count(score => score >= scores[at]) == 1
       for rule in rules_between(dead.address.path, path) {
+        bytes += bytes_per_suggestion + dead.address.path.size + path.size
         if capturing.has(rule.from) { continue }
         edit support =
           suggestions.get_or_insert(rule.from, Map()).get_or_insert(rule.to, Support {})

@@ -1,0 +1,119 @@
+#!/usr/bin/env python3
+# Fills the built server to its limits over a real socket, kills it, and checks its reports.
+import http.client
+import json
+import os
+import socket
+import subprocess
+import time
+from urllib.parse import quote
+
+PORT = int(os.environ["PORT"])
+WEBMASTER, WEB_SERVER = "token-of-the-webmaster", "token-of-a-web-server"
+SETTINGS = {
+    "SITE_HOSTS": "moc.go.th",
+    "WEBMASTER_TOKENS": f"malee:{WEBMASTER}",
+    "SERVER_TOKENS": f"web1:{WEB_SERVER}",
+}
+
+
+def start():
+    server = subprocess.Popen([os.environ["PROGRAM"]], env={**os.environ, **SETTINGS})
+    while server.poll() is None:
+        try:
+            socket.create_connection(("127.0.0.1", PORT)).close()
+            return server
+        except ConnectionRefusedError:
+            time.sleep(0.05)
+    raise AssertionError("the server didn't start")
+
+
+def call(method, path, body=None, token=WEBMASTER, status=200):
+    headers = {"Content-Type": "application/json", "Authorization": f"Bearer {token}"}
+    sent = None if body is None else json.dumps(body, ensure_ascii=False).encode()
+    began = time.monotonic()
+    connection = http.client.HTTPConnection("127.0.0.1", PORT, timeout=150)
+    connection.request(method, path, sent, headers)
+    response = connection.getresponse()
+    text = response.read()
+    connection.close()
+    assert response.status == status, (method, path, response.status, text[:300])
+    if method != "POST":
+        print(f"{method} {path}: {time.monotonic() - began:.1f} s", flush=True)
+    return json.loads(text) if text else None
+
+
+def post(lines, status=200):
+    for at in range(0, len(lines), 2_000):
+        call("POST", "/requests", {"requests": lines[at : at + 2_000]}, WEB_SERVER, status)
+
+
+def spelled(path, n):
+    """Returns the path in one of three spellings, using Python's own codecs."""
+    return [path, quote(path), quote(path, encoding="cp874")][n % 3]
+
+
+def missing(path, n):
+    return {"url": spelled(path, n), "status": 404, "referrer": f"https://pantip.com/topic/{n}"}
+
+
+def tail(n):
+    return f"{2550 + n % 17}/{n % 12 + 1}/ประกาศ-{n}"
+
+
+# 100,000 pages in 40 departments. Each department's folder was renamed, and .asp became .php.
+pages = [f"/กรม{n % 40}/{tail(n)}.php" for n in range(100_000)]
+
+# 200,000 addresses: renamed, with the old ending, gone for good, and redirected in chains of two.
+lines = [missing(f"/เก่า{n % 40}/{tail(n)}.php", n) for n in range(80_000)]
+lines += [missing(f"/กรม{n % 40}/{tail(n)}.asp", n) for n in range(50_000)]
+lines += [missing(f"/ลบแล้ว/{n}/หาย.html", n) for n in range(30_000)]
+for n in range(20_000):
+    lines.append({"url": f"/go/{n}", "status": 301, "location": f"/via/{n}"})
+    lines.append({"url": f"/via/{n}", "status": 301, "location": f"/เก่า{n % 40}/{tail(n)}.php"})
+
+# The same dead addresses in another spelling have to fit, as they need no more room.
+lines += [missing(f"/เก่า{n % 40}/{tail(n)}.php", n + 1) for n in range(2_000)]
+
+server = start()
+try:
+    assert call("PUT", "/pages", {"pages": [quote(page) for page in pages]}) == {"pages": 100_000}
+    post(lines)
+    post([missing("/one-too-many", 0)], status=507)
+
+    server.kill()
+    server.wait()
+    server = start()
+    assert call("GET", "/pages")["pages"] == pages
+    assert call("GET", "/totals")["failed_visits"] == 162_000
+
+    failures = call("GET", "/failures?limit=1000")
+    assert failures["total"] == 160_000 and len(failures["failures"][0]["spellings"]) == 2
+
+    redirects = call("GET", "/redirects?limit=1000")
+    assert (redirects["total_chains"], redirects["total_loops"]) == (20_000, 0)
+
+    proposals = call("GET", "/proposals?limit=50&examples=1000")
+    found = [(rule["from"], rule["to"], rule["visits"]) for rule in proposals["rules"]]
+    assert found[0] == ("/*.asp", "/*.php", 50_000), found[0]
+    assert sorted(found[1:]) == sorted((f"/เก่า{n}/*", f"/กรม{n}/*", 2_050) for n in range(40)), found
+    assert (proposals["dead_visits"], proposals["rescued_visits"]) == (162_000, 132_000)
+
+    call("DELETE", "/requests", status=204)
+    assert call("GET", "/failures")["total"] == 0
+
+    # The longest addresses, in a full batch.
+    deep = "/ก" * 495
+    post([{**missing(f"{deep}/{n}.asp", 0), "referrer": deep} for n in range(2_000)])
+    call("PUT", "/pages", {"pages": [f"{deep}/{n}.php" for n in range(2_000)]})
+    assert call("GET", "/proposals")["rescued_visits"] == 2_000
+    call("DELETE", "/requests", status=204)
+
+    # Each address has 16 lookalikes, and hundreds of rules that lead to them.
+    call("PUT", "/pages", {"pages": [f"/s{n}/a/b/c/d/e/{n // 16}/index.php" for n in range(100_000)]})
+    post([missing(f"/o{n}/a/b/c/d/e/{n % 6_250}/index.asp", n) for n in range(200_000)])
+    proposals = call("GET", "/proposals")
+    assert (proposals["dead_visits"], proposals["rules"]) == (200_000, [])
+finally:
+    server.kill()
+    server.wait()
