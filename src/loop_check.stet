@@ -2,6 +2,8 @@
 //
 // A rule applies to every address that it matches, and not only to those in the logs, so this
 // reasons about patterns. It may refuse rules that would have been safe, but never the reverse.
+part loop_proof
+
 import ./address { Address }
 import ./chains { Redirects }
 import ./rule { Pattern, Rule }
@@ -14,6 +16,8 @@ const max_hops = 10
 
 // The site's own redirects apply first. Among the rules, any order is allowed for.
 pub fn is_loop_free(rules: [Rule], redirects: Redirects) -> Bool {
+  claim if result { is_safe(rules, redirects) }
+
   if not settles(rules, none, 0, max_rewrites) { return false }
   for _, link in redirects {
     :here(page) = link else continue
@@ -25,6 +29,9 @@ pub fn is_loop_free(rules: [Rule], redirects: Redirects) -> Bool {
 }
 
 fn ends_within(rules: [Rule], redirects: Redirects, page: Address, hops: Size) -> Bool {
+  claim if result { must_end(rules, redirects, page, hops) }
+  claim terminates
+
   if redirects.get(page) is some(link) {
     :here(next) = link else return true
     return hops > 0 and ends_within(rules, redirects, next, hops - 1)
@@ -42,6 +49,9 @@ fn ends_within(rules: [Rule], redirects: Redirects, page: Address, hops: Size) -
 // either left alone or weighs less than at first. It has gained `growth` so far. A path can't get
 // lighter for ever, so /web/* to /* is safe, even though it may apply to its own result.
 fn settles(rules: [Rule], known: Pattern?, growth: Int, steps: Size) -> Bool {
+  claim if result { must_settle(rules, known, growth, steps) }
+  claim terminates
+
   for rule in rules {
     grown = growth + growth_of(rule)
     if grown < 0 or not may_match(known, rule.from) { continue }

@@ -9,6 +9,13 @@ import ./site { DeadAddress, Site }
 
 // The rules are in the order that they apply: the first that matches an address redirects it.
 pub type Plan { pub readonly site: Site, pub readonly rules: List<Rule> }
+  // No rule captures a page that's in use.
+  claim every rule in @rules {
+    every path in @site.in_use { not rule.from.fits(path) }
+  }
+
+  // The rules can't loop: see `loop_check.rules_never_loop`.
+  claim loop_check.is_safe(@rules, @site.redirects)
 
 pub fn Plan.new(take website: Site) -> Plan { Plan { site: website, rules: [] } }
 
@@ -30,8 +37,16 @@ pub data Proposal { rule: Rule, position: Size, visits: Int, rescued: List<DeadA
 
 // Returns the rules that rescue anything, with the most visits first.
 pub fn Plan.proposals(self) -> List<Proposal> {
+  claim every proposal in result { @is_truthful(proposal) }
+  claim every position: Int { result.count(proposal => proposal.position == position) <= 1 }
+  claim every i in 1..result.size { result[i - 1].visits >= result[i].visits }
+
   var proposals = List<Proposal>()
   for position, rule in @rules {
+    invariant every other: Int {
+      proposals.count(proposal => proposal.position == other) <= Int(other < position)
+    }
+
     rescued = @site.dead.filter(dead => @rescues(position, dead.address))
     if rescued.is_empty() { continue }
     proposals.push(Proposal {
@@ -46,8 +61,35 @@ pub fn Plan.proposals(self) -> List<Proposal> {
   proposals
 }
 
+// No rule is proposed twice, as `proposals` claims, and no two rules claim the same address.
+pub proof fn credited_once(plan: Plan, first: Proposal, second: Proposal) {
+  require plan.proposals().has(first), plan.proposals().has(second)
+  require first.position != second.position
+
+  claim every mine in first.rescued {
+    every theirs in second.rescued { mine.address != theirs.address }
+  }
+}
+
+// The rule at `position` is the first to match the address, and sends it to a live page.
+spec fn Plan.lands(self, position: Int, page: Address) -> Bool {
+  0 <= position < @rules.size
+    and (every earlier in 0..position { not @rules[earlier].from.fits(page.path) })
+    and any target in @site.live { @rules[position].sends(page, target) }
+}
+
+// A proposal claims exactly the dead addresses that its rule rescues, and exactly their visits.
+spec fn Plan.is_truthful(self, proposal: Proposal) -> Bool {
+  proposal.position < @rules.size
+    and proposal.rule == @rules[proposal.position]
+    and proposal.rescued == @site.dead.filter(dead => @lands(proposal.position, dead.address))
+    and proposal.visits == proposal.rescued.sum(dead => Int(dead.visits))
+}
+
 // An earlier rule that matches takes the address, even if it sends it somewhere dead.
 fn Plan.rescues(self, position: Size, page: Address) -> Bool {
+  claim result == @lands(position, page)
+
   @rules[position].apply(page) is some(target)
     and @site.live.has(target)
     and not @rules[..position].any(earlier => earlier.from.matches(page.path))

@@ -9,15 +9,41 @@ pub Pattern is Ordered
 
 pub fn Pattern.text(self) -> Text { "{@folder}*{@ending}" }
 
+// The path is the folder, then `middle`, then the ending.
+pub spec fn Pattern.spells(self, middle: [u8], path: [u8]) -> Bool {
+  path == @folder.bytes + middle + @ending.bytes
+}
+
+// What the star would have to stand for.
+pub spec fn Pattern.middle_of(self, path: [u8]) -> [u8] {
+  if path.size < @folder.size + @ending.size { return [] }
+  path[@folder.size..path.size - @ending.size]
+}
+
+pub spec fn Pattern.fits(self, path: [u8]) -> Bool { @spells(@middle_of(path), path) }
+
 pub fn Pattern.matches(self, path: Str) -> Bool {
+  claim result == @fits(path)
+
   path.size >= @folder.size + @ending.size and path.starts_with(@folder) and path.ends_with(@ending)
 }
 
 pub data Rule { from: Pattern, to: Pattern }
 pub Rule is Ordered
 
+pub spec fn Rule.sends(self, page: Address, target: Address) -> Bool {
+  @from.fits(page.path)
+    and @to.spells(@from.middle_of(page.path), target.path)
+    and target.query == page.query
+}
+
 // Returns where the rule sends an address, or none if it doesn't match. The query is passed on.
 pub fn Rule.apply(self, page: Address) -> Address? {
+  claim (result is not none) == @from.fits(page.path)
+  claim if result is some(target) {
+    every other: Address { @sends(page, other) == (other == target) }
+  }
+
   if not @from.matches(page.path) { return none }
   middle = page.path[@from.folder.size..page.path.size - @from.ending.size]
   Address { path: @to.folder + middle + @to.ending, query: page.query }

@@ -13,6 +13,9 @@ pub data Site {
 }
 
 pub fn survey(listed: Set<Address>, reported: Traffic, now: Moment) -> Site {
+  claim every page in listed { result.in_use.has(page.path) }
+  claim every page in result.live { listed.has(page) }
+
   var in_use = Set.of(listed.map(page => page.path))
   var dead = List<DeadAddress>(), redirects = Redirects()
   for row in reported.records.all() {

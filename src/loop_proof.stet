@@ -1,0 +1,131 @@
+// The proof that rules which pass `is_loop_free` can't keep a visitor going round.
+part of loop_check
+
+// The server redirects a visitor from `page` to `next`, by the site's own redirect if it has one.
+pub spec fn is_hop(rules: [Rule], redirects: Redirects, page: Address, next: Address) -> Bool {
+  if redirects.get(page) is some(link) { return link is :here(target) and target == next }
+  any rule in rules { rule.sends(page, next) }
+}
+
+// Each address redirects to the one after it.
+pub spec fn is_journey(rules: [Rule], redirects: Redirects, journey: [Address]) -> Bool {
+  every at in 1..journey.size { is_hop(rules, redirects, journey[at - 1], journey[at]) }
+}
+
+// How many of a journey's hops are made by the rules.
+pub spec fn rule_hops(redirects: Redirects, journey: [Address]) -> Int {
+  if journey.size < 2 { return 0 }
+  Int(not redirects.has(journey[0])) + rule_hops(redirects, journey[1..])
+}
+
+pub spec fn most_rule_hops(start: Address) -> Int {
+  (max_rewrites + 1) * (weight(start.path) + 1) + max_hops
+}
+
+// What `is_loop_free` establishes.
+pub spec fn is_safe(rules: [Rule], redirects: Redirects) -> Bool {
+  must_settle(rules, none, 0, max_rewrites) and every _, link in redirects {
+    if link is :here(page) and not redirects.has(page) {
+      must_end(rules, redirects, page, max_hops)
+    }
+  }
+}
+
+spec fn must_end(rules: [Rule], redirects: Redirects, page: Address, hops: Int) -> Bool {
+  every next: Address {
+    if is_hop(rules, redirects, page, next) {
+      hops > 0 and must_end(rules, redirects, next, hops - 1)
+    }
+  }
+}
+
+spec fn must_settle(rules: [Rule], known: Pattern?, growth: Int, steps: Int) -> Bool {
+  every rule in rules {
+    if growth + growth_of(rule) >= 0 and may_match(known, rule.from) {
+      steps > 0
+        and must_settle(rules, known_after(known, rule), growth + growth_of(rule), steps - 1)
+    }
+  }
+}
+
+// However long a journey is, the rules take only so many turns in it. A loop that a rule was part
+// of would give journeys with any number, and so would a path that grew for ever.
+pub proof fn rules_never_loop(rules: [Rule], redirects: Redirects, journey: [Address]) {
+  require is_safe(rules, redirects), journey.size > 0, is_journey(rules, redirects, journey)
+
+  claim rule_hops(redirects, journey) <= most_rule_hops(journey[0])
+
+  while_rewriting(rules, redirects, journey, none, 0, max_rewrites)
+}
+
+spec fn is_known(known: Pattern?, path: [u8]) -> Bool {
+  if known is some(pattern) {
+    path.starts_with(pattern.folder) and path.ends_with(pattern.ending)
+  } else {
+    true
+  }
+}
+
+// Until a journey meets one of the site's own redirects, it keeps getting lighter.
+proof fn while_rewriting(
+  rules: [Rule],
+  redirects: Redirects,
+  journey: [Address],
+  known: Pattern?,
+  growth: Int,
+  steps: Int,
+) {
+  require is_safe(rules, redirects), journey.size > 0, is_journey(rules, redirects, journey)
+  require must_settle(rules, known, growth, steps), is_known(known, journey[0].path)
+  require steps >= 0, growth <= weight(journey[0].path)
+
+  claim rule_hops(redirects, journey)
+    <= (max_rewrites + 1) * (weight(journey[0].path) - growth) + steps + 1 + max_hops
+
+  if journey.size < 2 { return }
+  if redirects.has(journey[0]) {
+    after_a_redirect(rules, redirects, journey)
+    return
+  }
+
+  rule = rules.first_where(rule => rule.sends(journey[0], journey[1])) else return
+  one_rewrite(rule, known, journey[0], journey[1])
+  grown = growth + growth_of(rule)
+  if grown < 0 {
+    while_rewriting(rules, redirects, journey[1..], none, 0, max_rewrites)
+  } else {
+    while_rewriting(rules, redirects, journey[1..], known_after(known, rule), grown, steps - 1)
+  }
+}
+
+// What's worked out about patterns is true of each address.
+proof fn one_rewrite(rule: Rule, known: Pattern?, page: Address, next: Address) {
+  require rule.sends(page, next), is_known(known, page.path)
+
+  claim may_match(known, rule.from)
+  claim is_known(known_after(known, rule), next.path)
+  claim weight(next.path) == weight(page.path) + growth_of(rule)
+}
+
+proof fn after_a_redirect(rules: [Rule], redirects: Redirects, journey: [Address]) {
+  require is_safe(rules, redirects), journey.size > 0, is_journey(rules, redirects, journey)
+  require redirects.has(journey[0])
+
+  claim rule_hops(redirects, journey) <= max_hops
+
+  if journey.size < 2 { return }
+  if redirects.has(journey[1]) {
+    after_a_redirect(rules, redirects, journey[1..])
+  } else {
+    near_the_end(rules, redirects, journey[1..], max_hops)
+  }
+}
+
+proof fn near_the_end(rules: [Rule], redirects: Redirects, journey: [Address], hops: Int) {
+  require journey.size > 0, is_journey(rules, redirects, journey)
+  require hops >= 0, must_end(rules, redirects, journey[0], hops)
+
+  claim rule_hops(redirects, journey) <= hops
+
+  if journey.size >= 2 { near_the_end(rules, redirects, journey[1..], hops - 1) }
+}
