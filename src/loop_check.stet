@@ -16,7 +16,7 @@ const max_hops = 10
 
 // The site's own redirects apply first. Among the rules, any order is allowed for.
 pub fn is_loop_free(rules: [Rule], redirects: Redirects) -> Bool {
-  claim if result { is_safe(rules, redirects) }
+  claim result == is_safe(rules, redirects)
 
   if not settles(rules, none, 0, max_rewrites) { return false }
   for _, link in redirects {
@@ -28,8 +28,9 @@ pub fn is_loop_free(rules: [Rule], redirects: Redirects) -> Bool {
   true
 }
 
+// allow(deep-input): it goes no deeper than `hops`.
 fn ends_within(rules: [Rule], redirects: Redirects, page: Address, hops: Size) -> Bool {
-  claim if result { must_end(rules, redirects, page, hops) }
+  claim result == must_end(rules, redirects, page, hops)
   claim terminates
 
   if redirects.get(page) is some(link) {
@@ -48,8 +49,9 @@ fn ends_within(rules: [Rule], redirects: Redirects, page: Address, hops: Size) -
 // Returns whether, within `steps` more rewrites, every path that's `known` to begin and end so is
 // either left alone or weighs less than at first. It has gained `growth` so far. A path can't get
 // lighter for ever, so /web/* to /* is safe, even though it may apply to its own result.
+// allow(deep-input): it goes no deeper than `steps`.
 fn settles(rules: [Rule], known: Pattern?, growth: Int, steps: Size) -> Bool {
-  claim if result { must_settle(rules, known, growth, steps) }
+  claim result == must_settle(rules, known, growth, steps)
   claim terminates
 
   for rule in rules {

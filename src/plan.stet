@@ -21,6 +21,9 @@ pub fn Plan.new(take website: Site) -> Plan { Plan { site: website, rules: [] } 
 
 // Adds the rule and returns true, unless it would capture a page or might cause a loop.
 pub fn Plan.try_add(edit self, rule: Rule) -> Bool {
+  claim if result { @rules.has(rule) } else { @rules == old @rules }
+  claim identical(@site, old @site)
+
   if @site.in_use.any(path => rule.from.matches(path)) { return false }
   var rules = @rules
   rules.insert(
@@ -38,6 +41,12 @@ pub data Proposal { rule: Rule, position: Size, visits: Int, rescued: List<DeadA
 // Returns the rules that rescue anything, with the most visits first.
 pub fn Plan.proposals(self) -> List<Proposal> {
   claim every proposal in result { @is_truthful(proposal) }
+  claim every position in 0..@rules.size {
+    if @site.dead.any(dead => @lands(position, dead.address)) {
+      result.any(proposal => proposal.position == position)
+    }
+  }
+
   claim every position: Int { result.count(proposal => proposal.position == position) <= 1 }
   claim every i in 1..result.size { result[i - 1].visits >= result[i].visits }
 

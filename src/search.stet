@@ -49,6 +49,8 @@ data Bid { gain: Int, place: Size }
 fn outbids(a: Bid, b: Bid) -> Bool { a.gain > b.gain or (a.gain == b.gain and a.place < b.place) }
 
 pub fn best_plan(take website: Site, max_rules: Int) -> Plan {
+  claim identical(result.site, old website)
+
   var options = candidates.find(website)
   options.sort_with((a, b) => {
     preference(a) < preference(b) or (preference(a) == preference(b) and a.rule < b.rule)
