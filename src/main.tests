@@ -213,3 +213,59 @@ test "a picture that's still served isn't captured, until a week has passed with
     expect webmaster().get("/proposals").text_at("rules.0.from") == "/old/*"
   })
 }
+
+// Returns each proposed rule with the visits that it rescues.
+fn proposed() -> List<Text> {
+  reply = webmaster().get("/proposals")
+  List.filled_by(reply.int_at("rules.size"), i => {
+    (from, to) = (reply.text_at("rules.{i}.from"), reply.text_at("rules.{i}.to"))
+    "{from} {to} {reply.int_at("rules.{i}.visits")}"
+  })
+}
+
+fn dead_visits() -> Int { webmaster().get("/proposals").int_at("dead_visits") }
+
+const only_html = "/old/*.html /new/*.html 1"
+const whole_folder = "/old/* /new/* 1"
+
+const download_in_utf8 = "/old/%E0%B8%82%E0%B9%88%E0%B8%B2%E0%B8%A7.pdf"
+const download_in_tis620 = "/old/%A2%E8%D2%C7.pdf"
+
+test "a download that was served isn't captured, though it then fails in another spelling" {
+  with_server(() => {
+    _ = put_pages(["/new/a.html"])
+    _ = post([
+      missing("/old/a.html"),
+      Line { url: download_in_utf8, status: 200 },
+      missing(download_in_tis620),
+    ])
+
+    expect proposed() == [only_html] and dead_visits() == 2
+    kill()
+    start([])
+    expect proposed() == [only_html] and dead_visits() == 2
+  })
+}
+
+test "a log that arrives late protects a download for a week from when it was served" {
+  (days_ago, rule) = each((6, only_html), (8, whole_folder))
+  with_server(() => {
+    _ = put_pages(["/new/a.html"])
+    _ = post([missing("/old/a.html"), missing(download_in_tis620)])
+    _ = post([Line { url: download_in_utf8, status: 200, time: Clock.now() - days_ago * 24h }])
+    expect proposed() == [rule] and dead_visits() == 2
+  })
+}
+
+test "a download that was served isn't captured, though the next visitor is sent to sign in" {
+  with_server(() => {
+    _ = put_pages(["/new/a.html"])
+    _ = post([
+      missing("/old/a.html"),
+      Line { url: "/old/report.pdf", status: 200 },
+      Line { url: "/old/report.pdf", status: 302, location: "/login" },
+    ])
+
+    expect proposed() == [only_html]
+  })
+}
