@@ -1,4 +1,4 @@
-import ./hit { Line }
+import ./hit { Line, Status }
 import ./links { Hosts }
 
 const start = Moment.epoch()
@@ -28,4 +28,78 @@ test "what was served is in use for a week, but isn't a place to send visitors" 
 test "a listed page that redirects is left alone, but isn't a place to send visitors" {
   found = survey_of(["/a"], [Line { url: "/a", status: 302, location: "/b" }], start)
   expect found.in_use.has("/a") and found.live.is_empty() and found.redirects.size == 1
+}
+
+// What follows draws whole logs, and compares the survey with a plain list of what was used when.
+
+table Url | written: Str                            | path: Str {
+  plain   | "/a"                                    | "/a"
+  query   | "/a?id=1"                               | "/a"
+  utf8    | "/%E0%B8%82%E0%B9%88%E0%B8%B2%E0%B8%A7" | "/ข่าว"
+  tis620  | "/%A2%E8%D2%C7"                         | "/ข่าว"
+}
+
+table Response | status: Status | serves: Bool {
+  ok           | 200            | true
+  partial      | 206            | true
+  unchanged    | 304            | true
+  moved        | 301            | false
+  found        | 302            | false
+  forbidden    | 403            | false
+  missing      | 404            | false
+  broken       | 500            | false
+}
+
+table Method | written: Str {
+  get        | "GET"
+  head       | "HEAD"
+}
+
+table Span | length: Duration {
+  instant  | 0s
+  second   | 1s
+  day      | 24h
+  six_days | 144h
+  week     | 168h
+}
+
+type Stamp = absent | ago(Span) | ahead(Span)
+data Entry { url: Url, method: Method, response: Response, stamp: Stamp, is_robot: Bool }
+
+fn Entry.line(self, now: Moment) -> Line {
+  Line {
+    url: @url.written,
+    status: @response.status,
+    method: @method.written,
+    location: "/login",
+    user_agent: if @is_robot { "Googlebot/2.1" } else { "Mozilla/5.0" },
+    time: match @stamp {
+      :absent => none
+      :ago(span) => now - span.length
+      :ahead(span) => now + span.length
+    },
+  }
+}
+
+fn Entry.is_use(self) -> Bool { @response.serves }
+
+// Each batch arrives after a pause.
+test "a path is in use for exactly a week after each use, whatever else is logged" (
+  batches: List<(Span, List<Entry>)>,
+) {
+  var reported = Traffic.new(), now = start, uses_seen = List<(Text, Moment)>()
+  for (pause, entries) in batches {
+    now += pause.length
+    reported.drop_expired(now, 10)
+    for entry in entries {
+      reported.add(hit.read(Hosts { names: [] }, entry.line(now)) else panic("unreadable"), now)
+      time = if entry.stamp is :ago(span) { now - span.length } else { now }
+      if entry.is_use() { uses_seen.push((entry.url.path, time)) }
+    }
+
+    for later in Span.all.map(span => now + span.length) {
+      recent = uses_seen.filter(((_, time)) => later - time <= 168h)
+      expect survey(Set(), reported, later).in_use == Set.of(recent.map(((path, _)) => path))
+    }
+  }
 }
