@@ -1,17 +1,10 @@
 # Notes
 
 ## Open questions
-- **What counts as a live page?** A rule may only send visitors to a page on the webmaster's list.
-  But such lists tend to leave out pictures and downloads, so a rule also has to leave alone whatever
-  the web servers have served in the last 7 days.
-- **Is the query part of an address?** It's taken to be, since `news.php?id=1` and `news.php?id=2`
-  are different pages. So a visit counts as rescued only if the list has its query too.
-- **Which requests have failed?** Those answered with 404 or 410. No redirect cures a 403 or a 500,
-  so those are only totalled.
-- **Is a visit a visitor?** Yes. No IP addresses are taken, so one person's two requests are two visits.
+None.
 
 ## Rules that must always hold
-1. A proposed rule never takes visitors away from a live page.
+1. No proposed rule captures a listed page, or a path that was served in the last 7 days.
 2. The proposed rules never create a redirect loop, among themselves or with the site's redirects.
 3. Every address that a rule claims to rescue lands on a live page.
 4. Each failed visit is credited to at most one rule.
@@ -20,6 +13,10 @@
 7. A batch of requests that was accepted is never lost, and a retry under its key isn't counted again.
 
 ## Other rules
+- A rule only leads to pages on the webmaster's list.
+- The query is part of an address, so a visit counts as rescued only if the list has its query too.
+- Only 404 and 410 are failures. Other errors are only totalled.
+- Each request is a visit, so one person's two requests are two visits.
 - Upper and lower case are different addresses, and so are `/a` and `/a/`. The order of a query's
   parameters matters too.
 - Escapes are undone however deeply they're nested, so a file that's really named `%41` is taken for `A`.
@@ -31,8 +28,9 @@
 - A redirect that only changes the scheme, the host name or the spelling is ignored. So a loop between
   HTTP and HTTPS isn't found, and a redirect from `/a` to `https://site/a` is only seen as a loop if
   the request was posted as that same whole URL.
-- An address is whatever its latest response says, by `time` and then by order of arrival. That
-  includes responses to robots. A `time` in the future is taken as the time of arrival.
+- An address is dead, served or redirected as its latest response says, by `time` and then by order
+  of arrival. Responses to robots count for that, and for protecting a path. A `time` in the future is
+  taken as the time of arrival.
 - Only an address's first 100 referrers and first 100 spellings are tallied, and no spelling of over
   4,000 bytes. The visits still count. A referrer on another site is kept without its query.
 - A listed page that's known to redirect is never captured, but nobody counts as rescued to it.

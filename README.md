@@ -41,6 +41,10 @@ A web server's token can only call `POST /requests`. The webmaster's can call th
 
 A URL may be whole or just a path, and its Thai may be plain, percent-encoded as UTF-8 or TIS-620 (Windows-874), encoded twice, or written as `%u0E01` or `\xE0`. Fragments, `utm_*`, `fbclid` and `gclid` are dropped. An address can have 2,000 bytes once it's decoded. Up to 200,000 addresses are kept, and a batch that needs more gets 507. With that many, the proposals take a few seconds and under 1 GB, or some 20 seconds and 4 GB if every address is near the longest.
 
+## What the rules leave alone
+
+No rule captures a page on the list, or a path that was served in the last 7 days, by the response's `time`. No other response ends that early, whatever its status or spelling, and whatever order the logs arrive in. The price is that a folder that has just been moved gets its rule only after those 7 days, or after `DELETE /requests`.
+
 ## Installing the rules
 
 `*` stands for any text or none, including slashes, and the query is passed on. Put the rules **after the site's own redirects, and in their `order`**, since the first that matches applies. They're written in decoded form, so the web server has to match the other spellings too, which `/failures` shows.

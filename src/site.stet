@@ -20,8 +20,12 @@ pub fn survey(listed: Set<Address>, reported: Traffic, now: Moment) -> Site {
   var dead = List<DeadAddress>(), redirects = Redirects()
   for row in reported.records.all() {
     (page, record) = (row.key(), row.value())
+    if record.served_at is some(time) and now - time <= traffic.served_lasts {
+      in_use.add(page.path)
+    }
+
     match record.answer {
-      :served => if now - record.answered_at <= traffic.served_lasts { in_use.add(page.path) }
+      :served => {}
       :moved(target) => redirects[page] = target
       :missing => if record.failed_visits > 0 and not listed.has(page) {
         dead.push(DeadAddress { address: page, visits: record.failed_visits })

@@ -20,8 +20,26 @@ pub data Totals is Json {
   unreadable: Size = 0,
 }
 
-// An address's failed visits, and the latest response that said whether it's there.
-pub data Record { failed_visits: Size, answer: Answer, answered_at: Moment }
+// An address's failed visits, and the latest response that said whether it's there. `served_at` is
+// the last time that it was served, whatever has been answered since.
+pub data Record { failed_visits: Size, answer: Answer, answered_at: Moment, served_at: Moment? }
+
+pub Record is store.Row {
+  version = 2
+
+  fn upgrade(take old: RecordV1) -> Record {
+    served_at: Moment? = if old.answer is :served { old.answered_at } else { none }
+    Record {
+      failed_visits: old.failed_visits,
+      answer: old.answer,
+      answered_at: old.answered_at,
+      served_at,
+    }
+  }
+}
+
+data RecordV1 { failed_visits: Size, answer: Answer, answered_at: Moment }
+pub RecordV1 is store.Row
 
 // Has the records that say nothing but when an address was served.
 pub data RecordIndexes { only_served_at: store.Index<Moment> }
@@ -67,13 +85,15 @@ pub fn Traffic.add(edit self, request: Hit, now: Moment) {
     if answer is :served and page.query != "" { page.query = any_query }
   }
 
-  var record = @records.get(page) else Record { failed_visits: 0, answer, answered_at: time }
+  var record = @records.get(page)
+    else Record { failed_visits: 0, answer, answered_at: time, served_at: none }
   if request.is_failed_visit() {
     record.failed_visits += 1
     @spellings.add(page, request.spelling)
     if request.referrer is some(link) { @referrers.add(page, link.text()) }
   }
 
+  if answer is :served { record.served_at = max(record.served_at else time, time) }
   if time >= record.answered_at { record = Record { ..record, answer, answered_at: time } }
   @records.put(page, record)
 }

@@ -71,3 +71,9 @@ test "the totals still add up when the traffic is half forgotten" {
   expect traffic.totals == Totals { requests: 3, failed_visits: 2, unreadable: 1 }
   expect traffic.forget_some(2) and traffic.totals == Totals {}
 }
+
+test "a stored record without `served_at` protects what it did before" {
+  (answer, served_at) = each<(Answer, Moment?)>((:served, start + 1h), (:missing, none))
+  expect Record.upgrade(RecordV1 { failed_visits: 2, answer, answered_at: start + 1h })
+    == Record { failed_visits: 2, answer, answered_at: start + 1h, served_at }
+}
