@@ -2,7 +2,7 @@
 import json
 import tasks
 import server/scenarios { Reply, TestClient, anonymous, as_user, kill, start, wait }
-import ./hit { Line }
+import ./hit { Line, Status }
 
 with scenarios
 
@@ -267,5 +267,58 @@ test "a download that was served isn't captured, though the next visitor is sent
     ])
 
     expect proposed() == [only_html]
+  })
+}
+
+fn posted(url: Str, status: Status) -> Line { Line { url, status, method: "POST" } }
+
+test "a form that works isn't captured, until a week has passed without it" {
+  form = Line { ..posted("/old/send.php?form=2", each(200, 302, 303)), location: "/thanks" }
+  with_server(() => {
+    _ = put_pages(["/new/a.html"])
+    _ = post([missing("/old/a.html"), form])
+    expect proposed() == [only_html]
+    kill()
+    start([])
+    expect proposed() == [only_html]
+    wait(169h)
+    expect proposed() == [whole_folder]
+  })
+}
+
+test "a form that works is still dead to those who follow a link to it" {
+  with_server(() => {
+    _ = put_pages(["/new/a.html"])
+    form = "/old/send.php?form=2"
+    _ = post([missing("/old/a.html"), missing(form), posted(form, 200)])
+    expect proposed() == [only_html] and dead_visits() == 2
+    reply = webmaster().get("/failures")
+    expect reply.text_at("failures.1.address") == form and reply.text_at("failures.1.now") == "dead"
+  })
+}
+
+test "a form that fails protects nothing, and nor does another method" {
+  with_server(() => {
+    _ = put_pages(["/new/a.html"])
+    _ = post([
+      missing("/old/a.html"),
+      posted("/old/x.php", 404),
+      posted("/old/y.php", 500),
+      Line { url: "/old/z.php", status: 200, method: "OPTIONS" },
+    ])
+
+    expect proposed() == [whole_folder]
+  })
+}
+
+test "a fresh count ends the protection of a form or a download" {
+  line = Line { url: "/old/send.php", status: 200, method: each("GET", "POST") }
+  with_server(() => {
+    _ = put_pages(["/new/a.html"])
+    _ = post([missing("/old/a.html"), line])
+    expect proposed() == [only_html]
+    expect webmaster().delete("/requests").status() == 204
+    _ = post([missing("/old/a.html")])
+    expect proposed() == [whole_folder]
   })
 }
