@@ -1,4 +1,4 @@
-import ./hit { Line, Status }
+import ./hit { Hit, Line, Status }
 import ./links { Hosts }
 
 const start = Moment.epoch()
@@ -39,20 +39,27 @@ table Url | written: Str                            | path: Str {
   tis620  | "/%A2%E8%D2%C7"                         | "/ข่าว"
 }
 
-table Response | status: Status | serves: Bool {
-  ok           | 200            | true
-  partial      | 206            | true
-  unchanged    | 304            | true
-  moved        | 301            | false
-  found        | 302            | false
-  forbidden    | 403            | false
-  missing      | 404            | false
-  broken       | 500            | false
+table Response | status: Status | serves: Bool | takes_form: Bool {
+  ok           | 200            | true         | true
+  partial      | 206            | true         | true
+  last_success | 299            | true         | true
+  choices      | 300            | false        | false
+  moved        | 301            | false        | false
+  found        | 302            | false        | true
+  see_other    | 303            | false        | true
+  unchanged    | 304            | true         | false
+  try_there    | 307            | false        | false
+  forbidden    | 403            | false        | false
+  missing      | 404            | false        | false
+  broken       | 500            | false        | false
 }
 
 table Method | written: Str {
   get        | "GET"
   head       | "HEAD"
+  post       | "POST"
+  put        | "PUT"
+  options    | "OPTIONS"
 }
 
 table Span | length: Duration {
@@ -81,7 +88,17 @@ fn Entry.line(self, now: Moment) -> Line {
   }
 }
 
-fn Entry.is_use(self) -> Bool { @response.serves }
+fn Entry.is_use(self) -> Bool {
+  match @method {
+    :get | :head => @response.serves
+    :post => @response.takes_form
+    :put | :options => false
+  }
+}
+
+fn Entry.hit(self, now: Moment) -> Hit {
+  hit.read(Hosts { names: [] }, @line(now)) else panic("unreadable")
+}
 
 // Each batch arrives after a pause.
 test "a path is in use for exactly a week after each use, whatever else is logged" (
@@ -92,7 +109,7 @@ test "a path is in use for exactly a week after each use, whatever else is logge
     now += pause.length
     reported.drop_expired(now, 10)
     for entry in entries {
-      reported.add(hit.read(Hosts { names: [] }, entry.line(now)) else panic("unreadable"), now)
+      reported.add(entry.hit(now), now)
       time = if entry.stamp is :ago(span) { now - span.length } else { now }
       if entry.is_use() { uses_seen.push((entry.url.path, time)) }
     }
@@ -102,4 +119,14 @@ test "a path is in use for exactly a week after each use, whatever else is logge
       expect survey(Set(), reported, later).in_use == Set.of(recent.map(((path, _)) => path))
     }
   }
+}
+
+test "only GET and HEAD say what's at an address" (entries: List<Entry>) {
+  var everything = Traffic.new(), links_only = Traffic.new()
+  for entry in entries {
+    everything.add(entry.hit(start), start)
+    if entry.method is :get | :head { links_only.add(entry.hit(start), start) }
+  }
+
+  expect everything.records.all().to_list() == links_only.records.all().to_list()
 }
