@@ -1,10 +1,12 @@
 # Notes
 
 ## Open questions
-None.
+- **How many forms are kept?** Anyone can post to made-up paths, and some sites accept them all. So
+  the limit on addresses applies to forms too, but separately, so that they take no address's room.
 
 ## Rules that must always hold
-1. No proposed rule captures a listed page, or a path that was served in the last 7 days.
+1. No proposed rule captures a listed page, or a path that was served or successfully posted to in
+   the last 7 days.
 2. The proposed rules never create a redirect loop, among themselves or with the site's redirects.
 3. Every address that a rule claims to rescue lands on a live page.
 4. Each failed visit is credited to at most one rule.

@@ -36,14 +36,16 @@ A web server's token can only call `POST /requests`. The webmaster's can call th
 | `GET /failures?offset=0&limit=50` | Addresses by their failed visits, with their top five referrers and spellings. `now` is `dead`, `served`, `redirected`, or `listed` for a live page that fails anyway, perhaps in only one spelling |
 | `GET /redirects?limit=100` | Loops, and chains of two redirects or more. A chain `ends` as `live`, `dead`, `unlisted`, `other_site`, `loops` or `too_long` (over 20) |
 | `GET /totals` | All requests, divided into `failed_visits`, `other_errors`, `answered`, `robots` and `unreadable` |
-| `DELETE /requests` | Forgets every request, including the redirects that were seen, and keeps the pages |
+| `DELETE /requests` | Forgets every request, including the redirects that were seen and what was in use, and keeps the pages |
 | `GET /healthz` | Needs no token |
 
-A URL may be whole or just a path, and its Thai may be plain, percent-encoded as UTF-8 or TIS-620 (Windows-874), encoded twice, or written as `%u0E01` or `\xE0`. Fragments, `utm_*`, `fbclid` and `gclid` are dropped. An address can have 2,000 bytes once it's decoded. Up to 200,000 addresses are kept, and a batch that needs more gets 507. With that many, the proposals take a few seconds and under 1 GB, or some 20 seconds and 4 GB if every address is near the longest.
+A URL may be whole or just a path, and its Thai may be plain, percent-encoded as UTF-8 or TIS-620 (Windows-874), encoded twice, or written as `%u0E01` or `\xE0`. Fragments, `utm_*`, `fbclid` and `gclid` are dropped. An address can have 2,000 bytes once it's decoded. Up to 200,000 addresses are kept, and as many paths that were posted to in the last 7 days. A batch that needs more gets 507. With that many, the proposals take a few seconds and under 1 GB, or some 20 seconds and 4 GB if every address is near the longest.
 
 ## What the rules leave alone
 
 No rule captures a page on the list, or a path that was served in the last 7 days, by the response's `time`. No other response ends that early, whatever its status or spelling, and whatever order the logs arrive in. The price is that a folder that has just been moved gets its rule only after those 7 days, or after `DELETE /requests`.
+
+A POST that's answered with 200 to 299, 302 or 303 protects its path in the same way, and says nothing else about the address. Other answers to a POST protect nothing, and nor do methods other than GET, HEAD and POST.
 
 ## Installing the rules
 

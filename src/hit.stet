@@ -24,6 +24,7 @@ pub data Hit {
   spelling: Text,  // the URL as it was posted, up to its query
   referrer: Link?,
   answer: Answer?,  // none if the response doesn't say whether the page is there
+  is_accepted_post: Bool,
   is_error: Bool,
   is_robot: Bool,
   time: Moment?,
@@ -55,6 +56,7 @@ pub fn read(hosts: Hosts, line: Line) -> Hit? {
     spelling: line.url.cut('?').0,
     referrer: if line.referrer is some(written) { hosts.link(written) } else { none },
     answer,
+    is_accepted_post: line.method == "POST" and line.status is 200..=299 | 302 | 303,
     is_error: line.status >= 400,
     is_robot: robots.is_robot(line.method, page.path, line.user_agent),
     time: line.time,

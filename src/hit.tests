@@ -20,6 +20,11 @@ test "a redirect to itself is kept, but not one to HTTPS or after a form" {
   expect answer_to(Line { ..line, method: "POST" }) is none
 }
 
+test "a form's redirect needn't say where to" {
+  line = Line { url: "/a", status: each(302, 303), method: "POST" }
+  expect read(hosts, line) is some(Hit { is_accepted_post: true, answer: none, .. })
+}
+
 test "another site's line, or a redirect to nowhere, can't be read" {
   expect read(hosts, Line { url: "http://example.com/", status: 404 }) is none
   expect read(hosts, Line { url: "/a", status: 301 }) is none

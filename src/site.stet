@@ -20,9 +20,7 @@ pub fn survey(listed: Set<Address>, reported: Traffic, now: Moment) -> Site {
   var dead = List<DeadAddress>(), redirects = Redirects()
   for row in reported.records.all() {
     (page, record) = (row.key(), row.value())
-    if record.served_at is some(time) and now - time <= traffic.served_lasts {
-      in_use.add(page.path)
-    }
+    if record.served_at is some(time) and now - time <= traffic.use_lasts { in_use.add(page.path) }
 
     match record.answer {
       :served => {}
@@ -31,6 +29,10 @@ pub fn survey(listed: Set<Address>, reported: Traffic, now: Moment) -> Site {
         dead.push(DeadAddress { address: page, visits: record.failed_visits })
       }
     }
+  }
+
+  for row in reported.forms.all() {
+    if now - row.value() <= traffic.use_lasts { in_use.add(row.key()) }
   }
 
   live = listed.filter(page => not redirects.has(page))

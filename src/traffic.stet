@@ -7,8 +7,8 @@ import ./tallies { Tallies }
 
 pub const max_addresses = 200_000
 
-// How long an address counts as being in use after it was served.
-pub const served_lasts = 7 * 24h
+// How long a path counts as being in use after it was served or posted to.
+pub const use_lasts = 7 * 24h
 
 // Each request is counted in `requests`, and in exactly one of the others.
 pub data Totals is Json {
@@ -52,9 +52,18 @@ RecordIndexes is store.Indexes<Address, Record> {
   }
 }
 
+pub data FormIndexes { posted_at: store.Index<Moment> }
+
+FormIndexes is store.Indexes<Text, Moment> {
+  fn add_keys(edit self, _path: Text, posted_at: Moment) { @posted_at.add(posted_at) }
+}
+
 pub type Traffic {
   pub readonly totals: Totals = Totals {},
   pub readonly records: store.Table<Address, Record, store.InMemory, RecordIndexes> =
+    store.Table.new(max_rows: max_addresses),
+  // When each path last accepted a POST.
+  pub readonly forms: store.Table<Text, Moment, store.InMemory, FormIndexes> =
     store.Table.new(max_rows: max_addresses),
   pub readonly referrers: Tallies = Tallies.new(),
   pub readonly spellings: Tallies = Tallies.new(),
@@ -74,11 +83,13 @@ pub fn Traffic.add_unreadable(edit self) {
 
 pub fn Traffic.add(edit self, request: Hit, now: Moment) {
   @totals.count(request)
-  answer = request.answer else return
 
   // A server whose clock is ahead mustn't keep its answer the latest for ever.
   time = min(request.time else now, now)
   var page = request.address
+  if request.is_accepted_post { @forms.put(page.path, latest(@forms.get(page.path), time)) }
+
+  answer = request.answer else return
   if not @records.has(page) {
     // Scanners try addresses without end, so they aren't given records.
     if answer is :missing and request.is_robot { return }
@@ -93,10 +104,12 @@ pub fn Traffic.add(edit self, request: Hit, now: Moment) {
     if request.referrer is some(link) { @referrers.add(page, link.text()) }
   }
 
-  if answer is :served { record.served_at = max(record.served_at else time, time) }
+  if answer is :served { record.served_at = latest(record.served_at, time) }
   if time >= record.answered_at { record = Record { ..record, answer, answered_at: time } }
   @records.put(page, record)
 }
+
+fn latest(known: Moment?, time: Moment) -> Moment { max(known else time, time) }
 
 fn Totals.count(edit self, request: Hit) {
   @requests += 1
@@ -111,14 +124,15 @@ fn Totals.count(edit self, request: Hit) {
   }
 }
 
-// Makes room, by dropping up to `limit` records that no longer say anything.
+// Makes room, by dropping up to `limit` records and as many forms that no longer say anything.
 pub fn Traffic.drop_expired(edit self, now: Moment, limit: Int) {
-  _ = @records.remove_range_by(it => it.only_served_at, :before(now - served_lasts), limit)
+  _ = @records.remove_range_by(it => it.only_served_at, :before(now - use_lasts), limit)
+  _ = @forms.remove_range_by(it => it.posted_at, :before(now - use_lasts), limit)
 }
 
 // Forgets addresses until about `rows` rows are gone. Returns true once nothing is left.
 pub fn Traffic.forget_some(edit self, rows: Int) -> Bool {
-  var removed = 0
+  var removed = @forms.remove_range(:all, rows).size
   for (page, record) in @records.all().limit(rows).to_list() {
     if removed >= rows { break }
     @records.remove(page)
@@ -127,7 +141,7 @@ pub fn Traffic.forget_some(edit self, rows: Int) -> Bool {
     @totals.requests -= record.failed_visits
   }
 
-  if @records.size() > 0 { return false }
+  if @records.size() > 0 or @forms.size() > 0 { return false }
   @totals = Totals {}
   true
 }

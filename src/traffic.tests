@@ -7,6 +7,7 @@ fn visit(answer: Answer, time: Moment? = none) -> Hit {
     spelling: "/a",
     referrer: none,
     answer,
+    is_accepted_post: false,
     is_error: answer is :missing,
     is_robot: false,
     time,
@@ -76,4 +77,31 @@ test "a stored record without `served_at` protects what it did before" {
   (answer, served_at) = each<(Answer, Moment?)>((:served, start + 1h), (:missing, none))
   expect Record.upgrade(RecordV1 { failed_visits: 2, answer, answered_at: start + 1h })
     == Record { failed_visits: 2, answer, answered_at: start + 1h, served_at }
+}
+
+fn form(url: Str) -> Hit {
+  Hit {
+    ..visit(:served),
+    address: address.read(url) else panic("not an address"),
+    answer: none,
+    is_accepted_post: true,
+  }
+}
+
+test "a form's queries share a row, which is dropped after a week" {
+  var traffic = Traffic {}
+  for url in ["/send?form=1", "/send?form=2"] { traffic.add(form(url), start) }
+
+  traffic.drop_expired(start + 168h, 10)
+  expect traffic.forms.all().keys() == ["/send"]
+  traffic.drop_expired(start + 168h + 1s, 10)
+  expect traffic.forms.size() == 0
+}
+
+test "the traffic isn't forgotten until its last form is" {
+  var traffic = Traffic {}
+  for url in ["/a", "/b", "/c"] { traffic.add(form(url), start) }
+
+  expect not traffic.forget_some(2)
+  expect traffic.forget_some(2) and traffic.forms.size() == 0
 }

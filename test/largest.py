@@ -57,6 +57,10 @@ def missing(path, n):
     return {"url": spelled(path, n), "status": 404, "referrer": f"https://pantip.com/topic/{n}"}
 
 
+def posted(path):
+    return {"url": path, "status": 200, "method": "POST"}
+
+
 def tail(n):
     return f"{2550 + n % 17}/{n % 12 + 1}/ประกาศ-{n}"
 
@@ -75,11 +79,16 @@ for n in range(20_000):
 # The same dead addresses in another spelling have to fit, as they need no more room.
 lines += [missing(f"/เก่า{n % 40}/{tail(n)}.php", n + 1) for n in range(2_000)]
 
+# 200,000 forms, which have room of their own. The last is in the first department's old folder.
+forms = [f"/แบบฟอร์ม/{n}/send.php" for n in range(199_999)] + ["/เก่า0/send.cgi"]
+
 server = start()
 try:
     assert call("PUT", "/pages", {"pages": [quote(page) for page in pages]}) == {"pages": 100_000}
     post(lines)
     post([missing("/one-too-many", 0)], status=507)
+    post([posted(path) for path in forms])
+    post([posted("/one-too-many")], status=507)
 
     server.kill()
     server.wait()
@@ -96,7 +105,8 @@ try:
     proposals = call("GET", "/proposals?limit=50&examples=1000")
     found = [(rule["from"], rule["to"], rule["visits"]) for rule in proposals["rules"]]
     assert found[0] == ("/*.asp", "/*.php", 50_000), found[0]
-    assert sorted(found[1:]) == sorted((f"/เก่า{n}/*", f"/กรม{n}/*", 2_050) for n in range(40)), found
+    renamed = [(f"/เก่า{n}/*", f"/กรม{n}/*", 2_050) for n in range(1, 40)]
+    assert sorted(found[1:]) == sorted([("/เก่า0/*.php", "/กรม0/*.php", 2_050)] + renamed), found
     assert (proposals["dead_visits"], proposals["rescued_visits"]) == (162_000, 132_000)
 
     call("DELETE", "/requests", status=204)
