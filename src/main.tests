@@ -322,3 +322,42 @@ test "a fresh count ends the protection of a form or a download" {
     expect proposed() == [whole_folder]
   })
 }
+
+test "nobody is rescued to a listed page that fails, until it's served again" {
+  with_server(() => {
+    _ = put_pages(["/new/a.html", "/new/b.html"])
+    _ = post(
+      List.filled(3, missing("/old/a.html")) + [missing("/old/b.html"), missing("/new/a.html")]
+    )
+    expect proposed() == [whole_folder] and dead_visits() == 4
+    expect webmaster().get("/proposals").int_at("rules.0.addresses") == 1
+
+    _ = post([Line { url: "/new/a.html", status: 200 }])
+    expect proposed() == ["/old/* /new/* 4"]
+    expect webmaster().get("/proposals").int_at("rules.0.addresses") == 2
+  })
+}
+
+test "no rule leads only to a listed page that fails, and none captures it" {
+  with_server(() => {
+    _ = put_pages(["/new/a.html"])
+    _ = post([missing("/old/a.html"), missing("/new/a.html")])
+    expect proposed().is_empty()
+
+    _ = put_pages(["/new/b.html", "/old/b.pdf"])
+    _ = post([missing("/old/b.html"), missing("/old/b.pdf")])
+    expect proposed() == [only_html]
+  })
+}
+
+test "a chain to a listed page that fails ends dead, until it's served again" {
+  with_server(() => {
+    _ = put_pages(["/c"])
+    _ = post([moved("/a", "/b"), moved("/b", "/c"), missing("/c")])
+    expect webmaster().get("/redirects").json_at("chains")
+      == `[{"addresses":["/a","/b","/c"],"ends":"dead"}]`
+
+    _ = post([Line { url: "/c", status: 200 }])
+    expect webmaster().get("/redirects").text_at("chains.0.ends") == "live"
+  })
+}
