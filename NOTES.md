@@ -1,6 +1,8 @@
 # Notes
 
 ## Open questions
+- **Is a listed page failing if only robots have missed it?** It's taken not to be, since `/failures`
+  doesn't show it. So visits count as rescued to it until a person's request for it fails.
 - **How many forms are kept?** Anyone can post to made-up paths, and some sites accept them all. So
   the limit on addresses applies to forms too, but separately, so that they take no address's room.
 
@@ -8,7 +10,8 @@
 1. No proposed rule captures a listed page, or a path that was served or successfully posted to in
    the last 7 days.
 2. The proposed rules never create a redirect loop, among themselves or with the site's redirects.
-3. Every address that a rule claims to rescue lands on a live page.
+3. Every address that a rule claims to rescue lands on a listed page, and never on one that
+   `/failures` reports as failing.
 4. Each failed visit is credited to at most one rule.
 5. Encoded and plain spellings of one address are counted together.
 6. A robot's request never counts as a visit.
@@ -36,6 +39,7 @@
 - Only an address's first 100 referrers and first 100 spellings are tallied, and no spelling of over
   4,000 bytes. The visits still count. A referrer on another site is kept without its query.
 - A listed page that's known to redirect is never captured, but nobody counts as rescued to it.
+  Like one that's failing, it isn't a live page that dead addresses are compared with.
 - A dead address is compared with the live pages that have the same query and share the most names
   with the end of its path. A web page is never matched with a picture or a download. If more than 16
   pages are equally alike, the address suggests no rule, though another's rule may still rescue it.

@@ -47,6 +47,8 @@ No rule captures a page on the list, or a path that was served in the last 7 day
 
 A POST that's answered with 200 to 299, 302 or 303 protects its path in the same way, and says nothing else about the address. Other answers to a POST protect nothing, and nor do methods other than GET, HEAD and POST.
 
+A page that `/failures` shows as `listed` is still never captured. But nobody counts as rescued to it, and a chain that ends on it is `dead`, until a later response shows it served. That holds even if it failed in only one spelling.
+
 ## Installing the rules
 
 `*` stands for any text or none, including slashes, and the query is passed on. Put the rules **after the site's own redirects, and in their `order`**, since the first that matches applies. They're written in decoded form, so the web server has to match the other spellings too, which `/failures` shows.

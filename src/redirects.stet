@@ -53,6 +53,7 @@ fn outcome_of(website: Site, chain: Chain) -> Outcome {
     :arrives => match chain.steps.last() else panic("a chain has steps") {
       :elsewhere(_) => :other_site
       :here(page) if website.live.has(page) => :live
+      :here(page) if website.failing.has(page) => :dead
       :here(page) if website.dead.any(dead => dead.address == page) => :dead
       :here(_) => :unlisted
     }

@@ -23,6 +23,7 @@ pub fn site_of(live: [Str], dead: [(Str, Size)], existing: [(Str, Str)] = []) ->
   Site {
     live: Set.of(live.map(page)),
     in_use: Set.of(live.map(written => page(written).path)),
+    failing: Set(),
     dead: dead.map(((written, visits)) => DeadAddress { address: page(written), visits }),
     redirects: Map.of(existing, ((from, to)) => (page(from), Link.here(page(to)))),
   }
