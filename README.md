@@ -56,9 +56,9 @@ A page that `/failures` shows as `listed` is still never captured. But nobody co
 ## What's proved, and what's tested
 
 Proved, for every list of pages and every log, once their addresses have been read:
-- No proposed rule matches a page on the list.
+- No proposed rule matches a page on the list, or a path that's on record as served or posted to in the last 7 days. Counting such a request puts it on record, and counting another never takes it off.
 - No address, even one that was never seen, can be redirected for ever with a proposed rule taking part. That allows for the redirects that were reported, and takes a rule's result as it's written.
-- A rule claims exactly those dead addresses that it's the first to match and sends to a listed page, and its visits are their total.
+- A rule claims exactly those dead addresses that it's the first to match and sends to a live page, and its visits are their total. A live page is on the list, and if it has failed visits, its latest response shows it served.
 - No address is credited to two rules, and the rules are ranked by their visits.
 
 The first two hold because each rule is checked before it's taken, and those checks are proved sound.
@@ -67,6 +67,8 @@ Checked on every change to the data: the failed visits in the total equal those 
 
 Only tested:
 - That an address's spellings are counted together, and that robots are set aside.
-- Which addresses are dead, redirected or recently served, and the chains and loops.
+- Which responses count as served or posted to, and that old records aren't cleared away before their 7 days are over.
+- Which addresses are dead or redirected, that the reports agree on it, and the chains and loops.
+- That a listed page is live whenever it's neither failing nor redirected.
 - That the search finds good rules, and that they're written out as they were chosen. It's greedy, so a better set may exist.
 - That an accepted batch survives crashes and disk faults, and is counted once. Also who may call each route, and the limits above.

@@ -16,13 +16,32 @@ pub data Site {
 pub fn survey(listed: Set<Address>, reported: Traffic, now: Moment) -> Site {
   claim every page in listed { result.in_use.has(page.path) }
   claim every page in result.live { listed.has(page) }
+  claim every path: Text {
+    if reported.was_used_since(path, now - 168h) { result.in_use.has(path) }
+  }
 
-  var in_use = Set.of(listed.map(page => page.path))
+  // Nobody is sent to a page that people have missed, unless it has been served since.
+  claim every page in result.live {
+    if reported.records.row(page) is some(record) {
+      record.failed_visits == 0 or record.answer is :served
+    }
+  }
+
+  var in_use = reported.paths_in_use(now)
+  for page in listed { in_use.add(page.path) }
+
   var dead = List<DeadAddress>(), failing = Set<Address>(), redirects = Redirects()
   for row in reported.records.all() {
-    (page, record) = (row.key(), row.value())
-    if record.served_at is some(time) and now - time <= traffic.use_lasts { in_use.add(page.path) }
+    invariant every seen in listed {
+      if reported.records.row(seen) is some(known) and not _rest.rows_left().has(seen) {
+        known.failed_visits == 0
+          or known.answer is :served
+          or redirects.has(seen)
+          or failing.has(seen)
+      }
+    }
 
+    (page, record) = (row.key(), row.value())
     match record.answer {
       :served => {}
       :moved(target) => redirects[page] = target
@@ -34,10 +53,6 @@ pub fn survey(listed: Set<Address>, reported: Traffic, now: Moment) -> Site {
         }
       }
     }
-  }
-
-  for row in reported.forms.all() {
-    if now - row.value() <= traffic.use_lasts { in_use.add(row.key()) }
   }
 
   live = listed.filter(page => not redirects.has(page) and not failing.has(page))

@@ -8,7 +8,7 @@ import ./tallies { Tallies }
 pub const max_addresses = 200_000
 
 // How long a path counts as being in use after it was served or posted to.
-pub const use_lasts = 7 * 24h
+const use_lasts = 7 * 24h
 
 // Each request is counted in `requests`, and in exactly one of the others.
 pub data Totals is Json {
@@ -81,7 +81,25 @@ pub fn Traffic.add_unreadable(edit self) {
   @totals.unreadable += 1
 }
 
+// The path is known to have been served or posted to, at `since` or later.
+pub spec fn Traffic.was_used_since(self, path: Text, since: Moment) -> Bool {
+  (@forms.row(path) is some(posted_at) and posted_at >= since) or any page: Address {
+    page.path == path and @records.row(page)?.served_at is some(time) and time >= since
+  }
+}
+
 pub fn Traffic.add(edit self, request: Hit, now: Moment) {
+  claim if request.answer is some(:served) or request.is_accepted_post {
+    @was_used_since(request.address.path, min(request.time else now, now))
+  }
+
+  // No response ends a path's protection.
+  claim every path: Text {
+    every since: Moment {
+      if (old self).was_used_since(path, since) { @was_used_since(path, since) }
+    }
+  }
+
   @totals.count(request)
 
   // A server whose clock is ahead mustn't keep its answer the latest for ever.
@@ -122,6 +140,28 @@ fn Totals.count(edit self, request: Hit) {
   } else {
     @answered += 1
   }
+}
+
+// Returns the paths that have lately been served or posted to.
+pub fn Traffic.paths_in_use(self, now: Moment) -> Set<Text> {
+  claim every path: Text {
+    if @was_used_since(path, now - 168h) { result.has(path) }
+  }
+
+  since = now - use_lasts
+  var paths = Set<Text>()
+  for row in @records.all() {
+    invariant every page: Address {
+      if @records.row(page)?.served_at is some(time) and time >= since {
+        paths.has(page.path) or _rest.rows_left().has(page)
+      }
+    }
+
+    if row.value().served_at is some(time) and time >= since { paths.add(row.key().path) }
+  }
+
+  paths.extend(@forms.all_by(it => it.posted_at).from(since).keys())
+  paths
 }
 
 // Makes room, by dropping up to `limit` records and as many forms that no longer say anything.
