@@ -39,7 +39,7 @@ A web server's token can only call `POST /requests`. The webmaster's can call th
 | `DELETE /requests` | Forgets every request, including the redirects that were seen and what was in use, and keeps the pages |
 | `GET /healthz` | Needs no token |
 
-A URL may be whole or just a path, and its Thai may be plain, percent-encoded as UTF-8 or TIS-620 (Windows-874), encoded twice, or written as `%u0E01` or `\xE0`. Fragments, `utm_*`, `fbclid` and `gclid` are dropped. An address can have 2,000 bytes once it's decoded. Up to 200,000 addresses are kept, and as many paths that were posted to in the last 7 days. A batch that needs more gets 507. With that many, the proposals take a few seconds and under 1 GB, or some 20 seconds and 4 GB if every address is near the longest.
+A URL may be whole or just a path, and its Thai may be plain, percent-encoded as UTF-8 or TIS-620 (Windows-874), encoded twice, or written as `%u0E01` or `\xE0`. Fragments, `utm_*`, `fbclid` and `gclid` are dropped. An address can have 2,000 bytes once it's decoded. Up to 200,000 addresses are kept, and as many paths that were posted to in the last 7 days. A batch that needs more gets 507. With that many, the proposals take a few seconds and under 1 GB, or some 20 seconds and 5 GB if every address and form is near the longest.
 
 ## What the rules leave alone
 

@@ -50,9 +50,6 @@ pub fn find(website: Site) -> List<Candidate> {
 }
 
 fn suggest(website: Site, max_bytes: Int) -> Suggestions {
-  var capturing = Set<Pattern>()
-  for path in website.in_use { capturing.extend(patterns_of(path)) }
-
   index = Lookalikes.new(website.live)
   var suggestions = Suggestions(), bytes = 0
   for dead in website.dead.sorted_by(dead => -dead.visits) {
@@ -63,13 +60,17 @@ fn suggest(website: Site, max_bytes: Int) -> Suggestions {
       is_clear = scores.count(score => score >= scores[at]) == 1
       for rule in rules_between(dead.address.path, path) {
         bytes += bytes_per_suggestion + dead.address.path.size + path.size
-        if capturing.has(rule.from) { continue }
         edit support =
           suggestions.get_or_insert(rule.from, Map()).get_or_insert(rule.to, Support {})
         support.visits += dead.visits
         if is_clear { support.is_clear = true }
       }
     }
+  }
+
+  // A set of all the patterns that would capture something could take gigabytes.
+  for path in website.in_use {
+    for pattern in patterns_of(path) { _ = suggestions.swap_remove(pattern) }
   }
 
   suggestions

@@ -119,6 +119,13 @@ try:
     assert call("GET", "/proposals")["rescued_visits"] == 2_000
     call("DELETE", "/requests", status=204)
 
+    # The longest forms, each in a dozen folders of its own.
+    folders = f"/{'a' * 160}" * 12
+    post([posted(f"/{n}{folders}.php") for n in range(200_000)])
+    post([missing(f"{deep}/0.asp", 0)])
+    assert call("GET", "/proposals")["rescued_visits"] == 1
+    call("DELETE", "/requests", status=204)
+
     # Each address has 16 lookalikes, and hundreds of rules that lead to them.
     call("PUT", "/pages", {"pages": [f"/s{n}/a/b/c/d/e/{n // 16}/index.php" for n in range(100_000)]})
     post([missing(f"/o{n}/a/b/c/d/e/{n % 6_250}/index.asp", n) for n in range(200_000)])
