@@ -13,6 +13,14 @@ pub data Site {
   redirects: Redirects,
 }
 
+pub spec fn is_live(listed: Set<Address>, reported: Traffic, page: Address) -> Bool {
+  listed.has(page) and reported.redirect_of(page) is none and not reported.is_missed(page)
+}
+
+pub spec fn is_dead(listed: Set<Address>, reported: Traffic, page: Address) -> Bool {
+  not listed.has(page) and reported.is_missed(page)
+}
+
 pub fn survey(listed: Set<Address>, reported: Traffic, now: Moment) -> Site {
   claim every page in listed { result.in_use.has(page.path) }
   claim every page in result.live { listed.has(page) }
@@ -27,19 +35,35 @@ pub fn survey(listed: Set<Address>, reported: Traffic, now: Moment) -> Site {
     }
   }
 
+  // Every listed page is live, unless it redirects or is failing.
+  claim every page: Address { result.live.has(page) == is_live(listed, reported, page) }
+  claim every page: Address {
+    result.failing.has(page) == (listed.has(page) and reported.is_missed(page))
+  }
+
+  // The redirects are just those that were reported.
+  claim every page: Address { result.redirects.get(page) == reported.redirect_of(page) }
+
+  // Each address that's missed and isn't listed is dead once, with the visits on its record.
+  claim every page: Address {
+    result.dead.count(dead => dead.address == page) == Int(is_dead(listed, reported, page))
+  }
+
+  claim every dead in result.dead { dead.visits == reported.visits_to(dead.address) }
+
   var in_use = reported.paths_in_use(now)
   for page in listed { in_use.add(page.path) }
 
   var dead = List<DeadAddress>(), failing = Set<Address>(), redirects = Redirects()
   for row in reported.records.all() {
-    invariant every seen in listed {
-      if reported.records.row(seen) is some(known) and not _rest.rows_left().has(seen) {
-        known.failed_visits == 0
-          or known.answer is :served
-          or redirects.has(seen)
-          or failing.has(seen)
-      }
+    invariant every page: Address {
+      is_done = not _rest.rows_left().has(page)
+      redirects.get(page) == (if is_done { reported.redirect_of(page) } else { none })
+        and failing.has(page) == (is_done and listed.has(page) and reported.is_missed(page))
+        and dead.count(it => it.address == page) == Int(is_done and is_dead(listed, reported, page))
     }
+
+    invariant every it in dead { it.visits == reported.visits_to(it.address) }
 
     (page, record) = (row.key(), row.value())
     match record.answer {

@@ -3,6 +3,7 @@ import json { Json }
 import server/store
 import ./address { Address }
 import ./hit { Answer, Hit }
+import ./links { Link }
 import ./tallies { Tallies }
 
 pub const max_addresses = 200_000
@@ -86,6 +87,20 @@ pub spec fn Traffic.was_used_since(self, path: Text, since: Moment) -> Bool {
   (@forms.row(path) is some(posted_at) and posted_at >= since) or any page: Address {
     page.path == path and @records.row(page)?.served_at is some(time) and time >= since
   }
+}
+
+pub spec fn Traffic.visits_to(self, page: Address) -> Int {
+  @records.row(page)?.failed_visits else 0
+}
+
+// People's visits have failed there, and the latest response shows it missing still.
+pub spec fn Traffic.is_missed(self, page: Address) -> Bool {
+  @visits_to(page) > 0 and @records.row(page)?.answer is some(:missing)
+}
+
+// Where the latest response sent a visitor, if it was a redirect.
+pub spec fn Traffic.redirect_of(self, page: Address) -> Link? {
+  if @records.row(page)?.answer is some(:moved(target)) { target } else { none }
 }
 
 pub fn Traffic.add(edit self, request: Hit, now: Moment) {
