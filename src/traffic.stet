@@ -181,8 +181,36 @@ pub fn Traffic.paths_in_use(self, now: Moment) -> Set<Text> {
 
 // Makes room, by dropping up to `limit` records and as many forms that no longer say anything.
 pub fn Traffic.drop_expired(edit self, now: Moment, limit: Int) {
-  _ = @records.remove_range_by(it => it.only_served_at, :before(now - use_lasts), limit)
-  _ = @forms.remove_range_by(it => it.posted_at, :before(now - use_lasts), limit)
+  // A path that's in use stays in use, for as long as it would have.
+  claim every path: Text {
+    every since: Moment {
+      if since >= now - 168h and (old self).was_used_since(path, since) {
+        @was_used_since(path, since)
+      }
+    }
+  }
+
+  // No failed visit and no redirect is forgotten.
+  claim every page: Address {
+    @visits_to(page) == (old self).visits_to(page)
+      and @is_missed(page) == (old self).is_missed(page)
+      and @redirect_of(page) == (old self).redirect_of(page)
+  }
+
+  claim @totals == old @totals
+
+  // A proof can't tell which rows `remove_range_by` takes.
+  cutoff = now - use_lasts
+  expired = @records.all_by(it => it.only_served_at).before(cutoff).limit(limit).to_list()
+  for (page, record) in expired {
+    // The index goes by the latest answer, but it's `served_at` that protects a path.
+    if record.served_at is some(time) and time >= cutoff { continue }
+    @records.remove(page)
+  }
+
+  for path in @forms.all_by(it => it.posted_at).before(cutoff).limit(limit).keys() {
+    @forms.remove(path)
+  }
 }
 
 // Forgets addresses until about `rows` rows are gone. Returns true once nothing is left.

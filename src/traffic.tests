@@ -105,3 +105,14 @@ test "the traffic isn't forgotten until its last form is" {
   expect not traffic.forget_some(2)
   expect traffic.forget_some(2) and traffic.forms.size() == 0
 }
+
+test "only so many expired rows are dropped at a time, and the oldest go first" {
+  var traffic = Traffic {}
+  for hours, path in ["/c", "/b", "/a"] {
+    traffic.add(Hit { ..visit(:served), address: Address { path } }, start + hours * 1h)
+    traffic.add(form(path), start + hours * 1h)
+  }
+
+  traffic.drop_expired(start + 200h, 2)
+  expect traffic.records.all().keys() == [page] and traffic.forms.all().keys() == ["/a"]
+}
