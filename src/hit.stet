@@ -34,6 +34,23 @@ pub fn Hit.is_failed_visit(self) -> Bool { @answer is some(:missing) and not @is
 
 // Returns none if the line isn't about this site, or is a redirect that doesn't say where to.
 pub fn read(hosts: Hosts, line: Line) -> Hit? {
+  claim if result is some(hit) {
+    is_fetch = line.method == "GET" or line.method == "HEAD"
+    succeeded = 200 <= line.status < 300
+    hosts.address(line.url) == hit.address
+      and hit.time == line.time
+      and (hit.answer is some(:served)) == (is_fetch and (succeeded or line.status == 304))
+      and (hit.answer is some(:missing))
+        == (is_fetch and (line.status == 404 or line.status == 410))
+      and hit.is_accepted_post
+        == (line.method == "POST" and (succeeded or line.status == 302 or line.status == 303))
+  }
+
+  // Only a link's redirect needs more than its own address, so nothing in use is passed over.
+  claim if hosts.address(line.url) is not none and result is none {
+    line.method != "POST" and 300 < line.status < 400 and line.status != 304
+  }
+
   page = try hosts.address(line.url)
 
   // A form's response says nothing about where a link to the same address leads.

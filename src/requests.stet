@@ -29,18 +29,13 @@ data Receipt is Json { accepted: Int, unreadable: List<Int> }
 fn add_batch(caller: SignedIn<Text>, request: Request, batch: Batch) -> Response {
   hosts = settings.Given<Hosts>.get()
   hits = request.compute(() => batch.requests.map(line => hit.read(hosts, line)))
-  database.write(request, caller, (state, tx) => {
-    state.traffic.drop_expired(tx.now, max_batch)
-    var unreadable = List<Int>()
-    for index, line in hits {
-      if line is some(found) {
-        state.traffic.add(found, tx.now)
-      } else {
-        state.traffic.add_unreadable()
-        unreadable.push(index)
-      }
-    }
+  var unreadable = List<Int>()
+  for index, line in hits {
+    if line is none { unreadable.push(index) }
+  }
 
+  database.write(request, caller, (state, tx) => {
+    state.traffic.add_batch(hits, tx.now, max_batch)
     http.json_of(200, Receipt { accepted: hits.size - unreadable.size, unreadable })
   })
 }

@@ -77,7 +77,7 @@ pub fn Traffic.new() -> Traffic { Traffic {} }
 // No real query has a #. A search page is served with endless queries, and they share one record.
 const any_query = "#"
 
-pub fn Traffic.add_unreadable(edit self) {
+fn Traffic.add_unreadable(edit self) {
   @totals.requests += 1
   @totals.unreadable += 1
 }
@@ -103,6 +103,55 @@ pub spec fn Traffic.redirect_of(self, page: Address) -> Link? {
   if @records.row(page)?.answer is some(:moved(target)) { target } else { none }
 }
 
+// The path is still known to have been used whenever it was before, from `earliest` on.
+spec fn Traffic.keeps_uses(self, before: Traffic, earliest: Moment) -> Bool {
+  every path: Text {
+    every since: Moment {
+      if since >= earliest and before.was_used_since(path, since) { @was_used_since(path, since) }
+    }
+  }
+}
+
+spec fn is_visit_to(request: Hit, page: Address) -> Bool {
+  request.address == page and request.answer is some(:missing) and not request.is_robot
+}
+
+// Counts a web server's batch, in which a line that couldn't be read is none. It first makes room
+// for up to `room` new addresses.
+pub fn Traffic.add_batch(edit self, lines: [Hit?], now: Moment, room: Int) {
+  claim @keeps_uses(old self, now - 168h)
+  claim every line in lines {
+    if line is some(request) and (request.answer is some(:served) or request.is_accepted_post) {
+      @was_used_since(request.address.path, min(request.time else now, now))
+    }
+  }
+
+  claim every page: Address {
+    @visits_to(page)
+      == (old self).visits_to(page)
+        + lines.count(line => line is some(it) and is_visit_to(it, page))
+  }
+
+  @drop_expired(now, room)
+  for done, line in lines {
+    invariant @keeps_uses(old self, now - 168h)
+    invariant every earlier in lines[..done] {
+      if earlier is some(request)
+          and (request.answer is some(:served) or request.is_accepted_post) {
+        @was_used_since(request.address.path, min(request.time else now, now))
+      }
+    }
+
+    invariant every page: Address {
+      @visits_to(page)
+        == (old self).visits_to(page)
+          + lines[..done].count(line => line is some(it) and is_visit_to(it, page))
+    }
+
+    if line is some(request) { @add(request, now) } else { @add_unreadable() }
+  }
+}
+
 pub fn Traffic.add(edit self, request: Hit, now: Moment) {
   claim if request.answer is some(:served) or request.is_accepted_post {
     @was_used_since(request.address.path, min(request.time else now, now))
@@ -112,6 +161,35 @@ pub fn Traffic.add(edit self, request: Hit, now: Moment) {
   claim every path: Text {
     every since: Moment {
       if (old self).was_used_since(path, since) { @was_used_since(path, since) }
+    }
+  }
+
+  // A person's failed visit is counted once, at its address, and a robot's is never counted.
+  claim every page: Address {
+    @visits_to(page) == (old self).visits_to(page) + Int(is_visit_to(request, page))
+  }
+
+  // An address gets its first record from its own redirect or failed visit, or by being served.
+  claim every page: Address {
+    if (old @records).row(page) is none {
+      is_moved = page == request.address and request.answer is some(:moved(_))
+      answer = @records.row(page)?.answer
+      if is_moved or is_visit_to(request, page) {
+        answer == request.answer
+      } else {
+        answer is none | some(:served)
+      }
+    }
+  }
+
+  // Its answer then stays until another for that address, which is no earlier, replaces it.
+  claim every page: Address {
+    if (old @records).row(page) is some(record) and page.query != any_query {
+      is_replaced = page == request.address
+        and request.answer is not none
+        and min(request.time else now, now) >= record.answered_at
+
+      @records.row(page)?.answer == if is_replaced { request.answer } else { some(record.answer) }
     }
   }
 
@@ -182,13 +260,7 @@ pub fn Traffic.paths_in_use(self, now: Moment) -> Set<Text> {
 // Makes room, by dropping up to `limit` records and as many forms that no longer say anything.
 pub fn Traffic.drop_expired(edit self, now: Moment, limit: Int) {
   // A path that's in use stays in use, for as long as it would have.
-  claim every path: Text {
-    every since: Moment {
-      if since >= now - 168h and (old self).was_used_since(path, since) {
-        @was_used_since(path, since)
-      }
-    }
-  }
+  claim @keeps_uses(old self, now - 168h)
 
   // No failed visit and no redirect is forgotten.
   claim every page: Address {
@@ -203,12 +275,22 @@ pub fn Traffic.drop_expired(edit self, now: Moment, limit: Int) {
   cutoff = now - use_lasts
   expired = @records.all_by(it => it.only_served_at).before(cutoff).limit(limit).to_list()
   for (page, record) in expired {
+    invariant every kept: Address {
+      if (old @records).row(kept)?.served_at is some(time) and time >= cutoff {
+        identical(@records.row(kept), (old @records).row(kept))
+      }
+    }
+
     // The index goes by the latest answer, but it's `served_at` that protects a path.
     if record.served_at is some(time) and time >= cutoff { continue }
     @records.remove(page)
   }
 
   for path in @forms.all_by(it => it.posted_at).before(cutoff).limit(limit).keys() {
+    invariant every kept: Text {
+      if (old @forms).row(kept) is some(time) and time >= cutoff { @forms.row(kept) == time }
+    }
+
     @forms.remove(path)
   }
 }
