@@ -14,11 +14,16 @@ pub State is store.Tables
 
 pub State is saved_state.Stored {
   fn rules(before: State, after: State, edit tx: saved_state.Tx) {
-    by_address = after.traffic.records.total_change(before.traffic.records, it => it.failed_visits)
+    by_address = after.traffic.records.total_change(before.traffic.records, traffic.visits_of)
     in_total = after.traffic.totals.failed_visits - before.traffic.totals.failed_visits
     tx.guard_rule("each failed visit is counted at exactly one address", by_address == in_total)
+    if not tx.skips_proof {
+      proved require if before.traffic.adds_up() { after.traffic.adds_up() }
+    }
   }
 }
+
+pub proof fn new_state_adds_up() { claim State {}.traffic.adds_up() }
 
 pub const database = saved_state.Database<State>.new()
 

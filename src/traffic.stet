@@ -93,6 +93,11 @@ pub spec fn Traffic.visits_to(self, page: Address) -> Int {
   @records.row(page)?.failed_visits else 0
 }
 
+pub fn visits_of(record: Record) -> Int { record.failed_visits }
+
+// The total of failed visits is the sum of those at the addresses.
+pub spec fn Traffic.adds_up(self) -> Bool { @totals.failed_visits == @records.sum(visits_of) }
+
 // People's visits have failed there, and the latest response shows it missing still.
 pub spec fn Traffic.is_missed(self, page: Address) -> Bool {
   @visits_to(page) > 0 and @records.row(page)?.answer is some(:missing)
@@ -119,6 +124,7 @@ spec fn is_visit_to(request: Hit, page: Address) -> Bool {
 // Counts a web server's batch, in which a line that couldn't be read is none. It first makes room
 // for up to `room` new addresses.
 pub fn Traffic.add_batch(edit self, lines: [Hit?], now: Moment, room: Int) {
+  claim if (old self).adds_up() { @adds_up() }
   claim @keeps_uses(old self, now - 168h)
   claim every line in lines {
     if line is some(request) and (request.answer is some(:served) or request.is_accepted_post) {
@@ -134,6 +140,7 @@ pub fn Traffic.add_batch(edit self, lines: [Hit?], now: Moment, room: Int) {
 
   @drop_expired(now, room)
   for done, line in lines {
+    invariant if (old self).adds_up() { @adds_up() }
     invariant @keeps_uses(old self, now - 168h)
     invariant every earlier in lines[..done] {
       if earlier is some(request)
@@ -153,6 +160,7 @@ pub fn Traffic.add_batch(edit self, lines: [Hit?], now: Moment, room: Int) {
 }
 
 pub fn Traffic.add(edit self, request: Hit, now: Moment) {
+  claim if (old self).adds_up() { @adds_up() }
   claim if request.answer is some(:served) or request.is_accepted_post {
     @was_used_since(request.address.path, min(request.time else now, now))
   }
@@ -270,6 +278,7 @@ pub fn Traffic.drop_expired(edit self, now: Moment, limit: Int) {
   }
 
   claim @totals == old @totals
+  claim if (old self).adds_up() { @adds_up() }
 
   // A proof can't tell which rows `remove_range_by` takes.
   cutoff = now - use_lasts
