@@ -32,17 +32,53 @@ data PageChunk { pages: List<Address> }
 // Even with the longest addresses, this keeps a row under the megabyte that the store asks for.
 const pages_per_chunk = 400
 
+pub spec fn State.lists(self, page: Address) -> Bool {
+  any key: Int {
+    @page_chunks.row(key) is some(chunk) and chunk.pages.has(page)
+  }
+}
+
 // Returns the pages that the webmaster says are live.
 pub fn State.live_pages(self) -> Set<Address> {
+  claim every page: Address { result.has(page) == @lists(page) }
+
   var pages = Set<Address>()
-  for row in @page_chunks.all() { pages.extend(row.value().pages) }
+  for row in @page_chunks.all() {
+    invariant every page in pages { @lists(page) }
+    invariant every key: Int {
+      if @page_chunks.row(key) is some(chunk) and not _rest.rows_left().has(key) {
+        every page in chunk.pages { pages.has(page) }
+      }
+    }
+
+    pages.extend(row.value().pages)
+  }
 
   pages
 }
 
 pub fn State.set_live_pages(edit self, pages: Set<Address>) {
+  claim every page: Address { @lists(page) == pages.has(page) }
+
   @page_chunks.clear()
-  for chunk in pages.keys().chunks(pages_per_chunk) {
-    @page_chunks.insert(@page_chunks.size(), PageChunk { pages: chunk })
+  all = pages.keys()
+  var at = 0
+  while at < all.size {
+    invariant 0 <= at
+    invariant every key: Int {
+      if @page_chunks.row(key) is some(chunk) {
+        key < at and every page in chunk.pages { pages.has(page) }
+      }
+    }
+
+    invariant every i in 0..min(at, all.size) { @lists(all[i]) }
+
+    chunk = all[at..].first_items(pages_per_chunk)
+    @page_chunks.put(at, PageChunk { pages: chunk })
+    prove @page_chunks.row(at) is some(saved) and every i in at..at + chunk.size {
+      saved.pages[i - at] == all[i] and saved.pages.has(all[i])
+    }
+
+    at += chunk.size
   }
 }
