@@ -129,3 +129,90 @@ proof fn near_the_end(rules: [Rule], redirects: Redirects, journey: [Address], h
 
   if journey.size >= 2 { near_the_end(rules, redirects, journey[1..], hops - 1) }
 }
+
+// The check doesn't just refuse. It passes any rules whose results no rule could match, going by
+// their folders or their endings, if none matches where one of the site's own redirects ends.
+pub proof fn unrelated_rules_are_safe(rules: [Rule], redirects: Redirects) {
+  require every first in rules {
+    every second in rules { are_apart(first.to, second.from) }
+  }
+
+  require every _, link in redirects {
+    if link is :here(page) and not redirects.has(page) {
+      every rule in rules { not rule.from.fits(page.path) }
+    }
+  }
+
+  claim is_safe(rules, redirects)
+}
+
+spec fn are_apart(a: Pattern, b: Pattern) -> Bool {
+  not (a.folder.starts_with(b.folder) or b.folder.starts_with(a.folder))
+    or not (a.ending.ends_with(b.ending) or b.ending.ends_with(a.ending))
+}
+
+// Rules that pass the check still do in any order, and with any of them left out.
+pub proof fn fewer_rules_are_safe(some_rules: [Rule], rules: [Rule], redirects: Redirects) {
+  require every rule in some_rules { rules.has(rule) }
+
+  claim if is_safe(rules, redirects) { is_safe(some_rules, redirects) }
+
+  fewer_rules_settle(some_rules, rules, none, 0, max_rewrites)
+  prove every page: Address {
+    if must_end(rules, redirects, page, max_hops) {
+      must_end(some_rules, redirects, page, max_hops)
+    }
+  } by {
+    fewer_rules_end(some_rules, rules, redirects, page, max_hops)
+  }
+}
+
+proof fn fewer_rules_settle(
+  some_rules: [Rule],
+  rules: [Rule],
+  known: Pattern?,
+  growth: Int,
+  steps: Int,
+) {
+  require every rule in some_rules { rules.has(rule) }
+
+  claim if must_settle(rules, known, growth, steps) {
+    must_settle(some_rules, known, growth, steps)
+  }
+
+  if steps <= 0 { return }
+  prove every rule in some_rules {
+    if must_settle(rules, known_after(known, rule), growth + growth_of(rule), steps - 1) {
+      must_settle(some_rules, known_after(known, rule), growth + growth_of(rule), steps - 1)
+    }
+  } by {
+    fewer_rules_settle(
+      some_rules,
+      rules,
+      known_after(known, rule),
+      growth + growth_of(rule),
+      steps - 1,
+    )
+  }
+}
+
+proof fn fewer_rules_end(
+  some_rules: [Rule],
+  rules: [Rule],
+  redirects: Redirects,
+  page: Address,
+  hops: Int,
+) {
+  require every rule in some_rules { rules.has(rule) }
+
+  claim if must_end(rules, redirects, page, hops) { must_end(some_rules, redirects, page, hops) }
+
+  if hops <= 0 { return }
+  prove every next: Address {
+    if must_end(rules, redirects, next, hops - 1) {
+      must_end(some_rules, redirects, next, hops - 1)
+    }
+  } by {
+    fewer_rules_end(some_rules, rules, redirects, next, hops - 1)
+  }
+}

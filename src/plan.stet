@@ -17,19 +17,36 @@ pub type Plan { pub readonly site: Site, pub readonly rules: List<Rule> }
   // The rules can't loop: see `loop_check.rules_never_loop`.
   claim loop_check.is_safe(@rules, @site.redirects)
 
+  // A narrower rule comes before a wider one, which would otherwise take all its addresses.
+  claim every later in 0..@rules.size {
+    every earlier in 0..later {
+      not @rules[later].from.is_narrower_than(@rules[earlier].from)
+    }
+  }
+
 pub fn Plan.new(take website: Site) -> Plan { Plan { site: website, rules: [] } }
 
 // Adds the rule and returns true, unless it would capture a page or might cause a loop.
 pub fn Plan.try_add(edit self, rule: Rule) -> Bool {
-  claim if result { @rules.has(rule) } else { @rules == old @rules }
+  claim result
+    == ((every path in @site.in_use { not rule.from.fits(path) })
+      and loop_check.is_safe(old @rules + [rule], @site.redirects))
+
+  claim if result {
+    any at in 0..@rules.size { @rules[at] == rule and @rules.without(at) == old @rules }
+  } else {
+    @rules == old @rules
+  }
+
   claim identical(@site, old @site)
 
   if @site.in_use.any(path => rule.from.matches(path)) { return false }
+  at = @rules.find_where(other => rule.from.is_narrower_than(other.from)) else @rules.size
   var rules = @rules
-  rules.insert(
-    rules.find_where(other => rule.from.is_narrower_than(other.from)) else rules.size,
-    rule,
-  )
+  rules.insert(at, rule)
+  prove rules[at] == rule and rules.without(at) == @rules
+  proof loop_check.fewer_rules_are_safe(rules, @rules + [rule], @site.redirects)
+  proof loop_check.fewer_rules_are_safe(@rules + [rule], rules, @site.redirects)
   if not loop_check.is_loop_free(rules, @site.redirects) { return false }
   @rules = rules
   true
