@@ -3,6 +3,7 @@ import json
 import tasks
 import server/scenarios { Reply, TestClient, anonymous, as_user, kill, start, wait }
 import ./hit { Line, Status }
+import ./model { Event, Outcome, Shown, Website }
 
 with scenarios
 
@@ -413,4 +414,175 @@ test "a listed page counts as live unless /failures shows it failing" (log: Shor
         == if thai_works { "live" } else { "dead" }
     }
   })
+}
+
+// What follows draws a site's whole history, posts it as log lines in any spelling, and installs
+// the rules that come back in a model of a web server.
+
+table Folder | path: Str {
+  root       | "/"
+  a          | "/a/"
+  b          | "/b/"
+  news       | "/ข่าว/"
+  a_news     | "/a/ข่าว/"
+  news_a     | "/ข่าว/a/"
+}
+
+table Name | text: Str {
+  x        | "x"
+  thai     | "ประกาศ"
+  nested   | "a/y"
+  star     | "%2A"
+  index    | "index"
+  blank    | ""
+}
+
+table Ending | text: Str {
+  htm        | ".htm"
+  html       | ".html"
+  pdf        | ".pdf"
+  slash      | "/"
+  bare       | ""
+}
+
+table Query | text: Str {
+  absent    | ""
+  number    | "?id=1"
+  thai      | "?q=ข่าว"
+}
+
+data Layout { folder: Folder, ending: Ending }
+data Page { name: Name, query: Query }
+data Place { layout: Layout, page: Page }
+
+fn Layout.address(self, page: Page) -> Text {
+  model.tidied("{@folder.path}{page.name.text}{@ending.text}{page.query.text}")
+}
+
+type Spelling = plain | utf8 | tis620 | twice | javascript | whole_url | shared_link
+
+fn Spelling.of_char(self, character: Char) -> Text {
+  if Int(character) < 0x80 { return "{character}" }
+  utf8 = "{character}".bytes.percent_encode(ascii_set(""))
+  match self {
+    :plain | :shared_link => "{character}"
+    :utf8 | :whole_url => utf8
+    :tis620 => "%{(Int(character) - 0x0E00 + 0xA0).hex(2)}"
+    :twice => utf8.replace("%", "%25")
+    :javascript => "%u{Int(character).hex(4)}"
+  }
+}
+
+fn Spelling.write(self, address: Str) -> Text {
+  written = address.char_list().map(character => @of_char(character)).join("")
+  match self {
+    :whole_url => "https://www.moc.go.th{written}"
+    :shared_link => written + if address.has('?') { "&fbclid=1" } else { "?fbclid=1" }
+    else => written
+  }
+}
+
+// `which` picks among the addresses that have come up, so that the steps bear on each other.
+type Where = known(which: u8) | new(Place)
+type Response = served | missing | moved(Where) | broken | form_accepted | form_missing
+type FewPages = List<(Page, Spelling)> where 1 <= it.size <= 4
+
+// In a redesign, the pages are listed in the new layout, and people ask for them in the old.
+data Redesign { from: Layout, to: Layout, pages: FewPages }
+
+type Step =
+  | redesign(Redesign)
+  | request(Where, Spelling, Response, is_robot: Bool)
+  | list(Where)
+  | unlist(Where)
+  | four_days_pass
+
+type Steps = List<Step> where it.size <= 24
+
+// What has happened to the site, and the lines about it that haven't been posted yet.
+data History { website: Website = Website {}, unposted: List<Line> = [] }
+
+fn History.find(self, where_to: Where) -> Text {
+  known = @website.listed.keys() + @website.events.map(it => it.address)
+  match where_to {
+    :known(which) => if known.is_empty() { "/" } else { known[which % known.size] }
+    :new(place) => place.layout.address(place.page)
+  }
+}
+
+fn History.request(edit self, address: Str, spelling: Spelling, outcome: Outcome, is_robot: Bool) {
+  url = spelling.write(address)
+  line = match outcome {
+    :served => Line { url, status: 200 }
+    :missing => missing(url)
+    :moved(target) => moved(url, spelling.write(target))
+    :broken => Line { url, status: 500 }
+    :form_accepted => posted(url, 303)
+    :form_missing => posted(url, 404)
+  }
+
+  user_agent = if is_robot { "Googlebot/2.1" } else { "Mozilla/5.0" }
+  @unposted.push(Line { ..line, user_agent })
+  @website.events.push(Event { address, outcome, is_robot, time: Clock.now() })
+}
+
+fn History.take_step(edit self, step: Step) {
+  match step {
+    :redesign(change) => for (page, spelling) in change.pages {
+      @website.listed.add(change.to.address(page))
+      @request(change.from.address(page), spelling, :missing, false)
+    }
+    :request(where_to, spelling, response, is_robot) => {
+      outcome: Outcome = match response {
+        :served => :served
+        :missing => :missing
+        :moved(target) => :moved(@find(target))
+        :broken => :broken
+        :form_accepted => :form_accepted
+        :form_missing => :form_missing
+      }
+
+      @request(@find(where_to), spelling, outcome, is_robot)
+    }
+    :list(where_to) => @website.listed.add(@find(where_to))
+    :unlist(where_to) => _ = @website.listed.swap_remove(@find(where_to))
+    :four_days_pass => {
+      @check()
+      wait(96h)
+    }
+  }
+}
+
+// Posts what's new, and compares the reports with the model.
+fn History.check(edit self) {
+  expect put_pages(@website.listed.map(address => Spelling.utf8.write(address))).status() == 200
+  expect post(replace(edit @unposted, [])).json_at("unreadable") == "[]"
+
+  reply = webmaster().get("/failures?limit=1000")
+  failures = List.filled_by(reply.int_at("total"), i => {
+    (reply.text_at("failures.{i}.address"), reply.int_at("failures.{i}.visits"))
+  })
+
+  expect failures.sorted() == @website.failures().map((address, n) => (copy address, n)).sorted()
+
+  shown = json.decode<Shown>(webmaster().get("/proposals?limit=50&examples=1000").body)
+  unseen = Folder.all.flat_map(folder => Ending.all.map(ending => "{folder.path}z{ending.text}"))
+  @website.expect_promises_kept(shown, Clock.now(), unseen)
+}
+
+fn expect_promises_kept(steps: [Step]) {
+  with_server(() => {
+    var history = History {}
+    for step in steps { history.take_step(step) }
+
+    history.check()
+  })
+}
+
+test "after any history, the installed rules do just what the reply promised" (
+  first: Redesign,
+  second: Redesign,
+  steps: Steps,
+) {
+  expect_promises_kept([Step.redesign(first), :redesign(second)] + steps)
 }

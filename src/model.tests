@@ -1,0 +1,122 @@
+// A plain model of a website, its log, and a web server that has the proposed rules installed.
+// It's written from the specification, and calls none of the service's code. Addresses are text.
+import json { Json }
+
+// The reply of GET /proposals, as the webmaster reads it.
+pub data Example { from: Text, to: Text, visits: Int }
+
+pub data ShownRule {
+  from: Text,
+  to: Text,
+  order: Int,
+  visits: Int,
+  addresses: Int,
+  examples: List<Example>,
+}
+
+pub data Shown is Json { dead_visits: Int, rescued_visits: Int, rules: List<ShownRule> }
+
+pub type Outcome = served | missing | moved(Text) | broken | form_accepted | form_missing
+pub data Event { address: Text, outcome: Outcome, is_robot: Bool, time: Moment }
+
+// The events are in order of time.
+pub data Website { listed: Set<Text> = Set(), events: List<Event> = [] }
+
+fn path_of(address: Str) -> Str { address.cut('?').0 }
+
+fn Website.latest(self, address: Str) -> Outcome? {
+  @events.last_where(it => {
+    it.address == address and it.outcome is :served | :missing | :moved(_)
+  })?.outcome
+}
+
+// Returns each address's failed visits.
+pub fn Website.failures(self) -> Map<Text, Int> {
+  var visits = Map<Text, Int>()
+  for event in @events {
+    if event.outcome is :missing and not event.is_robot { visits.increment(event.address) }
+  }
+
+  visits
+}
+
+fn Website.dead(self) -> Map<Text, Int> {
+  @failures().filter((address, _) => {
+    not @listed.has(address) and @latest(address) is some(:missing)
+  })
+}
+
+fn Website.is_live(self, address: Str) -> Bool {
+  @listed.has(address) and match @latest(address) {
+    none | some(:served) => true
+    some(:missing) => not @failures().has(address)
+    else => false
+  }
+}
+
+fn Website.in_use(self, now: Moment) -> List<Text> {
+  @listed.keys()
+    + @events
+      .filter(it => it.outcome is :served | :form_accepted and now - it.time <= 168h)
+      .map(it => it.address)
+}
+
+// A web server reads doubled slashes as one.
+pub fn tidied(address: Str) -> Text { address.replace("//", "/") }
+
+// Returns the order of the first rule that matches, and where it sends the address.
+fn rewrite(installed: [ShownRule], address: Str) -> (Int, Text)? {
+  path = path_of(address)
+  for rule in installed {
+    [before, after] = rule.from.split('*').list() else panic("a pattern has one star")
+    middle = (path.strip_prefix(before) else continue).strip_suffix(after) else continue
+    return (rule.order, rule.to.replace("*", middle) + address[path.size..])
+  }
+
+  none
+}
+
+fn Website.meets_a_rule_for_ever(self, installed: [ShownRule], start: Str) -> Bool {
+  var address: Text = start, last_rule = 0
+  for hop in 0..60 {
+    if @latest(address) is some(:moved(next)) {
+      address = next
+    } else {
+      address = tidied((rewrite(installed, address) else return false).1)
+      last_rule = hop
+    }
+  }
+
+  last_rule > 30
+}
+
+// Installs the rules, which have to come with all their examples, and tries every promise on them.
+// `visited` has more addresses to look for a loop from.
+pub fn Website.expect_promises_kept(self, shown: Shown, now: Moment, visited: [Text]) {
+  installed = shown.rules.sorted_by(rule => rule.order)
+  expect installed.map(rule => rule.order) == List.filled_by(installed.size, at => at + 1)
+  expect shown.rules.map(rule => -rule.visits).is_sorted()
+  expect @in_use(now).all(address => rewrite(installed, address) is none)
+
+  // A result that only reaches a page once it's tidied isn't credited, as not every server does it.
+  dead = @dead()
+  for rule in installed {
+    var rescued = List<Example>()
+    for from, visits in dead {
+      if rewrite(installed, from) is some((order, to)) and order == rule.order and @is_live(to) {
+        rescued.push(Example { from, to, visits })
+      }
+    }
+
+    expect rule.examples.sorted_by(it => it.from[..]) == rescued.sorted_by(it => it.from[..])
+    expect rule.examples.map(it => -it.visits).is_sorted()
+    expect rule.addresses == rescued.size and rule.visits == rescued.sum(it => it.visits)
+    expect rule.visits > 0
+  }
+
+  expect shown.dead_visits == dead.values().sum()
+  expect shown.rescued_visits == installed.sum(rule => rule.visits)
+  for start in @events.map(it => it.address) + visited {
+    expect not @meets_a_rule_for_ever(installed, start)
+  }
+}
