@@ -586,3 +586,20 @@ test "after any history, the installed rules do just what the reply promised" (
 ) {
   expect_promises_kept([Step.redesign(first), :redesign(second)] + steps)
 }
+
+test "a rule that others have taken over from leaves no trace in the reply" {
+  with_server(() => {
+    live = "/new/1 /new/x/k /b/p/2 /b/q/3 /c/p/2 /c/p/4 /d/q/3 /d/q/5".words().map(it => copy it)
+    var history = History { website: Website { listed: Set.of(live) } }
+
+    // /old/x/* to /b/* is chosen second, and takes /old/x/k from /old/* without rescuing it. Then
+    // the rules for p/ and q/ take all that it did rescue.
+    dead = [("1", 20), ("x/k", 1), ("x/p/2", 5), ("x/p/4", 1), ("x/q/3", 5), ("x/q/5", 1)]
+    for (tail, visits) in dead {
+      for _ in 0..visits { history.request("/old/{tail}", :plain, :missing, false) }
+    }
+
+    history.check()
+    expect proposed() == ["/old/* /new/* 21", "/old/x/p/* /c/p/* 6", "/old/x/q/* /d/q/* 6"]
+  })
+}

@@ -52,6 +52,52 @@ pub fn Plan.try_add(edit self, rule: Rule) -> Bool {
   true
 }
 
+// Drops the rules that rescue nobody. The webmaster isn't shown those, so they mustn't take an
+// address from a rule that's shown.
+pub fn Plan.drop_idle_rules(edit self) {
+  claim @has_no_idle_rules()
+  claim identical(@site, old @site)
+  claim every dead in @site.dead {
+    if (old self).is_rescued(dead.address) { @is_rescued(dead.address) }
+  }
+
+  var position = 0
+  while position < @rules.size {
+    invariant 0 <= position <= @rules.size and identical(@site, old @site)
+    invariant every earlier in 0..position { @is_useful(earlier) }
+    invariant every dead in @site.dead {
+      if (old self).is_rescued(dead.address) { @is_rescued(dead.address) }
+    }
+
+    if @site.dead.any(dead => @rescues(position, dead.address)) {
+      position += 1
+    } else {
+      proof loop_check.fewer_rules_are_safe(@rules.without(position), @rules, @site.redirects)
+      spec before = self
+      _ = @rules.remove(position)
+      prove every dead in @site.dead {
+        every at in 0..before.rules.size {
+          if before.lands(at, dead.address) {
+            @lands(if at < position { at } else { at - 1 }, dead.address)
+          }
+        }
+      }
+    }
+  }
+}
+
+spec fn Plan.is_useful(self, position: Int) -> Bool {
+  @site.dead.any(dead => @lands(position, dead.address))
+}
+
+spec fn Plan.is_rescued(self, page: Address) -> Bool {
+  any position in 0..@rules.size { @lands(position, page) }
+}
+
+pub spec fn Plan.has_no_idle_rules(self) -> Bool {
+  every position in 0..@rules.size { @is_useful(position) }
+}
+
 // `position` is the rule's place in the plan, and `visits` is the total of what it has `rescued`.
 pub data Proposal { rule: Rule, position: Size, visits: Int, rescued: List<DeadAddress> }
 

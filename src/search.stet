@@ -50,6 +50,7 @@ fn outbids(a: Bid, b: Bid) -> Bool { a.gain > b.gain or (a.gain == b.gain and a.
 
 pub fn best_plan(take website: Site, max_rules: Int) -> Plan {
   claim identical(result.site, old website)
+  claim result.has_no_idle_rules()
 
   var options = candidates.find(website)
   options.sort_with((a, b) => {
@@ -74,5 +75,6 @@ pub fn best_plan(take website: Site, max_rules: Int) -> Plan {
     }
   }
 
+  chosen.drop_idle_rules()
   chosen
 }
