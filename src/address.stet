@@ -51,6 +51,12 @@ fn unify_path(segments: [Str], is_legacy: Bool) -> Text {
   "/" + names.join("/")
 }
 
+// Returns whether the path has none of those, so that a web server takes it as it's written.
+pub fn is_tidy(path: Str) -> Bool {
+  not (path.contains("//") or path.contains("/./") or path.contains("/../"))
+    and not (path.ends_with("/.") or path.ends_with("/.."))
+}
+
 // A name, and then its value if it has one, as they were written.
 type Parameter = List<Text>
 

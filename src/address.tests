@@ -94,3 +94,8 @@ test "a unified address reads back as itself" (choices: List<u8>) {
   written = "/" + choices.map(choice => pieces[choice % pieces.size]).join("")
   if read(written) is some(address) { expect read(address.text()) == address }
 }
+
+test "a path is tidy just if reading it changes nothing" (choices: List<u8>) {
+  path = "/" + choices.map(choice => ["/", ".", "a"][choice % 3]).join("")
+  if unified(path) is some(text) { expect is_tidy(path) == (text == path) }
+}

@@ -40,6 +40,9 @@ fn ends_within(rules: [Rule], redirects: Redirects, page: Address, hops: Size) -
 
   for rule in rules {
     next = rule.apply(page) else continue
+
+    // A web server reads /a// as /a/, which may redirect to where this began.
+    if not address.is_tidy(next.path) { return false }
     if hops == 0 or not ends_within(rules, redirects, next, hops - 1) { return false }
   }
 

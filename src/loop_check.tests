@@ -40,3 +40,15 @@ test "a rule may not close a loop with the site's own redirects" {
 test "a loop that's already there doesn't rule out the folder that it's in" {
   expect allows(["/old/* /new/*"], [("/old/a", "/old/b"), ("/old/b", "/old/a")])
 }
+
+test "a rule may not send a redirected visitor to a path that the web server would tidy" {
+  (rule, target) = each(
+    ("/*.html /*/", "/a/.html"),
+    ("/*.html /*", "/a/..html"),
+    ("/*.html /*", "/a/b/...html"),
+    ("/*.html /*/index.php", "/a/..html"),
+    ("/*.html /*/index.php", "/a/b/...html"),
+  )
+
+  expect not allows([rule], [("/a/", target)]) and allows([rule], [("/a/", "/a/b.html")])
+}

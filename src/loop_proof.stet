@@ -34,7 +34,9 @@ pub spec fn is_safe(rules: [Rule], redirects: Redirects) -> Bool {
 spec fn must_end(rules: [Rule], redirects: Redirects, page: Address, hops: Int) -> Bool {
   every next: Address {
     if is_hop(rules, redirects, page, next) {
-      hops > 0 and must_end(rules, redirects, next, hops - 1)
+      (redirects.has(page) or address.is_tidy(next.path))
+        and hops > 0
+        and must_end(rules, redirects, next, hops - 1)
     }
   }
 }

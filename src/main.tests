@@ -603,3 +603,14 @@ test "a rule that others have taken over from leaves no trace in the reply" {
     expect proposed() == ["/old/* /new/* 21", "/old/x/p/* /c/p/* 6", "/old/x/q/* /d/q/* 6"]
   })
 }
+
+test "a rule doesn't close a loop by way of a doubled slash" {
+  with_server(() => {
+    var history = History { website: Website { listed: Set.of(["/a/"]) } }
+    history.request("/a.html", :plain, :missing, false)
+
+    // /*.html to /*/ would send this on to /b//, which a web server reads as /b/.
+    history.request("/b/", :plain, :moved("/b/.html"), false)
+    history.check()
+  })
+}
