@@ -99,3 +99,8 @@ test "a path is tidy just if reading it changes nothing" (choices: List<u8>) {
   path = "/" + choices.map(choice => ["/", ".", "a"][choice % 3]).join("")
   if unified(path) is some(text) { expect is_tidy(path) == (text == path) }
 }
+
+test "a path never keeps a star, which a rule would take for its wildcard" (name: Text) {
+  star = each("*", "%2A", "%252a", "%u002A", "ก*", "%A1*", "%FF*")
+  if read("/{star}{name}") is some(address) { expect not address.path.has('*') }
+}

@@ -144,14 +144,14 @@ pub proof fn credited_once(plan: Plan, first: Proposal, second: Proposal) {
 }
 
 // The rule at `position` is the first to match the address, and sends it to a live page.
-spec fn Plan.lands(self, position: Int, page: Address) -> Bool {
+pub spec fn Plan.lands(self, position: Int, page: Address) -> Bool {
   0 <= position < @rules.size
     and (every earlier in 0..position { not @rules[earlier].from.fits(page.path) })
     and any target in @site.live { @rules[position].sends(page, target) }
 }
 
 // A proposal claims exactly the dead addresses that its rule rescues, and exactly their visits.
-spec fn Plan.is_truthful(self, proposal: Proposal) -> Bool {
+pub spec fn Plan.is_truthful(self, proposal: Proposal) -> Bool {
   proposal.position < @rules.size
     and proposal.rule == @rules[proposal.position]
     and proposal.rescued == @site.dead.filter(dead => @lands(proposal.position, dead.address))

@@ -1,10 +1,16 @@
 // The route that proposes redirect rules.
+part proposals_proof
+
 import json { Json }
 import server/http { Request, Staff }
 import server/verbs { Verbs }
-import ./plan { Proposal }
+import ./address { Address }
+import ./installed { Example, RuleView }
+import ./loop_check
+import ./plan { Plan, Proposal }
+import ./rule { Rule }
 import ./search
-import ./site
+import ./site { Site }
 import ./state { database }
 
 pub fn add_routes(edit router: http.Router<Text>) { router.read("GET /proposals", propose) }
@@ -13,33 +19,101 @@ type RuleCount = Int where 1 <= it <= 50
 type ExampleCount = Int where 0 <= it <= 1_000
 data Wanted is http.Query { limit: RuleCount = 20, examples: ExampleCount = 5 }
 
-data Example { from: Text, to: Text, visits: Int }
-
-data RuleView {
-  from: Text,
-  to: Text,
-  order: Int,
-  visits: Int,
-  addresses: Int,
-  examples: List<Example>,
-}
-
 data Proposals is Json { dead_visits: Int, rescued_visits: Int, rules: List<RuleView> }
 
 fn propose(_: Staff<Text>, request: Request, wanted: Wanted) -> Proposals {
   now = Clock.now()
   database.read(request, state => {
-    best = search.best_plan(site.survey(state.live_pages(), state.traffic, now), wanted.limit)
-    proposals = best.proposals()
-    Proposals {
-      dead_visits: best.site.dead.sum(dead => Int(dead.visits)),
-      rescued_visits: proposals.sum(proposal => proposal.visits),
-      rules: proposals.map(proposal => view(proposal, wanted.examples)),
-    }
+    website = site.survey(state.live_pages(), state.traffic, now)
+    write_out(search.best_plan(website, wanted.limit), wanted.examples)
   })
 }
 
+fn write_out(best: Plan, example_count: ExampleCount) -> Proposals {
+  proved require best.has_no_idle_rules()
+
+  claim every rule in result.rules {
+    installed.has_one_star(rule.from) and installed.has_one_star(rule.to)
+  }
+
+  // No rule captures a path that's in use.
+  claim every rule in result.rules {
+    every path in best.site.in_use { not rule.captures(path) }
+  }
+
+  // However long a journey is, the rules take only so many turns in it, so they're in no loop.
+  claim every journey: List<Address> {
+    if journey.size > 0 and installed.is_journey(result.rules, best.site.redirects, journey) {
+      loop_check.rule_hops(best.site.redirects, journey) <= loop_check.most_rule_hops(journey[0])
+    }
+  }
+
+  // The orders count up from 1 without a gap, and no two rules have the same.
+  claim every rule in result.rules { 1 <= rule.order <= best.rules.size }
+  claim every position in 0..best.rules.size {
+    result.rules.any(rule => rule.order == position + 1)
+  }
+
+  claim every i in 0..result.rules.size {
+    every j in 0..i { result.rules[j].order != result.rules[i].order }
+  }
+
+  // A rule is credited with just the dead addresses that it rescues, and with their visits.
+  claim every rule in result.rules {
+    rescued =
+      best.site.dead.filter(dead => rule.rescues(result.rules, best.site.live, dead.address))
+    rule.addresses == rescued.size and rule.visits == rescued.sum(dead => Int(dead.visits))
+  }
+
+  claim every i in 1..result.rules.size { result.rules[i - 1].visits >= result.rules[i].visits }
+
+  // No visit is credited twice: the rules' visits add up to those that any rule rescues.
+  claim result.rescued_visits == result.rules.sum(rule => rule.visits)
+  claim result.rescued_visits == installed.visits_rescued(result.rules, result.rules, best.site)
+  claim result.dead_visits == best.site.dead.sum(dead => Int(dead.visits))
+  claim result.rescued_visits <= result.dead_visits
+
+  // Each example is a dead address that the rule rescues, with the live page that it lands on.
+  claim every rule in result.rules {
+    every example in rule.examples {
+      any dead in best.site.dead {
+        rule.rescues(result.rules, best.site.live, dead.address) and any target in best.site.live {
+          rule.sends(dead.address, target) and example.is_about(dead, target)
+        }
+      }
+    }
+  }
+
+  proposals = best.proposals()
+  rules = proposals.map(proposal => view(proposal, example_count))
+  prove every i in 0..rules.size { shows(rules[i], proposals[i]) }
+  proof all_are_shown(rules, proposals, best)
+  prove every journey: List<Address> {
+    if installed.is_journey(rules, best.site.redirects, journey) and journey.size > 0 {
+      loop_check.rule_hops(best.site.redirects, journey) <= loop_check.most_rule_hops(journey[0])
+    }
+  } by {
+    never_loops(rules, best, journey)
+  }
+
+  prove every i in 0..rules.size {
+    is_credited(rules[i], rules, best.site) and has_true_examples(rules[i], rules, best.site)
+  } by {
+    credited_as_planned(rules, best, rules[i], proposals[i])
+  }
+
+  proof visits_add_up(rules, rules.size, best.site)
+
+  Proposals {
+    dead_visits: best.site.dead.sum(dead => Int(dead.visits)),
+    rescued_visits: rules.sum(rule => rule.visits),
+    rules,
+  }
+}
+
 fn view(proposal: Proposal, example_count: ExampleCount) -> RuleView {
+  claim shows(result, proposal)
+
   most_visited = proposal.rescued.sorted_by(dead => -dead.visits)
   RuleView {
     from: proposal.rule.from.text(),

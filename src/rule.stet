@@ -1,13 +1,22 @@
 // Redirect rules, such as /old/*.asp to /new/*.php.
 import ./address { Address }
+import ./installed
 
-pub type Folder = Text where it.ends_with("/")
+// An address's own stars are escaped, so the only one in a written pattern is the wildcard.
+pub type Folder = Text where it.ends_with("/") and not it.has('*')
+pub type Ending = Text where not it.has('*')
 
 // The paths that begin with the folder and end with the ending, with anything or nothing between.
-pub data Pattern { folder: Folder, ending: Text = "" }
+pub data Pattern { folder: Folder, ending: Ending = "" }
 pub Pattern is Ordered
 
-pub fn Pattern.text(self) -> Text { "{@folder}*{@ending}" }
+pub fn Pattern.text(self) -> Text {
+  claim installed.has_one_star(result)
+  claim installed.before_star(result) == @folder.bytes
+  claim installed.after_star(result) == @ending.bytes
+
+  "{@folder}*{@ending}"
+}
 
 // The path is the folder, then `middle`, then the ending.
 pub spec fn Pattern.spells(self, middle: [u8], path: [u8]) -> Bool {

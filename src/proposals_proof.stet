@@ -1,0 +1,176 @@
+// The proof that the rules do the same once they're written out and installed as in their plan.
+part of proposals
+
+spec fn spells(shown: RuleView, rule: Rule) -> Bool {
+  installed.has_one_star(shown.from)
+    and installed.has_one_star(shown.to)
+    and installed.before_star(shown.from) == rule.from.folder.bytes
+    and installed.after_star(shown.from) == rule.from.ending.bytes
+    and installed.before_star(shown.to) == rule.to.folder.bytes
+    and installed.after_star(shown.to) == rule.to.ending.bytes
+}
+
+spec fn shows(shown: RuleView, proposal: Proposal) -> Bool {
+  spells(shown, proposal.rule)
+    and shown.order == proposal.position + 1
+    and shown.visits == proposal.visits
+    and shown.addresses == proposal.rescued.size
+    and every example in shown.examples {
+      any dead in proposal.rescued {
+        any target: Address {
+          proposal.rule.sends(dead.address, target) and example.is_about(dead, target)
+        }
+      }
+    }
+}
+
+// The rules that are shown are all those of the plan, and their orders are their places in it.
+spec fn is_plan(rules: [RuleView], best: Plan) -> Bool {
+  (every shown in rules {
+    1 <= shown.order <= best.rules.size and spells(shown, best.rules[shown.order - 1])
+  }) and every position in 0..best.rules.size { rules.any(shown => shown.order == position + 1) }
+}
+
+proof fn captures_alike(shown: RuleView, rule: Rule, path: [u8]) {
+  claim if spells(shown, rule) { shown.captures(path) == rule.from.fits(path) }
+}
+
+proof fn sends_alike(shown: RuleView, rule: Rule, page: Address, target: Address) {
+  claim if spells(shown, rule) { shown.sends(page, target) == rule.sends(page, target) }
+
+  captures_alike(shown, rule, page.path)
+}
+
+proof fn never_loops(rules: [RuleView], best: Plan, journey: [Address]) {
+  require is_plan(rules, best), journey.size > 0
+  require installed.is_journey(rules, best.site.redirects, journey)
+
+  claim loop_check.rule_hops(best.site.redirects, journey) <= loop_check.most_rule_hops(journey[0])
+
+  prove every at in 1..journey.size {
+    every shown in rules {
+      if shown.sends(journey[at - 1], journey[at]) {
+        best.rules[shown.order - 1].sends(journey[at - 1], journey[at])
+      }
+    }
+  } by {
+    sends_alike(shown, best.rules[shown.order - 1], journey[at - 1], journey[at])
+  }
+
+  loop_check.rules_never_loop(best.rules, best.site.redirects, journey)
+}
+
+proof fn rescues_as_planned(rules: [RuleView], best: Plan, shown: RuleView, page: Address) {
+  require is_plan(rules, best), rules.has(shown)
+
+  claim shown.rescues(rules, best.site.live, page) == best.lands(shown.order - 1, page)
+
+  prove every other in rules {
+    other.captures(page.path) == best.rules[other.order - 1].from.fits(page.path)
+  } by {
+    captures_alike(other, best.rules[other.order - 1], page.path)
+  }
+
+  prove every target in best.site.live {
+    shown.sends(page, target) == best.rules[shown.order - 1].sends(page, target)
+  } by {
+    sends_alike(shown, best.rules[shown.order - 1], page, target)
+  }
+}
+
+proof fn all_are_shown(rules: [RuleView], proposals: [Proposal], best: Plan) {
+  require best.has_no_idle_rules(), rules.size == proposals.size
+  require every i in 0..rules.size {
+    shows(rules[i], proposals[i]) and best.is_truthful(proposals[i])
+  }
+
+  require every position in 0..best.rules.size { proposals.any(it => it.position == position) }
+  require every position: Int { proposals.count(it => it.position == position) <= 1 }
+
+  claim is_plan(rules, best)
+  claim every i in 0..rules.size {
+    every j in 0..i { rules[j].order != rules[i].order }
+  }
+
+  prove every i in 0..proposals.size {
+    every j in 0..i { proposals[j].position != proposals[i].position }
+  } by {
+    counted_twice(proposals, j, i, proposals[i].position)
+  }
+}
+
+proof fn counted_twice(proposals: [Proposal], j: Int, i: Int, position: Int) {
+  require 0 <= j < i < proposals.size
+
+  claim if proposals[j].position == position and proposals[i].position == position {
+    proposals.count(it => it.position == position) >= 2
+  }
+
+  count_join(proposals[..i], proposals[i..], it => it.position == position)
+  count_range(proposals[..i], it => it.position == position)
+  count_range(proposals[i..], it => it.position == position)
+  prove proposals[..i][j] == proposals[j] and proposals[i..][0] == proposals[i]
+}
+
+spec fn is_credited(shown: RuleView, rules: [RuleView], website: Site) -> Bool {
+  rescued = website.dead.filter(dead => shown.rescues(rules, website.live, dead.address))
+  shown.addresses == rescued.size and shown.visits == rescued.sum(dead => Int(dead.visits))
+}
+
+spec fn has_true_examples(shown: RuleView, rules: [RuleView], website: Site) -> Bool {
+  every example in shown.examples {
+    any dead in website.dead {
+      shown.rescues(rules, website.live, dead.address) and any target in website.live {
+        shown.sends(dead.address, target) and example.is_about(dead, target)
+      }
+    }
+  }
+}
+
+proof fn credited_as_planned(rules: [RuleView], best: Plan, shown: RuleView, proposal: Proposal) {
+  require is_plan(rules, best), rules.has(shown), shows(shown, proposal), best.is_truthful(proposal)
+
+  claim is_credited(shown, rules, best.site)
+  claim has_true_examples(shown, rules, best.site)
+
+  prove every dead in best.site.dead {
+    shown.rescues(rules, best.site.live, dead.address)
+      == best.lands(proposal.position, dead.address)
+  } by {
+    rescues_as_planned(rules, best, shown, dead.address)
+  }
+
+  prove proposal.rescued
+    == best.site.dead.filter(dead => shown.rescues(rules, best.site.live, dead.address))
+  prove every dead in proposal.rescued {
+    every target: Address {
+      if proposal.rule.sends(dead.address, target) {
+        best.site.live.has(target) and shown.sends(dead.address, target)
+      }
+    }
+  } by {
+    sends_alike(shown, proposal.rule, dead.address, target)
+  }
+}
+
+// Only the first rule that matches an address can rescue it, so no two rules' visits overlap.
+proof fn visits_add_up(rules: [RuleView], count: Int, website: Site) {
+  require 0 <= count <= rules.size
+  require every shown in rules { is_credited(shown, rules, website) }
+  require every i in 0..rules.size {
+    every j in 0..i { rules[j].order != rules[i].order }
+  }
+
+  claim rules[..count].sum(rule => rule.visits)
+    == installed.visits_rescued(rules[..count], rules, website)
+
+  if count == 0 { return }
+  visits_add_up(rules, count - 1, website)
+  last = rules[count - 1]
+  prove every i in 0..count - 1 { rules[i].order != last.order }
+  prove every dead in website.dead {
+    was_rescued = rules[..count - 1].any(rule => rule.rescues(rules, website.live, dead.address))
+    is_rescued = rules[..count].any(rule => rule.rescues(rules, website.live, dead.address))
+    Int(is_rescued) == Int(was_rescued) + Int(last.rescues(rules, website.live, dead.address))
+  }
+}
