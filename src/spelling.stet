@@ -1,13 +1,21 @@
 // Reduces the many ways to write one piece of an address, such as a folder's name, to just one.
+part spelling_proof
+
 import unicode
 
 // Returns the bytes that a piece stands for. Escapes that have themselves been escaped, as in
 // %25E0, are undone too, since mail programs and link trackers often encode a link once more.
-fn unescape(written: [u8]) -> List<u8> {
+pub fn unescape(written: [u8]) -> List<u8> {
+  claim result == unescaped(written)
+
   var bytes = List<u8>()
-  for byte in written {
+  for at, byte in written {
+    invariant bytes == unescaped(written[..at])
+
     bytes.push(byte)
-    while undo_last_escape(edit bytes) {}
+    while undo_last_escape(edit bytes) {
+      invariant settled(bytes) == unescaped(written[..at + 1])
+    }
   }
 
   bytes
@@ -16,6 +24,8 @@ fn unescape(written: [u8]) -> List<u8> {
 // If the bytes end with an escape, replaces it with what it stands for and returns true. \xE0 is
 // how Apache and nginx log a raw byte, and %u0E01 comes from JavaScript's escape().
 fn undo_last_escape(edit bytes: List<u8>) -> Bool {
+  claim settled(old bytes) == if result { settled(bytes) } else { bytes }
+
   for marker in ["%", `\x`] {
     if last_escape(bytes, marker, 2) is some(value) {
       bytes.truncate(bytes.size - marker.size - 2)
@@ -32,6 +42,8 @@ fn undo_last_escape(edit bytes: List<u8>) -> Bool {
 
 // Returns the number at the end of the bytes, if they end with the marker and so many hex digits.
 fn last_escape(bytes: [u8], marker: Str, digits: Size) -> Int? {
+  claim result == number_after(bytes, marker, digits)
+
   if bytes.size < digits or not bytes[..bytes.size - digits].ends_with(marker) { return none }
   bytes[bytes.size - digits..].parse_digits(16)
 }
