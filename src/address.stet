@@ -1,4 +1,6 @@
 // Addresses within the site, each with a single spelling.
+part address_proof
+
 import ./spelling
 
 // The longest address once it's unified, in bytes. A Thai letter takes three.
@@ -22,10 +24,42 @@ const plain_in_query = visible.without(`%&=+#\"<>`)
 // doesn't begin with a slash, or is too long.
 pub fn read(written: Str) -> Address? {
   if not written.starts_with("/") { return none }
-  (path, rest) = written.cut('#').0.cut('?')
-  segments = path.split('/').list()
-  parameters = parameters_of(rest else "")
-  is_legacy = segments.any(spelling.is_legacy)
+  (path, query) = written.cut('#').0.cut('?')
+  assemble(segments_of(path), parameters_of(query else ""))
+}
+
+// A folder's or a file's name, or one side of a parameter, with its escapes undone.
+type Piece = List<u8>
+
+// A name, and then its value if it has one.
+type Parameter = List<Piece>
+
+fn segments_of(path: Str) -> List<Piece> {
+  claim result == segments_in(path)
+
+  path.split('/').list().map(segment => spelling.unescape(segment))
+}
+
+fn parameters_of(query: Str) -> List<Parameter> {
+  claim result == parameters_in(query)
+
+  query.replace("+", " ")
+    .split('&')
+    .list()
+    .filter(pair => pair != "")
+    .map(pair => parameter_of(pair))
+}
+
+fn parameter_of(pair: Str) -> Parameter {
+  claim result == sides_of(pair)
+
+  (name, rest) = pair.cut('=')
+  value = rest else return [spelling.unescape(name)]
+  [spelling.unescape(name), spelling.unescape(value)]
+}
+
+fn assemble(segments: [Piece], parameters: [Parameter]) -> Address? {
+  is_legacy = segments.any(segment => spelling.is_legacy(segment))
     or parameters.any(parameter => parameter.any(part => spelling.is_legacy(part)))
 
   address = Address {
@@ -38,7 +72,7 @@ pub fn read(written: Str) -> Address? {
 }
 
 // Doubled slashes, `.` and `..` are resolved, as a web server would.
-fn unify_path(segments: [Str], is_legacy: Bool) -> Text {
+fn unify_path(segments: [Piece], is_legacy: Bool) -> Text {
   var names = List<Text>(), is_folder = false
   for segment in segments {
     name = spelling.unify(segment, plain_in_path, is_legacy)
@@ -55,20 +89,6 @@ fn unify_path(segments: [Str], is_legacy: Bool) -> Text {
 pub fn is_tidy(path: Str) -> Bool {
   not (path.contains("//") or path.contains("/./") or path.contains("/../"))
     and not (path.ends_with("/.") or path.ends_with("/.."))
-}
-
-// A name, and then its value if it has one, as they were written.
-type Parameter = List<Text>
-
-fn parameters_of(query: Str) -> List<Parameter> {
-  var parameters = List<Parameter>()
-  for pair in query.replace("+", " ").split('&') {
-    if pair == "" { continue }
-    (name, rest) = pair.cut('=')
-    parameters.push(if rest is some(value) { [name, value] } else { [name] })
-  }
-
-  parameters
 }
 
 // These are added to a link as it's shared, and don't choose a page.

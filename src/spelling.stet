@@ -67,9 +67,8 @@ fn from_windows_874(bytes: [u8]) -> Text? {
   text
 }
 
-// Returns whether a piece can only be read as Windows-874.
-pub fn is_legacy(written: Str) -> Bool {
-  bytes = unescape(written)
+// Returns whether an unescaped piece can only be read as Windows-874.
+pub fn is_legacy(bytes: [u8]) -> Bool {
   bytes.utf8() is none and from_windows_874(bytes) is not none
 }
 
@@ -92,10 +91,9 @@ fn join_sara_am(text: Str) -> Text {
   joined
 }
 
-// Returns the one spelling of a piece, which is readable text in which only the ASCII characters
-// that aren't in `plain` are escaped. Bytes that aren't text in either code stay escaped.
-pub fn unify(written: Str, plain: AsciiSet, in_legacy_address: Bool) -> Text {
-  bytes = unescape(written)
+// Returns the one spelling of an unescaped piece, which is readable text in which only the ASCII
+// characters that aren't in `plain` are escaped. So are bytes that aren't text in either code.
+pub fn unify(bytes: [u8], plain: AsciiSet, in_legacy_address: Bool) -> Text {
   if bytes.is_ascii() { return bytes.percent_encode(plain) }
   text = decode(bytes, in_legacy_address) else return bytes.percent_encode(plain)
 
