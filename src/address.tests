@@ -86,6 +86,69 @@ test "any Thai name is one address in TIS-620 and in plain" (letters: List<Lette
   expect read("/%A2%E8%D2%C7/{encoded}") == read("/ข่าว/{plain}")
 }
 
+// TIS-620, from 0xA1 to 0xDA and then from 0xDF to 0xFB.
+const tis620 = "กขฃคฅฆงจฉชซฌญฎฏฐฑฒณดตถทธนบปผฝพฟภมยรฤลฦวศษสหฬอฮฯ"
+  + "ะ\u{E31}าำ\u{E34}\u{E35}\u{E36}\u{E37}\u{E38}\u{E39}\u{E3A}"
+  + "฿เแโใไๅๆ\u{E47}\u{E48}\u{E49}\u{E4A}\u{E4B}\u{E4C}\u{E4D}\u{E4E}๏๐๑๒๓๔๕๖๗๘๙๚๛"
+
+type ThaiByte = u8 where 0xA1 <= it <= 0xDA or 0xDF <= it <= 0xFB
+
+fn in_plain(bytes: [u8]) -> Text {
+  thai = tis620.char_list()
+  bytes
+    .map(byte => match byte {
+      0xA1..=0xDA => "{thai[byte - 0xA1]}"
+      0xDF..=0xFB => "{thai[byte - 0xA5]}"
+      else => "{Char(byte)}"
+    })
+    .join("")
+}
+
+// Puts a name in each place that an address can have one, with nothing else that's Thai.
+fn expect_one_address(name: [u8]) {
+  encoded = name.percent_encode()
+  expected = name.utf8() else in_plain(name)  // Bytes that are UTF-8 as well are read as that.
+  for place in ["/NAME", "/a/NAME/1.pdf", "/a?q=NAME", "/a?NAME=1", "/NAME/NAME?q=NAME"] {
+    address = read(place.replace("NAME", expected)) else panic("an address")
+    for spelled in [encoded, encoded.replace("%", "%25"), encoded.replace("%", `\x`)] {
+      expect read(place.replace("NAME", spelled)) == address
+    }
+  }
+}
+
+type Symbol = thai(ThaiByte) | digit | dash
+type Name = List<Symbol> where it.size <= 60
+
+test "a name in TIS-620 needs no other to be read as Thai, unless it's UTF-8 too" (name: Name) {
+  expect_one_address(name.map(symbol => match symbol {
+    :thai(byte) => u8(byte)
+    :digit => '1'
+    :dash => '-'
+  }))
+}
+
+test "so it is with every name of one or two Thai characters" {
+  bytes = List.filled_by(256, n => u8(n)).filter(byte => ThaiByte.of(byte) is not none)
+  expect bytes.size == tis620.char_count()
+  for first in bytes {
+    expect_one_address([first])
+    for second in bytes { expect_one_address([first, second]) }
+  }
+}
+
+// NOTES.md has this as an open question.
+test "a few real words in TIS-620 are UTF-8 too, and are only Thai beside another Thai name" {
+  (word, encoded, in_utf8) = each(
+    ("แผน", "%E1%BC%B9", "\u{1F39}"),
+    ("เขต", "%E0%A2%B5", "\u{8B5}"),
+    ("แบบ", "%E1%BA%BA", "\u{1EBA}"),
+  )
+
+  expect unified("/{encoded}/1.pdf") == "/{in_utf8}/1.pdf"
+  expect unified("/{encoded}/%A2%E8%D2%C7.pdf") == "/{word}/ข่าว.pdf"
+  expect unified("/{encoded}/1.pdf?q=%A2%E8%D2%C7") == "/{word}/1.pdf?q=ข่าว"
+}
+
 const awkward =
   `/ . % 25 2F 2e E0 %C3%B6 %A2 %FF %u 0E01 \ x ? & = + # utm_ ก o %u0E4D %u0E48 %u0E38 า %u0308`
 

@@ -45,3 +45,12 @@ test "no text makes the readers panic" (requested: Text, location: Text) {
   _ = hosts.link(requested)
   _ = destination("/{requested}", location)
 }
+
+test "a request, a link and a redirect name one address, however it's escaped" (name: Text) {
+  page = address.read("/a/{name}") else return
+  written = "/a/{name}".bytes.percent_encode(ascii_set("/?#&=+"))
+  for spelled in ["/a/{name}", written, written.replace("%", "%25")] {
+    expect hosts.address(spelled) == page and hosts.address("https://moc.go.th{spelled}") == page
+    expect destination("/b/c", spelled) == page.text()
+  }
+}
