@@ -71,6 +71,23 @@ fn assemble(segments: [Piece], parameters: [Parameter]) -> Address? {
   address
 }
 
+// The same bytes can be one name in one address and another in the next: in TIS-620, /แผน/ข่าว.pdf
+// is read as that, but /แผน/1.pdf as /Ἱ/1.pdf. Returns a unified path with every such name read as
+// UTF-8, or none if it has no such name.
+pub fn other_reading(path: Str) -> Text? {
+  if path.is_ascii()
+      or not path.split('/').any(name => spelling.ambiguous_bytes(name) is not none) {
+    return none
+  }
+
+  path.split('/')
+    .map(name => {
+      bytes = spelling.ambiguous_bytes(name) else return copy name
+      spelling.unify(spelling.unescape(bytes), plain_in_path, false)
+    })
+    .join("/")
+}
+
 // Doubled slashes, `.` and `..` are resolved, as a web server would.
 fn unify_path(segments: [Piece], is_legacy: Bool) -> Text {
   var names = List<Text>(), is_folder = false

@@ -149,6 +149,26 @@ test "a few real words in TIS-620 are UTF-8 too, and are only Thai beside anothe
   expect unified("/{encoded}/1.pdf?q=%A2%E8%D2%C7") == "/{word}/1.pdf?q=ข่าว"
 }
 
+// Returns whether a folder's bytes come to one name, alone and in an address that has to be
+// TIS-620.
+fn readings_meet(folder: [u8]) -> Bool {
+  alone = read("/{folder.percent_encode()}/") else panic("an address")
+  beside_thai = read("/{folder.percent_encode()}/?q=%A2") else panic("an address")
+  (other_reading(alone.path) else alone.path)
+    == (other_reading(beside_thai.path) else beside_thai.path)
+}
+
+test "a folder's two readings meet, for every character's bytes" {
+  for code in 0x80..=0xFFFF {
+    character = Char.of(u32(code)) else continue
+    expect readings_meet("a {character}")
+  }
+}
+
+test "a folder's two readings meet, for any bytes" (bytes: List<u8>) {
+  expect readings_meet(bytes.first_items(100))
+}
+
 const awkward =
   `/ . % 25 2F 2e E0 %C3%B6 %A2 %FF %u 0E01 \ x ? & = + # utm_ ก o %u0E4D %u0E48 %u0E38 า %u0308`
 

@@ -4,7 +4,7 @@
 // out here. So a slip in the search can make the proposals worse, but not unsafe or untrue.
 import ./address { Address }
 import ./loop_check
-import ./rule { Rule }
+import ./rule { Pattern, Rule }
 import ./site { DeadAddress, Site }
 
 // The rules are in the order that they apply: the first that matches an address redirects it.
@@ -29,7 +29,8 @@ pub fn Plan.new(take website: Site) -> Plan { Plan { site: website, rules: [] } 
 // Adds the rule and returns true, unless it would capture a page or might cause a loop.
 pub fn Plan.try_add(edit self, rule: Rule) -> Bool {
   claim result
-    == ((every path in @site.in_use { not rule.from.fits(path) })
+    == (@spares(rule.from)
+      and (if rule.from.other_reading() is some(other) { @spares(other) } else { true })
       and loop_check.is_safe(old @rules + [rule], @site.redirects))
 
   claim if result {
@@ -40,7 +41,8 @@ pub fn Plan.try_add(edit self, rule: Rule) -> Bool {
 
   claim identical(@site, old @site)
 
-  if @site.in_use.any(path => rule.from.matches(path)) { return false }
+  if @captures(rule.from) { return false }
+  if rule.from.other_reading() is some(other) and @captures(other) { return false }
   at = @rules.find_where(other => rule.from.is_narrower_than(other.from)) else @rules.size
   var rules = @rules
   rules.insert(at, rule)
@@ -51,6 +53,12 @@ pub fn Plan.try_add(edit self, rule: Rule) -> Bool {
   @rules = rules
   true
 }
+
+spec fn Plan.spares(self, pattern: Pattern) -> Bool {
+  every path in @site.in_use { not pattern.fits(path) }
+}
+
+fn Plan.captures(self, pattern: Pattern) -> Bool { @site.in_use.any(path => pattern.matches(path)) }
 
 // Drops the rules that rescue nobody. The webmaster isn't shown those, so they mustn't take an
 // address from a rule that's shown.

@@ -37,6 +37,11 @@ pub fn Pattern.matches(self, path: Str) -> Bool {
   path.size >= @folder.size + @ending.size and path.starts_with(@folder) and path.ends_with(@ending)
 }
 
+// See `address.other_reading`.
+pub fn Pattern.other_reading(self) -> Pattern? {
+  Pattern { folder: try address.other_reading(@folder), ending: @ending }
+}
+
 pub data Rule { from: Pattern, to: Pattern }
 pub Rule is Ordered
 

@@ -7,7 +7,7 @@ pub data DeadAddress { address: Address, visits: Size }
 
 pub data Site {
   live: Set<Address>,     // where a rule may send visitors
-  in_use: Set<Text>,      // the paths that no rule may capture
+  in_use: Set<Text>,      // the paths that no rule may capture, in both their readings
   failing: Set<Address>,  // the listed pages that would otherwise be dead
   dead: List<DeadAddress>,
   redirects: Redirects,
@@ -54,6 +54,8 @@ pub fn survey(listed: Set<Address>, reported: Traffic, now: Moment) -> Site {
   var in_use = reported.paths_in_use(now)
   for page in listed { in_use.add(page.path) }
 
+  in_use = with_other_readings(in_use)
+
   var dead = List<DeadAddress>(), failing = Set<Address>(), redirects = Redirects()
   for row in reported.records.all() {
     invariant every page: Address {
@@ -81,4 +83,12 @@ pub fn survey(listed: Set<Address>, reported: Traffic, now: Moment) -> Site {
 
   live = listed.filter(page => not redirects.has(page) and not failing.has(page))
   Site { live, in_use, failing, dead, redirects }
+}
+
+fn with_other_readings(take paths: Set<Text>) -> Set<Text> {
+  claim every path in old paths { result.has(path) }
+
+  others = paths.filter_map(path => address.other_reading(path))
+  paths.extend(others)
+  paths
 }

@@ -67,6 +67,29 @@ fn from_windows_874(bytes: [u8]) -> Text? {
   text
 }
 
+fn windows_874_byte(character: Char) -> u8? {
+  match Int(character) {
+    0..=0x7F => u8(Int(character))
+    0x0E01..=0x0E5B => u8(Int(character) - 0x0E00 + 0xA0)
+    else => {
+      for byte in 0x80..=0xA0 {
+        if windows_874_char(u8(byte)) == character { return u8(byte) }
+      }
+
+      none
+    }
+  }
+}
+
+// Returns the text's bytes in Windows-874, if they're valid UTF-8 as well and aren't all ASCII.
+pub fn ambiguous_bytes(text: Str) -> List<u8>? {
+  if text.is_ascii() { return none }
+  var bytes = List<u8>()
+  for character in text.chars { bytes.push(try windows_874_byte(character)) }
+
+  if bytes.utf8() is none { none } else { bytes }
+}
+
 // Returns whether an unescaped piece can only be read as Windows-874.
 pub fn is_legacy(bytes: [u8]) -> Bool {
   bytes.utf8() is none and from_windows_874(bytes) is not none
