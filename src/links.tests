@@ -1,3 +1,5 @@
+import ./spelling
+
 const hosts = Hosts { names: ["www.moc.go.th", "moc.go.th"] }
 
 test "the site's own URLs are addresses, under any of its names" {
@@ -51,6 +53,16 @@ test "a request, a link and a redirect name one address, however it's escaped" (
   written = "/a/{name}".bytes.percent_encode(ascii_set("/?#&=+"))
   for spelled in ["/a/{name}", written, written.replace("%", "%25")] {
     expect hosts.address(spelled) == page and hosts.address("https://moc.go.th{spelled}") == page
-    expect destination("/b/c", spelled) == page.text()
+
+    // A location's `..` is for the browser to resolve: see below.
+    if not spelling.unescape(name).contains("..") {
+      expect destination("/b/c", spelled) == page.text()
+    }
   }
+}
+
+test "a browser resolves a location's dots before the web server can merge its slashes" {
+  expect destination("/b", each("/a//..", "/a//%2E%2E")) == "/a/"
+  expect destination("/b", "/a/b/%2e%2e/..") == "/"
+  expect hosts.address("/a//..") == Address { path: "/" }
 }
