@@ -97,6 +97,30 @@ test "batches that arrive together are all counted" {
   })
 }
 
+test "a batch and its retries that arrive together are counted once" {
+  with_server(() => {
+    client = web_server().with_header("idempotency-key", "batch-1")
+    statuses =
+      simulate(only: [], () => tasks.map_index(3, _ => post([missing("/a")], client).status()))
+    expect statuses == [200, 200, 200]
+    expect webmaster().get("/totals").int_at("failed_visits") == 1
+  })
+}
+
+test "a batch that arrives during a fresh count is kept whole or forgotten whole" {
+  with_server(() => {
+    _ = post([missing("/a")])
+    statuses = simulate(only: [], () => tasks.map_index(2, caller => {
+      if caller == 0 { return webmaster().delete("/requests").status() }
+      post([missing("/b"), missing("/c")]).status()
+    }))
+
+    visits = webmaster().get("/totals").int_at("failed_visits")
+    expect statuses == [204, 200] and visits is 0 | 2
+    expect webmaster().get("/failures").int_at("total") == visits
+  })
+}
+
 test "whatever fails, an accepted batch is kept, and a retry isn't counted again" {
   with_server(() => {
     client = web_server().with_header("idempotency-key", "batch-1")
@@ -585,6 +609,29 @@ test "after any history, the installed rules do just what the reply promised" (
   steps: Steps,
 ) {
   expect_promises_kept([Step.redesign(first), :redesign(second)] + steps)
+}
+
+// A service that proposed nothing would keep every promise above.
+test "one rule rescues every visit to a folder that was renamed" (
+  ending: Ending,
+  others: FewPages,
+  is_to_thai: Bool,
+) {
+  // The folder's own page shares no name with the new folder, so it takes another to suggest a
+  // rule.
+  pages = [(Page { name: :x, query: :absent }, Spelling.plain)] + others[1..]
+  (from, to): (Folder, Folder) = if is_to_thai { (:b, :news) } else { (:a_news, :b) }
+  with_server(() => {
+    var history = History {}
+    history.take_step(:redesign(Redesign {
+      from: Layout { folder: from, ending },
+      to: Layout { folder: to, ending },
+      pages,
+    }))
+
+    history.check()
+    expect proposed() == ["{from.path}* {to.path}* {pages.size}"]
+  })
 }
 
 test "a rule that others have taken over from leaves no trace in the reply" {

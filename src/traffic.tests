@@ -116,3 +116,16 @@ test "only so many expired rows are dropped at a time, and the oldest go first" 
   traffic.drop_expired(start + 200h, 2)
   expect traffic.records.all().keys() == [page] and traffic.forms.all().keys() == ["/a"]
 }
+
+test "a response that got no record of its own doesn't outrank a log that arrives late" {
+  searched = Address { ..page, query: "q=1" }
+  unrecorded = each(
+    Hit { ..visit(:served), address: searched },
+    Hit { ..visit(:missing), address: searched, is_robot: true },
+  )
+  moved = Answer.moved(:here(page))
+  var traffic = Traffic {}
+  traffic.add(unrecorded, start + 2h)
+  traffic.add(Hit { ..visit(moved, start + 1h), address: searched }, start + 3h)
+  expect traffic.records.get(searched)?.answer == moved
+}
