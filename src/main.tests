@@ -64,6 +64,21 @@ test "a stranger may do nothing, and a web server may only post its log" {
   })
 }
 
+test "the server won't start if a web server would be taken for the webmaster, or with no host" {
+  setting = each(
+    "SERVER_TOKENS=web1:token-of-the-webmaster",
+    "SERVER_TOKENS=malee:token-of-a-web-server",
+    "SITE_HOSTS=",
+    "SITE_HOSTS=https://moc.go.th",
+  )
+
+  scenarios.run(main, autostart: false, settings: environment, () => {
+    since = scenarios.checkpoint()
+    start([setting])
+    expect since.exit_codes() == [2] and since.was_logged(setting.cut('=').0)
+  })
+}
+
 test "each request is totalled once, and a bad URL doesn't spoil its batch" {
   with_server(() => {
     receipt = post([
@@ -207,6 +222,17 @@ test "chains say where they end, and a loop goes once it's mended" {
 
     _ = post([Line { url: "/y", status: 200 }])
     expect webmaster().get("/redirects").json_at("loops") == "[]"
+  })
+}
+
+test "a chain may also end off the list, in a loop, or not soon enough" {
+  with_server(() => {
+    _ = post(List.filled_by(21, n => moved("/{n}", "/{n + 1}")))
+    _ = post([moved("/x", "/y"), moved("/y", "/z"), moved("/z", "/y")])
+    _ = post([moved("/a", "/b"), moved("/b", "/c")])
+    reply = webmaster().get("/redirects")
+    expect List.filled_by(reply.int_at("total_chains"), i => reply.text_at("chains.{i}.ends"))
+      == ["too_long", "loops", "unlisted"]
   })
 }
 
