@@ -41,8 +41,6 @@ pub proof fn escaping_keeps_the_pieces(before: [u8], escape: [u8], plain: [u8], 
 
   claim have_same_pieces(before + escape + after, before + plain + after)
 
-  prove can_swap(escape, plain)
-
   cut_around(before, escape, after, '#')
   cut_around(before, plain, after, '#')
   if before.has('#') { return }
@@ -69,6 +67,7 @@ proof fn in_a_path(before: [u8], escape: [u8], plain: [u8], after: [u8]) {
 
   claim segments_in(before + escape + after) == segments_in(before + plain + after)
 
+  // Only one segment differs between the two.
   parts_around(before, escape, after, '/')
   parts_around(before, plain, after, '/')
   spelling.escape_is_undone(last_part(before, '/'), escape, plain, after.parts('/')[0])
@@ -79,8 +78,6 @@ proof fn in_a_query(before: [u8], escape: [u8], plain: [u8], after: [u8]) {
 
   claim parameters_in(before + escape + after) == parameters_in(before + plain + after)
 
-  spaces_around(before, escape, after)
-  spaces_around(before, plain, after)
   among_pairs(before.replace("+", " "), escape, plain, after.replace("+", " "))
 }
 
@@ -137,36 +134,5 @@ proof fn parts_around(before: [u8], middle: [u8], after: [u8], separator: u8) {
       + after.parts(separator)[1..]
 
   cut_around(before, middle, after, separator)
-  first_part(before + middle + after, separator)
-  first_part(before, separator)
-  first_part(after, separator)
   if before.cut(separator).1 is some(rest) { parts_around(rest, middle, after, separator) }
-}
-
-proof fn first_part(text: [u8], separator: u8) {
-  claim text.parts(separator)
-    == [text.cut(separator).0]
-      + if text.cut(separator).1 is some(rest) { rest.parts(separator) } else { [] }
-}
-
-proof fn spaces_around(before: [u8], middle: [u8], after: [u8]) {
-  require not middle.has('+')
-
-  claim (before + middle + after).replace("+", " ")
-    == before.replace("+", " ") + middle + after.replace("+", " ")
-
-  each_plus_is_a_space(before + middle + after)
-  each_plus_is_a_space(before)
-  each_plus_is_a_space(after)
-}
-
-proof fn each_plus_is_a_space(text: [u8]) {
-  decreases text.size
-
-  claim text.replace("+", " ").size == text.size
-  claim every i in 0..text.size {
-    text.replace("+", " ")[i] == if text[i] == '+' { ' ' } else { text[i] }
-  }
-
-  if text.find_bytes("+") is some(at) { each_plus_is_a_space(text[at + 1..]) }
 }

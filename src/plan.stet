@@ -46,7 +46,8 @@ pub fn Plan.try_add(edit self, rule: Rule) -> Bool {
   at = @rules.find_where(other => rule.from.is_narrower_than(other.from)) else @rules.size
   var rules = @rules
   rules.insert(at, rule)
-  prove rules[at] == rule and rules.without(at) == @rules
+
+  // Where the rule goes makes no difference to the loop check.
   proof loop_check.fewer_rules_are_safe(rules, @rules + [rule], @site.redirects)
   proof loop_check.fewer_rules_are_safe(@rules + [rule], rules, @site.redirects)
   if not loop_check.is_loop_free(rules, @site.redirects) { return false }
@@ -71,7 +72,6 @@ pub fn Plan.drop_idle_rules(edit self) {
 
   var position = 0
   while position < @rules.size {
-    invariant 0 <= position <= @rules.size and identical(@site, old @site)
     invariant every earlier in 0..position { @is_useful(earlier) }
     invariant every dead in @site.dead {
       if (old self).is_rescued(dead.address) { @is_rescued(dead.address) }

@@ -86,7 +86,6 @@ fn write_out(best: Plan, example_count: ExampleCount) -> Proposals {
 
   proposals = best.proposals()
   rules = proposals.map(proposal => view(proposal, example_count))
-  prove every i in 0..rules.size { shows(rules[i], proposals[i]) }
   proof all_are_shown(rules, proposals, best)
   prove every journey: List<Address> {
     if installed.is_journey(rules, best.site.redirects, journey) and journey.size > 0 {

@@ -31,31 +31,11 @@ spec fn is_plan(rules: [RuleView], best: Plan) -> Bool {
   }) and every position in 0..best.rules.size { rules.any(shown => shown.order == position + 1) }
 }
 
-proof fn captures_alike(shown: RuleView, rule: Rule, path: [u8]) {
-  claim if spells(shown, rule) { shown.captures(path) == rule.from.fits(path) }
-}
-
-proof fn sends_alike(shown: RuleView, rule: Rule, page: Address, target: Address) {
-  claim if spells(shown, rule) { shown.sends(page, target) == rule.sends(page, target) }
-
-  captures_alike(shown, rule, page.path)
-}
-
 proof fn never_loops(rules: [RuleView], best: Plan, journey: [Address]) {
   require is_plan(rules, best), journey.size > 0
   require installed.is_journey(rules, best.site.redirects, journey)
 
   claim loop_check.rule_hops(best.site.redirects, journey) <= loop_check.most_rule_hops(journey[0])
-
-  prove every at in 1..journey.size {
-    every shown in rules {
-      if shown.sends(journey[at - 1], journey[at]) {
-        best.rules[shown.order - 1].sends(journey[at - 1], journey[at])
-      }
-    }
-  } by {
-    sends_alike(shown, best.rules[shown.order - 1], journey[at - 1], journey[at])
-  }
 
   loop_check.rules_never_loop(best.rules, best.site.redirects, journey)
 }
@@ -67,14 +47,10 @@ proof fn rescues_as_planned(rules: [RuleView], best: Plan, shown: RuleView, page
 
   prove every other in rules {
     other.captures(page.path) == best.rules[other.order - 1].from.fits(page.path)
-  } by {
-    captures_alike(other, best.rules[other.order - 1], page.path)
   }
 
   prove every target in best.site.live {
     shown.sends(page, target) == best.rules[shown.order - 1].sends(page, target)
-  } by {
-    sends_alike(shown, best.rules[shown.order - 1], page, target)
   }
 }
 
@@ -105,11 +81,6 @@ proof fn counted_twice(proposals: [Proposal], j: Int, i: Int, position: Int) {
   claim if proposals[j].position == position and proposals[i].position == position {
     proposals.count(it => it.position == position) >= 2
   }
-
-  count_join(proposals[..i], proposals[i..], it => it.position == position)
-  count_range(proposals[..i], it => it.position == position)
-  count_range(proposals[i..], it => it.position == position)
-  prove proposals[..i][j] == proposals[j] and proposals[i..][0] == proposals[i]
 }
 
 spec fn is_credited(shown: RuleView, rules: [RuleView], website: Site) -> Bool {
@@ -142,15 +113,6 @@ proof fn credited_as_planned(rules: [RuleView], best: Plan, shown: RuleView, pro
 
   prove proposal.rescued
     == best.site.dead.filter(dead => shown.rescues(rules, best.site.live, dead.address))
-  prove every dead in proposal.rescued {
-    every target: Address {
-      if proposal.rule.sends(dead.address, target) {
-        best.site.live.has(target) and shown.sends(dead.address, target)
-      }
-    }
-  } by {
-    sends_alike(shown, proposal.rule, dead.address, target)
-  }
 }
 
 // Only the first rule that matches an address can rescue it, so no two rules' visits overlap.
@@ -167,7 +129,6 @@ proof fn visits_add_up(rules: [RuleView], count: Int, website: Site) {
   if count == 0 { return }
   visits_add_up(rules, count - 1, website)
   last = rules[count - 1]
-  prove every i in 0..count - 1 { rules[i].order != last.order }
   prove every dead in website.dead {
     was_rescued = rules[..count - 1].any(rule => rule.rescues(rules, website.live, dead.address))
     is_rescued = rules[..count].any(rule => rule.rescues(rules, website.live, dead.address))

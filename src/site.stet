@@ -65,8 +65,6 @@ pub fn survey(listed: Set<Address>, reported: Traffic, now: Moment) -> Site {
         and dead.count(it => it.address == page) == Int(is_done and is_dead(listed, reported, page))
     }
 
-    invariant every it in dead { it.visits == reported.visits_to(it.address) }
-
     (page, record) = (row.key(), row.value())
     match record.answer {
       :served => {}

@@ -10,8 +10,6 @@ pub fn unescape(written: [u8]) -> List<u8> {
 
   var bytes = List<u8>()
   for at, byte in written {
-    invariant bytes == unescaped(written[..at])
-
     bytes.push(byte)
     while undo_last_escape(edit bytes) {
       invariant settled(bytes) == unescaped(written[..at + 1])

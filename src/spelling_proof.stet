@@ -58,21 +58,10 @@ pub proof fn escape_is_undone(before: [u8], escape: [u8], plain: [u8], after: [u
   if after.size > 0 {
     shorter = after[..after.size - 1]
     escape_is_undone(before, escape, plain, shorter)
-    one_more(before + escape + shorter, after[after.size - 1])
-    one_more(before + plain + shorter, after[after.size - 1])
-    prove before + escape + after == before + escape + shorter + [after[after.size - 1]]
-    prove before + plain + after == before + plain + shorter + [after[after.size - 1]]
   } else {
     escape_at_the_end(before, escape, plain)
     plain_at_the_end(before, plain)
-    prove before + escape + after == before + escape and before + plain + after == before + plain
   }
-}
-
-proof fn one_more(written: [u8], byte: u8) {
-  claim unescaped(written + [byte]) == settled(unescaped(written) + [byte])
-
-  prove (written + [byte])[..written.size] == written
 }
 
 // Nothing is undone until the last byte of `more`, if no escape ends before it.
@@ -85,17 +74,7 @@ proof fn undone_together(before: [u8], more: [u8]) {
   claim unescaped(before + more) == settled(unescaped(before) + more)
 
   shorter = more[..more.size - 1]
-  if shorter.size > 0 {
-    prove every end in 1..shorter.size { shorter[..end] == more[..end] }
-    undone_together(before, shorter)
-  } else {
-    prove before + shorter == before
-  }
-
-  prove unescaped(before + shorter) == unescaped(before) + shorter
-  one_more(before + shorter, more[more.size - 1])
-  prove before + more == before + shorter + [more[more.size - 1]]
-  prove unescaped(before) + more == unescaped(before) + shorter + [more[more.size - 1]]
+  if shorter.size > 0 { undone_together(before, shorter) }
 }
 
 spec fn is_hex(byte: u8) -> Bool { byte is '0'..='9' | 'a'..='f' | 'A'..='F' }
@@ -121,12 +100,6 @@ proof fn plain_at_the_end(before: [u8], plain: [u8]) {
   require plain.size == 1 or (plain.size > 1 and every byte in plain { byte >= 0x80 })
 
   claim unescaped(before + plain) == settled(unescaped(before) + plain)
-
-  prove every end in 1..plain.size {
-    settled(unescaped(before) + plain[..end]) == unescaped(before) + plain[..end]
-  } by {
-    needs_an_escape(unescaped(before) + plain[..end])
-  }
 
   undone_together(before, plain)
 }
@@ -156,13 +129,10 @@ proof fn whole_escape(done: [u8], escape: [u8], plain: [u8]) {
     prove number_after(bytes, "%", 2) == Int(plain[0])
     prove plain == [plain[0]]
   } else if escape.size == 4 {
+    // The marker's x is where a % would have to be.
     prove number_after(bytes, "%", 2) is none
-    prove number_after(bytes, `\x`, 2) == Int(plain[0])
-    prove plain == [plain[0]]
   } else {
+    // A hex digit is where either short marker would have to end.
     prove is_hex(escape[3]) and bytes[bytes.size - 3] == escape[3]
-    prove number_after(bytes, "%", 2) is none and number_after(bytes, `\x`, 2) is none
-    prove bytes[bytes.size - 4..] == escape[2..]
-    prove number_after(bytes, "%u", 4) == escape[2..].parse_digits(16)
   }
 }

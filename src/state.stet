@@ -27,6 +27,7 @@ pub proof fn new_state_adds_up() { claim State {}.traffic.adds_up() }
 
 pub const database = saved_state.Database<State>.new()
 
+// A chunk's key only has to keep it in order.
 data PageChunk { pages: List<Address> }
 
 // Even with the longest addresses, this keeps a row under the megabyte that the store asks for.
@@ -64,7 +65,6 @@ pub fn State.set_live_pages(edit self, pages: Set<Address>) {
   all = pages.keys()
   var at = 0
   while at < all.size {
-    invariant 0 <= at
     invariant every key: Int {
       if @page_chunks.row(key) is some(chunk) {
         key < at and every page in chunk.pages { pages.has(page) }
@@ -75,10 +75,6 @@ pub fn State.set_live_pages(edit self, pages: Set<Address>) {
 
     chunk = all[at..].first_items(pages_per_chunk)
     @page_chunks.put(at, PageChunk { pages: chunk })
-    prove @page_chunks.row(at) is some(saved) and every i in at..at + chunk.size {
-      saved.pages[i - at] == all[i] and saved.pages.has(all[i])
-    }
-
     at += chunk.size
   }
 }

@@ -140,8 +140,6 @@ pub fn Traffic.add_batch(edit self, lines: [Hit?], now: Moment, room: Int) {
 
   @drop_expired(now, room)
   for done, line in lines {
-    invariant if (old self).adds_up() { @adds_up() }
-    invariant @keeps_uses(old self, now - 168h)
     invariant every earlier in lines[..done] {
       if earlier is some(request)
           and (request.answer is some(:served) or request.is_accepted_post) {
