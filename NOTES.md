@@ -1,6 +1,12 @@
 # Notes
 
 ## Open questions
+- **Should bytes that are valid in both codes be read as Thai?** A few real words in TIS-620 are also
+  UTF-8, such as แผน (Ἱ), เขต, แบบ and รถ (ö). They're read as UTF-8 unless another part of the address
+  can only be TIS-620. So `/แผน/1.pdf` in TIS-620 is counted apart from the plain spelling, as
+  `/Ἱ/1.pdf`, which falls short of rule 5. Always reading them as Thai would instead turn `/café` into
+  `/cafรฉ`, and send visitors there. No rule captures a path in use in either reading, but a loop that
+  only closes through both readings of one name wouldn't be seen.
 - **Is a listed page failing if only robots have missed it?** It's taken not to be, since `/failures`
   doesn't show it. So visits count as rescued to it until a person's request for it fails.
 - **How many forms are kept?** Anyone can post to made-up paths, and some sites accept them all. So
@@ -26,7 +32,7 @@
   parameters matters too.
 - Escapes are undone however deeply they're nested, so a file that's really named `%41` is taken for `A`.
 - Bytes that are valid both as UTF-8 and as TIS-620 are read as UTF-8, unless another part of the
-  address can only be TIS-620.
+  address can only be TIS-620. Those that are Thai in UTF-8 are always read as that.
 - A robot is known by its user agent, by a blank one, by HEAD, or by asking for a path that scanners
   probe, such as `/wp-login.php`. A line with no `user_agent` field at all is a person's.
 - Only GET and HEAD say whether a page is there.
@@ -36,7 +42,8 @@
   the request was posted as that same whole URL.
 - An address is dead, served or redirected as its latest response says, by `time` and then by order
   of arrival. Responses to robots count for that, and for protecting a path. A `time` in the future is
-  taken as the time of arrival.
+  taken as the time of arrival. If an address has no record yet, a robot's 404 gives it none, and nor
+  does serving it if it has a query. So an older response that arrives after those is taken as the latest.
 - Only an address's first 100 referrers and first 100 spellings are tallied, and no spelling of over
   4,000 bytes. The visits still count. A referrer on another site is kept without its query.
 - A listed page that's known to redirect is never captured, but nobody counts as rescued to it.
@@ -49,5 +56,8 @@
 - A rule that rescues a single address is only proposed if no other live page is as like that address.
 - A rule is passed over if it can't be shown to be free of loops. It may still send an address that it
   doesn't claim into a loop that the site already has.
+- A rule's result counts as it's written, so nobody is rescued to `/a/` by way of `/a//`. A rule is
+  passed over if it would send a visitor whom the site has redirected to a path with `//`, `.` or `..`.
+- A rule that ends up rescuing nobody is dropped, so there may be fewer rules than `limit` allows.
 - Dead addresses suggest rules in order of their visits, and stop after two or three million
   suggestions, or fewer if they're long. Those that are left are still credited to the rules.

@@ -55,20 +55,42 @@ A page that `/failures` shows as `listed` is still never captured. But nobody co
 
 ## What's proved, and what's tested
 
-Proved, for every list of pages and every log, once their addresses have been read:
-- No proposed rule matches a page on the list, or a path that's on record as served or posted to in the last 7 days. Counting such a request puts it on record, and counting another never takes it off.
-- No address, even one that was never seen, can be redirected for ever with a proposed rule taking part. That allows for the redirects that were reported, and takes a rule's result as it's written.
-- A rule claims exactly those dead addresses that it's the first to match and sends to a live page, and its visits are their total. A live page is on the list, and if it has failed visits, its latest response shows it served.
-- No address is credited to two rules, and the rules are ranked by their visits.
+### Proved
 
-The first two hold because each rule is checked before it's taken, and those checks are proved sound.
+**The reply of `/proposals`,** for every list of pages and every log, once their addresses have been read. The proofs take each rule's `from`, `to` and `order` as they're written, and install them as the section above says.
+- No rule matches a page on the list, or a path that's on record as served or posted to in the last 7 days.
+- No address, even one that was never seen, can be redirected for ever with a proposed rule taking part. That allows for the latest redirect on record for each address.
+- A rule's `addresses` and `visits` are exactly those of the dead addresses that it's the first to match and sends to a live page. Each example is one of those, with the page that it lands on.
+- No visit is credited to two rules. `rescued_visits` is their sum, and `dead_visits` counts each dead address once, with the visits on its record.
+- The rules are ranked by their visits, and their orders count up from 1 without a gap.
 
-Checked on every change to the data: the failed visits in the total equal those at the addresses.
+An address is *failing* if it has failed visits and its record's answer is that it's missing, and it's *dead* if it's failing and isn't on the list. A page is *live* if it's on the list, isn't failing and doesn't redirect.
 
-Only tested:
-- That an address's spellings are counted together, and that robots are set aside.
-- Which responses count as served or posted to, and that old records aren't cleared away before their 7 days are over.
-- Which addresses are dead or redirected, that the reports agree on it, and the chains and loops.
-- That a listed page is live whenever it's neither failing nor redirected.
-- That the search finds good rules, and that they're written out as they were chosen. It's greedy, so a better set may exist.
+The first two hold because each rule is checked before it's taken. Those checks are proved sound, and a rule that passes them is never refused. The loop check may refuse a safe rule. It passes any rules whose folders or endings show that none can match a rule's result, if none matches where one of the site's redirects ends.
+
+**The records,** for every batch that's accepted:
+- The statuses and methods that count as served, missing or posted to are the ones given here and in NOTES.md: served is 200 to 299 or 304, to a GET or a HEAD.
+- Each such use is put on record. Neither another response nor the clearing of old rows takes it off before its 7 days are over.
+- Each failed visit adds one at its own address and nowhere else, and a request that's taken for a robot's adds none. Clearing old rows loses no visit and no redirect.
+- A redirect is put on record, unless the record has a later response. A record's answer is only replaced by one for that address that's no earlier.
+- No route can make the total of failed visits differ from their sum over the addresses. That's also checked on every change.
+- The list of pages is read back with just the pages that were saved.
+
+**Spellings.** In a path and its query, writing a character as `%XX`, `\xXX` or `%uXXXX` gives the same address, with its UTF-8 bytes in the first two. That holds in any mix and however often it's encoded again, for every character but the separators `/ ? # & = +`.
+
+### Where the proofs stop
+- They trust the store, the HTTP server and the JSON writer. That each route hands the right data and the time to the proved functions is only tested.
+- The loop proof takes a rule's result as it's written, and doesn't follow a web server that tidies `//` or `..` in it. A rule is refused if it would send a redirected visitor to such a path, and that this prevents those loops is only tested.
+- They compare addresses as they were read. A name that's valid in both TIS-620 and UTF-8 can be read in two ways, which NOTES.md has as an open question.
+- They'd also hold if no rule were ever proposed, or if no address could be read.
+
+### Only tested
+- That TIS-620 and look-alike Thai marks give the same address as plain Thai, and that no rule captures a path in the other reading of its folder.
+- Taking the path from a whole URL, finding where a redirect leads, and reading the pages that are posted.
+- Which requests are robots'.
+- `/failures`, the other counts in `/totals`, and the chains and loops of `/redirects`.
+- That the search finds good rules. It's greedy, so a better set may exist.
+- That expired rows do get cleared, and that a path stops being protected after its 7 days.
 - That an accepted batch survives crashes and disk faults, and is counted once. Also who may call each route, and the limits above.
+
+One test covers the whole way from log lines to installed rules. It draws a site's history, with queries, Thai in several spellings, served paths, forms, failing pages, redirects and robots, and tries the reply on a model of a web server. Its logs arrive in order, and late ones are tested separately.
