@@ -705,3 +705,12 @@ test "a folder in use isn't captured because its bytes were read in the other co
     expect proposed() == ["/{folder}/*.html /new/*.html 1"]
   })
 }
+
+test "a folder named แผน is one folder, in plain Thai and in TIS-620" {
+  with_server(() => {
+    _ = put_pages(["/new/1.pdf"])
+    _ = post([missing("/แผน/1.pdf"), missing("{plans_in_tis620}/1.pdf")])
+    expect webmaster().get("/failures").int_at("total") == 1
+    expect proposed() == ["/แผน/* /new/* 2"]
+  })
+}
