@@ -136,17 +136,50 @@ test "so it is with every name of one or two Thai characters" {
   }
 }
 
-// NOTES.md has this as an open question.
-test "a few real words in TIS-620 are UTF-8 too, and are only Thai beside another Thai name" {
-  (word, encoded, in_utf8) = each(
-    ("แผน", "%E1%BC%B9", "\u{1F39}"),
-    ("เขต", "%E0%A2%B5", "\u{8B5}"),
-    ("แบบ", "%E1%BA%BA", "\u{1EBA}"),
-  )
+fn in_tis620(text: Str) -> Text {
+  text.char_list()
+    .map(character => match tis620.char_list().find(character) {
+      some(at) => "%{(if at < 58 { 0xA1 + at } else { 0xA5 + at }).hex(2)}"
+      none => "{character}"
+    })
+    .join("")
+}
 
-  expect unified("/{encoded}/1.pdf") == "/{in_utf8}/1.pdf"
-  expect unified("/{encoded}/%A2%E8%D2%C7.pdf") == "/{word}/ข่าว.pdf"
-  expect unified("/{encoded}/1.pdf?q=%A2%E8%D2%C7") == "/{word}/1.pdf?q=ข่าว"
+fn expect_read_as_thai(name: Str) {
+  for written in ["/{name}", "/a/{name}/1.pdf", "/a?q={name}"] {
+    expect unified(written) == written and unified(in_tis620(written)) == written
+  }
+}
+
+// Words and ministries' initials whose bytes in TIS-620 are valid UTF-8 as well.
+const short_words =
+  "แผน แบบ เขต แนบ เพจ เทพ โชค โขน แดง รถ ลด ลง ยก วง สด อบ หก ศธ สธ วธ รง อก สป รพ"
+
+type FewWords = List<u8> where 1 <= it.size <= 4
+
+test "a name of short Thai words is Thai, in TIS-620 too" (choices: FewWords) {
+  all = short_words.words().list()
+  var words = choices.map(choice => all[choice % all.size])
+  words.dedup()
+  expect_read_as_thai(words.join(each("", "-", "_", "1")) + each("", "2560", ".pdf"))
+}
+
+test "so is every syllable of that shape, unless its bytes are a Thai letter in UTF-8" {
+  for last in 'ก'..='ฟ' {
+    for first in "ยรลวศษสหฬอ".chars { expect_read_as_thai("{first}{last}") }
+
+    for first in 'ก'..='ฟ' {
+      for vowel in "เแโ".chars {
+        if "{vowel}{first}" is not "เธ" | "เน" { expect_read_as_thai("{vowel}{first}{last}") }
+      }
+    }
+  }
+}
+
+test "a word in another language keeps its letters" {
+  word =
+    each("café", "köln", "tiếng", "à-la-carte", "a–b", "中", "中文", "ລາວ", "जल", "дома", "β", "ม")
+  expect unified(each("/{word}", "/{word.percent_encode()}")) == "/{word}"
 }
 
 // Returns whether a folder's bytes come to one name, alone and in an address that has to be
