@@ -1,12 +1,12 @@
 # Notes
 
 ## Open questions
-- **Should bytes that are valid in both codes be read as Thai?** A few real words in TIS-620 are also
-  UTF-8, such as แผน (Ἱ), เขต, แบบ and รถ (ö). They're read as UTF-8 unless another part of the address
-  can only be TIS-620. So `/แผน/1.pdf` in TIS-620 is counted apart from the plain spelling, as
-  `/Ἱ/1.pdf`, which falls short of rule 5. Always reading them as Thai would instead turn `/café` into
-  `/cafรฉ`, and send visitors there. No rule captures a path in use in either reading, but a loop that
-  only closes through both readings of one name wouldn't be seen.
+- **Is the guess right for bytes that are valid in both codes?** แผน in TIS-620 is Ἱ in UTF-8, and รถ
+  is ö. They're read as Thai unless they look like part of a foreign word. So a name that's just `é`
+  or `°` is shown as Thai, even in a rule's `to`. And `/oldแผน/1.pdf` in TIS-620 is counted apart from
+  its plain spelling, which falls short of rule 5. Always reading Thai would mend that, but would turn
+  `/café` into `/cafรฉ`. No rule captures a path in use in either reading, but a loop that only closes
+  through both readings of one name wouldn't be seen.
 - **Is a listed page failing if only robots have missed it?** It's taken not to be, since `/failures`
   doesn't show it. So visits count as rescued to it until a person's request for it fails.
 - **How many forms are kept?** Anyone can post to made-up paths, and some sites accept them all. So
@@ -31,8 +31,9 @@
 - Upper and lower case are different addresses, and so are `/a` and `/a/`. The order of a query's
   parameters matters too.
 - Escapes are undone however deeply they're nested, so a file that's really named `%41` is taken for `A`.
-- Bytes that are valid both as UTF-8 and as TIS-620 are read as UTF-8, unless another part of the
-  address can only be TIS-620. Those that are Thai in UTF-8 are always read as that.
+- A name whose bytes are valid both as UTF-8 and as TIS-620 is read as Thai if it makes whole syllables
+  that touch no Latin letter and aren't a word in an alphabet such as Lao, or if another part of the
+  address can only be TIS-620. One that's Thai in UTF-8 is always read as that.
 - A robot is known by its user agent, by a blank one, by HEAD, or by asking for a path that scanners
   probe, such as `/wp-login.php`. A line with no `user_agent` field at all is a person's.
 - Only GET and HEAD say whether a page is there.

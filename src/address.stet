@@ -1,7 +1,7 @@
 // Addresses within the site, each with a single spelling.
 part address_proof
 
-import ./spelling
+import ./spelling { Reading }
 
 // The longest address once it's unified, in bytes. A Thai letter takes three.
 pub const max_size = 2_000
@@ -62,18 +62,16 @@ fn assemble(segments: [Piece], parameters: [Parameter]) -> Address? {
   is_legacy = segments.any(segment => spelling.is_legacy(segment))
     or parameters.any(parameter => parameter.any(part => spelling.is_legacy(part)))
 
-  address = Address {
-    path: unify_path(segments, is_legacy),
-    query: unify_query(parameters, is_legacy),
-  }
+  reading: Reading = if is_legacy { :legacy } else { :likelier }
+  address = Address { path: unify_path(segments, reading), query: unify_query(parameters, reading) }
 
   if address.text().size > max_size { return none }
   address
 }
 
-// The same bytes can be one name in one address and another in the next: in TIS-620, /แผน/ข่าว.pdf
-// is read as that, but /แผน/1.pdf as /Ἱ/1.pdf. Returns a unified path with every such name read as
-// UTF-8, or none if it has no such name.
+// The same bytes can be one name in one address and another in the next: in TIS-620,
+// /oldแผน/ข่าว.pdf is read as that, but /oldแผน/1.pdf as /oldἹ/1.pdf. Returns a unified path with
+// every name that's valid in both codes read as UTF-8, or none if it has no such name.
 pub fn other_reading(path: Str) -> Text? {
   if path.is_ascii()
       or not path.split('/').any(name => spelling.ambiguous_bytes(name) is not none) {
@@ -83,16 +81,16 @@ pub fn other_reading(path: Str) -> Text? {
   path.split('/')
     .map(name => {
       bytes = spelling.ambiguous_bytes(name) else return copy name
-      spelling.unify(spelling.unescape(bytes), plain_in_path, false)
+      spelling.unify(spelling.unescape(bytes), plain_in_path, :utf8)
     })
     .join("/")
 }
 
 // Doubled slashes, `.` and `..` are resolved, as a web server would.
-fn unify_path(segments: [Piece], is_legacy: Bool) -> Text {
+fn unify_path(segments: [Piece], reading: Reading) -> Text {
   var names = List<Text>(), is_folder = false
   for segment in segments {
-    name = spelling.unify(segment, plain_in_path, is_legacy)
+    name = spelling.unify(segment, plain_in_path, reading)
     is_folder = name is "" | "." | ".."
     if name == ".." { _ = names.pop() }
     if not is_folder { names.push(name) }
@@ -111,9 +109,9 @@ pub fn is_tidy(path: Str) -> Bool {
 // These are added to a link as it's shared, and don't choose a page.
 fn is_tracking(name: Str) -> Bool { name.starts_with("utm_") or name is "fbclid" | "gclid" }
 
-fn unify_query(parameters: [Parameter], is_legacy: Bool) -> Text {
+fn unify_query(parameters: [Parameter], reading: Reading) -> Text {
   parameters
-    .map(parameter => parameter.map(part => spelling.unify(part, plain_in_query, is_legacy)))
+    .map(parameter => parameter.map(part => spelling.unify(part, plain_in_query, reading)))
     .filter(parameter => not is_tracking(parameter[0]))
     .map(parameter => parameter.join("="))
     .join("&")

@@ -21,9 +21,14 @@ test "each folder may have its own encoding" {
   expect unified("/%A2%96%A4") == "/ข–ค"
 }
 
-test "bytes that could be in either code are UTF-8, unless the rest of the address isn't" {
-  expect unified("/%C3%B6") == "/ö"
-  expect unified("/%A2%E8%D2%C7/%C3%B6") == "/ข่าว/รถ"
+test "bytes that could be a foreign word are UTF-8, unless the rest of the address isn't" {
+  expect unified("/k%C3%B6ln") == "/köln"
+  expect unified("/%A2%E8%D2%C7/old%C3%B6") == "/ข่าว/oldรถ"
+}
+
+test "a lone letter whose bytes are a Thai word is that word, however it's written" {
+  expect unified(each("/%C3%B6", "/ö", "/o\u{308}")) == "/รถ"
+  expect unified("/%A2/o\u{308}") == "/ข/รถ"
 }
 
 test "Thai marks that look the same are the same" {
@@ -107,7 +112,7 @@ fn in_plain(bytes: [u8]) -> Text {
 // Puts a name in each place that an address can have one, with nothing else that's Thai.
 fn expect_one_address(name: [u8]) {
   encoded = name.percent_encode()
-  expected = name.utf8() else in_plain(name)  // Bytes that are UTF-8 as well are read as that.
+  expected = name.utf8() else in_plain(name)  // Bytes that are UTF-8 as well spell that text too.
   for place in ["/NAME", "/a/NAME/1.pdf", "/a?q=NAME", "/a?NAME=1", "/NAME/NAME?q=NAME"] {
     address = read(place.replace("NAME", expected)) else panic("an address")
     for spelled in [encoded, encoded.replace("%", "%25"), encoded.replace("%", `\x`)] {

@@ -688,28 +688,29 @@ test "a rule doesn't close a loop by way of a doubled slash" {
   })
 }
 
-// แผน in TIS-620 is also Ἱ in UTF-8, and is only read as Thai if the address has more Thai.
-const plans_in_tis620 = "/%E1%BC%B9"
+// แผน in TIS-620 is also Ἱ in UTF-8. Beside a Latin letter, it's only read as Thai if the address
+// has more Thai.
+const plans_in_tis620 = "%E1%BC%B9"
 
 test "a folder in use isn't captured because its bytes were read in the other code" {
   (dead_name, used_name) = each(("1", "%A2%E8%D2%C7"), ("%A2%E8%D2%C7", "1"))
   is_listed = each(true, false)
   with_server(() => {
-    download = "{plans_in_tis620}/{used_name}.pdf"
+    download = "/old{plans_in_tis620}/{used_name}.pdf"
     live: List<Text> = ["/new/{dead_name}.html"]
     _ = put_pages(if is_listed { live + [download] } else { live })
-    _ = post([missing("{plans_in_tis620}/{dead_name}.html")])
+    _ = post([missing("/old{plans_in_tis620}/{dead_name}.html")])
     if not is_listed { _ = post([Line { url: download, status: 200 }]) }
 
     folder = if dead_name == "1" { "\u{1F39}" } else { "แผน" }
-    expect proposed() == ["/{folder}/*.html /new/*.html 1"]
+    expect proposed() == ["/old{folder}/*.html /new/*.html 1"]
   })
 }
 
 test "a folder named แผน is one folder, in plain Thai and in TIS-620" {
   with_server(() => {
     _ = put_pages(["/new/1.pdf"])
-    _ = post([missing("/แผน/1.pdf"), missing("{plans_in_tis620}/1.pdf")])
+    _ = post([missing("/แผน/1.pdf"), missing("/{plans_in_tis620}/1.pdf")])
     expect webmaster().get("/failures").int_at("total") == 1
     expect proposed() == ["/แผน/* /new/* 2"]
   })

@@ -30,3 +30,8 @@ test "an address goes to the narrowest rule, and counts only if it lands on a li
   expect plan.try_add(rule_of("/old/sub/* /other/*")) and plan.try_add(rule_of("/unused/* /new/*"))
   expect credits(plan) == [("/old/* /new/*", 5), ("/old/sub/* /other/*", 2)]
 }
+
+test "a path that was stored in its UTF-8 reading is spared in its Thai one" {
+  var plan = Plan.new(Site { ..site_of([], []), in_use: Set.of(["/\u{1F39}/1.pdf"]) })
+  expect not plan.try_add(rule_of("/แผน/* /new/*"))
+}

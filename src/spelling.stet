@@ -95,11 +95,47 @@ pub fn is_legacy(bytes: [u8]) -> Bool {
 
 fn has_thai(text: Str) -> Bool { text.chars.any(character => character is 'ก'..='๛') }
 
-// A few short words in Windows-874 are also valid UTF-8: รถ has the bytes of ö. Those are read as
-// UTF-8, unless the rest of the address shows that it's in the legacy code.
-fn decode(bytes: [u8], in_legacy_address: Bool) -> Text? {
+// Returns whether the character's bytes in UTF-8 are a syllable in Windows-874, as those of ö are
+// รถ, and those of Ἱ are แผน.
+fn is_thai_syllable(character: Char) -> Bool {
+  match (from_windows_874("{character}") else return false).char_list() {
+    ['ย'..='อ', 'ก'..='ฟ'] | ['เ'..='โ', 'ก'..='ฟ', 'ก'..='ฟ'] => true
+    else => false
+  }
+}
+
+// A foreign word has its accented letters beside plain ones, as in café, or has several from one of
+// the alphabets of South and Southeast Asia, each of which takes 128 codes.
+fn are_in_one_word(a: Char, b: Char) -> Bool {
+  (low, high) = (min(Int(a), Int(b)), max(Int(a), Int(b)))
+  if low < 0x80 { return u8(low).is_letter() and high >= 0x80 }
+  0x800 <= low < 0x1000 and low / 128 == high / 128
+}
+
+// Returns whether text that was read as UTF-8 is likelier to have been Thai in Windows-874.
+fn is_misread_thai(text: Str) -> Bool {
+  if text.is_ascii() or has_thai(text) { return false }
+  characters = text.char_list()
+  for at, character in characters {
+    if Int(character) >= 0x80 and not is_thai_syllable(character) { return false }
+    if at > 0 and are_in_one_word(characters[at - 1], character) { return false }
+  }
+
+  true
+}
+
+// How to read bytes that are valid in both codes. Those that are Thai in UTF-8 are always that.
+pub type Reading = utf8 | likelier | legacy
+
+fn decode(bytes: [u8], reading: Reading) -> Text? {
   utf8 = bytes.utf8() else return from_windows_874(bytes)
-  if in_legacy_address and not has_thai(utf8) { from_windows_874(bytes) else utf8 } else { utf8 }
+  is_legacy_text = match reading {
+    :utf8 => false
+    :likelier => is_misread_thai(utf8)
+    :legacy => not has_thai(utf8)
+  }
+
+  if is_legacy_text { from_windows_874(bytes) else utf8 } else { utf8 }
 }
 
 // The vowel ำ is often typed as its two halves, which look the same and which NFC doesn't join.
@@ -114,12 +150,18 @@ fn join_sara_am(text: Str) -> Text {
 
 // Returns the one spelling of an unescaped piece, which is readable text in which only the ASCII
 // characters that aren't in `plain` are escaped. So are bytes that aren't text in either code.
-pub fn unify(bytes: [u8], plain: AsciiSet, in_legacy_address: Bool) -> Text {
+pub fn unify(bytes: [u8], plain: AsciiSet, reading: Reading) -> Text {
   if bytes.is_ascii() { return bytes.percent_encode(plain) }
-  text = decode(bytes, in_legacy_address) else return bytes.percent_encode(plain)
+  decoded = decode(bytes, reading) else return bytes.percent_encode(plain)
+  var text = unicode.nfc(join_sara_am(decoded))
+
+  // An o and its dots have only now become ö, which has to be read as ö itself would be.
+  if reading is not :utf8 and is_misread_thai(text) {
+    text = from_windows_874(text) else panic("its characters are syllables")
+  }
 
   var unified = ""
-  for character in unicode.nfc(join_sara_am(text)).chars {
+  for character in text.chars {
     if Int(character) < 0x80 {
       unified.add("{character}".bytes.percent_encode(plain))
     } else {
