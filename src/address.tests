@@ -52,6 +52,10 @@ test "a fragment and tracking parameters are dropped" {
   expect unified("/a?gclid=1") == "/a" and unified("/a?") == "/a"
 }
 
+test "a campaign's name in TIS-620 doesn't change how the path is read" {
+  expect unified("/café?utm_campaign=%A2%E8%D2%C7") == "/café"
+}
+
 test "the limit on size is the same for every spelling" {
   expect unified("/a" + "%E0%B8%81".repeat(666)) == "/a" + "ก".repeat(666)
   expect unified("/ab" + "%A1".repeat(666)) is none
