@@ -220,6 +220,20 @@ test "a unified address reads back as itself" (choices: List<u8>) {
   if read(written) is some(address) { expect read(address.text()) == address }
 }
 
+test "what's dropped from an address has no bearing on the rest" (choices: List<u8>) {
+  pieces = awkward.words().list()
+  dropped = "x" + choices.map(choice => pieces[choice % pieces.size]).join("").percent_encode()
+  name = each("café", "ข่าว", "old%C3%B6", "%A2")
+  written = each(
+    "/{name}?q={name}&utm_campaign={dropped}",
+    "/{name}?utm_{dropped}&q={name}",
+    "/{dropped}/../{name}?q={name}",
+    "/{name}?q={name}#{dropped}",
+  )
+
+  expect read(written) == read("/{name}?q={name}")
+}
+
 test "a path is tidy just if reading it changes nothing" (choices: List<u8>) {
   path = "/" + choices.map(choice => ["/", ".", "a"][choice % 3]).join("")
   if unified(path) is some(text) { expect is_tidy(path) == (text == path) }
