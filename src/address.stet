@@ -58,12 +58,14 @@ fn parameter_of(pair: Str) -> Parameter {
   [spelling.unescape(name), spelling.unescape(value)]
 }
 
-fn assemble(segments: [Piece], parameters: [Parameter]) -> Address? {
-  is_legacy = segments.any(segment => spelling.is_legacy(segment))
+fn assemble(segments: [Piece], all_parameters: [Parameter]) -> Address? {
+  names = tidied(segments)
+  parameters = all_parameters.filter(parameter => not is_tracking(parameter[0]))
+  is_legacy = names.any(name => spelling.is_legacy(name))
     or parameters.any(parameter => parameter.any(part => spelling.is_legacy(part)))
 
   reading: Reading = if is_legacy { :legacy } else { :likelier }
-  address = Address { path: unify_path(segments, reading), query: unify_query(parameters, reading) }
+  address = Address { path: unify_path(names, reading), query: unify_query(parameters, reading) }
 
   if address.text().size > max_size { return none }
   address
@@ -87,17 +89,16 @@ pub fn other_reading(path: Str) -> Text? {
 }
 
 // Doubled slashes, `.` and `..` are resolved, as a web server would.
-fn unify_path(segments: [Piece], reading: Reading) -> Text {
-  var names = List<Text>(), is_folder = false
+fn tidied(segments: [Piece]) -> List<Piece> {
+  var names = List<Piece>(), is_folder = false
   for segment in segments {
-    name = spelling.unify(segment, plain_in_path, reading)
-    is_folder = name is "" | "." | ".."
-    if name == ".." { _ = names.pop() }
-    if not is_folder { names.push(name) }
+    is_folder = segment is "" | "." | ".."
+    if segment is ".." { _ = names.pop() }
+    if not is_folder { names.push(segment) }
   }
 
-  if is_folder { names.push("") }
-  "/" + names.join("/")
+  if is_folder { names.push([]) }
+  names
 }
 
 // Returns whether the path has none of those, so that a web server takes it as it's written.
@@ -107,12 +108,15 @@ pub fn is_tidy(path: Str) -> Bool {
 }
 
 // These are added to a link as it's shared, and don't choose a page.
-fn is_tracking(name: Str) -> Bool { name.starts_with("utm_") or name is "fbclid" | "gclid" }
+fn is_tracking(name: [u8]) -> Bool { name.starts_with("utm_") or name is "fbclid" | "gclid" }
+
+fn unify_path(names: [Piece], reading: Reading) -> Text {
+  "/" + names.map(name => spelling.unify(name, plain_in_path, reading)).join("/")
+}
 
 fn unify_query(parameters: [Parameter], reading: Reading) -> Text {
   parameters
     .map(parameter => parameter.map(part => spelling.unify(part, plain_in_query, reading)))
-    .filter(parameter => not is_tracking(parameter[0]))
     .map(parameter => parameter.join("="))
     .join("&")
 }
