@@ -688,6 +688,17 @@ test "a rule doesn't close a loop by way of a doubled slash" {
   })
 }
 
+test "a rule doesn't close a loop with a redirect that adds a query" {
+  with_server(() => {
+    _ = put_pages(["/new/a.html"])
+
+    // /old/* to /new/* would send this on to /new/b.php?lang=th, which redirects as /new/b.php
+    // does.
+    _ = post([missing("/old/a.html"), moved("/new/b.php", "/old/b.php?lang=th")])
+    expect proposed() == [only_html]
+  })
+}
+
 // แผน in TIS-620 is also Ἱ in UTF-8. Beside a Latin letter, it's only read as Thai if the address
 // has more Thai.
 const plans_in_tis620 = "%E1%BC%B9"
