@@ -159,3 +159,55 @@ test "the installed rules do just what was promised" (
     }
   }
 }
+
+// What follows draws a web server whose own redirects go by the path, whatever the query. The
+// search is only told of one request to each.
+
+table Query | text: Str {
+  absent    | ""
+  thai      | "?lang=th"
+  number    | "?id=1"
+}
+
+// The redirect leads to `to`, with `query`, or with the request's if that's none.
+data Move { from: Spot, to: Spot, query: Query?, seen_with: Query }
+
+table Area | path: Str {
+  old      | "/old/"
+  new      | "/new/"
+  other    | "/other/"
+}
+
+table File | text: Str {
+  x        | "x.html"
+  y        | "y.php"
+}
+
+data Spot { area: Area, file: File }
+type FewMoves = List<Move> where 1 <= it.size <= 5
+
+fn Spot.path(self) -> Text { "{@area.path}{@file.text}" }
+
+fn Move.target(self, query: Query) -> Text { "{@to.path()}{(@query else query).text}" }
+
+test "no rule closes a loop on a web server that redirects by the path" (drawn: FewMoves) {
+  moves = Map.of(drawn, move => (move.from.path(), copy move))
+  logged = moves.map((from, move) => ("{from}{move.seen_with.text}", move.target(move.seen_with)))
+  (from, to) = each((Area.old, Area.new), (Area.new, Area.old))
+  website = site_of(
+    ["{to.path}1.html"],
+    [("{from.path}1.html", 1)],
+    logged.map(((request, location)) => (request[..], location[..])),
+  )
+
+  rules = best_plan(website, 50).rules.map(rule => text_of(rule))
+  by_path = Map.of(moves.values(), move => (move.from.path(), move.to.path()))
+  for start, _ in by_path { expect not meets_a_rule_for_ever(rules, by_path, start) }
+}
+
+test "a redirect doesn't stand for its whole path if other queries there go elsewhere" {
+  back = ("/new/view?id=9", "/old/view?id=2")
+  expect proposed(["/new/view?id=1"], [("/old/view?id=1", 1)], [back]) == ["/old/* /new/* 1"]
+  expect proposed(["/new/a"], [("/old/a", 1)], [back, ("/new/view?id=8", "/b")])
+    == ["/old/* /new/* 1"]
+}
