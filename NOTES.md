@@ -57,6 +57,8 @@
 - A rule that rescues a single address is only proposed if no other live page is as like that address.
 - A rule is passed over if it can't be shown to be free of loops. It may still send an address that it
   doesn't claim into a loop that the site already has.
+- A rule is also passed over if it would loop were each of the site's redirects to apply to any query.
+  That leaves out a path that has a live page, or that redirects to itself or to several places.
 - A rule's result counts as it's written, so nobody is rescued to `/a/` by way of `/a//`. A rule is
   passed over if it would send a visitor whom the site has redirected to a path with `//`, `.` or `..`.
 - A rule that ends up rescuing nobody is dropped, so there may be fewer rules than `limit` allows.
