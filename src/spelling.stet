@@ -112,16 +112,16 @@ fn are_in_one_word(a: Char, b: Char) -> Bool {
   0x800 <= low < 0x1000 and low / 128 == high / 128
 }
 
-// Returns whether text that was read as UTF-8 is likelier to have been Thai in Windows-874.
-fn is_misread_thai(text: Str) -> Bool {
-  if text.is_ascii() or has_thai(text) { return false }
+// Returns what the text's bytes say in Windows-874, if that's likelier to be what was meant.
+fn likelier_thai(text: Str) -> Text? {
+  if text.is_ascii() or has_thai(text) { return none }
   characters = text.char_list()
   for at, character in characters {
-    if Int(character) >= 0x80 and not is_thai_syllable(character) { return false }
-    if at > 0 and are_in_one_word(characters[at - 1], character) { return false }
+    if Int(character) >= 0x80 and not is_thai_syllable(character) { return none }
+    if at > 0 and are_in_one_word(characters[at - 1], character) { return none }
   }
 
-  true
+  from_windows_874(text)
 }
 
 // How to read bytes that are valid in both codes. Those that are Thai in UTF-8 are always that.
@@ -129,13 +129,11 @@ pub type Reading = utf8 | likelier | legacy
 
 fn decode(bytes: [u8], reading: Reading) -> Text? {
   utf8 = bytes.utf8() else return from_windows_874(bytes)
-  is_legacy_text = match reading {
-    :utf8 => false
-    :likelier => is_misread_thai(utf8)
-    :legacy => not has_thai(utf8)
+  match reading {
+    :likelier => likelier_thai(utf8) else utf8
+    :legacy if not has_thai(utf8) => from_windows_874(bytes) else utf8
+    else => utf8
   }
-
-  if is_legacy_text { from_windows_874(bytes) else utf8 } else { utf8 }
 }
 
 // The vowel ำ is often typed as its two halves, which look the same and which NFC doesn't join.
@@ -156,9 +154,7 @@ pub fn unify(bytes: [u8], plain: AsciiSet, reading: Reading) -> Text {
   var text = unicode.nfc(join_sara_am(decoded))
 
   // An o and its dots have only now become ö, which has to be read as ö itself would be.
-  if reading is not :utf8 and is_misread_thai(text) {
-    text = from_windows_874(text) else panic("its characters are syllables")
-  }
+  if reading is not :utf8 and likelier_thai(text) is some(thai) { text = thai }
 
   var unified = ""
   for character in text.chars {
