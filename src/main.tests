@@ -726,3 +726,12 @@ test "a folder named แผน is one folder, in plain Thai and in TIS-620" {
     expect proposed() == ["/แผน/* /new/* 2"]
   })
 }
+
+test "a rule doesn't close a loop through a folder that's read in two ways" {
+  (folder, news) = ("/old{plans_in_tis620}", "%A2%E8%D2%C7.php")
+  with_server(() => {
+    _ = put_pages(["/new/1.html"])
+    _ = post([missing("{folder}/1.html"), moved("/new/{news}", "{folder}/{news}")])
+    expect proposed() == ["/old\u{1F39}/*.html /new/*.html 1"]
+  })
+}
