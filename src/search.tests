@@ -172,8 +172,10 @@ table Query | text: Str {
 // The redirect leads to `to`, with `query`, or with the request's if that's none.
 data Move { from: Spot, to: Spot, query: Query?, seen_with: Query }
 
+// The web server goes by these bytes. In TIS-620, the first folder is oldแผน and the last file is
+// ข่าว.php, and that folder is only read as Thai beside that file.
 table Area | path: Str {
-  old      | "/old/"
+  old      | "/old%E1%BC%B9/"
   new      | "/new/"
   other    | "/other/"
 }
@@ -181,6 +183,7 @@ table Area | path: Str {
 table File | text: Str {
   x        | "x.html"
   y        | "y.php"
+  news     | "%A2%E8%D2%C7.php"
 }
 
 data Spot { area: Area, file: File }
@@ -194,13 +197,17 @@ test "no rule closes a loop on a web server that redirects by the path" (drawn: 
   moves = Map.of(drawn, move => (move.from.path(), copy move))
   logged = moves.map((from, move) => ("{from}{move.seen_with.text}", move.target(move.seen_with)))
   (from, to) = each((Area.old, Area.new), (Area.new, Area.old))
+  renamed = each("1.html", "%A2.html")
   website = site_of(
-    ["{to.path}1.html"],
-    [("{from.path}1.html", 1)],
+    [to.path + renamed],
+    [(from.path + renamed, 1)],
     logged.map(((request, location)) => (request[..], location[..])),
   )
 
-  rules = best_plan(website, 50).rules.map(rule => text_of(rule))
+  rules = best_plan(website, 50).rules.map(rule => {
+    text_of(rule).replace("แผน", "%E1%BC%B9").replace("\u{1F39}", "%E1%BC%B9")
+  })
+
   by_path = Map.of(moves.values(), move => (move.from.path(), move.to.path()))
   for start, _ in by_path { expect not meets_a_rule_for_ever(rules, by_path, start) }
 }
