@@ -5,8 +5,7 @@
   is ö. They're read as Thai unless they look like part of a foreign word. So a name that's just `é`
   or `°` is shown as Thai, even in a rule's `to`. And `/oldแผน/1.pdf` in TIS-620 is counted apart from
   its plain spelling, which falls short of rule 5. Always reading Thai would mend that, but would turn
-  `/café` into `/cafรฉ`. No rule captures a path in use in either reading, but a loop that only closes
-  through both readings of one name wouldn't be seen.
+  `/café` into `/cafรฉ`.
 - **Is a listed page failing if only robots have missed it?** It's taken not to be, since `/failures`
   doesn't show it. So visits count as rescued to it until a person's request for it fails.
 - **How many forms are kept?** Anyone can post to made-up paths, and some sites accept them all. So
@@ -57,8 +56,9 @@
 - A rule that rescues a single address is only proposed if no other live page is as like that address.
 - A rule is passed over if it can't be shown to be free of loops. It may still send an address that it
   doesn't claim into a loop that the site already has.
-- A rule is also passed over if it would loop were each of the site's redirects to apply to any query.
-  That leaves out a path that has a live page, or that redirects to itself or to several places.
+- A rule is passed over if it would capture a path in use in the other reading of a name, or would
+  loop if both readings were one name and the site's redirects applied to any query. That last check
+  leaves out the redirects of a path that has a live page, or that leads to itself or to several places.
 - A rule's result counts as it's written, so nobody is rescued to `/a/` by way of `/a//`. A rule is
   passed over if it would send a visitor whom the site has redirected to a path with `//`, `.` or `..`.
 - A rule that ends up rescuing nobody is dropped, so there may be fewer rules than `limit` allows.

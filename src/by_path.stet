@@ -1,17 +1,30 @@
-// The site's redirects as they'd be on a web server that goes by the path alone.
+// The site's redirects and the rules, as they'd be on a web server that goes by a path's bytes
+// alone.
 //
 // A log only shows a redirect with the queries that people have sent, but most apply to any query.
 // So /new/a to /old/a?lang=th makes a loop with /old/* to /new/*, though no log has shown it yet.
+// Nor does such a server tell apart the two readings of a name: see `address.other_reading`.
 import ./address { Address }
 import ./chains { Redirects }
 import ./links { Link }
+import ./loop_check
+import ./rule { Rule }
 import ./site { Site }
 
-fn place_of(page: Address) -> Address { Address { path: page.path } }
+pub type ByPath { redirects: Redirects, rules: List<Rule> }
+  claim loop_check.is_safe(@rules, @redirects)
+
+fn place_of(page: Address) -> Address {
+  Address { path: address.other_reading(page.path) else page.path }
+}
+
+fn in_one_reading(rule: Rule) -> Rule {
+  Rule { from: rule.from.other_reading() else rule.from, to: rule.to.other_reading() else rule.to }
+}
 
 // Leaves out a path where the query plainly matters: one that has a live page, or that redirects to
 // itself or to several places.
-pub fn redirects_of(website: Site) -> Redirects {
+pub fn ByPath.new(website: Site) -> ByPath {
   var redirects = Redirects(), goes_by_query = Set.of(website.live.map(place_of))
   for page, link in website.redirects {
     from = place_of(page)
@@ -20,5 +33,19 @@ pub fn redirects_of(website: Site) -> Redirects {
   }
 
   redirects.retain((from, _) => not goes_by_query.has(from))
-  redirects
+  ByPath { redirects, rules: [] }
+}
+
+pub spec fn ByPath.allows(self, rule: Rule) -> Bool {
+  loop_check.is_safe(@rules + [in_one_reading(rule)], @redirects)
+}
+
+// Adds the rule and returns true, unless it might cause a loop.
+pub fn ByPath.try_add(edit self, rule: Rule) -> Bool {
+  claim result == (old self).allows(rule)
+
+  rules = @rules + [in_one_reading(rule)]
+  if not loop_check.is_loop_free(rules, @redirects) { return false }
+  @rules = rules
+  true
 }

@@ -3,18 +3,13 @@
 // However the rules are searched for, they have to get past `try_add`, and their credit is worked
 // out here. So a slip in the search can make the proposals worse, but not unsafe or untrue.
 import ./address { Address }
-import ./by_path
-import ./chains { Redirects }
+import ./by_path { ByPath }
 import ./loop_check
 import ./rule { Pattern, Rule }
 import ./site { DeadAddress, Site }
 
 // The rules are in the order that they apply: the first that matches an address redirects it.
-pub type Plan {
-  pub readonly site: Site,
-  pub readonly rules: List<Rule>,
-  redirects_by_path: Redirects,
-}
+pub type Plan { pub readonly site: Site, pub readonly rules: List<Rule>, by_path: ByPath }
   // No rule captures a page that's in use.
   claim every rule in @rules {
     every path in @site.in_use { not rule.from.fits(path) }
@@ -22,7 +17,6 @@ pub type Plan {
 
   // The rules can't loop: see `loop_check.rules_never_loop`.
   claim loop_check.is_safe(@rules, @site.redirects)
-  claim loop_check.is_safe(@rules, @redirects_by_path)
 
   // A narrower rule comes before a wider one, which would otherwise take all its addresses.
   claim every later in 0..@rules.size {
@@ -32,7 +26,7 @@ pub type Plan {
   }
 
 pub fn Plan.new(take website: Site) -> Plan {
-  Plan { redirects_by_path: by_path.redirects_of(website), site: website, rules: [] }
+  Plan { by_path: ByPath.new(website), site: website, rules: [] }
 }
 
 // Adds the rule and returns true, unless it would capture a page or might cause a loop.
@@ -41,7 +35,7 @@ pub fn Plan.try_add(edit self, rule: Rule) -> Bool {
     == (@spares(rule.from)
       and (if rule.from.other_reading() is some(other) { @spares(other) } else { true })
       and loop_check.is_safe(old @rules + [rule], @site.redirects)
-      and loop_check.is_safe(old @rules + [rule], @redirects_by_path))
+      and (old @by_path).allows(rule))
 
   claim if result {
     any at in 0..@rules.size { @rules[at] == rule and @rules.without(at) == old @rules }
@@ -60,10 +54,8 @@ pub fn Plan.try_add(edit self, rule: Rule) -> Bool {
   // Where the rule goes makes no difference to the loop check.
   proof loop_check.fewer_rules_are_safe(rules, @rules + [rule], @site.redirects)
   proof loop_check.fewer_rules_are_safe(@rules + [rule], rules, @site.redirects)
-  proof loop_check.fewer_rules_are_safe(rules, @rules + [rule], @redirects_by_path)
-  proof loop_check.fewer_rules_are_safe(@rules + [rule], rules, @redirects_by_path)
   if not loop_check.is_loop_free(rules, @site.redirects) { return false }
-  if not loop_check.is_loop_free(rules, @redirects_by_path) { return false }
+  if not @by_path.try_add(rule) { return false }
   @rules = rules
   true
 }
@@ -94,7 +86,6 @@ pub fn Plan.drop_idle_rules(edit self) {
       position += 1
     } else {
       proof loop_check.fewer_rules_are_safe(@rules.without(position), @rules, @site.redirects)
-      proof loop_check.fewer_rules_are_safe(@rules.without(position), @rules, @redirects_by_path)
       spec before = self
       _ = @rules.remove(position)
       prove every dead in @site.dead {
