@@ -321,6 +321,15 @@ test "a download that was served isn't captured, though the next visitor is sent
   })
 }
 
+test "a report that was served isn't captured, though its query is too long to keep" {
+  with_server(() => {
+    _ = put_pages(["/new/a.html"])
+    report = Line { url: "/old/report.aspx?state={"x".repeat(2_000)}", status: 200 }
+    _ = post([missing("/old/a.html"), report])
+    expect proposed() == [only_html]
+  })
+}
+
 fn posted(url: Str, status: Status) -> Line { Line { url, status, method: "POST" } }
 
 test "a form that works isn't captured, until a week has passed without it" {
