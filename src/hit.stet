@@ -51,6 +51,17 @@ pub fn read(hosts: Hosts, line: Line) -> Hit? {
     line.method != "POST" and 300 < line.status < 400 and line.status != 304
   }
 
+  // Nor is a path in use passed over because of its query.
+  claim if hosts.address(line.url.cut('?').0) is not none and result is none {
+    is_served = (line.method == "GET" or line.method == "HEAD")
+      and (200 <= line.status < 300 or line.status == 304)
+
+    is_posted_to = line.method == "POST"
+      and (200 <= line.status < 300 or line.status == 302 or line.status == 303)
+
+    not is_served and not is_posted_to
+  }
+
   page = try hosts.address(line.url)
 
   // A form's response says nothing about where a link to the same address leads.

@@ -121,6 +121,19 @@ test "a path is in use for exactly a week after each use, whatever else is logge
   }
 }
 
+test "every use protects its path, whatever the size of its query" {
+  query = each("a", "%A1").repeat(each(600, 1_997, 1_998, 8_000))
+  for method in Method.all {
+    for response in Response.all {
+      entry = Entry { url: :plain, method, response, stamp: :absent, is_robot: false }
+      line = Line { ..entry.line(start), url: "/a?{query}" }
+      var reported = Traffic.new()
+      reported.add_batch([hit.read(Hosts { names: [] }, line)], start, 0)
+      expect survey(Set(), reported, start).in_use.has("/a") == entry.is_use()
+    }
+  }
+}
+
 test "only GET and HEAD say what's at an address" (entries: List<Entry>) {
   var everything = Traffic.new(), links_only = Traffic.new()
   for entry in entries {
