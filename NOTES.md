@@ -36,7 +36,8 @@
 - A robot is known by its user agent, by a blank one, by HEAD, or by asking for a path that scanners
   probe, such as `/wp-login.php`. A line with no `user_agent` field at all is a person's.
 - Only GET and HEAD say whether a page is there.
-- A line that the reply calls `unreadable`, such as one whose address is too long, protects nothing.
+- A line that the reply calls `unreadable`, such as one whose path is too long, protects nothing. One
+  whose query is too long is still read if it shows that its path is in use.
 - A redirect that only changes the scheme, the host name or the spelling is ignored. So a loop between
   HTTP and HTTPS isn't found, and a redirect from `/a` to `https://site/a` is only seen as a loop if
   the request was posted as that same whole URL.

@@ -10,6 +10,9 @@ pub const max_size = 2_000
 pub data Address { path: Text, query: Text = "" }
 pub Address is Ordered
 
+// Stands for a query that isn't kept. No real one has a #.
+pub const any_query = "#"
+
 pub fn Address.text(self) -> Text {
   if @query == "" { @path } else { "{@path}?{@query}" }
 }

@@ -1,6 +1,6 @@
 // Turns a line of a web server's log into what it says about the site.
 import json { Json }
-import ./address { Address }
+import ./address { Address, any_query }
 import ./links { Hosts, Link }
 import ./robots
 
@@ -37,7 +37,16 @@ pub fn read(hosts: Hosts, line: Line) -> Hit? {
   claim if result is some(hit) {
     is_fetch = line.method == "GET" or line.method == "HEAD"
     succeeded = 200 <= line.status < 300
-    hosts.address(line.url) == hit.address
+    is_used = hit.answer is some(:served) or hit.is_accepted_post
+    has_its_address = if hosts.address(line.url) is some(whole) {
+      hit.address == whole
+    } else {
+      is_used
+        and hit.address.query == any_query
+        and hosts.address(line.url.cut('?').0)?.path == hit.address.path
+    }
+
+    has_its_address
       and hit.time == line.time
       and (hit.answer is some(:served)) == (is_fetch and (succeeded or line.status == 304))
       and (hit.answer is some(:missing))
@@ -62,12 +71,19 @@ pub fn read(hosts: Hosts, line: Line) -> Hit? {
     not is_served and not is_posted_to
   }
 
-  page = try hosts.address(line.url)
+  is_served = line.method is "GET" | "HEAD" and line.status is 200..=299 | 304
+  is_accepted_post = line.method == "POST" and line.status is 200..=299 | 302 | 303
+  spelling = line.url.cut('?').0
+  page = hosts.address(line.url) else {
+    // The query may be too long to keep, but it's the path that has to be protected.
+    if not (is_served or is_accepted_post) { return none }
+    Address { path: (try hosts.address(spelling)).path, query: any_query }
+  }
 
   // A form's response says nothing about where a link to the same address leads.
   answer: Answer? = match line.status {
+    _ if is_served => :served
     _ if line.method is not "GET" | "HEAD" => none
-    200..=299 | 304 => :served
     404 | 410 => :missing
     301 | 302 | 303 | 307 | 308 => {
       location = try line.location
@@ -81,10 +97,10 @@ pub fn read(hosts: Hosts, line: Line) -> Hit? {
 
   Hit {
     address: page,
-    spelling: line.url.cut('?').0,
+    spelling,
     referrer: if line.referrer is some(written) { hosts.link(written) } else { none },
     answer,
-    is_accepted_post: line.method == "POST" and line.status is 200..=299 | 302 | 303,
+    is_accepted_post,
     is_error: line.status >= 400,
     is_robot: robots.is_robot(line.method, page.path, line.user_agent),
     time: line.time,

@@ -1,7 +1,7 @@
 // What the web servers have reported so far.
 import json { Json }
 import server/store
-import ./address { Address }
+import ./address { Address, any_query }
 import ./hit { Answer, Hit }
 import ./links { Link }
 import ./tallies { Tallies }
@@ -73,9 +73,6 @@ pub type Traffic {
 pub Traffic is store.Tables
 
 pub fn Traffic.new() -> Traffic { Traffic {} }
-
-// No real query has a #. A search page is served with endless queries, and they share one record.
-const any_query = "#"
 
 fn Traffic.add_unreadable(edit self) {
   @totals.requests += 1
@@ -210,6 +207,8 @@ pub fn Traffic.add(edit self, request: Hit, now: Moment) {
   if not @records.has(page) {
     // Scanners try addresses without end, so they aren't given records.
     if answer is :missing and request.is_robot { return }
+
+    // A search page is served with endless queries, and they share one record.
     if answer is :served and page.query != "" { page.query = any_query }
   }
 
