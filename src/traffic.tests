@@ -61,6 +61,14 @@ test "a served address is dropped after a week, unless it has failed visits" {
   expect traffic.records.all().keys() == [page]
 }
 
+test "an address that only a robot has missed is dropped after a week too" {
+  var traffic = Traffic {}
+  traffic.add(visit(:served), start)
+  traffic.add(Hit { ..visit(:missing), is_robot: true }, start)
+  traffic.drop_expired(start + 168h + 1s, 10)
+  expect traffic.records.size() == 0
+}
+
 test "the totals still add up when the traffic is half forgotten" {
   var traffic = Traffic {}
   for path in ["/a", "/b", "/b"] {
