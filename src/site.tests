@@ -143,3 +143,16 @@ test "only GET and HEAD say what's at an address" (entries: List<Entry>) {
 
   expect everything.records.all().to_list() == links_only.records.all().to_list()
 }
+
+test "a week after the last request, only what the reports show takes room" (entries: List<Entry>) {
+  var reported = Traffic.new()
+  for entry in entries { reported.add(entry.hit(start), start) }
+
+  reported.drop_expired(start + 168h + 1s, 10)
+  redirects = survey(Set(), reported, start).redirects
+  for (page, record) in reported.records.all().to_list() {
+    expect record.failed_visits > 0 or redirects.has(page)
+  }
+
+  expect reported.forms.size() == 0
+}
