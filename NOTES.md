@@ -45,6 +45,7 @@
   of arrival. Responses to robots count for that, and for protecting a path. A `time` in the future is
   taken as the time of arrival. If an address has no record yet, a robot's 404 gives it none, and nor
   does serving it if it has a query. So an older response that arrives after those is taken as the latest.
+- An address with no failed visits and no redirect is forgotten 7 days after its latest response.
 - Only an address's first 100 referrers and first 100 spellings are tallied, and no spelling of over
   4,000 bytes. The visits still count. A referrer on another site is kept without its query.
 - A listed page that's known to redirect is never captured, but nobody counts as rescued to it.

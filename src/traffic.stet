@@ -42,13 +42,13 @@ pub Record is store.Row {
 data RecordV1 { failed_visits: Size, answer: Answer, answered_at: Moment }
 pub RecordV1 is store.Row
 
-// Has the records that say nothing but when an address was served.
-pub data RecordIndexes { only_served_at: store.Index<Moment> }
+// Has the records that no report shows, as they have neither a failed visit nor a redirect.
+pub data RecordIndexes { unreported_at: store.Index<Moment> }
 
 RecordIndexes is store.Indexes<Address, Record> {
   fn add_keys(edit self, _page: Address, record: Record) {
-    if record.answer is :served and record.failed_visits == 0 {
-      @only_served_at.add(record.answered_at)
+    if record.failed_visits == 0 and record.answer is not :moved(_) {
+      @unreported_at.add(record.answered_at)
     }
   }
 }
@@ -279,7 +279,7 @@ pub fn Traffic.drop_expired(edit self, now: Moment, limit: Int) {
 
   // A proof can't tell which rows `remove_range_by` takes.
   cutoff = now - use_lasts
-  expired = @records.all_by(it => it.only_served_at).before(cutoff).limit(limit).to_list()
+  expired = @records.all_by(it => it.unreported_at).before(cutoff).limit(limit).to_list()
   for (page, record) in expired {
     invariant every kept: Address {
       if (old @records).row(kept)?.served_at is some(time) and time >= cutoff {
