@@ -15,6 +15,23 @@ test "crawlers, previewers and scripts are robots" {
   expect is_robot("GET", "/a", agent)
 }
 
+test "so are those that don't call themselves one" {
+  agent = each(
+    "Mozilla/5.0 (compatible; GoogleOther)",
+    "Mozilla/5.0 (compatible; Google-InspectionTool/1.0;)",
+    "Mediapartners-Google",
+    "Mozilla/5.0 (Windows NT 6.1; WOW64) SkypeUriPreview Preview/0.5",
+    "WhatsApp/2.23.20.0",
+    "Xenu Link Sleuth/1.3.8",
+    "Mozilla/5.0 zgrab/0.x",
+    "axios/1.6.0",
+    "node-fetch/1.0",
+    "GuzzleHttp/7",
+  )
+
+  expect is_robot("GET", "/a", agent)
+}
+
 test "browsers are people, even inside LINE or Facebook" {
   agent = each(
     chrome,
