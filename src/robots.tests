@@ -32,12 +32,20 @@ test "so are those that don't call themselves one" {
   expect is_robot("GET", "/a", agent)
 }
 
+test "whatever says that it's only compatible with a browser is a robot" (number: u32) {
+  browser = each("Mozilla/5.0", chrome)
+  expect is_robot("GET", "/a", "{browser} (compatible; {number.to_radix(36, 1)}/1.0)")
+}
+
 test "browsers are people, even inside LINE or Facebook" {
   agent = each(
     chrome,
     "Mozilla/5.0 (iPhone; CPU iPhone OS 17_5 like Mac OS X) Mobile/15E148 Safari Line/14.9.0",
     "Mozilla/5.0 (Linux; Android 14; SM-A546E) Mobile Safari/537.36 [FB_IAB/FB4A;FBAV/470.0;]",
     "Mozilla/5.0 (Linux; Android 10; CUBOT X30) Chrome/120.0 Mobile Safari/537.36",
+    "Mozilla/5.0 (Linux; Android 14; Pixel 8) Mobile Safari/537.36 Instagram 320.0 (Google/google)",
+    "Mozilla/4.0 (compatible; MSIE 8.0; Windows NT 6.1; Trident/4.0)",
+    "Mozilla/5.0 (compatible; Konqueror/4.5; Linux) KHTML/4.5.4 (like Gecko)",
   )
 
   expect not is_robot("GET", "/a", agent)
