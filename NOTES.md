@@ -34,7 +34,8 @@
   that touch no Latin letter and aren't a word in an alphabet such as Lao, or if another part of the
   address can only be TIS-620. One that's Thai in UTF-8 is always read as that.
 - A robot is known by its user agent, by a blank one, by HEAD, or by asking for a path that scanners
-  probe, such as `/wp-login.php`. A line with no `user_agent` field at all is a person's.
+  probe, such as `/wp-login.php`. A line with no `user_agent` field at all is a person's, and so is
+  one from a library that phone apps use, such as okhttp.
 - Only GET and HEAD say whether a page is there.
 - A line that the reply calls `unreadable`, such as one whose path is too long, protects nothing. One
   whose query is too long is still read if it shows that its path is in use.

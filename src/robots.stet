@@ -3,6 +3,7 @@
 const agent_words: List<Str> = [
   "bot", "crawl", "spider", "slurp", "scan", "archiver", "monitor", "checker", "headless",
   "externalhit", "curl/", "wget/", "python", "java/", "libwww", "http-client", "httpclient",
+  "axios/", "node-fetch", "guzzlehttp", "zgrab", "sleuth", "preview", "whatsapp/", "-google",
   "http://", "https://",  // No browser puts a web address in its name.
 ]
 
@@ -11,7 +12,10 @@ const probes: List<Str> = ["/robots.txt", "/.env", "/.git/", "/wp-login.php", "/
 
 fn is_robot_agent(agent: Str) -> Bool {
   name = agent.trim().lower_ascii().replace("cubot", "phone")  // Cubot makes phones.
-  name is "" | "-" or agent_words.any(word => name.contains(word))
+  is_old_browser = name.contains("msie ") or name.contains("konqueror/")
+  name is "" | "-"
+    or agent_words.any(word => name.contains(word))
+    or (name.contains("compatible;") and not is_old_browser)
 }
 
 // The agent is none if the log doesn't record one, which says nothing about who asked. Browsers
