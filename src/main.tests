@@ -225,6 +225,13 @@ test "chains say where they end, and a loop goes once it's mended" {
   })
 }
 
+test "a page that redirects to itself is a loop, even with a fragment or without its slash" {
+  with_server(() => {
+    _ = post([moved("/a", "/a#top"), moved("https://moc.go.th/", "https://moc.go.th")])
+    expect webmaster().get("/redirects").json_at("loops") == `[["/"],["/a"]]`
+  })
+}
+
 test "a chain may also end off the list, in a loop, or not soon enough" {
   with_server(() => {
     _ = post(List.filled_by(21, n => moved("/{n}", "/{n + 1}")))
