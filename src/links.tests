@@ -43,6 +43,26 @@ test "a redirect to another scheme or spelling isn't one to the same URL" {
   expect not is_same_url("/a", "https://moc.go.th/a") and not is_same_url("/%A2", "/%E0%B8%82")
 }
 
+test "two URLs are the same just if a browser sends the same request for them" {
+  // Each row has the ways to write one request.
+  requests: List<List<Str>> = [
+    ["https://moc.go.th/", "https://moc.go.th", "HTTPS://MOC.go.th/", "https://moc.go.th:443/#"],
+    ["http://moc.go.th/", "http://moc.go.th:80", "http://moc.go.th#top"],
+    ["https://moc.go.th:80/"],
+    ["https://www.moc.go.th/"],
+    ["https://moc.go.th/a", "https://moc.go.th/a#b?c"],
+    ["https://moc.go.th/%61"],
+    ["https://moc.go.th/?q", "https://moc.go.th?q#top"],
+    ["https://moc.go.th/?"],
+  ]
+
+  for i, first in requests {
+    for j, second in requests {
+      expect first.all(a => second.all(b => is_same_url(a, b) == (i == j)))
+    }
+  }
+}
+
 test "no text makes the readers panic" (requested: Text, location: Text) {
   _ = hosts.link(requested)
   _ = destination("/{requested}", location)
