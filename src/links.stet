@@ -32,15 +32,27 @@ fn whole_url(written: Str) -> Text {
   }
 }
 
-// Reads a whole URL, or a path within the site. Returns none if it's neither, or is too long.
-pub fn Hosts.link(self, written: Str) -> Link? {
-  whole = whole_url(written)
+// What a browser asks for when it's given a whole URL.
+data Request { scheme: Text, host: Text, port: Int, path: Text, query: Text? }
+
+fn request_for(whole: Str) -> Request? {
   parts = try Url.raw_parts(whole)
   scheme = (try parts.scheme).lower_ascii()
-  host = (try parts.host).lower_ascii().trim_suffix(".")
-  path = if parts.path == "" { "/" } else { parts.path }
+  Request {
+    port: parts.port else if scheme == "https" { 443 } else { 80 },
+    scheme,
+    host: (try parts.host).lower_ascii(),
+    path: if parts.path == "" { "/" } else { parts.path },
+    query: parts.query,
+  }
+}
+
+// Reads a whole URL, or a path within the site. Returns none if it's neither, or is too long.
+pub fn Hosts.link(self, written: Str) -> Link? {
+  Request { scheme, host: written_host, path, query, .. } = try request_for(whole_url(written))
+  host = written_host.trim_suffix(".")
   if scheme is "http" | "https" and (host == unnamed_host or @names.has(host)) {
-    return :here(try address.read("{path}?{parts.query else ""}"))
+    return :here(try address.read("{path}?{query else ""}"))
   }
 
   other = "{scheme}://{host}{(try address.read(path)).path}"
@@ -62,5 +74,6 @@ pub fn resolve(requested: Str, location: Str) -> Text? {
 // Returns whether a redirect certainly asks for the very URL that was just requested. One that
 // only changes the scheme, the host or the spelling leads to the same address, but isn't a loop.
 pub fn is_same_url(requested: Str, location: Str) -> Bool {
-  resolve(requested, location) == whole_url(requested)
+  first = request_for(whole_url(requested)) else return false
+  request_for(resolve(requested, location) else return false) == first
 }
