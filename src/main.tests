@@ -79,6 +79,15 @@ test "the server won't start if a web server would be taken for the webmaster, o
   })
 }
 
+fn expect_own_host(name: Str) {
+  scenarios.run(main, autostart: false, settings: environment, () => {
+    start(["SITE_HOSTS={name}"])
+    expect post([missing("https://{name}/a")]).json_at("unreadable") == "[]"
+  })
+}
+
+test "the site may have a Thai name" { expect_own_host("พาณิชย์.ไทย") }
+
 test "each request is totalled once, and a bad URL doesn't spoil its batch" {
   with_server(() => {
     receipt = post([
