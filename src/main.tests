@@ -88,6 +88,19 @@ fn expect_own_host(name: Str) {
 
 test "the site may have a Thai name" { expect_own_host("พาณิชย์.ไทย") }
 
+table Label | text: Str {
+  latin     | "moc"
+  capitals  | "MOC"
+  thai      | "ไทย"
+  punycode  | "xn--o3cw4h"
+}
+
+type FewLabels = List<Label> where 1 <= it.size <= 3
+
+test "any name that the site is given is its own" (labels: FewLabels, has_final_dot: Bool) {
+  expect_own_host(labels.map(label => label.text).join(".") + if has_final_dot { "." } else { "" })
+}
+
 test "each request is totalled once, and a bad URL doesn't spoil its batch" {
   with_server(() => {
     receipt = post([
