@@ -10,7 +10,7 @@ An HTTP service that totals a website's failed requests, and proposes the few re
     export SERVER_TOKENS=web1:change-this-server-token
     tmp/main
 
-It listens on `HOST` and `PORT` (127.0.0.1:8080), and keeps its data in the folder `DATA` (data/). Tokens are comma-separated `name:token` pairs. If it's reached by a host name, list that in `HOSTS`.
+It listens on `HOST` and `PORT` (127.0.0.1:8080), and keeps its data in the folder `DATA` (data/). Tokens are comma-separated `name:token` pairs. If it's reached by a host name, list that in `HOSTS`. `SITE_HOSTS` has the website's names, and a Thai one needs its `xn--` form there too, since that's what browsers send.
 
     webmaster='Authorization: Bearer [REDACTED]'
     curl -X PUT 127.0.0.1:8080/pages -H "$webmaster" --json '{"pages": ["/news/1.php", "/news/2.php"]}'

@@ -2,8 +2,12 @@
 import url
 import ./address { Address }
 
-// The host names that the site goes by, in lower case.
+// The host names that the site goes by, as `link` reads them from a URL.
 pub data Hosts { names: List<Text> }
+
+pub fn Hosts.new(written: [Text]) -> Hosts {
+  Hosts { names: written.map(name => copy escaped(name).lower_ascii().trim_suffix(".")) }
+}
 
 // Stands for the site in a URL whose scheme and host weren't given. No real host has this name.
 const unnamed_host = "site.invalid"

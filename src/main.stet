@@ -58,7 +58,7 @@ fn read_hosts() -> Hosts {
     fail settings.invalid("SITE_HOSTS", "must list the site's host names, with no scheme or port")
   }
 
-  Hosts { names: names.map(name => name.lower_ascii()) }
+  Hosts.new(names)
 }
 
 fn main() {
