@@ -57,6 +57,10 @@ def missing(path, n):
     return {"url": spelled(path, n), "status": 404, "referrer": f"https://pantip.com/topic/{n}"}
 
 
+def moved(path, location):
+    return {"url": path, "status": 301, "location": location}
+
+
 def posted(path):
     return {"url": path, "status": 200, "method": "POST"}
 
@@ -73,8 +77,8 @@ lines = [missing(f"/เก่า{n % 40}/{tail(n)}.php", n) for n in range(80_00
 lines += [missing(f"/กรม{n % 40}/{tail(n)}.asp", n) for n in range(50_000)]
 lines += [missing(f"/ลบแล้ว/{n}/หาย.html", n) for n in range(30_000)]
 for n in range(20_000):
-    lines.append({"url": f"/go/{n}", "status": 301, "location": f"/via/{n}"})
-    lines.append({"url": f"/via/{n}", "status": 301, "location": f"/เก่า{n % 40}/{tail(n)}.php"})
+    lines.append(moved(f"/go/{n}", f"/via/{n}"))
+    lines.append(moved(f"/via/{n}", f"/เก่า{n % 40}/{tail(n)}.php"))
 
 # The same dead addresses in another spelling have to fit, as they need no more room.
 lines += [missing(f"/เก่า{n % 40}/{tail(n)}.php", n + 1) for n in range(2_000)]
@@ -124,6 +128,13 @@ try:
     post([posted(f"/{n}{folders}.php") for n in range(200_000)])
     post([missing(f"{deep}/0.asp", 0)])
     assert call("GET", "/proposals")["rescued_visits"] == 1
+    call("DELETE", "/requests", status=204)
+
+    # Each of these folders suggests a rule that would close a loop.
+    call("PUT", "/pages", {"pages": [f"/new{n}/{n}.html" for n in range(100_000)]})
+    post([missing(f"/old{n}/{n}.html", 0) for n in range(100_000)])
+    post([moved(f"/new{n}/y.html", f"/old{n}/y.html") for n in range(100_000)])
+    assert call("GET", "/proposals")["rules"] == []
     call("DELETE", "/requests", status=204)
 
     # Each address has 16 lookalikes, and hundreds of rules that lead to them.
