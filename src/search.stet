@@ -64,6 +64,7 @@ pub fn best_plan(take website: Site, max_rules: Int) -> Plan {
     preference(a) < preference(b) or (preference(a) == preference(b) and a.rule < b.rule)
   })
 
+  var tries_left = max_tries(website)
   var chosen = Plan.new(website), fates = List.filled(chosen.site.dead.size, Fate {})
   var bids = Heap<Bid>()
   for place, candidate in options {
@@ -71,14 +72,17 @@ pub fn best_plan(take website: Site, max_rules: Int) -> Plan {
   }
 
   // Gains seldom rise as rules are chosen, so only the top bid is brought up to date.
-  while chosen.rules.size < max_rules and bids.pop(outbids) is some(bid) {
+  while chosen.rules.size < max_rules and tries_left > 0 and bids.pop(outbids) is some(bid) {
+    invariant Plan.try_add.calls.size + tries_left == max_tries(old website)
+
     candidate = options[bid.place]
     gain = gain_of(candidate, chosen.site.dead, fates)
     if gain <= 0 { continue }
     if gain < bid.gain {
       bids.push(Bid { ..bid, gain }, outbids)
-    } else if chosen.try_add(candidate.rule) {
-      adopt(candidate, edit fates)
+    } else {
+      tries_left -= 1
+      if chosen.try_add(candidate.rule) { adopt(candidate, edit fates) }
     }
   }
 
