@@ -130,6 +130,11 @@ try:
     assert call("GET", "/proposals")["rescued_visits"] == 1
     call("DELETE", "/requests", status=204)
 
+    # A full list, as a sitemap has it: a title of 140 Thai letters takes 1,260 bytes.
+    titles = [f"/{n}-{'ข่าว' * 35}" for n in range(100_000)]
+    call("PUT", "/pages", {"pages": [f"https://moc.go.th{quote(title)}" for title in titles]})
+    assert call("GET", "/pages")["pages"] == titles
+
     # Each of these folders suggests a rule that would close a loop.
     call("PUT", "/pages", {"pages": [f"/new{n}/{n}.html" for n in range(100_000)]})
     post([missing(f"/old{n}/{n}.html", 0) for n in range(100_000)])
