@@ -20,7 +20,8 @@
 4. Each failed visit is credited to at most one rule.
 5. Encoded and plain spellings of one address are counted together.
 6. A robot's request never counts as a visit.
-7. A batch of requests that was accepted is never lost, and a retry under its key isn't counted again.
+7. A batch of requests that was accepted is never lost, and a retry under its key within a day isn't
+   counted again.
 
 ## Other rules
 - A rule only leads to pages on the webmaster's list.

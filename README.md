@@ -30,8 +30,8 @@ A web server's token can only call `POST /requests`. The webmaster's can call th
 
 | Route | What it does |
 |-|-|
-| `POST /requests` | Counts up to 2,000 requests. Each has a `url` and a `status`, a redirect has a `location`, and any may have a `referrer`, `user_agent`, `method` and `time` (RFC 3339). The reply gives the positions of any that were `unreadable`, such as another site's. Send an `Idempotency-Key` header, so that a retry isn't counted twice |
-| `PUT /pages`, `GET /pages` | Replaces or shows the list of up to 100,000 live pages |
+| `POST /requests` | Counts up to 2,000 requests, in up to 16 MiB. Each has a `url` and a `status`, a redirect has a `location`, and any may have a `referrer`, `user_agent`, `method` and `time` (RFC 3339). The reply gives the positions of any that were `unreadable`, such as another site's. Send an `Idempotency-Key` header, so that a retry within a day isn't counted twice |
+| `PUT /pages`, `GET /pages` | Replaces or shows the list of up to 100,000 live pages. It can take 128 MiB as it's sent, and about 60 MiB once it's decoded |
 | `GET /proposals?limit=20&examples=5` | Up to 50 rules, with the most visits rescued first |
 | `GET /failures?offset=0&limit=50` | Addresses by their failed visits, with their top five referrers and spellings. `now` is `dead`, `served`, `redirected`, or `listed` for a live page that fails anyway, perhaps in only one spelling |
 | `GET /redirects?limit=100` | Loops, and chains of two redirects or more. A chain `ends` as `live`, `dead`, `unlisted`, `other_site`, `loops` or `too_long` (over 20) |

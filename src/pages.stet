@@ -11,7 +11,8 @@ import ./state { database }
 const max_pages = 100_000
 
 pub fn add_routes(edit router: http.Router<Text>) {
-  router.with(http.Options { max_body: 32 << 20, cpu: 30s, memory: 1 << 30 }, group => {
+  // Percent-encoded, a Thai letter takes nine bytes, so this allows some 140 in each address.
+  router.with(http.Options { max_body: 128 << 20, cpu: 30s, memory: 1 << 30 }, group => {
     group.write("PUT /pages", replace_list)
     group.read("GET /pages", show_list)
   })
