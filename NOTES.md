@@ -68,5 +68,5 @@
 - A rule that ends up rescuing nobody is dropped, so there may be fewer rules than `limit` allows.
 - Dead addresses suggest rules in order of their visits, and stop after two or three million
   suggestions, or fewer if they're long. Those that are left are still credited to the rules.
-- The search stops once it has tried 50,000 rules, or fewer on a large site, down to about 150 on the
+- The search stops once it has tried 20,000 rules, or fewer on a large site, down to about 65 on the
   largest. It tries those that rescue the most first, and a rule that's refused counts as a try.
