@@ -55,6 +55,21 @@ pub fn read(hosts: Hosts, line: Line) -> Hit? {
         == (line.method == "POST" and (succeeded or line.status == 302 or line.status == 303))
   }
 
+  // A link's redirect is taken for one, unless it leads to its own address.
+  claim if result is some(hit) {
+    is_redirect = (line.method == "GET" or line.method == "HEAD")
+      and (301 <= line.status <= 303 or line.status == 307 or line.status == 308)
+
+    if is_redirect {
+      line.location is some(location)
+        and links.resolve(line.url, location) is some(whole)
+        and hosts.link(whole) is some(target)
+        and (hit.answer == some(Answer.moved(target)) or target == Link.here(hit.address))
+    } else {
+      hit.answer is not some(:moved(_))
+    }
+  }
+
   // Only a link's redirect needs more than its own address, so nothing in use is passed over.
   claim if hosts.address(line.url) is not none and result is none {
     line.method != "POST" and 300 < line.status < 400 and line.status != 304

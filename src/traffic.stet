@@ -114,6 +114,11 @@ spec fn Traffic.keeps_uses(self, before: Traffic, earliest: Moment) -> Bool {
   }
 }
 
+// The address's record has a response from `since` or later.
+spec fn Traffic.was_answered_since(self, page: Address, since: Moment) -> Bool {
+  @records.row(page) is some(record) and record.answered_at >= since
+}
+
 spec fn is_visit_to(request: Hit, page: Address) -> Bool {
   request.address == page and request.answer is some(:missing) and not request.is_robot
 }
@@ -129,6 +134,12 @@ pub fn Traffic.add_batch(edit self, lines: [Hit?], now: Moment, room: Int) {
     }
   }
 
+  claim every line in lines {
+    if line is some(request) and request.answer is some(:moved(_)) {
+      @was_answered_since(request.address, min(request.time else now, now))
+    }
+  }
+
   claim every page: Address {
     @visits_to(page)
       == (old self).visits_to(page)
@@ -141,6 +152,12 @@ pub fn Traffic.add_batch(edit self, lines: [Hit?], now: Moment, room: Int) {
       if earlier is some(request)
           and (request.answer is some(:served) or request.is_accepted_post) {
         @was_used_since(request.address.path, min(request.time else now, now))
+      }
+    }
+
+    invariant every earlier in lines[..done] {
+      if earlier is some(request) and request.answer is some(:moved(_)) {
+        @was_answered_since(request.address, min(request.time else now, now))
       }
     }
 
@@ -194,6 +211,20 @@ pub fn Traffic.add(edit self, request: Hit, now: Moment) {
 
       @records.row(page)?.answer == if is_replaced { request.answer } else { some(record.answer) }
     }
+  }
+
+  // A record's time is that of its latest response, so that a late log can't outrank it.
+  claim every page: Address {
+    if @records.row(page) is some(record) and page.query != any_query {
+      time = min(request.time else now, now)
+      before = (old @records).row(page)?.answered_at else time
+      is_answered = page == request.address and request.answer is not none
+      record.answered_at == if is_answered { max(before, time) } else { before }
+    }
+  }
+
+  claim every page: Address {
+    if (old @records).row(page) is some(record) { @was_answered_since(page, record.answered_at) }
   }
 
   @totals.count(request)
