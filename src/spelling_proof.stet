@@ -123,6 +123,7 @@ proof fn whole_escape(done: [u8], escape: [u8], plain: [u8]) {
 
   claim settled(done + escape) == settled(done + plain)
 
+  // The escape is at the very end, so it's the one that's undone, whichever of the three it is.
   bytes = done + escape
   prove bytes[..done.size] == done and bytes[bytes.size - 2..] == escape[escape.size - 2..]
   if escape.size == 3 {

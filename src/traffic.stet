@@ -161,6 +161,7 @@ pub fn Traffic.add_batch(edit self, lines: [Hit?], now: Moment, room: Int) {
       }
     }
 
+    // The lines so far have each added their own visit, and no other.
     invariant every page: Address {
       @visits_to(page)
         == (old self).visits_to(page)
