@@ -1,6 +1,11 @@
 # Notes
 
 ## Open questions
+- **What should give way when the 200,000 addresses are used up?** Nothing does. Failed visits and
+  redirects are kept until `DELETE /requests`, so anyone can use them up with made-up addresses, even
+  a known robot if the site redirects it. Every batch with a new address is then refused whole. So
+  working files lose their protection within 7 days, and `/proposals` doesn't warn of it. Dropping
+  the least visited addresses would avoid that, but would break rule 7.
 - **Is the guess right for bytes that are valid in both codes?** แผน in TIS-620 is Ἱ in UTF-8, and รถ
   is ö. They're read as Thai unless they look like part of a foreign word. So a name that's just `é`
   or `°` is shown as Thai, even in a rule's `to`. And `/oldแผน/1.pdf` in TIS-620 is counted apart from
@@ -8,6 +13,16 @@
   `/café` into `/cafรฉ`.
 - **Is a listed page failing if only robots have missed it?** It's taken not to be, since `/failures`
   doesn't show it. So visits count as rescued to it until a person's request for it fails.
+- **Should an address that only redirects, or asks for a password, be protected?** It isn't. So a rule
+  may match a working `/old/download.php` that always answers 302, or an `/old/admin/` that answers
+  401. A rule in the web server would take those from the application, whatever its place in the order.
+- **Should a served query, or a robot's 404, always get a record?** It doesn't, as there's no end to
+  them. So an older response that arrives later is taken as the latest, until the address is next asked
+  for. Meanwhile a working page can show as failing, or a redirect that has gone can hide a loop.
+- **Is garbled Thai a spelling of the address?** It's taken not to be. `à¸‚à¹ˆà¸²à¸§` and `¢èÒÇ` are ข่าว
+  read as Latin-1 and encoded again, and are counted apart. So is an emoji written as two `%u` escapes.
+- **Should a loop between HTTP and HTTPS, or between two of the site's names, be reported?** It isn't,
+  since an address has no scheme or host. The logs would have to give every URL whole.
 - **How many forms are kept?** Anyone can post to made-up paths, and some sites accept them all. So
   the limit on addresses applies to forms too, but separately, so that they take no address's room.
 
@@ -34,19 +49,18 @@
 - A name whose bytes are valid both as UTF-8 and as TIS-620 is read as Thai if it makes whole syllables
   that touch no Latin letter and aren't a word in an alphabet such as Lao, or if another part of the
   address can only be TIS-620. One that's Thai in UTF-8 is always read as that.
-- A robot is known by its user agent, by a blank one, by HEAD, or by asking for a path that scanners
-  probe, such as `/wp-login.php`. A line with no `user_agent` field at all is a person's, and so is
-  one from a library that phone apps use, such as okhttp.
+- A robot is known by a word in its user agent, by `compatible;` in any but an old browser's, by a
+  blank one, by HEAD, or by asking for a path that scanners probe, such as `/wp-login.php`. A line with
+  no `user_agent` field at all is a person's, and so is one from a library that phone apps use, such as
+  okhttp.
 - Only GET and HEAD say whether a page is there.
 - A line that the reply calls `unreadable`, such as one whose path is too long, protects nothing. One
   whose query is too long is still read if it shows that its path is in use.
-- A redirect that only changes the scheme, the host name or the spelling is ignored. So a loop between
-  HTTP and HTTPS isn't found, and a redirect from `/a` to `https://site/a` is only seen as a loop if
-  the request was posted as that same whole URL.
+- A redirect that only changes the scheme, the host name or the spelling is ignored. So one from `/a`
+  to `https://site/a` is only seen as a loop if the request was posted as that same whole URL.
 - An address is dead, served or redirected as its latest response says, by `time` and then by order
   of arrival. Responses to robots count for that, and for protecting a path. A `time` in the future is
-  taken as the time of arrival. If an address has no record yet, a robot's 404 gives it none, and nor
-  does serving it if it has a query. So an older response that arrives after those is taken as the latest.
+  taken as the time of arrival.
 - An address with no failed visits and no redirect is forgotten 7 days after its latest response.
 - Only an address's first 100 referrers and first 100 spellings are tallied, and no spelling of over
   4,000 bytes. The visits still count. A referrer on another site is kept without its query.

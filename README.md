@@ -39,7 +39,7 @@ A web server's token can only call `POST /requests`. The webmaster's can call th
 | `DELETE /requests` | Forgets every request, including the redirects that were seen and what was in use, and keeps the pages |
 | `GET /healthz` | Needs no token |
 
-A URL may be whole or just a path, and its Thai may be plain, percent-encoded as UTF-8 or TIS-620 (Windows-874), encoded twice, or written as `%u0E01` or `\xE0`. Fragments, `utm_*`, `fbclid` and `gclid` are dropped. An address can have 2,000 bytes once it's decoded. Up to 200,000 addresses are kept, and as many paths that were posted to in the last 7 days. A batch that needs more gets 507. With that many, the proposals take a few seconds and under 1 GB, or some 20 seconds and 5 GB if every address and form is near the longest.
+A URL may be whole or just a path, and its Thai may be plain, percent-encoded as UTF-8 or TIS-620 (Windows-874), encoded twice, or written as `%u0E01` or `\xE0`. Fragments, `utm_*`, `fbclid` and `gclid` are dropped. An address can have 2,000 bytes once it's decoded. Up to 200,000 addresses are kept, and as many paths that were posted to in the last 7 days. A batch that needs more gets 507. With that many, the proposals take a few seconds and under 1 GB, or up to a minute and 5 GB if every address and form is near the longest.
 
 ## What the rules leave alone
 
@@ -66,13 +66,13 @@ A page that `/failures` shows as `listed` is still never captured. But nobody co
 
 An address is *failing* if it has failed visits and its record's answer is that it's missing, and it's *dead* if it's failing and isn't on the list. A page is *live* if it's on the list, isn't failing and doesn't redirect.
 
-The first two hold because each rule is checked before it's taken. Those checks are proved sound, and a rule that passes them is never refused. The loop check may refuse a safe rule. It passes any rules whose folders or endings show that none can match a rule's result, if none matches where one of the site's redirects ends.
+The first two hold because each rule is checked before it's taken. Those checks are proved sound, and a rule that passes them is never refused. The loop check may refuse a safe rule. It passes any rules whose folders or endings show that none can match a rule's result, if none matches where one of the site's redirects ends. It's made twice: with the redirects as they were logged, and as they'd be on a web server that goes by the path alone. The search tries only so many rules.
 
 **The records,** for every batch that's accepted:
-- The statuses and methods that count as served, missing or posted to are the ones given here and in NOTES.md: served is 200 to 299 or 304, to a GET or a HEAD.
-- Each such use is put on record. Neither another response nor the clearing of old rows takes it off before its 7 days are over.
+- The statuses and methods that count as served, missing or posted to are the ones given here and in NOTES.md: served is 200 to 299 or 304, to a GET or a HEAD. A redirect is 301 to 303, 307 or 308, unless it leads to its own address.
+- Each use of a path that can be read is put on record, however long its query is. Neither another response nor the clearing of old rows takes it off before its 7 days are over.
 - Each failed visit adds one at its own address and nowhere else, and a request that's taken for a robot's adds none. Clearing old rows loses no visit and no redirect.
-- A redirect is put on record, unless the record has a later response. A record's answer is only replaced by one for that address that's no earlier.
+- A redirect is put on record, unless the record has a response that's no earlier. A record's answer is only replaced by one for that address that's no earlier than any that the record has had.
 - No route can make the total of failed visits differ from their sum over the addresses. That's also checked on every change.
 - The list of pages is read back with just the pages that were saved.
 
@@ -81,12 +81,12 @@ The first two hold because each rule is checked before it's taken. Those checks 
 ### Where the proofs stop
 - They trust the store, the HTTP server and the JSON writer. That each route hands the right data and the time to the proved functions is only tested.
 - The loop proof takes a rule's result as it's written, and doesn't follow a web server that tidies `//` or `..` in it. A rule is refused if it would send a redirected visitor to such a path, and that this prevents those loops is only tested.
-- They compare addresses as they were read. A name that's valid in both TIS-620 and UTF-8 can be read in two ways, which NOTES.md has as an open question.
+- They compare addresses as they were read, and take a redirect to apply to just the query that it was logged with. A few names that are valid in both TIS-620 and UTF-8 can be read in two ways, which NOTES.md has as an open question. That no rule loops through a name's two readings, or on a web server whose redirects apply to any query, is only tested.
 - They'd also hold if no rule were ever proposed, or if no address could be read.
 
 ### Only tested
-- That TIS-620 and look-alike Thai marks give the same address as plain Thai, and that no rule captures a path in the other reading of its folder.
-- Taking the path from a whole URL, finding where a redirect leads, and reading the pages that are posted.
+- That TIS-620 and look-alike Thai marks give the same address as plain Thai, that tracking parameters have no bearing on it, and that no rule captures a path in the other reading of its folder.
+- Taking the path from a whole URL, finding where a redirect leads and whether that's the very URL that was asked for, and reading the pages that are posted.
 - Which requests are robots'.
 - `/failures`, the other counts in `/totals`, and the chains and loops of `/redirects`.
 - That the search finds good rules. It's greedy, so a better set may exist.
