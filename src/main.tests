@@ -359,6 +359,39 @@ test "a report that was served isn't captured, though its query is too long to k
   })
 }
 
+const by_redirect = Line { url: "/old/download.php?id=7", status: 302, location: "/files/7.pdf" }
+
+test "a download that works by redirecting, or asks for a password, isn't captured for a week" {
+  (line, rule) = each(
+    (by_redirect, only_html),
+    (Line { ..by_redirect, status: 303 }, only_html),
+    (Line { ..by_redirect, status: 307 }, only_html),
+    (Line { ..by_redirect, status: 401, location: none }, only_html),
+    (Line { ..by_redirect, status: 301 }, whole_folder),
+    (Line { ..by_redirect, status: 308 }, whole_folder),
+    (Line { ..by_redirect, status: 403 }, whole_folder),
+    (Line { ..by_redirect, time: Clock.now() - 8 * 24h }, whole_folder),
+  )
+
+  with_server(() => {
+    _ = put_pages(["/new/a.html"])
+    _ = post([missing("/old/a.html"), line])
+    expect proposed() == [rule]
+    wait(169h)
+    expect proposed() == [whole_folder]
+  })
+}
+
+test "a temporary redirect to HTTPS protects nothing" {
+  with_server(() => {
+    _ = put_pages(["/new/a.html"])
+    location = "https://moc.go.th/old/a.html"
+    _ = post([Line { url: "http://moc.go.th/old/a.html", status: 302, location }])
+    _ = post([missing("/old/a.html")])
+    expect proposed() == [whole_folder]
+  })
+}
+
 fn posted(url: Str, status: Status) -> Line { Line { url, status, method: "POST" } }
 
 test "a form that works isn't captured, until a week has passed without it" {
