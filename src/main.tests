@@ -605,7 +605,16 @@ fn Spelling.write(self, address: Str) -> Text {
 
 // `which` picks among the addresses that have come up, so that the steps bear on each other.
 type Where = known(which: u8) | new(Place)
-type Response = served | missing | moved(Where) | broken | form_accepted | form_missing
+
+type Response =
+  | served
+  | missing
+  | moved(Where, is_temporary: Bool)
+  | asks_for_password
+  | broken
+  | form_accepted
+  | form_missing
+
 type FewPages = List<(Page, Spelling)> where 1 <= it.size <= 4
 
 // In a redesign, the pages are listed in the new layout, and people ask for them in the old.
@@ -636,7 +645,9 @@ fn History.request(edit self, address: Str, spelling: Spelling, outcome: Outcome
   line = match outcome {
     :served => Line { url, status: 200 }
     :missing => missing(url)
-    :moved(target) => moved(url, spelling.write(target))
+    :moved(target, false) => moved(url, spelling.write(target))
+    :moved(target, true) => Line { url, status: 302, location: spelling.write(target) }
+    :asks_for_password => Line { url, status: 401 }
     :broken => Line { url, status: 500 }
     :form_accepted => posted(url, 303)
     :form_missing => posted(url, 404)
@@ -657,7 +668,8 @@ fn History.take_step(edit self, step: Step) {
       outcome: Outcome = match response {
         :served => :served
         :missing => :missing
-        :moved(target) => :moved(@find(target))
+        :moved(target, is_temporary) => :moved(@find(target), is_temporary)
+        :asks_for_password => :asks_for_password
         :broken => :broken
         :form_accepted => :form_accepted
         :form_missing => :form_missing
@@ -754,7 +766,7 @@ test "a rule doesn't close a loop by way of a doubled slash" {
     history.request("/a.html", :plain, :missing, false)
 
     // /*.html to /*/ would send this on to /b//, which a web server reads as /b/.
-    history.request("/b/", :plain, :moved("/b/.html"), false)
+    history.request("/b/", :plain, :moved("/b/.html", false), false)
     history.check()
   })
 }

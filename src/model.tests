@@ -16,7 +16,15 @@ pub data ShownRule {
 
 pub data Shown is Json { dead_visits: Int, rescued_visits: Int, rules: List<ShownRule> }
 
-pub type Outcome = served | missing | moved(Text) | broken | form_accepted | form_missing
+pub type Outcome =
+  | served
+  | missing
+  | moved(Text, is_temporary: Bool)
+  | asks_for_password
+  | broken
+  | form_accepted
+  | form_missing
+
 pub data Event { address: Text, outcome: Outcome, is_robot: Bool, time: Moment }
 
 // The events are in order of time.
@@ -26,7 +34,7 @@ fn path_of(address: Str) -> Str { address.cut('?').0 }
 
 fn Website.latest(self, address: Str) -> Outcome? {
   @events.last_where(it => {
-    it.address == address and it.outcome is :served | :missing | :moved(_)
+    it.address == address and it.outcome is :served | :missing | :moved(_, _)
   })?.outcome
 }
 
@@ -57,7 +65,8 @@ fn Website.is_live(self, address: Str) -> Bool {
 fn Website.in_use(self, now: Moment) -> List<Text> {
   @listed.keys()
     + @events
-      .filter(it => it.outcome is :served | :form_accepted and now - it.time <= 168h)
+      .filter(it => it.outcome is :served | :moved(_, true) | :asks_for_password | :form_accepted)
+      .filter(it => now - it.time <= 168h)
       .map(it => it.address)
 }
 
@@ -79,7 +88,7 @@ fn rewrite(installed: [ShownRule], address: Str) -> (Int, Text)? {
 fn Website.meets_a_rule_for_ever(self, installed: [ShownRule], start: Str) -> Bool {
   var address: Text = start, last_rule = 0
   for hop in 0..60 {
-    if @latest(address) is some(:moved(next)) {
+    if @latest(address) is some(:moved(next, _)) {
       address = next
     } else {
       address = tidied((rewrite(installed, address) else return false).1)

@@ -2,11 +2,12 @@ import ./hit { Hit, Line, Status }
 import ./links { Hosts }
 
 const start = Moment.epoch()
+const hosts = Hosts { names: ["moc.go.th"] }
 
 fn survey_of(listed: [Str], lines: [Line], now: Moment) -> Site {
   var reported = Traffic.new()
   for line in lines {
-    reported.add(hit.read(Hosts { names: [] }, line) else panic("unreadable"), start)
+    reported.add(hit.read(hosts, line) else panic("unreadable"), start)
   }
 
   survey(Set.of(listed.map(path => Address { path })), reported, now)
@@ -39,20 +40,25 @@ table Url | written: Str                            | path: Str {
   tis620  | "/%A2%E8%D2%C7"                         | "/ข่าว"
 }
 
-table Response | status: Status | serves: Bool | takes_form: Bool {
-  ok           | 200            | true         | true
-  partial      | 206            | true         | true
-  last_success | 299            | true         | true
-  choices      | 300            | false        | false
-  moved        | 301            | false        | false
-  found        | 302            | false        | true
-  see_other    | 303            | false        | true
-  unchanged    | 304            | true         | false
-  try_there    | 307            | false        | false
-  forbidden    | 403            | false        | false
-  missing      | 404            | false        | false
-  broken       | 500            | false        | false
+table Response | status: Status | protects: Bool | takes_form: Bool {
+  ok           | 200            | true           | true
+  partial      | 206            | true           | true
+  last_success | 299            | true           | true
+  choices      | 300            | false          | false
+  moved        | 301            | false          | false
+  found        | 302            | true           | true
+  see_other    | 303            | true           | true
+  unchanged    | 304            | true           | false
+  try_there    | 307            | true           | false
+  stay_there   | 308            | false          | false
+  password     | 401            | true           | false
+  forbidden    | 403            | false          | false
+  missing      | 404            | false          | false
+  broken       | 500            | false          | false
 }
+
+// Where a redirect leads.
+type Target = login | other_site | itself | https
 
 table Method | written: Str {
   get        | "GET"
@@ -71,14 +77,27 @@ table Span | length: Duration {
 }
 
 type Stamp = absent | ago(Span) | ahead(Span)
-data Entry { url: Url, method: Method, response: Response, stamp: Stamp, is_robot: Bool }
 
-fn Entry.line(self, now: Moment) -> Line {
+data Entry {
+  url: Url,
+  method: Method,
+  response: Response,
+  target: Target,
+  stamp: Stamp,
+  is_robot: Bool,
+}
+
+fn Entry.line(self, now: Moment, url: Str) -> Line {
   Line {
-    url: @url.written,
+    url,
     status: @response.status,
     method: @method.written,
-    location: "/login",
+    location: match @target {
+      :login => "/login?then={url}"
+      :other_site => "https://example.com{url}"
+      :itself => url
+      :https => "https://moc.go.th{url}"
+    },
     user_agent: if @is_robot { "Googlebot/2.1" } else { "Mozilla/5.0" },
     time: match @stamp {
       :absent => none
@@ -89,15 +108,16 @@ fn Entry.line(self, now: Moment) -> Line {
 }
 
 fn Entry.is_use(self) -> Bool {
+  is_ignored = @target is :https and @response is :found | :see_other | :try_there
   match @method {
-    :get | :head => @response.serves
+    :get | :head => @response.protects and not is_ignored
     :post => @response.takes_form
     :put | :options => false
   }
 }
 
 fn Entry.hit(self, now: Moment) -> Hit {
-  hit.read(Hosts { names: [] }, @line(now)) else panic("unreadable")
+  hit.read(hosts, @line(now, @url.written)) else panic("unreadable")
 }
 
 // Each batch arrives after a pause.
@@ -123,12 +143,12 @@ test "a path is in use for exactly a week after each use, whatever else is logge
 
 test "every use protects its path, whatever the size of its query" {
   query = each("a", "%A1").repeat(each(600, 1_997, 1_998, 8_000))
+  target = each(Target.all)
   for method in Method.all {
     for response in Response.all {
-      entry = Entry { url: :plain, method, response, stamp: :absent, is_robot: false }
-      line = Line { ..entry.line(start), url: "/a?{query}" }
+      entry = Entry { url: :plain, method, response, target, stamp: :absent, is_robot: false }
       var reported = Traffic.new()
-      reported.add_batch([hit.read(Hosts { names: [] }, line)], start, 0)
+      reported.add_batch([hit.read(hosts, entry.line(start, "/a?{query}"))], start, 0)
       expect survey(Set(), reported, start).in_use.has("/a") == entry.is_use()
     }
   }
