@@ -13,9 +13,9 @@
   `/café` into `/cafรฉ`.
 - **Is a listed page failing if only robots have missed it?** It's taken not to be, since `/failures`
   doesn't show it. So visits count as rescued to it until a person's request for it fails.
-- **Should an address that only redirects, or asks for a password, be protected?** It isn't. So a rule
-  may match a working `/old/download.php` that always answers 302, or an `/old/admin/` that answers
-  401. A rule in the web server would take those from the application, whatever its place in the order.
+- **Should a 302, 303 or 307 that's posted without its `location` protect its path?** It doesn't. It's
+  still `unreadable`, since it can't be told from a redirect to HTTPS, which protects nothing. So a web
+  server that doesn't log locations leaves its downloads unprotected, and only the reply says so.
 - **Should a served query, or a robot's 404, always get a record?** It doesn't, as there's no end to
   them. So an older response that arrives later is taken as the latest, until the address is next asked
   for. Meanwhile a working page can show as failing, or a redirect that has gone can hide a loop.
@@ -27,8 +27,8 @@
   the limit on addresses applies to forms too, but separately, so that they take no address's room.
 
 ## Rules that must always hold
-1. No proposed rule captures a listed page, or a path that was served or successfully posted to in
-   the last 7 days.
+1. No proposed rule captures a listed page, or a path that an accepted line has protected in the last
+   7 days: one that was served, successfully posted to, redirected temporarily or asked for a password.
 2. The proposed rules never create a redirect loop, among themselves or with the site's redirects.
 3. Every address that a rule claims to rescue lands on a listed page, and never on one that
    `/failures` reports as failing.
@@ -55,7 +55,8 @@
   okhttp.
 - Only GET and HEAD say whether a page is there.
 - A line that the reply calls `unreadable`, such as one whose path is too long, protects nothing. One
-  whose query is too long is still read if it shows that its path is in use.
+  whose query is too long, or whose `location` is given but can't be read, is still accepted if it
+  shows that its path is in use. It isn't then kept as a redirect.
 - A redirect that only changes the scheme, the host name or the spelling is ignored. So one from `/a`
   to `https://site/a` is only seen as a loop if the request was posted as that same whole URL.
 - An address is dead, served or redirected as its latest response says, by `time` and then by order

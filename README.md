@@ -43,7 +43,7 @@ A URL may be whole or just a path, and its Thai may be plain, percent-encoded as
 
 ## What the rules leave alone
 
-No rule captures a page on the list, or a path that was served in the last 7 days, by the response's `time`. No other response ends that early, whatever its status or spelling, and whatever order the logs arrive in. The price is that a folder that has just been moved gets its rule only after those 7 days, or after `DELETE /requests`.
+No rule captures a page on the list, or a path that was in use in the last 7 days, by the response's `time`. A GET or a HEAD shows that by being served, or by being answered 302, 303, 307 or 401. No other response ends that early, whatever its status or spelling, and whatever order the logs arrive in. The price is that a folder that has just been moved gets its rule only after those 7 days, or after `DELETE /requests`, and that a page that was moved by a temporary redirect holds back its folder's rule. 301, 308 and 403 protect nothing. Nor does a redirect that only changes the scheme, the host name or the spelling.
 
 A POST that's answered with 200 to 299, 302 or 303 protects its path in the same way, and says nothing else about the address. Other answers to a POST protect nothing, and nor do methods other than GET, HEAD and POST.
 
@@ -58,7 +58,7 @@ A page that `/failures` shows as `listed` is still never captured. But nobody co
 ### Proved
 
 **The reply of `/proposals`,** for every list of pages and every log, once their addresses have been read. The proofs take each rule's `from`, `to` and `order` as they're written, and install them as the section above says.
-- No rule matches a page on the list, or a path that's on record as served or posted to in the last 7 days.
+- No rule matches a page on the list, or a path that's on record as in use in the last 7 days.
 - No address, even one that was never seen, can be redirected for ever with a proposed rule taking part. That allows for the latest redirect on record for each address.
 - A rule's `addresses` and `visits` are exactly those of the dead addresses that it's the first to match and sends to a live page. Each example is one of those, with the page that it lands on.
 - No visit is credited to two rules. `rescued_visits` is their sum, and `dead_visits` counts each dead address once, with the visits on its record.

@@ -24,6 +24,7 @@ pub data Hit {
   spelling: Text,  // the URL as it was posted, up to its query
   referrer: Link?,
   answer: Answer?,  // none if the response doesn't say whether the page is there
+  protects: Bool,   // whether it's a GET or a HEAD that shows its path to be in use
   is_accepted_post: Bool,
   is_error: Bool,
   is_robot: Bool,
@@ -37,7 +38,7 @@ pub fn read(hosts: Hosts, line: Line) -> Hit? {
   claim if result is some(hit) {
     is_fetch = line.method == "GET" or line.method == "HEAD"
     succeeded = 200 <= line.status < 300
-    is_used = hit.answer is some(:served) or hit.is_accepted_post
+    is_used = hit.protects or hit.is_accepted_post
     has_its_address = if hosts.address(line.url) is some(whole) {
       hit.address == whole
     } else {
@@ -55,16 +56,29 @@ pub fn read(hosts: Hosts, line: Line) -> Hit? {
         == (line.method == "POST" and (succeeded or line.status == 302 or line.status == 303))
   }
 
-  // A link's redirect is taken for one, unless it leads to its own address.
+  // A path is protected by being served, by asking for a password, or by a temporary redirect that
+  // isn't ignored.
+  claim if result is some(hit) {
+    is_temporary = line.status == 302 or line.status == 303 or line.status == 307
+    hit.protects
+      == ((line.method == "GET" or line.method == "HEAD")
+        and (hit.answer is some(:served)
+          or line.status == 401
+          or (is_temporary and leads_on(hosts, line))))
+  }
+
+  // A link's redirect is taken for one, unless it leads to its own address. One that can't be read
+  // in full is only accepted for the path that it protects.
   claim if result is some(hit) {
     is_redirect = (line.method == "GET" or line.method == "HEAD")
       and (301 <= line.status <= 303 or line.status == 307 or line.status == 308)
 
     if is_redirect {
-      line.location is some(location)
-        and links.resolve(line.url, location) is some(whole)
-        and hosts.link(whole) is some(target)
-        and (hit.answer == some(Answer.moved(target)) or target == Link.here(hit.address))
+      if hosts.address(line.url) is not none and target_of(hosts, line) is some(target) {
+        hit.answer == some(Answer.moved(target)) or target == Link.here(hit.address)
+      } else {
+        hit.protects and hit.answer is none
+      }
     } else {
       hit.answer is not some(:moved(_))
     }
@@ -77,35 +91,45 @@ pub fn read(hosts: Hosts, line: Line) -> Hit? {
 
   // Nor is a path in use passed over because of its query.
   claim if hosts.address(line.url.cut('?').0) is not none and result is none {
-    is_served = (line.method == "GET" or line.method == "HEAD")
-      and (200 <= line.status < 300 or line.status == 304)
+    is_temporary = line.status == 302 or line.status == 303 or line.status == 307
+    works = (line.method == "GET" or line.method == "HEAD")
+      and (200 <= line.status < 300
+        or line.status == 304
+        or line.status == 401
+        or (is_temporary and leads_on(hosts, line)))
 
     is_posted_to = line.method == "POST"
       and (200 <= line.status < 300 or line.status == 302 or line.status == 303)
 
-    not is_served and not is_posted_to
+    not works and not is_posted_to
   }
 
-  is_served = line.method is "GET" | "HEAD" and line.status is 200..=299 | 304
+  protects = line.method is "GET" | "HEAD" and match line.status {
+    200..=299 | 304 | 401 => true
+    302 | 303 | 307 => leads_on(hosts, line)
+    else => false
+  }
+
   is_accepted_post = line.method == "POST" and line.status is 200..=299 | 302 | 303
   spelling = line.url.cut('?').0
-  page = hosts.address(line.url) else {
+  whole_address = hosts.address(line.url)
+  page = whole_address else {
     // The query may be too long to keep, but it's the path that has to be protected.
-    if not (is_served or is_accepted_post) { return none }
+    if not (protects or is_accepted_post) { return none }
     Address { path: (try hosts.address(spelling)).path, query: any_query }
   }
 
   // A form's response says nothing about where a link to the same address leads.
   answer: Answer? = match line.status {
-    _ if is_served => :served
     _ if line.method is not "GET" | "HEAD" => none
+    200..=299 | 304 => :served
     404 | 410 => :missing
-    301 | 302 | 303 | 307 | 308 => {
-      location = try line.location
-      if location.trim() is "" | "-" { return none }
-      target = try hosts.link(try links.resolve(line.url, location))
-      is_respelling = target == :here(page) and not links.is_same_url(line.url, location)
-      if is_respelling { none } else { :moved(target) }
+    301 | 302 | 303 | 307 | 308 => match target_of(hosts, line) {
+      some(target) if whole_address is not none => {
+        if target == :here(page) and not leads_on(hosts, line) { none } else { :moved(target) }
+      }
+      _ if protects => none
+      else => return none
     }
     else => none
   }
@@ -115,9 +139,27 @@ pub fn read(hosts: Hosts, line: Line) -> Hit? {
     spelling,
     referrer: if line.referrer is some(written) { hosts.link(written) } else { none },
     answer,
+    protects,
     is_accepted_post,
     is_error: line.status >= 400,
     is_robot: robots.is_robot(line.method, page.path, line.user_agent),
     time: line.time,
   }
+}
+
+fn Line.given_location(self) -> Str? {
+  location = try @location
+  if location.trim() is "" | "-" { none } else { location }
+}
+
+fn target_of(hosts: Hosts, line: Line) -> Link? {
+  hosts.link(try links.resolve(line.url, try line.given_location()))
+}
+
+// Returns whether a redirect says where it leads, and changes more than the scheme, the host name
+// or the spelling.
+fn leads_on(hosts: Hosts, line: Line) -> Bool {
+  location = line.given_location() else return false
+  whole = links.resolve(line.url, location) else return true
+  not hosts.is_same_address(line.url, whole) or links.is_same_url(line.url, location)
 }

@@ -27,6 +27,15 @@ test "a form's redirect needn't say where to" {
 
 test "another site's line, or a redirect to nowhere, can't be read" {
   expect read(hosts, Line { url: "http://example.com/", status: 404 }) is none
-  expect read(hosts, Line { url: "/a", status: 301 }) is none
-  expect read(hosts, Line { url: "/a", status: 301, location: each("", "-") }) is none
+  expect read(hosts, Line { url: "/a", status: each(301, 302) }) is none
+  expect read(hosts, Line { url: "/a", status: each(301, 302), location: each("", "-") }) is none
+}
+
+test "a temporary redirect that's too long to keep protects its path, and says nothing else" {
+  long = "/b?state={"x".repeat(2_000)}"
+  (url, location) = each<(Text, Text)>(("/a", long), (long, "/a"))
+  expect read(hosts, Line { url, status: 302, location })
+    is some(Hit { protects: true, answer: none, .. })
+
+  expect read(hosts, Line { url, status: 301, location }) is none
 }

@@ -70,6 +70,15 @@ pub fn Hosts.address(self, written: Str) -> Address? {
   page
 }
 
+// Returns whether two URLs are one address of this site. Queries that are too long to read are
+// compared as they're written.
+pub fn Hosts.is_same_address(self, first: Str, second: Str) -> Bool {
+  if @address(first) is some(page) { return @address(second) == page }
+  @address(first.cut('?').0) is some(page)
+    and @address(second.cut('?').0) == page
+    and escaped(first).cut('?').1 == escaped(second).cut('?').1
+}
+
 // Returns the whole URL that a Location header names, in the response to `requested`.
 pub fn resolve(requested: Str, location: Str) -> Text? {
   url.resolve_as_written(whole_url(requested), escaped(location))

@@ -8,7 +8,7 @@ import ./tallies { Tallies }
 
 pub const max_addresses = 200_000
 
-// How long a path counts as being in use after it was served or posted to.
+// How long a path counts as being in use after a response has shown it working.
 const use_lasts = 7 * 24h
 
 // Each request is counted in `requests`, and in exactly one of the others.
@@ -21,20 +21,21 @@ pub data Totals is Json {
   unreadable: Size = 0,
 }
 
-// An address's failed visits, and the latest response that said whether it's there. `served_at` is
-// the last time that it was served, whatever has been answered since.
-pub data Record { failed_visits: Size, answer: Answer, answered_at: Moment, served_at: Moment? }
+// An address's failed visits, and the latest response that said whether it's there. `used_at` is
+// the last time that a GET or a HEAD protected its path, whatever has been answered since.
+pub data Record { failed_visits: Size, answer: Answer, answered_at: Moment, used_at: Moment? }
 
 pub Record is store.Row {
   version = 2
+  used_at as "served_at"
 
   fn upgrade(take old: RecordV1) -> Record {
-    served_at: Moment? = if old.answer is :served { old.answered_at } else { none }
+    used_at: Moment? = if old.answer is :served { old.answered_at } else { none }
     Record {
       failed_visits: old.failed_visits,
       answer: old.answer,
       answered_at: old.answered_at,
-      served_at,
+      used_at,
     }
   }
 }
@@ -48,7 +49,7 @@ pub data RecordIndexes { unreported_at: store.Index<Moment> }
 RecordIndexes is store.Indexes<Address, Record> {
   fn add_keys(edit self, _page: Address, record: Record) {
     if record.failed_visits == 0 and record.answer is not :moved(_) {
-      @unreported_at.add(record.answered_at)
+      @unreported_at.add(latest(record.used_at, record.answered_at))
     }
   }
 }
@@ -79,10 +80,10 @@ fn Traffic.add_unreadable(edit self) {
   @totals.unreadable += 1
 }
 
-// The path is known to have been served or posted to, at `since` or later.
+// The path is known to have been in use, at `since` or later.
 pub spec fn Traffic.was_used_since(self, path: Text, since: Moment) -> Bool {
   (@forms.row(path) is some(posted_at) and posted_at >= since) or any page: Address {
-    page.path == path and @records.row(page)?.served_at is some(time) and time >= since
+    page.path == path and @records.row(page)?.used_at is some(time) and time >= since
   }
 }
 
@@ -129,7 +130,7 @@ pub fn Traffic.add_batch(edit self, lines: [Hit?], now: Moment, room: Int) {
   claim if (old self).adds_up() { @adds_up() }
   claim @keeps_uses(old self, now - 168h)
   claim every line in lines {
-    if line is some(request) and (request.answer is some(:served) or request.is_accepted_post) {
+    if line is some(request) and (request.protects or request.is_accepted_post) {
       @was_used_since(request.address.path, min(request.time else now, now))
     }
   }
@@ -149,8 +150,7 @@ pub fn Traffic.add_batch(edit self, lines: [Hit?], now: Moment, room: Int) {
   @drop_expired(now, room)
   for done, line in lines {
     invariant every earlier in lines[..done] {
-      if earlier is some(request)
-          and (request.answer is some(:served) or request.is_accepted_post) {
+      if earlier is some(request) and (request.protects or request.is_accepted_post) {
         @was_used_since(request.address.path, min(request.time else now, now))
       }
     }
@@ -174,7 +174,7 @@ pub fn Traffic.add_batch(edit self, lines: [Hit?], now: Moment, room: Int) {
 
 pub fn Traffic.add(edit self, request: Hit, now: Moment) {
   claim if (old self).adds_up() { @adds_up() }
-  claim if request.answer is some(:served) or request.is_accepted_post {
+  claim if request.protects or request.is_accepted_post {
     @was_used_since(request.address.path, min(request.time else now, now))
   }
 
@@ -190,7 +190,8 @@ pub fn Traffic.add(edit self, request: Hit, now: Moment) {
     @visits_to(page) == (old self).visits_to(page) + Int(is_visit_to(request, page))
   }
 
-  // An address gets its first record from its own redirect or failed visit, or by being served.
+  // An address gets its first record from its own redirect or failed visit, or by protecting its
+  // path.
   claim every page: Address {
     if (old @records).row(page) is none {
       is_moved = page == request.address and request.answer is some(:moved(_))
@@ -235,25 +236,37 @@ pub fn Traffic.add(edit self, request: Hit, now: Moment) {
   var page = request.address
   if request.is_accepted_post { @forms.put(page.path, latest(@forms.get(page.path), time)) }
 
-  answer = request.answer else return
+  if request.answer is none and not request.protects { return }
   if not @records.has(page) {
-    // Scanners try addresses without end, so they aren't given records.
-    if answer is :missing and request.is_robot { return }
-
-    // A search page is served with endless queries, and they share one record.
-    if answer is :served and page.query != "" { page.query = any_query }
+    match request.answer {
+      // Scanners try addresses without end, so they aren't given records.
+      some(:missing) => if request.is_robot { return }
+      some(:moved(_)) => {}
+      // A search page is served with endless queries, and they share one record.
+      some(:served) => if page.query != "" { page.query = any_query }
+      // This says nothing about the address, so it mustn't outrank a log that arrives late.
+      none => page.query = any_query
+    }
   }
 
-  var record = @records.get(page)
-    else Record { failed_visits: 0, answer, answered_at: time, served_at: none }
+  var record = @records.get(page) else Record {
+    failed_visits: 0,
+    answer: request.answer else :served,
+    answered_at: time,
+    used_at: none,
+  }
+
   if request.is_failed_visit() {
     record.failed_visits += 1
     @spellings.add(page, request.spelling)
     if request.referrer is some(link) { @referrers.add(page, link.text()) }
   }
 
-  if answer is :served { record.served_at = latest(record.served_at, time) }
-  if time >= record.answered_at { record = Record { ..record, answer, answered_at: time } }
+  if request.protects { record.used_at = latest(record.used_at, time) }
+  if request.answer is some(answer) and time >= record.answered_at {
+    record = Record { ..record, answer, answered_at: time }
+  }
+
   @records.put(page, record)
 }
 
@@ -272,7 +285,7 @@ fn Totals.count(edit self, request: Hit) {
   }
 }
 
-// Returns the paths that have lately been served or posted to.
+// Returns the paths that have lately been in use.
 pub fn Traffic.paths_in_use(self, now: Moment) -> Set<Text> {
   claim every path: Text {
     if @was_used_since(path, now - 168h) { result.has(path) }
@@ -282,12 +295,12 @@ pub fn Traffic.paths_in_use(self, now: Moment) -> Set<Text> {
   var paths = Set<Text>()
   for row in @records.all() {
     invariant every page: Address {
-      if @records.row(page)?.served_at is some(time) and time >= since {
+      if @records.row(page)?.used_at is some(time) and time >= since {
         paths.has(page.path) or _rest.rows_left().has(page)
       }
     }
 
-    if row.value().served_at is some(time) and time >= since { paths.add(row.key().path) }
+    if row.value().used_at is some(time) and time >= since { paths.add(row.key().path) }
   }
 
   paths.extend(@forms.all_by(it => it.posted_at).from(since).keys())
@@ -312,15 +325,13 @@ pub fn Traffic.drop_expired(edit self, now: Moment, limit: Int) {
   // A proof can't tell which rows `remove_range_by` takes.
   cutoff = now - use_lasts
   expired = @records.all_by(it => it.unreported_at).before(cutoff).limit(limit).to_list()
-  for (page, record) in expired {
+  for (page, _) in expired {
     invariant every kept: Address {
-      if (old @records).row(kept)?.served_at is some(time) and time >= cutoff {
+      if (old @records).row(kept)?.used_at is some(time) and time >= cutoff {
         identical(@records.row(kept), (old @records).row(kept))
       }
     }
 
-    // The index goes by the latest answer, but it's `served_at` that protects a path.
-    if record.served_at is some(time) and time >= cutoff { continue }
     @records.remove(page)
   }
 

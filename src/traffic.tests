@@ -7,6 +7,7 @@ fn visit(answer: Answer, time: Moment? = none) -> Hit {
     spelling: "/a",
     referrer: none,
     answer,
+    protects: answer is :served,
     is_accepted_post: false,
     is_error: answer is :missing,
     is_robot: false,
@@ -81,10 +82,20 @@ test "the totals still add up when the traffic is half forgotten" {
   expect traffic.forget_some(2) and traffic.totals == Totals {}
 }
 
-test "a stored record without `served_at` protects what it did before" {
-  (answer, served_at) = each<(Answer, Moment?)>((:served, start + 1h), (:missing, none))
+test "a request for a password neither ends an answer nor outranks a log that arrives late" {
+  password = Hit { ..visit(:served, start + 2h), answer: none }
+  late = visit(:missing, start + 1h)
+  var traffic = Traffic {}
+  for request in each([password, late], [late, password]) { traffic.add(request, start + 3h) }
+
+  expect traffic.records.get(page) is some(Record { failed_visits: 1, answer: :missing, .. })
+  expect traffic.paths_in_use(start + 170h) == Set.of(["/a"])
+}
+
+test "a stored record without `used_at` protects what it did before" {
+  (answer, used_at) = each<(Answer, Moment?)>((:served, start + 1h), (:missing, none))
   expect Record.upgrade(RecordV1 { failed_visits: 2, answer, answered_at: start + 1h })
-    == Record { failed_visits: 2, answer, answered_at: start + 1h, served_at }
+    == Record { failed_visits: 2, answer, answered_at: start + 1h, used_at }
 }
 
 fn form(url: Str) -> Hit {
@@ -92,6 +103,7 @@ fn form(url: Str) -> Hit {
     ..visit(:served),
     address: address.read(url) else panic("not an address"),
     answer: none,
+    protects: false,
     is_accepted_post: true,
   }
 }
