@@ -1,0 +1,125 @@
+#!/usr/bin/env python3
+# Posts more addresses and forms than the built server has room for.
+from datetime import datetime, timedelta, timezone
+
+from service import call, moved, post, posted, start
+
+
+def missing(path):
+    return {"url": path, "status": 404}
+
+
+def by_robot(line):
+    return {**line, "user_agent": "Googlebot/2.1"}
+
+
+def hours_ago(hours, line):
+    return {**line, "time": (datetime.now(timezone.utc) - timedelta(hours=hours)).isoformat()}
+
+
+def begin(pages=()):
+    call("DELETE", "/requests", status=204)
+    call("PUT", "/pages", {"pages": ["/new/a.html", *pages]})
+
+
+def restart():
+    global server
+    server.kill()
+    server.wait()
+    server = start()
+
+
+def rules():
+    return [(it["from"], it["to"], it["visits"]) for it in call("GET", "/proposals")["rules"]]
+
+
+def refusal():
+    reply = call("GET", "/proposals", status=409)
+    assert reply["error"] == "incomplete", reply
+    return reply["message"]
+
+
+def failures(count):
+    """Returns the total, and the visits and standing of the most visited addresses."""
+    reply = call("GET", f"/failures?limit={count}")
+    return reply["total"], {it["address"]: (it["visits"], it["now"]) for it in reply["failures"]}
+
+
+def visits():
+    totals = call("GET", "/totals")
+    return totals["failed_visits"], totals["forgotten_visits"]
+
+
+def the_oldest_of_the_least_visited_gives_way():
+    def check():
+        assert rules() == [("/old/*.html", "/new/*.html", 6)]
+        assert call("GET", "/proposals")["dead_visits"] == 200_004
+        assert visits() == (200_005, 1)
+
+    begin()
+    junk = [missing(f"/junk/{n}") for n in range(1, 200_000)]
+    junk[6] = hours_ago(1, junk[6])
+    post([missing("/old/a.html")] * 5 + junk)
+    post([missing("/old/a.html"), {"url": "/old/report.pdf", "status": 200}])
+    check()
+    post([by_robot(missing(f"/scan/{n}")) for n in range(2_000)])
+    check()
+    restart()
+    check()
+
+    # Addresses with as many visits are in order, so /junk/7 would be just before /junk/70.
+    kept = sorted(line["url"] for line in junk if line["url"] != "/junk/7")
+    at = kept.index("/junk/70")
+    reply = call("GET", f"/failures?offset={at}&limit=2")
+    assert [it["address"] for it in reply["failures"]] == kept[at - 1 : at + 1]
+    assert reply["total"] == 199_999
+
+
+def a_redirect_and_a_listed_page_stay():
+    begin(["/docs/b.html"])
+    post([missing("/old/a.html"), missing("/files/b.html")] * 2)
+    post([missing("/docs/b.html"), moved("/new/c.html", "/old/c.html")])
+    post([missing(f"/junk/{n}") for n in range(1, 250_001)])
+    assert rules() == []
+    total, shown = failures(3)
+    assert total == 199_999 and shown["/docs/b.html"] == (1, "listed")
+    assert visits() == (250_005, 50_004)
+
+
+def a_redirect_that_goes_unkept_stops_the_proposals():
+    begin()
+    post([missing("/old/a.html")] * 10)
+    post([by_robot(moved(f"/cal?d={n}", "/")) for n in range(1, 200_000)])
+    assert rules() == [("/old/*", "/new/*", 10)]
+    post([by_robot(moved("/cal?d=200000", "/"))])
+    assert "redirect" in refusal()
+    restart()
+    assert "until DELETE /requests" in refusal()
+    assert failures(1) == (1, {"/old/a.html": (10, "dead")})
+    assert call("GET", "/redirects")["total_loops"] == 0
+    call("DELETE", "/requests", status=204)
+    assert rules() == []
+
+
+def a_form_that_goes_unkept_stops_them_for_a_week():
+    for hours in [None, 8 * 24]:
+        begin()
+        post([missing("/old/a.html")] + [posted(f"/junk/{n}") for n in range(1, 200_001)])
+        form = posted("/old/send.php")
+        post([missing("/old/a.html"), hours_ago(hours, form) if hours else form])
+        assert failures(1) == (1, {"/old/a.html": (2, "dead")})
+        if hours:
+            assert rules() == [("/old/*", "/new/*", 2)]
+        else:
+            assert "form" in refusal()
+
+
+server = start()
+try:
+    the_oldest_of_the_least_visited_gives_way()
+    a_redirect_and_a_listed_page_stay()
+    a_redirect_that_goes_unkept_stops_the_proposals()
+    a_form_that_goes_unkept_stops_them_for_a_week()
+finally:
+    server.kill()
+    server.wait()
