@@ -127,6 +127,10 @@ spec fn is_visit_to(request: Hit, page: Address) -> Bool {
 // Counts a web server's batch, in which a line that couldn't be read is none. It first makes room
 // for up to `room` new addresses.
 pub fn Traffic.add_batch(edit self, lines: [Hit?], now: Moment, room: Int) {
+  // No batch overfills a table, which would have the store refuse it.
+  claim @records.size() <= max((old @records).size(), @records.max_rows)
+  claim @forms.size() <= max((old @forms).size(), @forms.max_rows)
+
   claim if (old self).adds_up() { @adds_up() }
   claim @keeps_uses(old self, now - 168h)
   claim every line in lines {
