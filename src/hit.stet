@@ -33,6 +33,9 @@ pub data Hit {
 
 pub fn Hit.is_failed_visit(self) -> Bool { @answer is some(:missing) and not @is_robot }
 
+// A server whose clock is ahead mustn't keep its answer the latest for ever.
+pub fn Hit.time_at(self, now: Moment) -> Moment { min(@time else now, now) }
+
 // Returns none if the line isn't about this site, or is a redirect that doesn't say where to.
 pub fn read(hosts: Hosts, line: Line) -> Hit? {
   claim if result is some(hit) {

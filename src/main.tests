@@ -114,7 +114,8 @@ test "each request is totalled once, and a bad URL doesn't spoil its batch" {
 
     expect receipt.body == `{"accepted":5,"unreadable":[1]}`
     expect webmaster().get("/totals").body
-      == `{"requests":6,"failed_visits":2,"other_errors":1,"answered":1,"robots":1,"unreadable":1}`
+      == `{"requests":6,"failed_visits":2,"other_errors":1,"answered":1,"robots":1,"unreadable":1,`
+        + `"forgotten_visits":0}`
   })
 }
 

@@ -1,17 +1,19 @@
 // The route that proposes redirect rules.
 part proposals_proof
 
+import error
 import json { Json }
 import server/http { Request, Staff }
 import server/verbs { Verbs }
 import ./address { Address }
+import ./gap { Gap }
 import ./installed { Example, RuleView }
 import ./loop_check
 import ./plan { Plan, Proposal }
 import ./rule { Rule }
 import ./search
 import ./site { Site }
-import ./state { database }
+import ./state { State, database }
 
 pub fn add_routes(edit router: http.Router<Text>) { router.read("GET /proposals", propose) }
 
@@ -23,10 +25,28 @@ data Proposals is Json { dead_visits: Int, rescued_visits: Int, rules: List<Rule
 
 fn propose(_: Staff<Text>, request: Request, wanted: Wanted) -> Proposals {
   now = Clock.now()
-  database.read(request, state => {
-    website = site.survey(state.live_pages(), state.traffic, now)
-    write_out(search.best_plan(website, wanted.limit), wanted.examples)
-  })
+  database.read(request, state => proposals_for(state, wanted, now))
+}
+
+fn proposals_for(state: State, wanted: Wanted, now: Moment) -> Proposals {
+  claim fails == (state.traffic.gap is some(gap) and gap.lasts_at(now))
+
+  if state.traffic.gap is some(gap) and gap.lasts_at(now) {
+    fail error.conflict(explain(gap), code: "incomplete")
+  }
+
+  website = site.survey(state.live_pages(), state.traffic, now)
+  write_out(search.best_plan(website, wanted.limit), wanted.examples)
+}
+
+fn explain(gap: Gap) -> error.Sentence {
+  (unkept, end): (error.Sentence, error.Sentence) = match gap {
+    :redirect => ("a redirect", "DELETE /requests")
+    :address(until) => ("a use of a path or a failed visit", "{until}, or DELETE /requests")
+    :form(until) => ("a form", "{until}, or DELETE /requests")
+  }
+
+  "there was no room to keep {unkept}, so no rule can be shown to be safe until {end}"
 }
 
 fn write_out(best: Plan, example_count: ExampleCount) -> Proposals {

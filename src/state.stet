@@ -16,7 +16,9 @@ pub State is saved_state.Stored {
   fn rules(before: State, after: State, edit tx: saved_state.Tx) {
     by_address = after.traffic.records.total_change(before.traffic.records, traffic.visits_of)
     in_total = after.traffic.totals.failed_visits - before.traffic.totals.failed_visits
-    tx.guard_rule("each failed visit is counted at exactly one address", by_address == in_total)
+    forgotten = after.traffic.totals.forgotten_visits - before.traffic.totals.forgotten_visits
+    adds_up = by_address + forgotten == in_total
+    tx.guard_rule("each failed visit is counted at one address, or as forgotten", adds_up)
     if not tx.skips_proof {
       proved require if before.traffic.adds_up() { after.traffic.adds_up() }
     }

@@ -2,6 +2,7 @@
 import json { Json }
 import server/store
 import ./address { Address, any_query }
+import ./gap { Gap }
 import ./hit { Answer, Hit }
 import ./links { Link }
 import ./tallies { Tallies }
@@ -11,7 +12,8 @@ pub const max_addresses = 200_000
 // How long a path counts as being in use after a response has shown it working.
 const use_lasts = 7 * 24h
 
-// Each request is counted in `requests`, and in exactly one of the others.
+// Each request is counted in `requests`, and in exactly one of the next five. `forgotten_visits` is
+// the part of `failed_visits` that isn't kept at any address.
 pub data Totals is Json {
   requests: Size = 0,
   failed_visits: Size = 0,
@@ -19,6 +21,7 @@ pub data Totals is Json {
   answered: Size = 0,
   robots: Size = 0,
   unreadable: Size = 0,
+  forgotten_visits: Size = 0,
 }
 
 // An address's failed visits, and the latest response that said whether it's there. `used_at` is
@@ -43,11 +46,15 @@ pub Record is store.Row {
 data RecordV1 { failed_visits: Size, answer: Answer, answered_at: Moment }
 pub RecordV1 is store.Row
 
-// Has the records that no report shows, as they have neither a failed visit nor a redirect.
-pub data RecordIndexes { unreported_at: store.Index<Moment> }
+pub data RecordIndexes {
+  // The records that no report shows, as they have neither a failed visit nor a redirect.
+  unreported_at: store.Index<Moment>,
+  protects: store.Index<Text>,
+}
 
 RecordIndexes is store.Indexes<Address, Record> {
-  fn add_keys(edit self, _page: Address, record: Record) {
+  fn add_keys(edit self, page: Address, record: Record) {
+    if record.used_at is not none { @protects.add(page.path) }
     if record.failed_visits == 0 and record.answer is not :moved(_) {
       @unreported_at.add(latest(record.used_at, record.answered_at))
     }
@@ -69,6 +76,8 @@ pub type Traffic {
     store.Table.new(max_rows: max_addresses),
   pub readonly referrers: Tallies = Tallies.new(),
   pub readonly spellings: Tallies = Tallies.new(),
+  // Of the lines that there was no room for, the one that matters for longest.
+  pub readonly gap: Gap? = none,
 }
 
 pub Traffic is store.Tables
@@ -93,8 +102,10 @@ pub spec fn Traffic.visits_to(self, page: Address) -> Int {
 
 pub fn visits_of(record: Record) -> Int { record.failed_visits }
 
-// The total of failed visits is the sum of those at the addresses.
-pub spec fn Traffic.adds_up(self) -> Bool { @totals.failed_visits == @records.sum(visits_of) }
+// The total of failed visits is the sum of those at the addresses, and those that were forgotten.
+pub spec fn Traffic.adds_up(self) -> Bool {
+  @totals.failed_visits == @records.sum(visits_of) + @totals.forgotten_visits
+}
 
 // People's visits have failed there, and the latest response shows it missing still.
 pub spec fn Traffic.is_missed(self, page: Address) -> Bool {
@@ -234,30 +245,50 @@ pub fn Traffic.add(edit self, request: Hit, now: Moment) {
   }
 
   @totals.count(request)
+  time = request.time_at(now)
+  if request.is_accepted_post and is_recent(time, now) { @add_form(request.address.path, time) }
 
-  // A server whose clock is ahead mustn't keep its answer the latest for ever.
-  time = min(request.time else now, now)
-  var page = request.address
-  if request.is_accepted_post { @forms.put(page.path, latest(@forms.get(page.path), time)) }
-
-  if request.answer is none and not request.protects { return }
-  if not @records.has(page) {
-    match request.answer {
-      // Scanners try addresses without end, so they aren't given records.
-      some(:missing) => if request.is_robot { return }
-      some(:moved(_)) => {}
-      // A search page is served with endless queries, and they share one record.
-      some(:served) => if page.query != "" { page.query = any_query }
-      // This says nothing about the address, so it mustn't outrank a log that arrives late.
-      none => page.query = any_query
-    }
+  if @is_full() and @needs_place(request, now) {
+    @totals.forgotten_visits += Int(request.is_failed_visit())
+    is_redirect = request.answer is some(:moved(_))
+    @gap = gap.longer(@gap, if is_redirect { :redirect } else { :address(time + use_lasts) })
+    return
   }
 
-  var record = @records.get(page) else Record {
-    failed_visits: 0,
-    answer: request.answer else :served,
-    answered_at: time,
-    used_at: none,
+  if request.answer is some(answer) { @add_answer(request, answer, time) }
+  if request.protects and is_recent(time, now) { @add_use(request.address, time) }
+}
+
+fn is_recent(time: Moment, now: Moment) -> Bool { time >= now - use_lasts }
+
+fn Traffic.is_full(self) -> Bool { @records.size() >= @records.max_rows }
+
+// Returns whether the line says something that has to be kept, and there's no record to keep it in.
+fn Traffic.needs_place(self, request: Hit, now: Moment) -> Bool {
+  if @records.has(request.address) { return false }
+  request.is_failed_visit()
+    or request.answer is some(:moved(_))
+    or (request.protects
+      and is_recent(request.time_at(now), now)
+      and @keeper_of(request.address.path) is none)
+}
+
+fn Traffic.add_form(edit self, path: Text, time: Moment) {
+  if @forms.has(path) or @forms.size() < @forms.max_rows {
+    @forms.put(path, latest(@forms.get(path), time))
+  } else {
+    @gap = gap.longer(@gap, :form(time + use_lasts))
+  }
+}
+
+fn Traffic.add_answer(edit self, request: Hit, answer: Answer, time: Moment) {
+  page = request.address
+  var record = @records.get(page) else {
+    // Scanners try addresses without end, and a search page is served with endless queries.
+    is_endless =
+      (answer is :missing and request.is_robot) or (answer is :served and page.query != "")
+    if is_endless or @is_full() { return }
+    Record { failed_visits: 0, answer, answered_at: time, used_at: none }
   }
 
   if request.is_failed_visit() {
@@ -266,12 +297,25 @@ pub fn Traffic.add(edit self, request: Hit, now: Moment) {
     if request.referrer is some(link) { @referrers.add(page, link.text()) }
   }
 
-  if request.protects { record.used_at = latest(record.used_at, time) }
-  if request.answer is some(answer) and time >= record.answered_at {
-    record = Record { ..record, answer, answered_at: time }
-  }
-
+  if time >= record.answered_at { record = Record { ..record, answer, answered_at: time } }
   @records.put(page, record)
+}
+
+// Returns the address whose record has the path's protection. All the path's queries use that one,
+// so that a protection only takes one place.
+fn Traffic.keeper_of(self, path: Text) -> Address? {
+  @records.all_with_key(it => it.protects, path).limit(1).keys().first()
+}
+
+fn Traffic.add_use(edit self, used: Address, time: Moment) {
+  // If nothing is known of the address, this mustn't give it an answer.
+  page = @keeper_of(used.path)
+    else if @records.has(used) { used } else { Address { ..used, query: any_query } }
+
+  record = @records.get(page)
+    else Record { failed_visits: 0, answer: :served, answered_at: time, used_at: none }
+
+  @records.put(page, Record { ..record, used_at: latest(record.used_at, time) })
 }
 
 fn latest(known: Moment?, time: Moment) -> Moment { max(known else time, time) }
@@ -361,5 +405,6 @@ pub fn Traffic.forget_some(edit self, rows: Int) -> Bool {
 
   if @records.size() > 0 or @forms.size() > 0 { return false }
   @totals = Totals {}
+  @gap = none
   true
 }

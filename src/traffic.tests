@@ -149,3 +149,47 @@ test "a response that got no record of its own doesn't outrank a log that arrive
   traffic.add(Hit { ..visit(moved, start + 1h), address: searched }, start + 3h)
   expect traffic.records.get(searched)?.answer == moved
 }
+
+fn with_room_for(rows: Int) -> Traffic {
+  Traffic { records: store.Table.new(max_rows: rows), forms: store.Table.new(max_rows: rows) }
+}
+
+fn at(url: Str, request: Hit) -> Hit {
+  Hit { ..request, address: address.read(url) else panic("not an address") }
+}
+
+const to_home = Answer.moved(:here(Address { path: "/" }))
+
+test "a line that there's no room for is only totalled, and leaves a gap" {
+  (request, left, forgotten) = each<(Hit, Gap, Int)>(
+    (visit(:missing, start), :address(start + 168h), 1),
+    (visit(:served, start), :address(start + 168h), 0),
+    (visit(to_home, start), :redirect, 0),
+    (Hit { ..form("/a"), time: start }, :form(start + 168h), 0),
+  )
+
+  var traffic = with_room_for(0)
+  traffic.add(request, start + 1h)
+  expect traffic.records.size() == 0 and traffic.forms.size() == 0 and traffic.gap == left
+  expect traffic.totals.requests == 1 and traffic.totals.forgotten_visits == forgotten
+  expect left.lasts_at(start + 168h) and left.lasts_at(start + 168h + 1s) == (left is :redirect)
+  expect traffic.forget_some(1) and traffic.gap is none and traffic.totals == Totals {}
+}
+
+test "a line that arrives late doesn't shorten a gap" {
+  (first, left) = each<(Answer, Gap)>((:served, :address(start + 170h)), (to_home, :redirect))
+  var traffic = with_room_for(0)
+  traffic.add(visit(first), start + 2h)
+  traffic.add(visit(:missing, start), start + 2h)
+  expect traffic.gap == left
+}
+
+test "a path's protection takes one place, whatever its queries and answers" {
+  answer = each<Answer?>(:served, none)
+  var traffic = with_room_for(1)
+  for hours, url in ["/a?q=1", "/a", "/a?q=2"] {
+    traffic.add(at(url, Hit { ..visit(:served), answer }), start + hours * 1h)
+  }
+
+  expect traffic.gap is none and traffic.paths_in_use(start + 170h) == Set.of(["/a"])
+}
