@@ -148,7 +148,7 @@ test "every use protects its path, whatever the size of its query" {
     for response in Response.all {
       entry = Entry { url: :plain, method, response, target, stamp: :absent, is_robot: false }
       var reported = Traffic.new()
-      reported.add_batch([hit.read(hosts, entry.line(start, "/a?{query}"))], start, 0)
+      reported.add_batch([hit.read(hosts, entry.line(start, "/a?{query}"))], start, 1, () => Set())
       expect survey(Set(), reported, start).in_use.has("/a") == entry.is_use()
     }
   }

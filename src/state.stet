@@ -2,6 +2,7 @@
 import server/saved_state
 import server/store
 import ./address { Address }
+import ./hit { Hit }
 import ./traffic { Traffic }
 
 pub type State {
@@ -39,6 +40,11 @@ pub spec fn State.lists(self, page: Address) -> Bool {
   any key: Int {
     @page_chunks.row(key) is some(chunk) and chunk.pages.has(page)
   }
+}
+
+pub fn State.add_batch(edit self, lines: [Hit?], now: Moment, room: Int) {
+  before = copy self
+  @traffic.add_batch(lines, now, room, () => before.live_pages())
 }
 
 // Returns the pages that the webmaster says are live.

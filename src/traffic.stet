@@ -5,6 +5,7 @@ import ./address { Address, any_query }
 import ./gap { Gap }
 import ./hit { Answer, Hit }
 import ./links { Link }
+import ./queue { Queue }
 import ./tallies { Tallies }
 
 pub const max_addresses = 200_000
@@ -50,16 +51,26 @@ pub data RecordIndexes {
   // The records that no report shows, as they have neither a failed visit nor a redirect.
   unreported_at: store.Index<Moment>,
   protects: store.Index<Text>,
+  // The records that may have to give way, by their failed visits and their latest response.
+  gives_way: store.Index<(Int, Moment)>,
 }
 
-RecordIndexes is store.Indexes<Address, Record> {
+pub RecordIndexes is store.Indexes<Address, Record> {
   fn add_keys(edit self, page: Address, record: Record) {
     if record.used_at is not none { @protects.add(page.path) }
-    if record.failed_visits == 0 and record.answer is not :moved(_) {
+    if record.answer is :moved(_) or record.failed_visits >= queue.enough_visits { return }
+    if record.failed_visits == 0 {
       @unreported_at.add(latest(record.used_at, record.answered_at))
+
+      // This one is dropped as soon as its protection runs out.
+      if record.used_at is some(time) and time >= record.answered_at { return }
     }
+
+    @gives_way.add((record.failed_visits, record.answered_at))
   }
 }
+
+pub type Records = store.Table<Address, Record, store.InMemory, RecordIndexes>
 
 pub data FormIndexes { posted_at: store.Index<Moment> }
 
@@ -69,8 +80,7 @@ FormIndexes is store.Indexes<Text, Moment> {
 
 pub type Traffic {
   pub readonly totals: Totals = Totals {},
-  pub readonly records: store.Table<Address, Record, store.InMemory, RecordIndexes> =
-    store.Table.new(max_rows: max_addresses),
+  pub readonly records: Records = store.Table.new(max_rows: max_addresses),
   // When each path last accepted a POST.
   pub readonly forms: store.Table<Text, Moment, store.InMemory, FormIndexes> =
     store.Table.new(max_rows: max_addresses),
@@ -135,9 +145,18 @@ spec fn is_visit_to(request: Hit, page: Address) -> Bool {
   request.address == page and request.answer is some(:missing) and not request.is_robot
 }
 
-// Counts a web server's batch, in which a line that couldn't be read is none. It first makes room
-// for up to `room` new addresses.
-pub fn Traffic.add_batch(edit self, lines: [Hit?], now: Moment, room: Int) {
+// Counts a web server's batch, in which a line that couldn't be read is none. It first drops up
+// to `room` expired rows. The list of pages is slow to read, so it's only asked for if an address
+// has to give way.
+pub fn Traffic.add_batch(
+  edit self,
+  lines: [Hit?],
+  now: Moment,
+  room: Int,
+  listed: pure fn() -> Set<Address>,
+) {
+  require room >= lines.size
+
   // No batch overfills a table, which would have the store refuse it.
   claim @records.size() <= max((old @records).size(), @records.max_rows)
   claim @forms.size() <= max((old @forms).size(), @forms.max_rows)
@@ -163,6 +182,7 @@ pub fn Traffic.add_batch(edit self, lines: [Hit?], now: Moment, room: Int) {
   }
 
   @drop_expired(now, room)
+  var in_turn: Queue? = none
   for done, line in lines {
     invariant every earlier in lines[..done] {
       if earlier is some(request) and (request.protects or request.is_accepted_post) {
@@ -183,8 +203,33 @@ pub fn Traffic.add_batch(edit self, lines: [Hit?], now: Moment, room: Int) {
           + lines[..done].count(line => line is some(it) and is_visit_to(it, page))
     }
 
-    if line is some(request) { @add(request, now) } else { @add_unreadable() }
+    request = line else {
+      @add_unreadable()
+      continue
+    }
+
+    if @is_full() and @needs_place(request, now) {
+      // A line can take two addresses out of the queue: the keeper of its path, and one other.
+      if in_turn is none {
+        in_turn = Queue(@records, listed(), now - use_lasts, 2 * lines.size)
+      }
+
+      if edit in_turn is some(it) and it.pop(@records) is some(page) { @give_way(page) }
+    }
+
+    @add(request, now)
+    if edit in_turn is some(it) and @records.get(request.address) is some(record) {
+      it.add(request.address, record)
+    }
   }
+}
+
+fn Traffic.give_way(edit self, page: Address) {
+  record = @records.get(page) else panic("the queue only gives an address that has a record")
+  @records.remove(page)
+  _ = @referrers.forget(page)
+  _ = @spellings.forget(page)
+  @totals.forgotten_visits += record.failed_visits
 }
 
 pub fn Traffic.add(edit self, request: Hit, now: Moment) {

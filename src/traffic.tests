@@ -1,3 +1,6 @@
+import ./hit { Line, Status }
+import ./links { Hosts }
+
 const start = Moment.epoch()
 const page = Address { path: "/a" }
 
@@ -192,4 +195,154 @@ test "a path's protection takes one place, whatever its queries and answers" {
   }
 
   expect traffic.gap is none and traffic.paths_in_use(start + 170h) == Set.of(["/a"])
+}
+
+test "an address that gave way starts afresh, without its referrers and spellings" {
+  linked = Hit { ..visit(:missing), spelling: "/%61", referrer: Link.here(page) }
+  var traffic = with_room_for(1)
+  traffic.add_batch([linked, at("/b", linked), visit(:missing)], start, 3, () => Set())
+  expect traffic.records.get(page)?.failed_visits == 1 and traffic.totals.forgotten_visits == 2
+  expect traffic.referrers.commonest(page, 5).is_empty()
+  expect traffic.spellings.commonest(page, 5).map(it => it.text) == ["/a"]
+}
+
+test "an address stays once it has ten failed visits" {
+  visits = each(9, 10)
+  var traffic = with_room_for(1)
+  for _ in 0..visits { traffic.add(visit(:missing), start) }
+
+  traffic.add_batch([at("/b", visit(:missing))], start, 1, () => Set())
+  expect traffic.records.has(page) == (visits == 10) and (traffic.gap is none) == (visits == 9)
+}
+
+// What follows draws batches for a service with little room, and compares it with a plain map.
+
+type Name = a | b | c | d | e | f
+
+table Kind  | status: Status | visits: Int {
+  missing   | 404            | 1
+  popular   | 404            | 5
+  by_robot  | 404            | 0
+  served    | 200            | 0
+  temporary | 302            | 0
+  permanent | 301            | 0
+}
+
+table Age | length: Duration {
+  fresh   | 0s
+  hour    | 1h
+  days    | 96h
+  week    | 168h
+  too_old | 169h
+}
+
+data Logged { name: Name, kind: Kind, age: Age }
+type FewLines = List<Logged> where it.size <= 8
+data Batch { pause: Age, listed: List<Name>, lines: FewLines }
+type Room = Int where 1 <= it <= 4
+
+fn hit_of(line: Line) -> Hit? { hit.read(Hosts { names: [] }, line) }
+
+fn Logged.hits(self, now: Moment) -> List<Hit?> {
+  line = Line {
+    url: "/{@name}",
+    status: @kind.status,
+    location: "/",
+    user_agent: if @kind is :by_robot { "Googlebot/2.1" } else { "Mozilla/5.0" },
+    time: now - @age.length,
+  }
+
+  List.filled(max(@kind.visits, 1), hit_of(line))
+}
+
+data Known { visits: Int, is_redirect: Bool, at: Moment, protected_until: Moment? }
+
+data Plain {
+  room: Int,
+  known: Map<Name, Known> = Map(),
+  forgotten: Int = 0,
+  incomplete_until: Moment? = none,
+}
+
+fn Known.is_protected(self, now: Moment) -> Bool { @protected_until is some(end) and now <= end }
+
+fn Plain.expire(edit self, now: Moment) {
+  @known.retain((_, it) => {
+    it.visits > 0 or it.is_redirect or it.is_protected(now) or now - it.at <= 168h
+  })
+}
+
+fn Plain.add(edit self, line: Logged, listed: [Name], now: Moment) {
+  time = now - line.age.length
+  (is_visit, is_redirect) = (line.kind.visits > 0, line.kind is :temporary | :permanent)
+  protects = line.kind is :served | :temporary and line.age is not :too_old
+  if not @known.has(line.name) and line.kind is :by_robot { return }
+  if not @known.has(line.name) and @known.size == @room {
+    if not (is_visit or is_redirect or protects) { return }
+    turns = @known.filter_map((name, it) => {
+      stays = it.is_protected(now)
+        or it.is_redirect
+        or (listed.has(name) and it.visits > 0)
+        or it.visits >= 10
+
+      if stays { none } else { some((it.visits, it.at, Int(name))) }
+    })
+
+    first = turns.min() else {
+      end = time + if is_redirect { 1_000_000h } else { 168h }
+      @incomplete_until = max(@incomplete_until else end, end)
+      @forgotten += Int(is_visit)
+      return
+    }
+
+    @forgotten += first.0
+    _ = @known.swap_remove(Name.all[first.2])
+  }
+
+  edit it = @known.get_or_insert(line.name, Known {
+    visits: 0,
+    is_redirect,
+    at: time,
+    protected_until: none,
+  })
+
+  it.visits += Int(is_visit)
+  if time >= it.at { it = Known { ..it, is_redirect, at: time } }
+  if protects {
+    it.protected_until = max(it.protected_until else time, time + 168h)
+  }
+}
+
+test "the right address gives way, and a gap lasts for as long as it should" (
+  room: Room,
+  batches: List<Batch>,
+) {
+  var traffic = with_room_for(room), plain = Plain { room }, now = start
+  for batch in batches {
+    now += batch.pause.length
+    listed = Set.of(batch.listed.map(name => Address { path: "/{name}" }))
+    traffic.add_batch(batch.lines.flat_map(line => line.hits(now)), now, 40, () => listed)
+    plain.expire(now)
+    for line in batch.lines {
+      for _ in 0..max(line.kind.visits, 1) { plain.add(line, batch.listed, now) }
+    }
+
+    in_use = traffic.paths_in_use(now)
+    for name in Name.all {
+      (record, known) = (traffic.records.get(Address { path: "/{name}" }), plain.known.get(name))
+      expect record.map(it => (Int(it.failed_visits), it.answer is :moved(_), it.answered_at))
+        == known.map(it => (it.visits, it.is_redirect, it.at))
+
+      expect in_use.has("/{name}") == (known is some(it) and it.is_protected(now))
+    }
+
+    expect traffic.totals.forgotten_visits == plain.forgotten
+    expect traffic.totals.failed_visits
+      == traffic.records.all().values().sum(visits_of) + plain.forgotten
+
+    for later in Age.all.map(age => now + age.length) {
+      expect (traffic.gap is some(it) and it.lasts_at(later))
+        == (plain.incomplete_until is some(end) and later <= end)
+    }
+  }
 }

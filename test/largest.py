@@ -39,9 +39,7 @@ server = start()
 try:
     assert call("PUT", "/pages", {"pages": [quote(page) for page in pages]}) == {"pages": 100_000}
     post(lines)
-    post([missing("/one-too-many", 0)], status=507)
     post([posted(path) for path in forms])
-    post([posted("/one-too-many")], status=507)
 
     server.kill()
     server.wait()

@@ -41,9 +41,9 @@ def call(method, path, body=None, token=WEBMASTER, status=200):
     return json.loads(text) if text else None
 
 
-def post(lines, status=200):
+def post(lines):
     for at in range(0, len(lines), 2_000):
-        call("POST", "/requests", {"requests": lines[at : at + 2_000]}, WEB_SERVER, status)
+        call("POST", "/requests", {"requests": lines[at : at + 2_000]}, WEB_SERVER)
 
 
 def moved(path, location):
