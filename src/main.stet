@@ -71,7 +71,10 @@ fn main() {
 
   // Check the settings first, since opening the data may upgrade it, and that can't be undone.
   http_config.validate(host)
-  with settings.Given = settings.give(hosts), saved_state.Store = database.open() {
+
+  // In one batch, 2,000 addresses can give way, each with nine long referrers and spellings.
+  options = saved_state.Options { max_change_bytes: 256 << 20 }
+  with settings.Given = settings.give(hosts), saved_state.Store = database.open(options) {
     cores.each(config.core_count(port), _ => {
       http.serve(
         host,

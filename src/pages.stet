@@ -9,6 +9,7 @@ import ./links { Hosts }
 import ./state { database }
 
 const max_pages = 100_000
+const max_decoded_bytes = 64 << 20
 
 pub fn add_routes(edit router: http.Router<Text>) {
   // Percent-encoded, a Thai letter takes nine bytes, so this allows some 140 in each address.
@@ -32,6 +33,10 @@ fn read_pages(hosts: Hosts, written: [Text]) -> Set<Address> {
         code: "bad_page",
       )
     )
+  }
+
+  if pages.map(page => page.path.size + page.query.size).sum() > max_decoded_bytes {
+    fail error.new(413, "the list can take at most 64 MiB once it's decoded", code: "too_large")
   }
 
   pages

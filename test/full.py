@@ -114,12 +114,29 @@ def a_form_that_goes_unkept_stops_them_for_a_week():
             assert "form" in refusal()
 
 
+def the_largest_addresses_give_way_in_one_batch():
+    def spelled(n, way):
+        url = f"/{n}/{'x' * (1_000 - way)}{'%78' * (970 + way)}"
+        return {**missing(url), "referrer": f"/{way}/{pad}"}
+
+    begin()
+    pad = "x" * 1_970
+    post([spelled(n, way) for n in range(2_000) for way in range(9)])
+    post([moved(f"/{n}", "/") for n in range(198_000)])
+    post([moved(f"/go/{n}/{pad}", f"/{pad}") for n in range(2_000)])
+    assert visits() == (18_000, 18_000)
+
+    # The store takes a change of that size, but the list of pages keeps its own limit.
+    call("PUT", "/pages", {"pages": [f"/{n}/{pad}" for n in range(35_000)]}, status=413)
+
+
 server = start()
 try:
     the_oldest_of_the_least_visited_gives_way()
     a_redirect_and_a_listed_page_stay()
     a_redirect_that_goes_unkept_stops_the_proposals()
     a_form_that_goes_unkept_stops_them_for_a_week()
+    the_largest_addresses_give_way_in_one_batch()
 finally:
     server.kill()
     server.wait()
