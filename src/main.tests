@@ -485,6 +485,46 @@ test "a chain to a listed page that fails ends dead, until it's served again" {
   })
 }
 
+fn Line.ago(self, age: Duration) -> Line { Line { ..self, time: Clock.now() - age } }
+
+// The test runs once for each order of the batches.
+fn post_in_any_order(take batches: List<Line>) {
+  while not batches.is_empty() { _ = post([batches.remove(each(0..batches.size))]) }
+}
+
+test "a late log doesn't hide a loop behind a redirect that a robot has found gone" {
+  with_server(() => {
+    _ = put_pages(["/new/a.html"])
+    post_in_any_order([
+      missing("/old/a.html"),
+      Line { ..missing("/old/b.html"), user_agent: "Googlebot/2.1" }.ago(1h),
+      moved("/old/b.html", "/x").ago(50h),
+      moved("/new/b.html", "/old/b.html"),
+    ])
+
+    expect proposed().is_empty()
+    reply = webmaster().get("/redirects")
+    expect reply.int_at("total_chains") == 0 and reply.int_at("total_loops") == 0
+  })
+}
+
+test "a late log doesn't show a working page with a query as failing" {
+  page = "/new/p.php?id=1"
+  with_server(() => {
+    _ = put_pages([page])
+    post_in_any_order([
+      missing("/old/p.php?id=1"),
+      Line { url: page, status: 200 }.ago(1h),
+      missing(page).ago(50h),
+    ])
+
+    expect proposed() == [whole_folder]
+    reply = webmaster().get("/failures")
+    expect reply.text_at("failures.0.address") == page and reply.int_at("failures.0.visits") == 1
+    expect reply.text_at("failures.0.now") == "served"
+  })
+}
+
 // What follows draws the responses of two listed pages, and compares the reports with each other.
 
 table Target     | url: Str {
