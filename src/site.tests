@@ -176,3 +176,29 @@ test "a week after the last request, only what the reports show takes room" (ent
 
   expect reported.forms.size() == 0
 }
+
+type Minutes = Int where 0 <= it <= 10_080
+
+// Responses with the same time keep their order, since it's their arrival that decides.
+test "a week's logs say the same in any order as in the order of their times" (
+  log: List<(Minutes, Entry)>,
+  listed: List<Url>,
+) {
+  pages = Set.of(listed.map(url => hosts.address(url.written) else panic("not an address")))
+  [late, timely] = [log, log.sorted_by(((age, _)) => -age)].map(lines => {
+    var reported = Traffic.new()
+    for (age, entry) in lines {
+      reported.add_batch(
+        [Hit { ..entry.hit(start), time: start - age * 1m }],
+        start,
+        1,
+        () => pages,
+      )
+    }
+
+    found = survey(pages, reported, start)
+    Site { ..found, dead: found.dead.sorted_by(dead => dead.address) }
+  }) else panic("there are two orders")
+
+  expect late == timely
+}
