@@ -329,10 +329,8 @@ fn Traffic.add_form(edit self, path: Text, time: Moment) {
 fn Traffic.add_answer(edit self, request: Hit, answer: Answer, time: Moment) {
   page = request.address
   var record = @records.get(page) else {
-    // Scanners try addresses without end, and a search page is served with endless queries.
-    is_endless =
-      (answer is :missing and request.is_robot) or (answer is :served and page.query != "")
-    if is_endless or @is_full() { return }
+    // What's left is a response that only matters to a late log, so it just uses spare room.
+    if @is_full() { return }
     Record { failed_visits: 0, answer, answered_at: time, used_at: none }
   }
 

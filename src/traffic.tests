@@ -38,20 +38,11 @@ test "a robot adds no visit and no dead address, but can show that a page has go
   var traffic = Traffic {}
   robot = Hit { ..visit(:missing), is_robot: true }
   traffic.add(robot, start)
-  expect traffic.records.size() == 0
+  expect traffic.records.get(page)?.failed_visits == 0
   traffic.add(visit(:served), start)
   traffic.add(robot, start)
   expect traffic.records.get(page) is some(Record { failed_visits: 0, answer: :missing, .. })
   expect traffic.totals == Totals { requests: 3, robots: 2, answered: 1 }
-}
-
-test "a page's served queries share a record" {
-  var traffic = Traffic {}
-  for n in 0..3 {
-    traffic.add(Hit { ..visit(:served), address: Address { ..page, query: "q={n}" } }, start)
-  }
-
-  expect traffic.records.size() == 1
 }
 
 test "a served address is dropped after a week, unless it has failed visits" {
@@ -140,19 +131,6 @@ test "only so many expired rows are dropped at a time, and the oldest go first" 
   expect traffic.records.all().keys() == [page] and traffic.forms.all().keys() == ["/a"]
 }
 
-test "a response that got no record of its own doesn't outrank a log that arrives late" {
-  searched = Address { ..page, query: "q=1" }
-  unrecorded = each(
-    Hit { ..visit(:served), address: searched },
-    Hit { ..visit(:missing), address: searched, is_robot: true },
-  )
-  moved = Answer.moved(:here(page))
-  var traffic = Traffic {}
-  traffic.add(unrecorded, start + 2h)
-  traffic.add(Hit { ..visit(moved, start + 1h), address: searched }, start + 3h)
-  expect traffic.records.get(searched)?.answer == moved
-}
-
 fn with_room_for(rows: Int) -> Traffic {
   Traffic { records: store.Table.new(max_rows: rows), forms: store.Table.new(max_rows: rows) }
 }
@@ -204,6 +182,17 @@ test "an address that gave way starts afresh, without its referrers and spelling
   expect traffic.records.get(page)?.failed_visits == 1 and traffic.totals.forgotten_visits == 2
   expect traffic.referrers.commonest(page, 5).is_empty()
   expect traffic.spellings.commonest(page, 5).map(it => it.text) == ["/a"]
+}
+
+test "served queries and robots' 404s only use spare room, and give it up first" {
+  endless = each(visit(:served), Hit { ..visit(:missing), is_robot: true })
+  lines = List.filled_by(5, n => some(at("/a?q={n}", endless)))
+  var traffic = with_room_for(4)
+  traffic.add_batch([at("/b", visit(:missing))], start, 1, () => Set())
+  traffic.add_batch(lines + lines + [at("/c", visit(:missing))], start + 1h, 11, () => Set())
+  expect ["/b", "/c"].all(path => traffic.records.has(Address { path }))
+  expect traffic.gap is none and traffic.totals.forgotten_visits == 0
+  expect traffic.paths_in_use(start + 1h).has("/a") == endless.protects
 }
 
 test "an address stays once it has ten failed visits" {
@@ -276,7 +265,6 @@ fn Plain.add(edit self, line: Logged, listed: [Name], now: Moment) {
   time = now - line.age.length
   (is_visit, is_redirect) = (line.kind.visits > 0, line.kind is :temporary | :permanent)
   protects = line.kind is :served | :temporary and line.age is not :too_old
-  if not @known.has(line.name) and line.kind is :by_robot { return }
   if not @known.has(line.name) and @known.size == @room {
     if not (is_visit or is_redirect or protects) { return }
     turns = @known.filter_map((name, it) => {
