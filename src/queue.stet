@@ -18,11 +18,15 @@ pub type Queue {
 data Turn { failed_visits: Int, answered_at: Moment, page: Address }
 Turn is Ordered
 
-// Takes in the first `count` addresses that may give way.
+// Takes in the first `count` addresses that may give way, and as many that have expired.
 pub fn Queue.new(records: Records, take listed: Set<Address>, since: Moment, count: Int) -> Queue {
   var queue = Queue { listed, since }
   for row in records.all_by(it => it.gives_way) {
     if queue.waiting.size >= count { break }
+    queue.add(row.key(), row.value())
+  }
+
+  for row in records.all_by(it => it.unreported_at).before(since).limit(count) {
     queue.add(row.key(), row.value())
   }
 

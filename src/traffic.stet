@@ -62,7 +62,8 @@ pub RecordIndexes is store.Indexes<Address, Record> {
     if record.failed_visits == 0 {
       @unreported_at.add(latest(record.used_at, record.answered_at))
 
-      // This one is dropped as soon as its protection runs out.
+      // Most protections are like this. It only gives way once it has expired, so the index above
+      // will do.
       if record.used_at is some(time) and time >= record.answered_at { return }
     }
 
@@ -155,8 +156,6 @@ pub fn Traffic.add_batch(
   room: Int,
   listed: pure fn() -> Set<Address>,
 ) {
-  require room >= lines.size
-
   // No batch overfills a table, which would have the store refuse it.
   claim @records.size() <= max((old @records).size(), @records.max_rows)
   claim @forms.size() <= max((old @forms).size(), @forms.max_rows)

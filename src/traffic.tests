@@ -195,6 +195,18 @@ test "served queries and robots' 404s only use spare room, and give it up first"
   expect traffic.paths_in_use(start + 1h).has("/a") == endless.protects
 }
 
+test "a protection that has run out gives way, in the batch that ends its redirect" {
+  var traffic = with_room_for(1)
+  traffic.add(Hit { ..visit(to_home), protects: true }, start)
+  traffic.add_batch(
+    [visit(:served, start), at("/b", visit(:missing))],
+    start + 169h,
+    2,
+    () => Set(),
+  )
+  expect traffic.records.all().keys() == [Address { path: "/b" }] and traffic.gap is none
+}
+
 test "an address stays once it has ten failed visits" {
   visits = each(9, 10)
   var traffic = with_room_for(1)
