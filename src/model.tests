@@ -99,13 +99,21 @@ fn Website.meets_a_rule_for_ever(self, installed: [ShownRule], start: Str) -> Bo
   last_rule > 30
 }
 
+// No rule captures a path that's in use, or is part of a loop. `visited` has more addresses to look
+// for a loop from.
+pub fn Website.expect_no_harm(self, installed: [ShownRule], now: Moment, visited: [Text]) {
+  expect @in_use(now).all(address => rewrite(installed, address) is none)
+  for start in @events.map(it => it.address) + visited {
+    expect not @meets_a_rule_for_ever(installed, start)
+  }
+}
+
 // Installs the rules, which have to come with all their examples, and tries every promise on them.
-// `visited` has more addresses to look for a loop from.
 pub fn Website.expect_promises_kept(self, shown: Shown, now: Moment, visited: [Text]) {
   installed = shown.rules.sorted_by(rule => rule.order)
   expect installed.map(rule => rule.order) == List.filled_by(installed.size, at => at + 1)
   expect shown.rules.map(rule => -rule.visits).is_sorted()
-  expect @in_use(now).all(address => rewrite(installed, address) is none)
+  @expect_no_harm(installed, now, visited)
 
   // A result that only reaches a page once it's tidied isn't credited, as not every server does it.
   dead = @dead()
@@ -125,7 +133,4 @@ pub fn Website.expect_promises_kept(self, shown: Shown, now: Moment, visited: [T
 
   expect shown.dead_visits == dead.values().sum()
   expect shown.rescued_visits == installed.sum(rule => rule.visits)
-  for start in @events.map(it => it.address) + visited {
-    expect not @meets_a_rule_for_ever(installed, start)
-  }
 }

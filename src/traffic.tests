@@ -1,5 +1,8 @@
 import ./hit { Line, Status }
 import ./links { Hosts }
+import ./model { Event, Outcome, ShownRule, Website }
+import ./search
+import ./site
 
 const start = Moment.epoch()
 const page = Address { path: "/a" }
@@ -345,4 +348,81 @@ test "the right address gives way, and a gap lasts for as long as it should" (
         == (plain.incomplete_until is some(end) and later <= end)
     }
   }
+}
+
+// What follows posts late logs to a service with little room, and installs the rules that it would
+// propose on a model of the site, which forgets nothing.
+
+table Url  | text: Str {
+  old_page | "/old/b.html"
+  new_page | "/new/b.html"
+  searched | "/old/b.html?q=1"
+  download | "/old/c.pdf"
+  other    | "/x"
+}
+
+type Reply = served | missing(is_robot: Bool) | moved(Url, is_temporary: Bool) | password | form
+type Hours = Int where 0 <= it <= 168
+data Late { url: Url, reply: Reply, hours_ago: Hours }
+
+fn Late.as_posted(self) -> (Line, Event) {
+  (url, time) = (@url.text, start - @hours_ago * 1h)
+  (line, outcome): (Line, Outcome) = match @reply {
+    :served => (Line { url, status: 200 }, :served)
+    :missing(_) => (Line { url, status: 404 }, :missing)
+    :moved(to, is_temporary) => (
+      Line { url, status: if is_temporary { 302 } else { 301 }, location: to.text },
+      :moved(to.text, is_temporary),
+    )
+    :password => (Line { url, status: 401 }, :asks_for_password)
+    :form => (Line { url, status: 200, method: "POST" }, :form_accepted)
+  }
+
+  is_robot = @reply is :missing(true)
+  user_agent = if is_robot { "Googlebot/2.1" } else { "Mozilla/5.0" }
+  (Line { ..line, time, user_agent }, Event { address: url, outcome, is_robot, time })
+}
+
+// Returns how many rules there are in the end. /old/a.html takes a place, and always suggests some.
+fn rules_after(room: Int, log: [Late]) -> Int {
+  listed = Set.of([Address { path: "/new/a.html" }])
+  var traffic = with_room_for(room + 1), events = List<Event>(), count = 0
+  for _ in 0..10 { traffic.add(at("/old/a.html", visit(:missing)), start) }
+
+  for entry in log {
+    (line, event) = entry.as_posted()
+    traffic.add_batch([hit_of(line)], start, 1, () => listed)
+    events.push(event)
+    if traffic.gap is not none { return 0 }
+
+    installed = search.best_plan(site.survey(listed, traffic, start), 50).rules.map(rule => {
+      (from, to) = (rule.from.text(), rule.to.text())
+      ShownRule { from, to, order: 0, visits: 0, addresses: 0, examples: [] }
+    })
+
+    Website { events: events.sorted_by(it => it.time) }.expect_no_harm(installed, start, [])
+    count = installed.size
+  }
+
+  count
+}
+
+type LateLog = List<Late> where it.size <= 12
+
+test "with little room, no rule captures a path or closes a loop" (room: Room, log: LateLog) {
+  _ = rules_after(room, log)
+}
+
+test "a redirect can't hide a loop because a later 404 gave way or went unkept" {
+  (target, rules) = each((Url.old_page, 0), (Url.other, 1))
+  junk = Late { url: :other, reply: :missing(false), hours_ago: 0 }
+  log = [
+    Late { url: :new_page, reply: :moved(target, false), hours_ago: 0 },
+    junk,
+    Late { url: :old_page, reply: :missing(each(true, false)), hours_ago: 1 },
+    junk,
+    Late { url: :old_page, reply: :moved(:other, false), hours_ago: 50 },
+  ]
+
+  expect rules_after(2, log) == rules
 }
