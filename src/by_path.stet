@@ -11,8 +11,8 @@ import ./loop_check
 import ./rule { Rule }
 import ./site { Site }
 
-pub type ByPath { redirects: Redirects, rules: List<Rule> }
-  claim loop_check.is_safe(@rules, @redirects)
+pub type ByPath { redirects: Redirects, doubtful: Set<Address>, rules: List<Rule> }
+  claim loop_check.is_safe(@rules, @redirects, @doubtful)
 
 fn place_of(page: Address) -> Address {
   Address { path: address.other_reading(page.path) else page.path }
@@ -33,11 +33,11 @@ pub fn ByPath.new(website: Site) -> ByPath {
   }
 
   redirects.retain((from, _) => not goes_by_query.has(from))
-  ByPath { redirects, rules: [] }
+  ByPath { redirects, doubtful: Set.of(website.doubtful.map(place_of)), rules: [] }
 }
 
 pub spec fn ByPath.allows(self, rule: Rule) -> Bool {
-  loop_check.is_safe(@rules + [in_one_reading(rule)], @redirects)
+  loop_check.is_safe(@rules + [in_one_reading(rule)], @redirects, @doubtful)
 }
 
 // Adds the rule and returns true, unless it might cause a loop.
@@ -45,7 +45,7 @@ pub fn ByPath.try_add(edit self, rule: Rule) -> Bool {
   claim result == (old self).allows(rule)
 
   rules = @rules + [in_one_reading(rule)]
-  if not loop_check.is_loop_free(rules, @redirects) { return false }
+  if not loop_check.is_loop_free(rules, @redirects, @doubtful) { return false }
   @rules = rules
   true
 }

@@ -14,28 +14,39 @@ const max_rewrites = 8
 // How many more redirects may follow once one of the site's own has handed a visitor to a rule.
 const max_hops = 10
 
-// The site's own redirects apply first. Among the rules, any order is allowed for.
-pub fn is_loop_free(rules: [Rule], redirects: Redirects) -> Bool {
-  claim result == is_safe(rules, redirects)
+// The site's own redirects apply first, but any of the `doubtful` ones may have gone. Among the
+// rules, any order is allowed for.
+pub fn is_loop_free(rules: [Rule], redirects: Redirects, doubtful: Set<Address>) -> Bool {
+  claim result == is_safe(rules, redirects, doubtful)
 
   if not settles(rules, none, 0, max_rewrites) { return false }
   for _, link in redirects {
     :here(page) = link else continue
-    if redirects.has(page) or not rules.any(rule => rule.from.matches(page.path)) { continue }
-    if not ends_within(rules, redirects, page, max_hops) { return false }
+    if redirects.has(page) and not doubtful.has(page) { continue }
+    if not rules.any(rule => rule.from.matches(page.path)) { continue }
+    if not ends_within(rules, redirects, doubtful, page, max_hops) { return false }
   }
 
   true
 }
 
 // allow(deep-input): it goes no deeper than `hops`.
-fn ends_within(rules: [Rule], redirects: Redirects, page: Address, hops: Size) -> Bool {
-  claim result == must_end(rules, redirects, page, hops)
+fn ends_within(
+  rules: [Rule],
+  redirects: Redirects,
+  doubtful: Set<Address>,
+  page: Address,
+  hops: Size,
+) -> Bool {
+  claim result == must_end(rules, redirects, doubtful, page, hops)
   claim terminates
 
   if redirects.get(page) is some(link) {
-    :here(next) = link else return true
-    return hops > 0 and ends_within(rules, redirects, next, hops - 1)
+    if link is :here(next) {
+      if hops == 0 or not ends_within(rules, redirects, doubtful, next, hops - 1) { return false }
+    }
+
+    if not doubtful.has(page) { return true }
   }
 
   for rule in rules {
@@ -43,7 +54,7 @@ fn ends_within(rules: [Rule], redirects: Redirects, page: Address, hops: Size) -
 
     // A web server reads /a// as /a/, which may redirect to where this began.
     if not address.is_tidy(next.path) { return false }
-    if hops == 0 or not ends_within(rules, redirects, next, hops - 1) { return false }
+    if hops == 0 or not ends_within(rules, redirects, doubtful, next, hops - 1) { return false }
   }
 
   true

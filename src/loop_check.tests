@@ -1,10 +1,10 @@
 import ./links { Link }
 import ./samples { rule_of }
 
-fn allows(rules: [Str], existing: [(Str, Str)] = []) -> Bool {
+fn allows(rules: [Str], existing: [(Str, Str)] = [], doubtful: [Str] = []) -> Bool {
   redirects =
     Map.of(existing, ((from, to)) => (Address { path: from }, Link.here(Address { path: to })))
-  is_loop_free(rules.map(rule_of), redirects)
+  is_loop_free(rules.map(rule_of), redirects, Set.of(doubtful.map(path => Address { path })))
 }
 
 test "the rules that redesigns call for are allowed together" {
@@ -39,6 +39,17 @@ test "a rule may not close a loop with the site's own redirects" {
 
 test "a loop that's already there doesn't rule out the folder that it's in" {
   expect allows(["/old/* /new/*"], [("/old/a", "/old/b"), ("/old/b", "/old/a")])
+}
+
+test "a rule has to be safe whichever of the doubtful redirects have gone" {
+  existing: List<(Str, Str)> = [("/new/a", "/old/a"), ("/old/a", "/x")]
+  expect allows(["/old/* /new/*"], existing, ["/new/a"])
+  expect not allows(["/old/* /new/*"], existing, ["/new/a", "/old/a"])
+  expect allows(
+    ["/old/* /new/*"],
+    [("/b", "/old/a"), ("/old/a", "/x"), ("/new/a", "/x")],
+    ["/old/a"],
+  )
 }
 
 test "a rule may not send a redirected visitor to a path that the web server would tidy" {

@@ -22,21 +22,42 @@ pub spec fn most_rule_hops(start: Address) -> Int {
   (max_rewrites + 1) * (weight(start.path) + 1) + max_hops
 }
 
+// The site really has these redirects: all those on record, except perhaps for some doubtful ones.
+pub spec fn may_be(actual: Redirects, redirects: Redirects, doubtful: Set<Address>) -> Bool {
+  every page: Address {
+    actual.get(page) == redirects.get(page) or (doubtful.has(page) and not actual.has(page))
+  }
+}
+
+spec fn rules_may_apply(redirects: Redirects, doubtful: Set<Address>, page: Address) -> Bool {
+  not redirects.has(page) or doubtful.has(page)
+}
+
 // What `is_loop_free` establishes.
-pub spec fn is_safe(rules: [Rule], redirects: Redirects) -> Bool {
+pub spec fn is_safe(rules: [Rule], redirects: Redirects, doubtful: Set<Address>) -> Bool {
   must_settle(rules, none, 0, max_rewrites) and every _, link in redirects {
-    if link is :here(page) and not redirects.has(page) {
-      must_end(rules, redirects, page, max_hops)
+    if link is :here(page)
+        and rules_may_apply(redirects, doubtful, page)
+        and any rule in rules { rule.from.fits(page.path) } {
+      must_end(rules, redirects, doubtful, page, max_hops)
     }
   }
 }
 
-spec fn must_end(rules: [Rule], redirects: Redirects, page: Address, hops: Int) -> Bool {
+spec fn must_end(
+  rules: [Rule],
+  redirects: Redirects,
+  doubtful: Set<Address>,
+  page: Address,
+  hops: Int,
+) -> Bool {
   every next: Address {
-    if is_hop(rules, redirects, page, next) {
-      (redirects.has(page) or address.is_tidy(next.path))
+    by_rule = rules_may_apply(redirects, doubtful, page)
+      and any rule in rules { rule.sends(page, next) }
+    if by_rule or (redirects.get(page) is some(:here(target)) and target == next) {
+      (not by_rule or address.is_tidy(next.path))
         and hops > 0
-        and must_end(rules, redirects, next, hops - 1)
+        and must_end(rules, redirects, doubtful, next, hops - 1)
     }
   }
 }
@@ -52,12 +73,51 @@ spec fn must_settle(rules: [Rule], known: Pattern?, growth: Int, steps: Int) -> 
 
 // However long a journey is, the rules take only so many turns in it. A loop that a rule was part
 // of would give journeys with any number, and so would a path that grew for ever.
-pub proof fn rules_never_loop(rules: [Rule], redirects: Redirects, journey: [Address]) {
-  require is_safe(rules, redirects), journey.size > 0, is_journey(rules, redirects, journey)
+pub proof fn rules_never_loop(
+  rules: [Rule],
+  redirects: Redirects,
+  doubtful: Set<Address>,
+  actual: Redirects,
+  journey: [Address],
+) {
+  require is_safe(rules, redirects, doubtful), may_be(actual, redirects, doubtful)
+  require journey.size > 0, is_journey(rules, actual, journey)
 
-  claim rule_hops(redirects, journey) <= most_rule_hops(journey[0])
+  claim rule_hops(actual, journey) <= most_rule_hops(journey[0])
 
-  while_rewriting(rules, redirects, journey, none, 0, max_rewrites)
+  prove every page: Address {
+    if must_end(rules, redirects, doubtful, page, max_hops) {
+      must_end(rules, actual, Set(), page, max_hops)
+    }
+  } by {
+    ends_without_doubts(rules, redirects, doubtful, actual, page, max_hops)
+  }
+
+  while_rewriting(rules, actual, journey, none, 0, max_rewrites)
+}
+
+proof fn ends_without_doubts(
+  rules: [Rule],
+  redirects: Redirects,
+  doubtful: Set<Address>,
+  actual: Redirects,
+  page: Address,
+  hops: Int,
+) {
+  require may_be(actual, redirects, doubtful)
+
+  claim if must_end(rules, redirects, doubtful, page, hops) {
+    must_end(rules, actual, Set(), page, hops)
+  }
+
+  if hops <= 0 { return }
+  prove every next: Address {
+    if must_end(rules, redirects, doubtful, next, hops - 1) {
+      must_end(rules, actual, Set(), next, hops - 1)
+    }
+  } by {
+    ends_without_doubts(rules, redirects, doubtful, actual, next, hops - 1)
+  }
 }
 
 spec fn is_known(known: Pattern?, path: [u8]) -> Bool {
@@ -77,7 +137,7 @@ proof fn while_rewriting(
   growth: Int,
   steps: Int,
 ) {
-  require is_safe(rules, redirects), journey.size > 0, is_journey(rules, redirects, journey)
+  require is_safe(rules, redirects, Set()), journey.size > 0, is_journey(rules, redirects, journey)
   require must_settle(rules, known, growth, steps), is_known(known, journey[0].path)
   require steps >= 0, growth <= weight(journey[0].path)
 
@@ -110,7 +170,7 @@ proof fn one_rewrite(rule: Rule, known: Pattern?, page: Address, next: Address) 
 }
 
 proof fn after_a_redirect(rules: [Rule], redirects: Redirects, journey: [Address]) {
-  require is_safe(rules, redirects), journey.size > 0, is_journey(rules, redirects, journey)
+  require is_safe(rules, redirects, Set()), journey.size > 0, is_journey(rules, redirects, journey)
   require redirects.has(journey[0])
 
   claim rule_hops(redirects, journey) <= max_hops
@@ -125,7 +185,7 @@ proof fn after_a_redirect(rules: [Rule], redirects: Redirects, journey: [Address
 
 proof fn near_the_end(rules: [Rule], redirects: Redirects, journey: [Address], hops: Int) {
   require journey.size > 0, is_journey(rules, redirects, journey)
-  require hops >= 0, must_end(rules, redirects, journey[0], hops)
+  require hops >= 0, must_end(rules, redirects, Set(), journey[0], hops)
 
   claim rule_hops(redirects, journey) <= hops
 
@@ -134,18 +194,18 @@ proof fn near_the_end(rules: [Rule], redirects: Redirects, journey: [Address], h
 
 // The check doesn't just refuse. It passes any rules whose results no rule could match, going by
 // their folders or their endings, if none matches where one of the site's own redirects ends.
-pub proof fn unrelated_rules_are_safe(rules: [Rule], redirects: Redirects) {
+pub proof fn unrelated_rules_are_safe(rules: [Rule], redirects: Redirects, doubtful: Set<Address>) {
   require every first in rules {
     every second in rules { are_apart(first.to, second.from) }
   }
 
   require every _, link in redirects {
-    if link is :here(page) and not redirects.has(page) {
+    if link is :here(page) and rules_may_apply(redirects, doubtful, page) {
       every rule in rules { not rule.from.fits(page.path) }
     }
   }
 
-  claim is_safe(rules, redirects)
+  claim is_safe(rules, redirects, doubtful)
 }
 
 spec fn are_apart(a: Pattern, b: Pattern) -> Bool {
@@ -154,18 +214,23 @@ spec fn are_apart(a: Pattern, b: Pattern) -> Bool {
 }
 
 // Rules that pass the check still do in any order, and with any of them left out.
-pub proof fn fewer_rules_are_safe(some_rules: [Rule], rules: [Rule], redirects: Redirects) {
+pub proof fn fewer_rules_are_safe(
+  some_rules: [Rule],
+  rules: [Rule],
+  redirects: Redirects,
+  doubtful: Set<Address>,
+) {
   require every rule in some_rules { rules.has(rule) }
 
-  claim if is_safe(rules, redirects) { is_safe(some_rules, redirects) }
+  claim if is_safe(rules, redirects, doubtful) { is_safe(some_rules, redirects, doubtful) }
 
   fewer_rules_settle(some_rules, rules, none, 0, max_rewrites)
   prove every page: Address {
-    if must_end(rules, redirects, page, max_hops) {
-      must_end(some_rules, redirects, page, max_hops)
+    if must_end(rules, redirects, doubtful, page, max_hops) {
+      must_end(some_rules, redirects, doubtful, page, max_hops)
     }
   } by {
-    fewer_rules_end(some_rules, rules, redirects, page, max_hops)
+    fewer_rules_end(some_rules, rules, redirects, doubtful, page, max_hops)
   }
 }
 
@@ -202,19 +267,22 @@ proof fn fewer_rules_end(
   some_rules: [Rule],
   rules: [Rule],
   redirects: Redirects,
+  doubtful: Set<Address>,
   page: Address,
   hops: Int,
 ) {
   require every rule in some_rules { rules.has(rule) }
 
-  claim if must_end(rules, redirects, page, hops) { must_end(some_rules, redirects, page, hops) }
+  claim if must_end(rules, redirects, doubtful, page, hops) {
+    must_end(some_rules, redirects, doubtful, page, hops)
+  }
 
   if hops <= 0 { return }
   prove every next: Address {
-    if must_end(rules, redirects, next, hops - 1) {
-      must_end(some_rules, redirects, next, hops - 1)
+    if must_end(rules, redirects, doubtful, next, hops - 1) {
+      must_end(some_rules, redirects, doubtful, next, hops - 1)
     }
   } by {
-    fewer_rules_end(some_rules, rules, redirects, next, hops - 1)
+    fewer_rules_end(some_rules, rules, redirects, doubtful, next, hops - 1)
   }
 }

@@ -16,7 +16,7 @@ pub type Plan { pub readonly site: Site, pub readonly rules: List<Rule>, by_path
   }
 
   // The rules can't loop: see `loop_check.rules_never_loop`.
-  claim loop_check.is_safe(@rules, @site.redirects)
+  claim loop_check.is_safe(@rules, @site.redirects, @site.doubtful)
 
   // A narrower rule comes before a wider one, which would otherwise take all its addresses.
   claim every later in 0..@rules.size {
@@ -34,7 +34,7 @@ pub fn Plan.try_add(edit self, rule: Rule) -> Bool {
   claim result
     == (@spares(rule.from)
       and (if rule.from.other_reading() is some(other) { @spares(other) } else { true })
-      and loop_check.is_safe(old @rules + [rule], @site.redirects)
+      and loop_check.is_safe(old @rules + [rule], @site.redirects, @site.doubtful)
       and (old @by_path).allows(rule))
 
   claim if result {
@@ -52,9 +52,9 @@ pub fn Plan.try_add(edit self, rule: Rule) -> Bool {
   rules.insert(at, rule)
 
   // Where the rule goes makes no difference to the loop check.
-  proof loop_check.fewer_rules_are_safe(rules, @rules + [rule], @site.redirects)
-  proof loop_check.fewer_rules_are_safe(@rules + [rule], rules, @site.redirects)
-  if not loop_check.is_loop_free(rules, @site.redirects) { return false }
+  proof loop_check.fewer_rules_are_safe(rules, @rules + [rule], @site.redirects, @site.doubtful)
+  proof loop_check.fewer_rules_are_safe(@rules + [rule], rules, @site.redirects, @site.doubtful)
+  if not loop_check.is_loop_free(rules, @site.redirects, @site.doubtful) { return false }
   if not @by_path.try_add(rule) { return false }
   @rules = rules
   true
@@ -85,7 +85,12 @@ pub fn Plan.drop_idle_rules(edit self) {
     if @site.dead.any(dead => @rescues(position, dead.address)) {
       position += 1
     } else {
-      proof loop_check.fewer_rules_are_safe(@rules.without(position), @rules, @site.redirects)
+      proof loop_check.fewer_rules_are_safe(
+        @rules.without(position),
+        @rules,
+        @site.redirects,
+        @site.doubtful,
+      )
       spec before = self
       _ = @rules.remove(position)
       prove every dead in @site.dead {

@@ -6,6 +6,7 @@ import json { Json }
 import server/http { Request, Staff }
 import server/verbs { Verbs }
 import ./address { Address }
+import ./chains { Redirects }
 import ./gap { Gap }
 import ./installed { Example, RuleView }
 import ./loop_check
@@ -62,9 +63,14 @@ fn write_out(best: Plan, example_count: ExampleCount) -> Proposals {
   }
 
   // However long a journey is, the rules take only so many turns in it, so they're in no loop.
-  claim every journey: List<Address> {
-    if journey.size > 0 and installed.is_journey(result.rules, best.site.redirects, journey) {
-      loop_check.rule_hops(best.site.redirects, journey) <= loop_check.most_rule_hops(journey[0])
+  // That holds whichever of the doubtful redirects have gone.
+  claim every actual: Redirects {
+    every journey: List<Address> {
+      if loop_check.may_be(actual, best.site.redirects, best.site.doubtful)
+          and journey.size > 0
+          and installed.is_journey(result.rules, actual, journey) {
+        loop_check.rule_hops(actual, journey) <= loop_check.most_rule_hops(journey[0])
+      }
     }
   }
 
@@ -107,12 +113,16 @@ fn write_out(best: Plan, example_count: ExampleCount) -> Proposals {
   proposals = best.proposals()
   rules = proposals.map(proposal => view(proposal, example_count))
   proof all_are_shown(rules, proposals, best)
-  prove every journey: List<Address> {
-    if installed.is_journey(rules, best.site.redirects, journey) and journey.size > 0 {
-      loop_check.rule_hops(best.site.redirects, journey) <= loop_check.most_rule_hops(journey[0])
+  prove every actual: Redirects {
+    every journey: List<Address> {
+      if loop_check.may_be(actual, best.site.redirects, best.site.doubtful)
+          and journey.size > 0
+          and installed.is_journey(rules, actual, journey) {
+        loop_check.rule_hops(actual, journey) <= loop_check.most_rule_hops(journey[0])
+      }
     }
   } by {
-    never_loops(rules, best, journey)
+    never_loops(rules, best, actual, journey)
   }
 
   prove every i in 0..rules.size {

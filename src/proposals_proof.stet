@@ -31,13 +31,14 @@ spec fn is_plan(rules: [RuleView], best: Plan) -> Bool {
   }) and every position in 0..best.rules.size { rules.any(shown => shown.order == position + 1) }
 }
 
-proof fn never_loops(rules: [RuleView], best: Plan, journey: [Address]) {
+proof fn never_loops(rules: [RuleView], best: Plan, actual: Redirects, journey: [Address]) {
   require is_plan(rules, best), journey.size > 0
-  require installed.is_journey(rules, best.site.redirects, journey)
+  require loop_check.may_be(actual, best.site.redirects, best.site.doubtful)
+  require installed.is_journey(rules, actual, journey)
 
-  claim loop_check.rule_hops(best.site.redirects, journey) <= loop_check.most_rule_hops(journey[0])
+  claim loop_check.rule_hops(actual, journey) <= loop_check.most_rule_hops(journey[0])
 
-  loop_check.rules_never_loop(best.rules, best.site.redirects, journey)
+  loop_check.rules_never_loop(best.rules, best.site.redirects, best.site.doubtful, actual, journey)
 }
 
 proof fn rescues_as_planned(rules: [RuleView], best: Plan, shown: RuleView, page: Address) {

@@ -26,5 +26,6 @@ pub fn site_of(live: [Str], dead: [(Str, Size)], existing: [(Str, Str)] = []) ->
     failing: Set(),
     dead: dead.map(((written, visits)) => DeadAddress { address: page(written), visits }),
     redirects: Map.of(existing, ((from, to)) => (page(from), Link.here(page(to)))),
+    doubtful: Set(),
   }
 }

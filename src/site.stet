@@ -11,6 +11,7 @@ pub data Site {
   failing: Set<Address>,  // the listed pages that would otherwise be dead
   dead: List<DeadAddress>,
   redirects: Redirects,
+  doubtful: Set<Address>,  // those whose redirect may have gone, in a response that wasn't kept
 }
 
 pub spec fn is_live(listed: Set<Address>, reported: Traffic, page: Address) -> Bool {
@@ -57,6 +58,7 @@ pub fn survey(listed: Set<Address>, reported: Traffic, now: Moment) -> Site {
   in_use = with_other_readings(in_use)
 
   var dead = List<DeadAddress>(), failing = Set<Address>(), redirects = Redirects()
+  var doubtful = Set<Address>()
   for row in reported.records.all() {
     invariant every page: Address {
       is_done = not _rest.rows_left().has(page)
@@ -68,7 +70,10 @@ pub fn survey(listed: Set<Address>, reported: Traffic, now: Moment) -> Site {
     (page, record) = (row.key(), row.value())
     match record.answer {
       :served => {}
-      :moved(target) => redirects[page] = target
+      :moved(target) => {
+        redirects[page] = target
+        if record.may_be_out_of_date() { doubtful.add(page) }
+      }
       :missing => if record.failed_visits > 0 {
         if listed.has(page) {
           failing.add(page)
@@ -80,7 +85,7 @@ pub fn survey(listed: Set<Address>, reported: Traffic, now: Moment) -> Site {
   }
 
   live = listed.filter(page => not redirects.has(page) and not failing.has(page))
-  Site { live, in_use, failing, dead, redirects }
+  Site { live, in_use, failing, dead, redirects, doubtful }
 }
 
 fn with_other_readings(take paths: Set<Text>) -> Set<Text> {

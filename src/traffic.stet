@@ -27,7 +27,18 @@ pub data Totals is Json {
 
 // An address's failed visits, and the latest response that said whether it's there. `used_at` is
 // the last time that a GET or a HEAD protected its path, whatever has been answered since.
-pub data Record { failed_visits: Size, answer: Answer, answered_at: Moment, used_at: Moment? }
+pub data Record {
+  failed_visits: Size,
+  answer: Answer,
+  answered_at: Moment,
+  used_at: Moment?,
+  // Before this record was made, the address may have had a response as late as this.
+  forgotten_until: Moment? = none,
+}
+
+pub fn Record.may_be_out_of_date(self) -> Bool {
+  @forgotten_until is some(time) and time > @answered_at
+}
 
 pub Record is store.Row {
   version = 2
@@ -89,6 +100,8 @@ pub type Traffic {
   pub readonly spellings: Tallies = Tallies.new(),
   // Of the lines that there was no room for, the one that matters for longest.
   pub readonly gap: Gap? = none,
+  // The time of the latest response that has given way or gone unkept.
+  forgotten_until: Moment? = none,
 }
 
 pub Traffic is store.Tables
@@ -229,6 +242,7 @@ fn Traffic.give_way(edit self, page: Address) {
   _ = @referrers.forget(page)
   _ = @spellings.forget(page)
   @totals.forgotten_visits += record.failed_visits
+  @forgotten_until = latest(@forgotten_until, record.answered_at)
 }
 
 pub fn Traffic.add(edit self, request: Hit, now: Moment) {
@@ -292,6 +306,10 @@ pub fn Traffic.add(edit self, request: Hit, now: Moment) {
   time = request.time_at(now)
   if request.is_accepted_post and is_recent(time, now) { @add_form(request.address.path, time) }
 
+  if @is_full() and not @records.has(request.address) and request.answer is not none {
+    @forgotten_until = latest(@forgotten_until, time)
+  }
+
   if @is_full() and @needs_place(request, now) {
     @totals.forgotten_visits += Int(request.is_failed_visit())
     is_redirect = request.answer is some(:moved(_))
@@ -325,12 +343,16 @@ fn Traffic.add_form(edit self, path: Text, time: Moment) {
   }
 }
 
+fn Traffic.new_record(self, answer: Answer, answered_at: Moment) -> Record {
+  Record { failed_visits: 0, answer, answered_at, used_at: none, forgotten_until: @forgotten_until }
+}
+
 fn Traffic.add_answer(edit self, request: Hit, answer: Answer, time: Moment) {
   page = request.address
   var record = @records.get(page) else {
     // What's left is a response that only matters to a late log, so it just uses spare room.
     if @is_full() { return }
-    Record { failed_visits: 0, answer, answered_at: time, used_at: none }
+    @new_record(answer, time)
   }
 
   if request.is_failed_visit() {
@@ -354,9 +376,7 @@ fn Traffic.add_use(edit self, used: Address, time: Moment) {
   page = @keeper_of(used.path)
     else if @records.has(used) { used } else { Address { ..used, query: any_query } }
 
-  record = @records.get(page)
-    else Record { failed_visits: 0, answer: :served, answered_at: time, used_at: none }
-
+  record = @records.get(page) else @new_record(:served, time)
   @records.put(page, Record { ..record, used_at: latest(record.used_at, time) })
 }
 
@@ -448,5 +468,6 @@ pub fn Traffic.forget_some(edit self, rows: Int) -> Bool {
   if @records.size() > 0 or @forms.size() > 0 { return false }
   @totals = Totals {}
   @gap = none
+  @forgotten_until = none
   true
 }
