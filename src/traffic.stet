@@ -317,8 +317,19 @@ pub fn Traffic.add(edit self, request: Hit, now: Moment) {
     return
   }
 
-  if request.answer is some(answer) { @add_answer(request, answer, time) }
-  if request.protects and is_recent(time, now) { @add_use(request.address, time) }
+  keeper: Address? = if request.protects and is_recent(time, now) {
+    @keeper_for(request)
+  } else {
+    none
+  }
+
+  if request.answer is some(answer) {
+    is_keeper = keeper == request.address
+    @add_answer(request, answer, time, is_keeper)
+    if is_keeper { return }
+  }
+
+  if keeper is some(page) { @add_use(page, time) }
 }
 
 fn is_recent(time: Moment, now: Moment) -> Bool { time >= now - use_lasts }
@@ -347,7 +358,7 @@ fn Traffic.new_record(self, answer: Answer, answered_at: Moment) -> Record {
   Record { failed_visits: 0, answer, answered_at, used_at: none, forgotten_until: @forgotten_until }
 }
 
-fn Traffic.add_answer(edit self, request: Hit, answer: Answer, time: Moment) {
+fn Traffic.add_answer(edit self, request: Hit, answer: Answer, time: Moment, is_keeper: Bool) {
   page = request.address
   var record = @records.get(page) else {
     // What's left is a response that only matters to a late log, so it just uses spare room.
@@ -361,6 +372,7 @@ fn Traffic.add_answer(edit self, request: Hit, answer: Answer, time: Moment) {
     if request.referrer is some(link) { @referrers.add(page, link.text()) }
   }
 
+  if is_keeper { record.used_at = latest(record.used_at, time) }
   if time >= record.answered_at { record = Record { ..record, answer, answered_at: time } }
   @records.put(page, record)
 }
@@ -371,13 +383,17 @@ fn Traffic.keeper_of(self, path: Text) -> Address? {
   @records.all_with_key(it => it.protects, path).limit(1).keys().first()
 }
 
-fn Traffic.add_use(edit self, used: Address, time: Moment) {
-  // If nothing is known of the address, this mustn't give it an answer.
-  page = @keeper_of(used.path)
-    else if @records.has(used) { used } else { Address { ..used, query: any_query } }
+fn Traffic.keeper_for(self, request: Hit) -> Address {
+  if @keeper_of(request.address.path) is some(page) { return page }
 
-  record = @records.get(page) else @new_record(:served, time)
-  @records.put(page, Record { ..record, used_at: latest(record.used_at, time) })
+  // If nothing is known of the address, its path's protection mustn't give it an answer.
+  is_known = request.answer is not none or @records.has(request.address)
+  if is_known { request.address } else { Address { ..request.address, query: any_query } }
+}
+
+fn Traffic.add_use(edit self, keeper: Address, time: Moment) {
+  record = @records.get(keeper) else @new_record(:served, time)
+  @records.put(keeper, Record { ..record, used_at: latest(record.used_at, time) })
 }
 
 fn latest(known: Moment?, time: Moment) -> Moment { max(known else time, time) }
