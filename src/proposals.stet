@@ -30,7 +30,7 @@ fn propose(_: Staff<Text>, request: Request, wanted: Wanted) -> Proposals {
 }
 
 fn proposals_for(state: State, wanted: Wanted, now: Moment) -> Proposals {
-  claim fails == (state.traffic.gap is some(gap) and gap.lasts_at(now))
+  claim fails == state.traffic.is_incomplete_at(now)
 
   if state.traffic.gap is some(gap) and gap.lasts_at(now) {
     fail error.conflict(explain(gap), code: "incomplete")

@@ -47,6 +47,13 @@ pub fn Queue.add(edit self, page: Address, record: Record) {
 
 // Returns the address that gives way next, passing over the turns that are out of date.
 pub fn Queue.pop(edit self, records: Records) -> Address? {
+  claim if result is some(page) {
+    records.row(page) is some(record)
+      and not (record.used_at is some(time) and time >= @since)
+      and record.answer is not :moved(_)
+      and record.failed_visits < (if @listed.has(page) { 1 } else { 10 })
+  }
+
   while @waiting.pop((a, b) => a < b) is some(turn) {
     if records.get(turn.page) is some(record) and @turn_of(turn.page, record) == turn {
       return turn.page

@@ -22,6 +22,12 @@ pub spec fn is_dead(listed: Set<Address>, reported: Traffic, page: Address) -> B
   not listed.has(page) and reported.is_missed(page)
 }
 
+spec fn is_doubtful(reported: Traffic, page: Address) -> Bool {
+  reported.records.row(page) is some(record)
+    and record.answer is :moved(_)
+    and record.may_be_out_of_date()
+}
+
 pub fn survey(listed: Set<Address>, reported: Traffic, now: Moment) -> Site {
   claim every page in listed { result.in_use.has(page.path) }
   claim every page in result.live { listed.has(page) }
@@ -44,6 +50,7 @@ pub fn survey(listed: Set<Address>, reported: Traffic, now: Moment) -> Site {
 
   // The redirects are just those that were reported.
   claim every page: Address { result.redirects.get(page) == reported.redirect_of(page) }
+  claim every page: Address { result.doubtful.has(page) == is_doubtful(reported, page) }
 
   // Each address that's missed and isn't listed is dead once, with the visits on its record.
   claim every page: Address {
@@ -63,6 +70,7 @@ pub fn survey(listed: Set<Address>, reported: Traffic, now: Moment) -> Site {
     invariant every page: Address {
       is_done = not _rest.rows_left().has(page)
       redirects.get(page) == (if is_done { reported.redirect_of(page) } else { none })
+        and doubtful.has(page) == (is_done and is_doubtful(reported, page))
         and failing.has(page) == (is_done and listed.has(page) and reported.is_missed(page))
         and dead.count(it => it.address == page) == Int(is_done and is_dead(listed, reported, page))
     }

@@ -1,4 +1,6 @@
 // What the web servers have reported so far.
+part traffic_proof
+
 import json { Json }
 import server/store
 import ./address { Address, any_query }
@@ -61,7 +63,7 @@ pub RecordV1 is store.Row
 pub data RecordIndexes {
   // The records that no report shows, as they have neither a failed visit nor a redirect.
   unreported_at: store.Index<Moment>,
-  protects: store.Index<Text>,
+  protects: store.Index<Text>,  // the path of each record that has a `used_at`
   // The records that may have to give way, by their failed visits and their latest response.
   gives_way: store.Index<(Int, Moment)>,
 }
@@ -73,8 +75,7 @@ pub RecordIndexes is store.Indexes<Address, Record> {
     if record.failed_visits == 0 {
       @unreported_at.add(latest(record.used_at, record.answered_at))
 
-      // Most protections are like this. It only gives way once it has expired, so the index above
-      // will do.
+      // This can only give way once it has expired, and the queue then finds it in the index above.
       if record.used_at is some(time) and time >= record.answered_at { return }
     }
 
@@ -141,24 +142,6 @@ pub spec fn Traffic.redirect_of(self, page: Address) -> Link? {
   if @records.row(page)?.answer is some(:moved(target)) { target } else { none }
 }
 
-// The path is still known to have been used whenever it was before, from `earliest` on.
-spec fn Traffic.keeps_uses(self, before: Traffic, earliest: Moment) -> Bool {
-  every path: Text {
-    every since: Moment {
-      if since >= earliest and before.was_used_since(path, since) { @was_used_since(path, since) }
-    }
-  }
-}
-
-// The address's record has a response from `since` or later.
-spec fn Traffic.was_answered_since(self, page: Address, since: Moment) -> Bool {
-  @records.row(page) is some(record) and record.answered_at >= since
-}
-
-spec fn is_visit_to(request: Hit, page: Address) -> Bool {
-  request.address == page and request.answer is some(:missing) and not request.is_robot
-}
-
 // Counts a web server's batch, in which a line that couldn't be read is none. It first drops up
 // to `room` expired rows. The list of pages is slow to read, so it's only asked for if an address
 // has to give way.
@@ -174,45 +157,52 @@ pub fn Traffic.add_batch(
   claim @forms.size() <= max((old @forms).size(), @forms.max_rows)
 
   claim if (old self).adds_up() { @adds_up() }
-  claim @keeps_uses(old self, now - 168h)
+  claim @keeps_uses(old self, now - 168h) and @keeps_gap(old self)
   claim every line in lines {
-    if line is some(request) and (request.protects or request.is_accepted_post) {
-      @was_used_since(request.address.path, min(request.time else now, now))
+    if line is some(request) {
+      @honors_use(request, now) and @honors_redirect(old self, request, lines, now)
     }
   }
 
-  claim every line in lines {
-    if line is some(request) and request.answer is some(:moved(_)) {
-      @was_answered_since(request.address, min(request.time else now, now))
-    }
-  }
-
-  claim every page: Address {
-    @visits_to(page)
-      == (old self).visits_to(page)
-        + lines.count(line => line is some(it) and is_visit_to(it, page))
-  }
+  claim @keeps_redirects(old self, lines)
+  claim every page: Address { @visits_to(page) <= (old self).visits_after(lines, page) }
+  claim if listed() returns pages { @keeps_held_visits(old self, lines, pages) }
+  claim if (old self).has_room_for(lines.size) { @keeps_everything(old self, lines, now) }
 
   @drop_expired(now, room)
   var in_turn: Queue? = none
   for done, line in lines {
+    invariant @records.size() <= max((old @records).size(), @records.max_rows)
+    invariant @forms.size() <= max((old @forms).size(), @forms.max_rows)
+    invariant @keeps_uses(old self, now - 168h) and @keeps_gap(old self)
     invariant every earlier in lines[..done] {
-      if earlier is some(request) and (request.protects or request.is_accepted_post) {
-        @was_used_since(request.address.path, min(request.time else now, now))
+      if earlier is some(request) {
+        @honors_use(request, now) and @honors_redirect(old self, request, lines, now)
       }
     }
 
-    invariant every earlier in lines[..done] {
-      if earlier is some(request) and request.answer is some(:moved(_)) {
-        @was_answered_since(request.address, min(request.time else now, now))
-      }
-    }
-
-    // The lines so far have each added their own visit, and no other.
+    // Only a line that denies a redirect can have come to outrank one.
     invariant every page: Address {
-      @visits_to(page)
-        == (old self).visits_to(page)
-          + lines[..done].count(line => line is some(it) and is_visit_to(it, page))
+      if @records.row(page) is some(record)
+          and record.answer is not :moved(_)
+          and page.query != any_query {
+        denies_redirect(lines, page) or (old @records).row(page)?.answered_at == record.answered_at
+      }
+    }
+
+    invariant @keeps_redirects(old self, lines)
+    invariant every page: Address {
+      @visits_to(page) <= (old self).visits_after(lines[..done], page)
+    }
+
+    invariant if in_turn is some(it) { it.since == now - 168h }
+    invariant if listed() returns pages {
+      @keeps_held_visits(old self, lines[..done], pages)
+        and if in_turn is some(it) { it.listed == pages }
+    }
+
+    invariant if (old self).has_room_for(lines.size) {
+      @has_room_for(lines.size - done) and @keeps_everything(old self, lines[..done], now)
     }
 
     request = line else {
@@ -222,11 +212,9 @@ pub fn Traffic.add_batch(
 
     if @is_full() and @needs_place(request, now) {
       // A line can take two addresses out of the queue: the keeper of its path, and one other.
-      if in_turn is none {
-        in_turn = Queue(@records, listed(), now - use_lasts, 2 * lines.size)
-      }
-
-      if edit in_turn is some(it) and it.pop(@records) is some(page) { @give_way(page) }
+      var waiting = in_turn.take() else Queue(@records, listed(), now - use_lasts, 2 * lines.size)
+      @make_room(edit waiting)
+      in_turn = waiting
     }
 
     @add(request, now)
@@ -236,7 +224,19 @@ pub fn Traffic.add_batch(
   }
 }
 
-fn Traffic.give_way(edit self, page: Address) {
+// Forgets the address that's next to give way, if there is one.
+fn Traffic.make_room(edit self, edit waiting: Queue) {
+  claim @has_only_shrunk(old self) and @keeps_uses(old self, waiting.since)
+  claim waiting.listed == old waiting.listed and waiting.since == old waiting.since
+  claim every page: Address { @redirect_of(page) == (old self).redirect_of(page) }
+  claim every page: Address {
+    identical(@records.row(page), (old @records).row(page))
+      or (@records.row(page) is none and not (old self).holds_visits(page, waiting.listed))
+  }
+
+  claim if (old self).adds_up() { @adds_up() }
+
+  page = waiting.pop(@records) else return
   record = @records.get(page) else panic("the queue only gives an address that has a record")
   @records.remove(page)
   _ = @referrers.forget(page)
@@ -245,10 +245,24 @@ fn Traffic.give_way(edit self, page: Address) {
   @forgotten_until = latest(@forgotten_until, record.answered_at)
 }
 
+// Counts one line. If it needs a place, any room has to have been made already.
 pub fn Traffic.add(edit self, request: Hit, now: Moment) {
   claim if (old self).adds_up() { @adds_up() }
-  claim if request.protects or request.is_accepted_post {
-    @was_used_since(request.address.path, min(request.time else now, now))
+  claim @honors_use(request, now) and @keeps_gap(old self)
+
+  // A line takes at most one place of each kind, and none that isn't there.
+  claim @records.max_rows == old @records.max_rows and @forms.max_rows == old @forms.max_rows
+  claim @records.size() <= (old @records).size() + Int((old @records).size() < @records.max_rows)
+  claim @forms.size() <= (old @forms).size() + Int((old @forms).size() < @forms.max_rows)
+  claim if (old self).has_room_for(1) { @gap == old @gap }
+
+  // A redirect or a failed visit only goes unkept if there's no room, and it then leaves a gap.
+  claim if @records.row(request.address) is none {
+    (if request.answer is not none { (old @records).size() >= @records.max_rows })
+      and (if request.answer is some(:moved(_)) { @gap is some(:redirect) })
+      and (if is_visit_to(request, request.address) {
+        @is_incomplete_at(min(request.time else now, now) + 168h)
+      })
   }
 
   // No response ends a path's protection.
@@ -260,26 +274,24 @@ pub fn Traffic.add(edit self, request: Hit, now: Moment) {
 
   // A person's failed visit is counted once, at its address, and a robot's is never counted.
   claim every page: Address {
-    @visits_to(page) == (old self).visits_to(page) + Int(is_visit_to(request, page))
+    is_counted = is_visit_to(request, page) and @records.row(page) is not none
+    @visits_to(page) == (old self).visits_to(page) + Int(is_counted)
   }
 
-  // An address gets its first record from its own redirect or failed visit, or by protecting its
-  // path.
+  // An address gets its first record from its own response. A path's protection may get one too.
   claim every page: Address {
-    if (old @records).row(page) is none {
-      is_moved = page == request.address and request.answer is some(:moved(_))
-      answer = @records.row(page)?.answer
-      if is_moved or is_visit_to(request, page) {
-        answer == request.answer
+    if (old @records).row(page) is none and @records.row(page) is some(record) {
+      if page == request.address and request.answer is some(answer) {
+        record.answer == answer
       } else {
-        answer is none | some(:served)
+        page.query == any_query and record.answer is :served
       }
     }
   }
 
   // Its answer then stays until another for that address, which is no earlier, replaces it.
   claim every page: Address {
-    if (old @records).row(page) is some(record) and page.query != any_query {
+    if (old @records).row(page) is some(record) {
       is_replaced = page == request.address
         and request.answer is not none
         and min(request.time else now, now) >= record.answered_at
@@ -290,7 +302,7 @@ pub fn Traffic.add(edit self, request: Hit, now: Moment) {
 
   // A record's time is that of its latest response, so that a late log can't outrank it.
   claim every page: Address {
-    if @records.row(page) is some(record) and page.query != any_query {
+    if @records.row(page) is some(record) {
       time = min(request.time else now, now)
       before = (old @records).row(page)?.answered_at else time
       is_answered = page == request.address and request.answer is not none
@@ -361,7 +373,7 @@ fn Traffic.new_record(self, answer: Answer, answered_at: Moment) -> Record {
 fn Traffic.add_answer(edit self, request: Hit, answer: Answer, time: Moment, is_keeper: Bool) {
   page = request.address
   var record = @records.get(page) else {
-    // What's left is a response that only matters to a late log, so it just uses spare room.
+    // A line that needs a place has one by now. Any other only matters to a late log.
     if @is_full() { return }
     @new_record(answer, time)
   }
@@ -380,6 +392,8 @@ fn Traffic.add_answer(edit self, request: Hit, answer: Answer, time: Moment, is_
 // Returns the address whose record has the path's protection. All the path's queries use that one,
 // so that a protection only takes one place.
 fn Traffic.keeper_of(self, path: Text) -> Address? {
+  claim if result is some(page) { page.path == path and @records.row(page) is not none }
+
   @records.all_with_key(it => it.protects, path).limit(1).keys().first()
 }
 
@@ -445,7 +459,11 @@ pub fn Traffic.drop_expired(edit self, now: Moment, limit: Int) {
       and @redirect_of(page) == (old self).redirect_of(page)
   }
 
-  claim @totals == old @totals
+  claim every page: Address {
+    @records.row(page) is none or identical(@records.row(page), (old @records).row(page))
+  }
+
+  claim @totals == old @totals and @has_only_shrunk(old self)
   claim if (old self).adds_up() { @adds_up() }
 
   // A proof can't tell which rows `remove_range_by` takes.

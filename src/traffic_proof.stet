@@ -1,0 +1,116 @@
+// What the claims say that a line, a batch or the making of room has to keep.
+part of traffic
+
+// The path is still known to have been used whenever it was before, from `earliest` on.
+spec fn Traffic.keeps_uses(self, before: Traffic, earliest: Moment) -> Bool {
+  every path: Text {
+    every since: Moment {
+      if since >= earliest and before.was_used_since(path, since) { @was_used_since(path, since) }
+    }
+  }
+}
+
+// The address's record has a response from `since` or later.
+spec fn Traffic.was_answered_since(self, page: Address, since: Moment) -> Bool {
+  @records.row(page) is some(record) and record.answered_at >= since
+}
+
+// A line that still matters at that time has gone unkept, so no rule is proposed.
+pub spec fn Traffic.is_incomplete_at(self, time: Moment) -> Bool {
+  @gap is some(gap) and gap.lasts_at(time)
+}
+
+spec fn Traffic.keeps_gap(self, before: Traffic) -> Bool {
+  (before.gap is not some(:redirect) or @gap is some(:redirect)) and every time: Moment {
+    if before.is_incomplete_at(time) { @is_incomplete_at(time) }
+  }
+}
+
+// If the line protects its path, that's on record, or else no rule is proposed while it lasts.
+spec fn Traffic.honors_use(self, request: Hit, now: Moment) -> Bool {
+  time = min(request.time else now, now)
+  if (request.protects or request.is_accepted_post) and time >= now - 168h {
+    @was_used_since(request.address.path, time) or @is_incomplete_at(time + 168h)
+  }
+}
+
+// The address is one that never gives way because of its failed visits.
+spec fn Traffic.holds_visits(self, page: Address, listed: Set<Address>) -> Bool {
+  @visits_to(page) >= 10 or (@visits_to(page) > 0 and listed.has(page))
+}
+
+spec fn Traffic.has_room_for(self, lines: Int) -> Bool {
+  @records.size() + lines <= @records.max_rows and @forms.size() + lines <= @forms.max_rows
+}
+
+// Neither table has gained a row, and the gap is as it was.
+spec fn Traffic.has_only_shrunk(self, before: Traffic) -> Bool {
+  @records.size() <= before.records.size()
+    and @records.max_rows == before.records.max_rows
+    and @forms.size() <= before.forms.size()
+    and @forms.max_rows == before.forms.max_rows
+    and @gap == before.gap
+}
+
+spec fn is_visit_to(request: Hit, page: Address) -> Bool {
+  request.address == page and request.answer is some(:missing) and not request.is_robot
+}
+
+spec fn Traffic.visits_after(self, lines: [Hit?], page: Address) -> Int {
+  @visits_to(page) + lines.count(line => line is some(it) and is_visit_to(it, page))
+}
+
+spec fn Traffic.keeps_held_visits(
+  self,
+  before: Traffic,
+  lines: [Hit?],
+  listed: Set<Address>,
+) -> Bool {
+  every page: Address {
+    if before.holds_visits(page, listed) { @visits_to(page) == before.visits_after(lines, page) }
+  }
+}
+
+// One of the lines says that the address is served or missing.
+spec fn denies_redirect(lines: [Hit?], page: Address) -> Bool {
+  any line in lines {
+    line is some(it) and it.address == page and it.answer is some(:served | :missing)
+  }
+}
+
+spec fn Traffic.keeps_redirects(self, before: Traffic, lines: [Hit?]) -> Bool {
+  every page: Address {
+    if before.redirect_of(page) is not none and not denies_redirect(lines, page) {
+      @redirect_of(page) is not none
+    }
+  }
+}
+
+// If the line is a redirect that nothing outranks, the address redirects, or else no rule is ever
+// proposed.
+spec fn Traffic.honors_redirect(
+  self,
+  before: Traffic,
+  request: Hit,
+  lines: [Hit?],
+  now: Moment,
+) -> Bool {
+  page = request.address
+  is_late = before.records.row(page) is some(record)
+    and record.answered_at > min(request.time else now, now)
+  is_redirect = request.answer is some(:moved(_)) and page.query != any_query
+  if is_redirect and not is_late and not denies_redirect(lines, page) {
+    @redirect_of(page) is not none or @gap is some(:redirect)
+  }
+}
+
+// No gap is left, no visit is lost, and each response is on record unless a later one is.
+spec fn Traffic.keeps_everything(self, before: Traffic, lines: [Hit?], now: Moment) -> Bool {
+  @gap == before.gap
+    and (every page: Address { @visits_to(page) == before.visits_after(lines, page) })
+    and every line in lines {
+      if line is some(request) and request.answer is not none {
+        @was_answered_since(request.address, min(request.time else now, now))
+      }
+    }
+}
