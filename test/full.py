@@ -1,5 +1,6 @@
 #!/usr/bin/env python3
 # Posts more addresses and forms than the built server has room for.
+from concurrent.futures import ThreadPoolExecutor
 from datetime import datetime, timedelta, timezone
 
 from service import call, moved, post, posted, start
@@ -79,7 +80,10 @@ def a_redirect_and_a_listed_page_stay():
     begin(["/docs/b.html"])
     post([missing("/old/a.html"), missing("/files/b.html")] * 2)
     post([missing("/docs/b.html"), moved("/new/c.html", "/old/c.html")])
-    post([missing(f"/junk/{n}") for n in range(1, 250_001)])
+    junk = [missing(f"/junk/{n}") for n in range(1, 250_001)]
+    with ThreadPoolExecutor(5) as web_servers:
+        list(web_servers.map(post, [junk[n::5] for n in range(5)]))
+
     assert rules() == []
     total, shown = failures(3)
     assert total == 199_999 and shown["/docs/b.html"] == (1, "listed")
