@@ -1,42 +1,26 @@
 # Notes
 
 ## Open questions
-- **What should give way when the 200,000 addresses are used up?** Nothing does. Failed visits and
-  redirects are kept until `DELETE /requests`, so anyone can use them up with made-up addresses, even
-  a known robot if the site redirects it. Every batch with a new address is then refused whole. So
-  working files lose their protection within 7 days, and `/proposals` doesn't warn of it. Dropping
-  the least visited addresses would avoid that, but would break rule 7.
-- **Is the guess right for bytes that are valid in both codes?** แผน in TIS-620 is Ἱ in UTF-8, and รถ
-  is ö. They're read as Thai unless they look like part of a foreign word. So a name that's just `é`
-  or `°` is shown as Thai, even in a rule's `to`. And `/oldแผน/1.pdf` in TIS-620 is counted apart from
-  its plain spelling, which falls short of rule 5. Always reading Thai would mend that, but would turn
-  `/café` into `/cafรฉ`.
-- **Is a listed page failing if only robots have missed it?** It's taken not to be, since `/failures`
-  doesn't show it. So visits count as rescued to it until a person's request for it fails.
 - **Should a 302, 303 or 307 that's posted without its `location` protect its path?** It doesn't. It's
   still `unreadable`, since it can't be told from a redirect to HTTPS, which protects nothing. So a web
   server that doesn't log locations leaves its downloads unprotected, and only the reply says so.
-- **Should a served query, or a robot's 404, always get a record?** It doesn't, as there's no end to
-  them. So an older response that arrives later is taken as the latest, until the address is next asked
-  for. Meanwhile a working page can show as failing, or a redirect that has gone can hide a loop.
-- **Is garbled Thai a spelling of the address?** It's taken not to be. `à¸‚à¹ˆà¸²à¸§` and `¢èÒÇ` are ข่าว
-  read as Latin-1 and encoded again, and are counted apart. So is an emoji written as two `%u` escapes.
-- **Should a loop between HTTP and HTTPS, or between two of the site's names, be reported?** It isn't,
-  since an address has no scheme or host. The logs would have to give every URL whole.
-- **How many forms are kept?** Anyone can post to made-up paths, and some sites accept them all. So
-  the limit on addresses applies to forms too, but separately, so that they take no address's room.
 
 ## Rules that must always hold
 1. No proposed rule captures a listed page, or a path that an accepted line has protected in the last
    7 days: one that was served, successfully posted to, redirected temporarily or asked for a password.
+   That holds however many addresses arrive, and in whatever order.
 2. The proposed rules never create a redirect loop, among themselves or with the site's redirects.
+   Running out of room never lets one loop with a redirect that was accepted.
 3. Every address that a rule claims to rescue lands on a listed page, and never on one that
    `/failures` reports as failing.
 4. Each failed visit is credited to at most one rule.
-5. Encoded and plain spellings of one address are counted together.
+5. Encoded and plain spellings of one address are counted together, within the limits in README.md.
 6. A robot's request never counts as a visit.
-7. A batch of requests that was accepted is never lost, and a retry under its key within a day isn't
-   counted again.
+7. No batch is refused for lack of room. One that was accepted stays in the totals, and a retry under
+   its key within a day isn't counted again.
+8. `failed_visits` is always the sum of the visits in `/failures`, plus `forgotten_visits`.
+9. These never give way: a path's protection, a redirect, a listed page with failed visits, and an
+   address with 10 failed visits or more.
 
 ## Other rules
 - A rule only leads to pages on the webmaster's list.
@@ -63,6 +47,11 @@
   of arrival. Responses to robots count for that, and for protecting a path. A `time` in the future is
   taken as the time of arrival.
 - An address with no failed visits and no redirect is forgotten 7 days after its latest response.
+- A path's protection takes one place, whatever its queries. It shares that with the address that
+  first protected the path, if anything is known of that address, which then doesn't give way either.
+- A use of a path that's already over 7 days old needs no place, so nothing gives way to it.
+- Addresses with as many failed visits, and latest responses at the same time, give way in
+  alphabetical order. Only a response that says whether the page is there counts as the latest.
 - Only an address's first 100 referrers and first 100 spellings are tallied, and no spelling of over
   4,000 bytes. The visits still count. A referrer on another site is kept without its query.
 - A listed page that's known to redirect is never captured, but nobody counts as rescued to it.
@@ -78,6 +67,9 @@
 - A rule is passed over if it would capture a path in use in the other reading of a name, or would
   loop if both readings were one name and the site's redirects applied to any query. That last check
   leaves out the redirects of a path that has a live page, or that leads to itself or to several places.
+- A redirect is doubtful if it's older than a response, for any address, that had given way or gone
+  unkept before its own address got a place. A rule is passed over if it would loop once any of those
+  redirects had gone. The doubt ends when the address redirects again.
 - A rule's result counts as it's written, so nobody is rescued to `/a/` by way of `/a//`. A rule is
   passed over if it would send a visitor whom the site has redirected to a path with `//`, `.` or `..`.
 - A rule that ends up rescuing nobody is dropped, so there may be fewer rules than `limit` allows.

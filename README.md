@@ -31,15 +31,31 @@ A web server's token can only call `POST /requests`. The webmaster's can call th
 | Route | What it does |
 |-|-|
 | `POST /requests` | Counts up to 2,000 requests, in up to 16 MiB. Each has a `url` and a `status`, a redirect has a `location`, and any may have a `referrer`, `user_agent`, `method` and `time` (RFC 3339). The reply gives the positions of any that were `unreadable`, such as another site's. Send an `Idempotency-Key` header, so that a retry within a day isn't counted twice |
-| `PUT /pages`, `GET /pages` | Replaces or shows the list of up to 100,000 live pages. It can take 128 MiB as it's sent, and about 60 MiB once it's decoded |
-| `GET /proposals?limit=20&examples=5` | Up to 50 rules, with the most visits rescued first |
+| `PUT /pages`, `GET /pages` | Replaces or shows the list of up to 100,000 live pages. It can take 128 MiB as it's sent, and 64 MiB once it's decoded |
+| `GET /proposals?limit=20&examples=5` | Up to 50 rules, with the most visits rescued first. It answers 409 `incomplete` if there was no room for a line that still matters |
 | `GET /failures?offset=0&limit=50` | Addresses by their failed visits, with their top five referrers and spellings. `now` is `dead`, `served`, `redirected`, or `listed` for a live page that fails anyway, perhaps in only one spelling |
 | `GET /redirects?limit=100` | Loops, and chains of two redirects or more. A chain `ends` as `live`, `dead`, `unlisted`, `other_site`, `loops` or `too_long` (over 20) |
-| `GET /totals` | All requests, divided into `failed_visits`, `other_errors`, `answered`, `robots` and `unreadable` |
+| `GET /totals` | All requests, divided into `failed_visits`, `other_errors`, `answered`, `robots` and `unreadable`. `forgotten_visits` is the part of `failed_visits` that's no longer, or never was, kept at an address |
 | `DELETE /requests` | Forgets every request, including the redirects that were seen and what was in use, and keeps the pages |
 | `GET /healthz` | Needs no token |
 
-A URL may be whole or just a path, and its Thai may be plain, percent-encoded as UTF-8 or TIS-620 (Windows-874), encoded twice, or written as `%u0E01` or `\xE0`. Fragments, `utm_*`, `fbclid` and `gclid` are dropped. An address can have 2,000 bytes once it's decoded. Up to 200,000 addresses are kept, and as many paths that were posted to in the last 7 days. A batch that needs more gets 507. With that many, the proposals take a few seconds and under 1 GB, or up to a minute and 5 GB if every address and form is near the longest.
+A URL may be whole or just a path, and its Thai may be plain, percent-encoded as UTF-8 or TIS-620 (Windows-874), encoded twice, or written as `%u0E01` or `\xE0`. Fragments, `utm_*`, `fbclid` and `gclid` are dropped. An address can have 2,000 bytes once it's decoded.
+
+## When room runs out
+
+Up to 200,000 addresses are kept, and separately as many paths that were posted to in the last 7 days. With that many, the proposals take a few seconds and under 1 GB, or up to a minute and 6 GB if every address and form is near the longest. No batch is refused because of those limits.
+
+When a use of a path, a redirect or a failed visit needs a new address's place and there's none, the address with the fewest failed visits gives way. Among equals, it's the one whose latest response is oldest. It's forgotten, with its referrers and spellings, and starts afresh if it returns. These never give way: a path's protection, a redirect, a listed page with failed visits, and an address with 10 failed visits or more.
+
+If nothing can give way, or the forms are full, the line is accepted and only totalled. `/proposals` then answers 409 `incomplete`, and says why and for how long. That's until the line's `time` is 7 days old, or for good if it was a redirect. `DELETE /requests` ends it either way, and the other reports still answer.
+
+## Other limits
+
+- An address's latest response by `time` decides, in whatever order the logs arrive. A robot's 404 and a served query are only remembered in spare room, so that's promised only for responses from the last 7 days, and while nothing has had to give way or go unkept.
+- A listed page that only robots have missed counts as live.
+- Bytes that are valid in both TIS-620 and UTF-8 are read by a guess, so a name that's just `é` is shown as Thai, and `/oldแผน/` in TIS-620 may be counted apart from its plain spelling.
+- Garbled Thai, such as `¢èÒÇ` for ข่าว, is counted apart.
+- Loops between HTTP and HTTPS, or between two of the site's host names, aren't reported.
 
 ## What the rules leave alone
 
@@ -59,21 +75,24 @@ A page that `/failures` shows as `listed` is still never captured. But nobody co
 
 **The reply of `/proposals`,** for every list of pages and every log, once their addresses have been read. The proofs take each rule's `from`, `to` and `order` as they're written, and install them as the section above says.
 - No rule matches a page on the list, or a path that's on record as in use in the last 7 days.
-- No address, even one that was never seen, can be redirected for ever with a proposed rule taking part. That allows for the latest redirect on record for each address.
+- No address, even one that was never seen, can be redirected for ever with a proposed rule taking part. That allows for the latest redirect on record for each address, and for the loss of any that are marked as doubtful because a later response may have been forgotten.
 - A rule's `addresses` and `visits` are exactly those of the dead addresses that it's the first to match and sends to a live page. Each example is one of those, with the page that it lands on.
 - No visit is credited to two rules. `rescued_visits` is their sum, and `dead_visits` counts each dead address once, with the visits on its record.
 - The rules are ranked by their visits, and their orders count up from 1 without a gap.
+- It's refused just when a line that still matters is on record as unkept.
 
 An address is *failing* if it has failed visits and its record's answer is that it's missing, and it's *dead* if it's failing and isn't on the list. A page is *live* if it's on the list, isn't failing and doesn't redirect.
 
-The first two hold because each rule is checked before it's taken. Those checks are proved sound, and a rule that passes them is never refused. The loop check may refuse a safe rule. It passes any rules whose folders or endings show that none can match a rule's result, if none matches where one of the site's redirects ends. It's made twice: with the redirects as they were logged, and as they'd be on a web server that goes by the path alone. The search tries only so many rules.
+The first two hold because each rule is checked before it's taken. Those checks are proved sound, and a rule that passes them is never refused. The loop check may refuse a safe rule. It passes any rules whose folders or endings show that none can match a rule's result, if none matches where one of the site's redirects ends or meets a doubtful one. It's made twice: with the redirects as they were logged, and as they'd be on a web server that goes by the path alone. The search tries only so many rules.
 
 **The records,** for every batch that's accepted:
-- The statuses and methods that count as served, missing or posted to are the ones given here and in NOTES.md: served is 200 to 299 or 304, to a GET or a HEAD. A redirect is 301 to 303, 307 or 308, unless it leads to its own address.
-- Each use of a path that can be read is put on record, however long its query is. Neither another response nor the clearing of old rows takes it off before its 7 days are over.
-- Each failed visit adds one at its own address and nowhere else, and a request that's taken for a robot's adds none. Clearing old rows loses no visit and no redirect.
-- A redirect is put on record, unless the record has a response that's no earlier. A record's answer is only replaced by one for that address that's no earlier than any that the record has had.
-- No route can make the total of failed visits differ from their sum over the addresses. That's also checked on every change.
+- The statuses and methods that count as served, missing or posted to are the ones given here and in NOTES.md: served is 200 to 299 or 304, to a GET or a HEAD. A redirect is 301 to 303, 307 or 308, unless it leads to its own address or can't be read in full. A GET or a HEAD protects its path just if it's served, or answered 401, or 302, 303 or 307 with a redirect that isn't ignored.
+- No batch takes the addresses or the forms over their limit.
+- Each use of a path that can be read is put on record, however long its query is, or else holds back the proposals for its 7 days. No other response, clearing of old rows or making of room ends either early.
+- A failed visit is only ever counted at its own address, and a request that's taken for a robot's adds none. A listed page with failed visits, or an address with 10, loses none. Clearing old rows loses no visit, and neither that nor making room loses a redirect.
+- If there's room for the whole batch, it loses no visit and doesn't hold back the proposals, and each address's record has a response that's no earlier than any that the batch has for it.
+- A redirect is put on record, or else holds back the proposals for good, unless the record has a later response or the batch shows that address served or missing. A record's answer is only replaced by one for that address that's no earlier than any that the record has had.
+- No route can make the total of failed visits differ from their sum over the addresses plus `forgotten_visits`. That's also checked on every change.
 - The list of pages is read back with just the pages that were saved.
 
 **Spellings.** In a path and its query, writing a character as `%XX`, `\xXX` or `%uXXXX` gives the same address, with its UTF-8 bytes in the first two. That holds in any mix and however often it's encoded again, for every character but the separators `/ ? # & = +`.
@@ -81,16 +100,18 @@ The first two hold because each rule is checked before it's taken. Those checks 
 ### Where the proofs stop
 - They trust the store, the HTTP server and the JSON writer. That each route hands the right data and the time to the proved functions is only tested.
 - The loop proof takes a rule's result as it's written, and doesn't follow a web server that tidies `//` or `..` in it. A rule is refused if it would send a redirected visitor to such a path, and that this prevents those loops is only tested.
-- They compare addresses as they were read, and take a redirect to apply to just the query that it was logged with. A few names that are valid in both TIS-620 and UTF-8 can be read in two ways, which NOTES.md has as an open question. That no rule loops through a name's two readings, or on a web server whose redirects apply to any query, is only tested.
-- They'd also hold if no rule were ever proposed, or if no address could be read.
+- They compare addresses as they were read, and take a redirect to apply to just the query that it was logged with. A few names that are valid in both TIS-620 and UTF-8 can be read in two ways, as NOTES.md explains. That no rule loops through a name's two readings, or on a web server whose redirects apply to any query, is only tested.
+- They'd also hold if no rule were ever proposed, if no address could be read, or if no address ever gave way.
 
 ### Only tested
 - That TIS-620 and look-alike Thai marks give the same address as plain Thai, that tracking parameters have no bearing on it, and that no rule captures a path in the other reading of its folder.
-- Taking the path from a whole URL, finding where a redirect leads and whether that's the very URL that was asked for, and reading the pages that are posted.
+- Taking the path from a whole URL, finding where a redirect leads, whether it's ignored and whether that's the very URL that was asked for, and reading the pages that are posted.
 - Which requests are robots'.
 - `/failures`, the other counts in `/totals`, and the chains and loops of `/redirects`.
 - That the search finds good rules. It's greedy, so a better set may exist.
+- Which address gives way, that one does whenever it can, and that a robot's 404 or a served query never needs a place.
+- That the right redirects are marked as doubtful, so that no rule loops because a response was forgotten.
 - That expired rows do get cleared, and that a path stops being protected after its 7 days.
 - That an accepted batch survives crashes and disk faults, and is counted once. Also who may call each route, and the limits above.
 
-One test covers the whole way from log lines to installed rules. It draws a site's history, with queries, Thai in several spellings, served paths, forms, failing pages, redirects and robots, and tries the reply on a model of a web server. Its logs arrive in order, and late ones are tested separately.
+One test covers the whole way from log lines to installed rules. It draws a site's history, with queries, Thai in several spellings, served paths, forms, failing pages, redirects and robots, and tries the reply on a model of a web server. Its logs arrive in order, and late ones are tested separately, also on a service with room for only a few addresses. test/full.py runs out of room at the real size.
