@@ -1,16 +1,16 @@
 # Notes
 
 ## Open questions
-- **Should a 302, 303 or 307 that's posted without its `location` protect its path?** It doesn't. It's
-  still `unreadable`, since it can't be told from a redirect to HTTPS, which protects nothing. So a web
-  server that doesn't log locations leaves its downloads unprotected, and only the reply says so.
+None.
 
 ## Rules that must always hold
 1. No proposed rule captures a listed page, or a path that an accepted line has protected in the last
    7 days: one that was served, successfully posted to, redirected temporarily or asked for a password.
-   That holds however many addresses arrive, and in whatever order.
-2. The proposed rules never create a redirect loop, among themselves or with the site's redirects.
-   Running out of room never lets one loop with a redirect that was accepted.
+   That holds however many addresses arrive, and in whatever order. Those are the *working* paths, and
+   a rule doesn't capture one that its exceptions cover.
+2. Installed with their exceptions, the proposed rules never create a redirect loop, among themselves
+   or with the site's redirects. Running out of room never lets one loop with a redirect that was
+   accepted.
 3. Every address that a rule claims to rescue lands on a listed page, and never on one that
    `/failures` reports as failing.
 4. Each failed visit is credited to at most one rule.
@@ -21,6 +21,10 @@
 8. `failed_visits` is always the sum of the visits in `/failures`, plus `forgotten_visits`.
 9. These never give way: a path's protection, a redirect, a listed page with failed visits, and an
    address with 10 failed visits or more.
+10. Every exception shields a working path that its rule would otherwise capture, and none covers an
+    address that its rule could rescue.
+11. A rule is credited with more addresses than it has exceptions, and has no more than were asked for.
+12. Allowing exceptions never gives a lower `rescued_visits` than the same call with none.
 
 ## Other rules
 - A rule only leads to pages on the webmaster's list.
@@ -72,8 +76,17 @@
   redirects had gone. The doubt ends when the address redirects again.
 - A rule's result counts as it's written, so nobody is rescued to `/a/` by way of `/a//`. A rule is
   passed over if it would send a visitor whom the site has redirected to a path with `//`, `.` or `..`.
+- An exception is written as its working path was read, and holds for the other reading too. So a
+  subfolder isn't excepted if its other reading holds an address that the rule could rescue. A rule is
+  still passed over if it fits a working path only in the other reading, and no exception covers that,
+  or if it would be credited with the other reading of a working path.
+- An excepted subfolder may be at any depth. `/a/*` covers `/a/`, but not `/a`.
+- Two rules may have the same `from`, if the later rescues addresses that the earlier excepts.
+- A rule is passed over if it would leave one that has exceptions with too few addresses for them.
+- With exceptions allowed, the rules are chosen twice, with them and without. The rules without are
+  only given if they rescue more visits in all.
 - A rule that ends up rescuing nobody is dropped, so there may be fewer rules than `limit` allows.
 - Dead addresses suggest rules in order of their visits, and stop after two or three million
   suggestions, or fewer if they're long. Those that are left are still credited to the rules.
-- The search stops once it has tried 20,000 rules, or fewer on a large site, down to about 65 on the
+- Each search stops once it has tried 20,000 rules, or fewer on a large site, down to about 65 on the
   largest. It tries those that rescue the most first, and a rule that's refused counts as a try.

@@ -59,7 +59,7 @@ If nothing can give way, or the forms are full, the line is accepted and only to
 
 ## What the rules leave alone
 
-No rule captures a page on the list, or a path that was in use in the last 7 days, by the response's `time`. A GET or a HEAD shows that by being served, or by being answered 302, 303, 307 or 401. No other response ends that early, whatever its status or spelling, and whatever order the logs arrive in. The price is that a folder that has just been moved gets its rule only after those 7 days, or after `DELETE /requests`, and that a page that was moved by a temporary redirect holds back its folder's rule. 301, 308 and 403 protect nothing. Nor does a redirect that only changes the scheme, the host name or the spelling.
+No rule captures a page on the list, or a path that was in use in the last 7 days, by the response's `time`. A GET or a HEAD shows that by being served, or by being answered 302, 303, 307 or 401. No other response ends that early, whatever its status or spelling, and whatever order the logs arrive in. The price is that a folder that has just been moved gets its rule only after those 7 days, or after `DELETE /requests`, and that a page that was moved by a temporary redirect holds back its folder's rule. 301, 308 and 403 protect nothing. Nor does a redirect that only changes the scheme, the host name or the spelling. A 302, 303 or 307 that's posted without its `location` is `unreadable` and protects nothing, since it can't be told from a redirect to HTTPS. So have the web servers log locations. A POST needs none.
 
 A POST that's answered with 200 to 299, 302 or 303 protects its path in the same way, and says nothing else about the address. Other answers to a POST protect nothing, and nor do methods other than GET, HEAD and POST.
 
