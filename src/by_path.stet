@@ -19,7 +19,11 @@ fn place_of(page: Address) -> Address {
 }
 
 fn in_one_reading(rule: Rule) -> Rule {
-  Rule { from: rule.from.other_reading() else rule.from, to: rule.to.other_reading() else rule.to }
+  Rule {
+    from: rule.from.other_reading() else rule.from,
+    to: rule.to.other_reading() else rule.to,
+    except: rule.except.map(exception => exception.other_reading() else exception),
+  }
 }
 
 // Leaves out a path where the query plainly matters: one that has a live page, or that redirects to

@@ -23,7 +23,7 @@ pub fn is_loop_free(rules: [Rule], redirects: Redirects, doubtful: Set<Address>)
   for _, link in redirects {
     :here(page) = link else continue
     if redirects.has(page) and not doubtful.has(page) { continue }
-    if not rules.any(rule => rule.from.matches(page.path)) { continue }
+    if not rules.any(rule => rule.matches(page.path)) { continue }
     if not ends_within(rules, redirects, doubtful, page, max_hops) { return false }
   }
 
@@ -70,7 +70,7 @@ fn settles(rules: [Rule], known: Pattern?, growth: Int, steps: Size) -> Bool {
 
   for rule in rules {
     grown = growth + growth_of(rule)
-    if grown < 0 or not may_match(known, rule.from) { continue }
+    if grown < 0 or not may_match(known, rule) { continue }
     if steps == 0 or not settles(rules, known_after(known, rule), grown, steps - 1) { return false }
   }
 
@@ -88,10 +88,12 @@ fn growth_of(rule: Rule) -> Int {
   added - weight(rule.from.folder) - weight(rule.from.ending)
 }
 
-fn may_match(known: Pattern?, pattern: Pattern) -> Bool {
+// An exception only counts here if it holds the whole of the folder that's known.
+fn may_match(known: Pattern?, rule: Rule) -> Bool {
   Pattern { folder, ending } = known else return true
-  (folder.starts_with(pattern.folder) or pattern.folder.starts_with(folder))
-    and (ending.ends_with(pattern.ending) or pattern.ending.ends_with(ending))
+  (folder.starts_with(rule.from.folder) or rule.from.folder.starts_with(folder))
+    and (ending.ends_with(rule.from.ending) or rule.from.ending.ends_with(ending))
+    and not rule.except.any(it => it is :folder(excepted) and folder.starts_with(excepted))
 }
 
 // A rule that only changes the ending leaves what's known of the folder, and the other way round,

@@ -63,3 +63,21 @@ test "a rule may not send a redirected visitor to a path that the web server wou
 
   expect not allows([rule], [("/a/", target)]) and allows([rule], [("/a/", "/a/b.html")])
 }
+
+test "a rule may lead into a folder that it excepts as a whole" {
+  expect allows(["/* /th/* /th/*"]) and allows(["/* /th/new/* /th/*", "/*.htm /*.html"])
+  expect not allows([each("/* /th/* /th/", "/* /th/* /th/a/*", "/* /th/* /en/*")])
+}
+
+test "a path that one rule excepts may still loop through another" {
+  expect allows(["/* /th/* /th/*", "/th/old/* /th/new/*"])
+  expect not allows(["/* /th/* /th/*", "/th/old/* /old/*"])
+  expect allows(["/* /th/* /old/* /th/*", "/th/old/* /old/*"])
+}
+
+test "a redirect that ends on an exception closes no loop" {
+  back: List<(Str, Str)> = [("/new/a/c", "/old/a/c")]
+  expect allows([each("/old/* /new/* /old/a/c", "/old/* /new/* /old/a/*")], back)
+  expect not allows(["/old/* /new/* /old/a/b"], back)
+  expect not allows(["/old/* /new/* /old/a/*", "/old/a/* /new/a/*"], back)
+}

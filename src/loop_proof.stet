@@ -38,7 +38,7 @@ pub spec fn is_safe(rules: [Rule], redirects: Redirects, doubtful: Set<Address>)
   must_settle(rules, none, 0, max_rewrites) and every _, link in redirects {
     if link is :here(page)
         and rules_may_apply(redirects, doubtful, page)
-        and any rule in rules { rule.from.fits(page.path) } {
+        and any rule in rules { rule.captures(page.path) } {
       must_end(rules, redirects, doubtful, page, max_hops)
     }
   }
@@ -64,7 +64,7 @@ spec fn must_end(
 
 spec fn must_settle(rules: [Rule], known: Pattern?, growth: Int, steps: Int) -> Bool {
   every rule in rules {
-    if growth + growth_of(rule) >= 0 and may_match(known, rule.from) {
+    if growth + growth_of(rule) >= 0 and may_match(known, rule) {
       steps > 0
         and must_settle(rules, known_after(known, rule), growth + growth_of(rule), steps - 1)
     }
@@ -164,7 +164,7 @@ proof fn while_rewriting(
 proof fn one_rewrite(rule: Rule, known: Pattern?, page: Address, next: Address) {
   require rule.sends(page, next), is_known(known, page.path)
 
-  claim may_match(known, rule.from)
+  claim may_match(known, rule)
   claim is_known(known_after(known, rule), next.path)
   claim weight(next.path) == weight(page.path) + growth_of(rule)
 }
@@ -201,7 +201,7 @@ pub proof fn unrelated_rules_are_safe(rules: [Rule], redirects: Redirects, doubt
 
   require every _, link in redirects {
     if link is :here(page) and rules_may_apply(redirects, doubtful, page) {
-      every rule in rules { not rule.from.fits(page.path) }
+      every rule in rules { not rule.captures(page.path) }
     }
   }
 

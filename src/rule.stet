@@ -42,23 +42,60 @@ pub fn Pattern.other_reading(self) -> Pattern? {
   Pattern { folder: try address.other_reading(@folder), ending: @ending }
 }
 
-pub data Rule { from: Pattern, to: Pattern }
-pub Rule is Ordered
+pub type PlainPath = Text where not it.has('*')
+
+// What a rule leaves alone: one path, or a folder with everything in it.
+pub type Exception = path(PlainPath) | folder(Folder)
+
+pub spec fn Exception.holds(self, path: [u8]) -> Bool {
+  match self {
+    :path(only) => path == only.bytes
+    :folder(folder) => path.starts_with(folder)
+  }
+}
+
+pub fn Exception.covers(self, path: Str) -> Bool {
+  claim result == @holds(path)
+
+  match self {
+    :path(only) => path == only
+    :folder(folder) => path.starts_with(folder)
+  }
+}
+
+pub fn Exception.other_reading(self) -> Exception? {
+  match self {
+    :path(only) => :path(try address.other_reading(only))
+    :folder(folder) => :folder(try address.other_reading(folder))
+  }
+}
+
+pub data Rule { from: Pattern, to: Pattern, except: List<Exception> = [] }
+
+pub spec fn Rule.captures(self, path: [u8]) -> Bool {
+  @from.fits(path) and every exception in @except { not exception.holds(path) }
+}
+
+pub fn Rule.matches(self, path: Str) -> Bool {
+  claim result == @captures(path)
+
+  @from.matches(path) and not @except.any(exception => exception.covers(path))
+}
 
 pub spec fn Rule.sends(self, page: Address, target: Address) -> Bool {
-  @from.fits(page.path)
+  @captures(page.path)
     and @to.spells(@from.middle_of(page.path), target.path)
     and target.query == page.query
 }
 
 // Returns where the rule sends an address, or none if it doesn't match. The query is passed on.
 pub fn Rule.apply(self, page: Address) -> Address? {
-  claim (result is not none) == @from.fits(page.path)
+  claim (result is not none) == @captures(page.path)
   claim if result is some(target) {
     every other: Address { @sends(page, other) == (other == target) }
   }
 
-  if not @from.matches(page.path) { return none }
+  if not @matches(page.path) { return none }
   middle = page.path[@from.folder.size..page.path.size - @from.ending.size]
   Address { path: @to.folder + middle + @to.ending, query: page.query }
 }

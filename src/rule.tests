@@ -13,3 +13,12 @@ test "a rule needs the whole folder and the whole ending" {
   expect sent("/old/* /new/*", each("/older/a", "/old", "/x/old/a")) is none
   expect sent("/*.asp /*.php", "/a.aspx") is none and sent("/*/ /*.html", "/") is none
 }
+
+test "an exception covers just its path, or everything in its folder, with any query" {
+  rule = "/law/* /new/* /law/admin/* /law/search.asp"
+  expect sent(rule, each("/law/search.asp", "/law/admin/", "/law/admin/users/a.asp")) is none
+  expect rule_of(rule).apply(Address { path: "/law/search.asp", query: "q=1" }) is none
+
+  name = each("search.aspx", "search.asp/a", "admin", "admins/a", "x/admin/a")
+  expect sent(rule, "/law/{name}") == "/new/{name}"
+}

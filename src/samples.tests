@@ -1,7 +1,7 @@
 // Lets tests write rules and sites as the webmaster sees them.
 import ./address { Address }
 import ./links { Link }
-import ./rule { Pattern, Rule }
+import ./rule { Exception, Pattern, Rule }
 import ./site { DeadAddress, Site }
 
 fn pattern(written: Str) -> Pattern {
@@ -9,10 +9,15 @@ fn pattern(written: Str) -> Pattern {
   Pattern { folder, ending: ending else panic("a pattern has a star") }
 }
 
-// Reads a rule such as "/old/*.asp /new/*.php".
+fn exception(written: Str) -> Exception {
+  :folder(written.strip_suffix("*") else return :path(written))
+}
+
+// Reads a rule such as "/old/*.asp /new/*.php", which may go on with its exceptions.
 pub fn rule_of(written: Str) -> Rule {
-  [from, to] = written.words().list() else panic("a rule has two patterns")
-  Rule { from: pattern(from), to: pattern(to) }
+  words = written.words().list()
+  [from, to, ..] = words else panic("a rule has two patterns")
+  Rule { from: pattern(from), to: pattern(to), except: words[2..].map(exception) }
 }
 
 pub fn text_of(rule: Rule) -> Text { "{rule.from.text()} {rule.to.text()}" }

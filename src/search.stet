@@ -61,7 +61,8 @@ pub fn best_plan(take website: Site, max_rules: Int) -> Plan {
 
   var options = candidates.find(website)
   options.sort_with((a, b) => {
-    preference(a) < preference(b) or (preference(a) == preference(b) and a.rule < b.rule)
+    if preference(a) != preference(b) { return preference(a) < preference(b) }
+    if a.rule.from != b.rule.from { a.rule.from < b.rule.from } else { a.rule.to < b.rule.to }
   })
 
   var tries_left = max_tries(website)
