@@ -40,16 +40,15 @@ pub fn ByPath.new(website: Site) -> ByPath {
   ByPath { redirects, doubtful: Set.of(website.doubtful.map(place_of)), rules: [] }
 }
 
-pub spec fn ByPath.allows(self, rule: Rule) -> Bool {
-  loop_check.is_safe(@rules + [in_one_reading(rule)], @redirects, @doubtful)
+// Returns false if the rule might cause a loop.
+pub fn ByPath.allows(self, rule: Rule) -> Bool {
+  claim result == loop_check.is_safe(@rules + [in_one_reading(rule)], @redirects, @doubtful)
+
+  loop_check.is_loop_free(@rules + [in_one_reading(rule)], @redirects, @doubtful)
 }
 
-// Adds the rule and returns true, unless it might cause a loop.
-pub fn ByPath.try_add(edit self, rule: Rule) -> Bool {
-  claim result == (old self).allows(rule)
+pub fn ByPath.add(edit self, rule: Rule) {
+  proved require @allows(rule)
 
-  rules = @rules + [in_one_reading(rule)]
-  if not loop_check.is_loop_free(rules, @redirects, @doubtful) { return false }
-  @rules = rules
-  true
+  @rules = @rules + [in_one_reading(rule)]
 }

@@ -73,5 +73,9 @@ fn suggest(website: Site, max_bytes: Int) -> Suggestions {
     for pattern in patterns_of(path) { _ = suggestions.swap_remove(pattern) }
   }
 
+  for path in website.other_readings {
+    for pattern in patterns_of(path) { _ = suggestions.swap_remove(pattern) }
+  }
+
   suggestions
 }

@@ -5,15 +5,18 @@
 import ./address { Address }
 import ./by_path { ByPath }
 import ./loop_check
-import ./rule { Pattern, Rule }
+import ./rule { Rule }
 import ./site { DeadAddress, Site }
 
 // The rules are in the order that they apply: the first that matches an address redirects it.
 pub type Plan { pub readonly site: Site, pub readonly rules: List<Rule>, by_path: ByPath }
   // No rule captures a page that's in use.
+  claim every rule in @rules { spares(rule, @site.in_use) }
   claim every rule in @rules {
-    every path in @site.in_use { not rule.from.fits(path) }
+    if rule.except.is_empty() { spares(rule, @site.other_readings) }
   }
+
+  claim every rule in @rules { is_justified(rule, @site) }
 
   // The rules can't loop: see `loop_check.rules_never_loop`.
   claim loop_check.is_safe(@rules, @site.redirects, @site.doubtful)
@@ -29,13 +32,15 @@ pub fn Plan.new(take website: Site) -> Plan {
   Plan { by_path: ByPath.new(website), site: website, rules: [] }
 }
 
-// Adds the rule and returns true, unless it would capture a page or might cause a loop.
+// Adds the rule and returns true, unless it might cause a loop, would capture a page, or has an
+// exception that it shouldn't.
 pub fn Plan.try_add(edit self, rule: Rule) -> Bool {
   claim result
-    == (@spares(rule.from)
-      and (if rule.from.other_reading() is some(other) { @spares(other) } else { true })
-      and loop_check.is_safe(old @rules + [rule], @site.redirects, @site.doubtful)
-      and (old @by_path).allows(rule))
+    == (loop_check.is_safe(old @rules + [rule], @site.redirects, @site.doubtful)
+      and (old @by_path).allows(rule)
+      and spares(rule, @site.in_use)
+      and not captures_another_reading(rule, @site)
+      and is_justified(rule, @site))
 
   claim if result {
     any at in 0..@rules.size { @rules[at] == rule and @rules.without(at) == old @rules }
@@ -45,8 +50,6 @@ pub fn Plan.try_add(edit self, rule: Rule) -> Bool {
 
   claim identical(@site, old @site)
 
-  if @captures(rule.from) { return false }
-  if rule.from.other_reading() is some(other) and @captures(other) { return false }
   at = @rules.find_where(other => rule.from.is_narrower_than(other.from)) else @rules.size
   var rules = @rules
   rules.insert(at, rule)
@@ -55,16 +58,74 @@ pub fn Plan.try_add(edit self, rule: Rule) -> Bool {
   proof loop_check.fewer_rules_are_safe(rules, @rules + [rule], @site.redirects, @site.doubtful)
   proof loop_check.fewer_rules_are_safe(@rules + [rule], rules, @site.redirects, @site.doubtful)
   if not loop_check.is_loop_free(rules, @site.redirects, @site.doubtful) { return false }
-  if not @by_path.try_add(rule) { return false }
+  if not @by_path.allows(rule) { return false }
+
+  // These come last, as they're slow for a rule with exceptions, and seldom refuse one.
+  if captures_any(rule, @site.in_use) or captures_another_reading(rule, @site) { return false }
+  if not has_fair_exceptions(rule, @site) { return false }
+  @by_path.add(rule)
   @rules = rules
   true
 }
 
-spec fn Plan.spares(self, pattern: Pattern) -> Bool {
-  every path in @site.in_use { not pattern.fits(path) }
+spec fn spares(rule: Rule, paths: Set<Text>) -> Bool {
+  every path in paths { not rule.captures(path) }
 }
 
-fn Plan.captures(self, pattern: Pattern) -> Bool { @site.in_use.any(path => pattern.matches(path)) }
+fn captures_any(rule: Rule, paths: Set<Text>) -> Bool {
+  claim result == not spares(rule, paths)
+
+  paths.any(path => rule.matches(path))
+}
+
+// An exception holds for every spelling, and so for its own other reading.
+fn captures_another_reading(rule: Rule, website: Site) -> Bool {
+  claim if rule.except.is_empty() {
+    result
+      == not (spares(rule, website.other_readings)
+        and if rule.from.other_reading() is some(from) {
+          other = Rule { ..rule, from }
+          spares(other, website.in_use) and spares(other, website.other_readings)
+        } else {
+          true
+        })
+  }
+
+  except = rule.except + rule.except.filter_map(exception => exception.other_reading())
+  if captures_any(Rule { ..rule, except }, website.other_readings) { return true }
+  other = Rule { ..rule, except, from: rule.from.other_reading() else return false }
+  captures_any(other, website.in_use) or captures_any(other, website.other_readings)
+}
+
+// Each exception shields a working path, and covers no address that the rule could rescue.
+pub spec fn is_justified(rule: Rule, website: Site) -> Bool {
+  every exception in rule.except {
+    (any path in website.in_use { rule.from.fits(path) and exception.holds(path) })
+      and every dead in website.dead {
+        not (exception.holds(dead.address.path) and could_rescue(rule, website, dead.address))
+      }
+  }
+}
+
+pub spec fn could_rescue(rule: Rule, website: Site, page: Address) -> Bool {
+  not website.in_use.has(page.path) and any target in website.live { rule.rewrites(page, target) }
+}
+
+fn has_fair_exceptions(rule: Rule, website: Site) -> Bool {
+  claim result == is_justified(rule, website)
+
+  if rule.except.is_empty() { return true }
+  working = website.in_use.filter(path => rule.from.matches(path))
+  if not rule.except.all(it => working.any(path => it.covers(path))) { return false }
+
+  plain = Rule { ..rule, except: [] }
+  not website.dead.any(dead => {
+    plain.apply(dead.address) is some(target)
+      and website.live.has(target)
+      and not rule.matches(dead.address.path)
+      and not website.in_use.has(dead.address.path)
+  })
+}
 
 // Drops the rules that rescue nobody. The webmaster isn't shown those, so they mustn't take an
 // address from a rule that's shown.
@@ -164,7 +225,7 @@ pub proof fn credited_once(plan: Plan, first: Proposal, second: Proposal) {
 // The rule at `position` is the first to match the address, and sends it to a live page.
 pub spec fn Plan.lands(self, position: Int, page: Address) -> Bool {
   0 <= position < @rules.size
-    and (every earlier in 0..position { not @rules[earlier].from.fits(page.path) })
+    and (every earlier in 0..position { not @rules[earlier].captures(page.path) })
     and any target in @site.live { @rules[position].sends(page, target) }
 }
 
@@ -182,5 +243,5 @@ fn Plan.rescues(self, position: Size, page: Address) -> Bool {
 
   @rules[position].apply(page) is some(target)
     and @site.live.has(target)
-    and not @rules[..position].any(earlier => earlier.from.matches(page.path))
+    and not @rules[..position].any(earlier => earlier.matches(page.path))
 }

@@ -62,6 +62,10 @@ fn write_out(best: Plan, example_count: ExampleCount) -> Proposals {
     every path in best.site.in_use { not rule.captures(path) }
   }
 
+  claim every rule in result.rules {
+    every path in best.site.other_readings { not rule.captures(path) }
+  }
+
   // However long a journey is, the rules take only so many turns in it, so they're in no loop.
   // That holds whichever of the doubtful redirects have gone.
   claim every actual: Redirects {

@@ -82,10 +82,15 @@ pub fn Rule.matches(self, path: Str) -> Bool {
   @from.matches(path) and not @except.any(exception => exception.covers(path))
 }
 
-pub spec fn Rule.sends(self, page: Address, target: Address) -> Bool {
-  @captures(page.path)
+// Where the rule would send the address if it had no exceptions.
+pub spec fn Rule.rewrites(self, page: Address, target: Address) -> Bool {
+  @from.fits(page.path)
     and @to.spells(@from.middle_of(page.path), target.path)
     and target.query == page.query
+}
+
+pub spec fn Rule.sends(self, page: Address, target: Address) -> Bool {
+  @captures(page.path) and @rewrites(page, target)
 }
 
 // Returns where the rule sends an address, or none if it doesn't match. The query is passed on.

@@ -25,9 +25,12 @@ pub fn text_of(rule: Rule) -> Text { "{rule.from.text()} {rule.to.text()}" }
 fn page(written: Str) -> Address { address.read(written) else panic("a sample is an address") }
 
 pub fn site_of(live: [Str], dead: [(Str, Size)], existing: [(Str, Str)] = []) -> Site {
+  in_use = Set.of(live.map(written => page(written).path))
   Site {
+    listed: Set.of(live.map(page)),
     live: Set.of(live.map(page)),
-    in_use: Set.of(live.map(written => page(written).path)),
+    other_readings: Set.of(in_use.filter_map(path => address.other_reading(path))),
+    in_use,
     failing: Set(),
     dead: dead.map(((written, visits)) => DeadAddress { address: page(written), visits }),
     redirects: Map.of(existing, ((from, to)) => (page(from), Link.here(page(to)))),

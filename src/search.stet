@@ -51,7 +51,8 @@ fn outbids(a: Bid, b: Bid) -> Bool { a.gain > b.gain or (a.gain == b.gain and a.
 // Trying a rule goes through the other rules, the site's redirects and, more quickly, the paths in
 // use. There can be a million rules to refuse, so this bounds the time that they take together.
 fn max_tries(website: Site) -> Int {
-  20_000_000 / (1_000 + website.redirects.size + website.in_use.size / 10)
+  paths = website.in_use.size + website.other_readings.size
+  20_000_000 / (1_000 + website.redirects.size + paths / 10)
 }
 
 pub fn best_plan(take website: Site, max_rules: Int) -> Plan {

@@ -6,9 +6,11 @@ import ./traffic { Traffic }
 pub data DeadAddress { address: Address, visits: Size }
 
 pub data Site {
-  live: Set<Address>,     // where a rule may send visitors
-  in_use: Set<Text>,      // the paths that no rule may capture, in both their readings
-  failing: Set<Address>,  // the listed pages that would otherwise be dead
+  listed: Set<Address>,
+  live: Set<Address>,         // where a rule may send visitors
+  in_use: Set<Text>,          // the working paths, which no rule may capture
+  other_readings: Set<Text>,  // nor may it capture these: see `address.other_reading`
+  failing: Set<Address>,      // the listed pages that would otherwise be dead
   dead: List<DeadAddress>,
   redirects: Redirects,
   doubtful: Set<Address>,  // those whose redirect may have gone, in a response that wasn't kept
@@ -29,6 +31,7 @@ spec fn is_doubtful(reported: Traffic, page: Address) -> Bool {
 }
 
 pub fn survey(listed: Set<Address>, reported: Traffic, now: Moment) -> Site {
+  claim identical(result.listed, listed)
   claim every page in listed { result.in_use.has(page.path) }
   claim every page in result.live { listed.has(page) }
   claim every path: Text {
@@ -62,7 +65,7 @@ pub fn survey(listed: Set<Address>, reported: Traffic, now: Moment) -> Site {
   var in_use = reported.paths_in_use(now)
   for page in listed { in_use.add(page.path) }
 
-  in_use = with_other_readings(in_use)
+  other_readings = Set.of(in_use.filter_map(path => address.other_reading(path))).difference(in_use)
 
   var dead = List<DeadAddress>(), failing = Set<Address>(), redirects = Redirects()
   var doubtful = Set<Address>()
@@ -93,13 +96,5 @@ pub fn survey(listed: Set<Address>, reported: Traffic, now: Moment) -> Site {
   }
 
   live = listed.filter(page => not redirects.has(page) and not failing.has(page))
-  Site { live, in_use, failing, dead, redirects, doubtful }
-}
-
-fn with_other_readings(take paths: Set<Text>) -> Set<Text> {
-  claim every path in old paths { result.has(path) }
-
-  others = paths.filter_map(path => address.other_reading(path))
-  paths.extend(others)
-  paths
+  Site { listed, live, in_use, other_readings, failing, dead, redirects, doubtful }
 }
