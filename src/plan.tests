@@ -55,7 +55,7 @@ test "an address that a rule excepts goes on to the later rules" {
   var plan = Plan.new(site_of(live, [("/a/x/2", 5), ("/a/y/1", 2)]))
   expect plan.try_add(rule_of("/* /new/* /a/1 /a/x/w /b/* /new/*"))
   expect plan.try_add(rule_of("/a/* /c/* /a/1 /a/x/*"))
-  expect credits(plan) == [("/* /new/*", 5)]
+  expect credits(plan) == [("/* /new/* /a/1 /a/x/w /b/* /new/*", 5)]
 }
 
 test "an exception holds for its other reading, but the rule's folder gets none in its own" {

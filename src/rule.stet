@@ -47,6 +47,13 @@ pub type PlainPath = Text where not it.has('*')
 // What a rule leaves alone: one path, or a folder with everything in it.
 pub type Exception = path(PlainPath) | folder(Folder)
 
+pub fn Exception.text(self) -> Text {
+  match self {
+    :path(only) => only
+    :folder(folder) => "{folder}*"
+  }
+}
+
 pub spec fn Exception.holds(self, path: [u8]) -> Bool {
   match self {
     :path(only) => path == only.bytes

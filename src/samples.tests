@@ -20,7 +20,9 @@ pub fn rule_of(written: Str) -> Rule {
   Rule { from: pattern(from), to: pattern(to), except: words[2..].map(exception) }
 }
 
-pub fn text_of(rule: Rule) -> Text { "{rule.from.text()} {rule.to.text()}" }
+pub fn text_of(rule: Rule) -> Text {
+  ([rule.from.text(), rule.to.text()] + rule.except.map(it => it.text())).join(" ")
+}
 
 fn page(written: Str) -> Address { address.read(written) else panic("a sample is an address") }
 
