@@ -60,7 +60,7 @@ pub fn best_plan(take website: Site, max_rules: Int) -> Plan {
   claim result.has_no_idle_rules()
   claim Plan.try_add.calls.size <= max_tries(old website)
 
-  var options = candidates.find(website)
+  var options = candidates.find(website, 0)
   options.sort_with((a, b) => {
     if preference(a) != preference(b) { return preference(a) < preference(b) }
     if a.rule.from != b.rule.from { a.rule.from < b.rule.from } else { a.rule.to < b.rule.to }
