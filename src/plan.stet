@@ -9,7 +9,7 @@ import ./rule { Rule }
 import ./site { DeadAddress, Site }
 
 // The rules are in the order that they apply: the first that matches an address redirects it.
-pub type Plan { pub readonly site: Site, pub readonly rules: List<Rule>, by_path: ByPath }
+pub type Plan { pub readonly site: Frozen<Site>, pub readonly rules: List<Rule>, by_path: ByPath }
   // No rule captures a page that's in use.
   claim every rule in @rules { spares(rule, @site.in_use) }
   claim every rule in @rules {
@@ -28,7 +28,7 @@ pub type Plan { pub readonly site: Site, pub readonly rules: List<Rule>, by_path
     }
   }
 
-pub fn Plan.new(take website: Site) -> Plan {
+pub fn Plan.new(take website: Frozen<Site>) -> Plan {
   Plan { by_path: ByPath.new(website), site: website, rules: [] }
 }
 
@@ -127,8 +127,8 @@ fn has_fair_exceptions(rule: Rule, website: Site) -> Bool {
   })
 }
 
-// Drops the rules that rescue nobody. The webmaster isn't shown those, so they mustn't take an
-// address from a rule that's shown.
+// Drops the idle rules, which rescue no more addresses than they have exceptions. The webmaster
+// isn't shown those, so they mustn't take an address from a rule that's shown.
 pub fn Plan.drop_idle_rules(edit self) {
   claim @has_no_idle_rules()
   claim identical(@site, old @site)
@@ -143,7 +143,7 @@ pub fn Plan.drop_idle_rules(edit self) {
       if (old self).is_rescued(dead.address) { @is_rescued(dead.address) }
     }
 
-    if @site.dead.any(dead => @rescues(position, dead.address)) {
+    if @site.dead.count(dead => @rescues(position, dead.address)) > @rules[position].except.size {
       position += 1
     } else {
       proof loop_check.fewer_rules_are_safe(
@@ -156,7 +156,7 @@ pub fn Plan.drop_idle_rules(edit self) {
       _ = @rules.remove(position)
       prove every dead in @site.dead {
         every at in 0..before.rules.size {
-          if before.lands(at, dead.address) {
+          if at != position and before.lands(at, dead.address) {
             @lands(if at < position { at } else { at - 1 }, dead.address)
           }
         }
@@ -166,11 +166,13 @@ pub fn Plan.drop_idle_rules(edit self) {
 }
 
 spec fn Plan.is_useful(self, position: Int) -> Bool {
-  @site.dead.any(dead => @lands(position, dead.address))
+  0 <= position < @rules.size
+    and @site.dead.count(dead => @lands(position, dead.address)) > @rules[position].except.size
 }
 
+// A rule that isn't idle rescues the address. One with no exceptions can't rescue it and be idle.
 spec fn Plan.is_rescued(self, page: Address) -> Bool {
-  any position in 0..@rules.size { @lands(position, page) }
+  any position in 0..@rules.size { @lands(position, page) and @is_useful(position) }
 }
 
 pub spec fn Plan.has_no_idle_rules(self) -> Bool {
@@ -211,6 +213,8 @@ pub fn Plan.proposals(self) -> List<Proposal> {
   proposals.sort_by(proposal => -proposal.visits)
   proposals
 }
+
+pub fn Plan.rescued_visits(self) -> Int { @proposals().sum(proposal => proposal.visits) }
 
 // No rule is proposed twice, as `proposals` claims, and no two rules claim the same address.
 pub proof fn credited_once(plan: Plan, first: Proposal, second: Proposal) {

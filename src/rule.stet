@@ -86,8 +86,10 @@ pub spec fn Rule.captures(self, path: [u8]) -> Bool {
 pub fn Rule.matches(self, path: Str) -> Bool {
   claim result == @captures(path)
 
-  @from.matches(path) and not @except.any(exception => exception.covers(path))
+  @from.matches(path) and not @excepts(path)
 }
+
+pub fn Rule.excepts(self, path: Str) -> Bool { @except.any(exception => exception.covers(path)) }
 
 // Where the rule would send the address if it had no exceptions.
 pub spec fn Rule.rewrites(self, page: Address, target: Address) -> Bool {

@@ -5,8 +5,9 @@ fn proposed(
   dead: [(Str, Size)],
   existing: [(Str, Str)] = [],
   limit: Int = 20,
+  exceptions: Int = 0,
 ) -> List<Text> {
-  best_plan(site_of(live, dead, existing), limit)
+  best_plan(site_of(live, dead, existing), limit, exceptions)
     .proposals()
     .map(proposal => "{text_of(proposal.rule)} {proposal.visits}")
 }
@@ -70,6 +71,38 @@ test "a rule that would loop gives way to a narrower one" {
 
 test "an empty site or an empty log gives no rules" {
   expect proposed([], [("/a", 1)]).is_empty() and proposed(["/a"], []).is_empty()
+}
+
+test "an address in a subfolder that one rule excepts is left to a wider one" {
+  live = ["/new/a/1", "/new/a/2", "/new/a/x/3", "/new/c/4", "/b/5", "/b/6", "/old/a/x/w"]
+  dead: List<(Str, Size)> = [
+    ("/old/a/1", 1),
+    ("/old/a/x/3", 4),
+    ("/old/c/4", 9),
+    ("/old/a/5", 2),
+    ("/old/a/6", 2),
+  ]
+  expect proposed(live, dead, exceptions: 1)
+    == ["/old/* /new/* /old/a/x/w 13", "/old/a/* /b/* /old/a/x/* 4"]
+}
+
+test "a rule isn't chosen if earlier ones have left it too few addresses for its exceptions" {
+  live = ["/new/1", "/new/x/2", "/b/2", "/b/3", "/old/w"]
+  dead: List<(Str, Size)> = [("/old/1", 1), ("/old/x/2", 1), ("/old/x/3", 5)]
+  expect proposed(live, dead, exceptions: 1) == ["/old/x/* /b/* 6"]
+}
+
+test "a rule isn't chosen if it would leave a better one too few addresses for its exceptions" {
+  live = ["/new/1", "/new/x/2", "/b/2", "/b/3", "/old/w"]
+  dead: List<(Str, Size)> = [("/old/1", 9), ("/old/x/2", 1), ("/old/x/3", 5)]
+  expect proposed(live, dead, exceptions: 1) == ["/old/* /new/* /old/w 10"]
+}
+
+test "the rules without exceptions are given if they rescue more" {
+  live = ["/new/x/1", "/new/y/2", "/a/1", "/a/3", "/b/2", "/b/4", "/old/w"]
+  dead: List<(Str, Size)> = [("/old/x/1", 3), ("/old/y/2", 3), ("/old/x/3", 1), ("/old/y/4", 1)]
+  expect proposed(live, dead, exceptions: each(0, 1)) == ["/old/x/* /a/* 4", "/old/y/* /b/* 4"]
+  expect proposed(live, dead, limit: 1, exceptions: 1) == ["/old/* /new/* /old/w 6"]
 }
 
 // What follows is a model of a web server with the rules installed. It reads them as the webmaster
