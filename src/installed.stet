@@ -1,17 +1,21 @@
 // The rules as the webmaster is shown them, and what a web server does once they're installed.
 //
-// The definitions here read only a rule's `from`, `to` and `order`, as README.md explains them.
-// They share nothing with the code that chose the rules, so claims in these terms cover the writing
-// too.
+// The definitions here read only a rule's `from`, `to`, `except` and `order`, as README.md explains
+// them. They share nothing with the code that chose the rules, so claims in these terms cover the
+// writing too.
 import ./address { Address }
 import ./chains { Redirects }
 import ./site { DeadAddress, Site }
 
 pub data Example { from: Text, to: Text, visits: Int }
 
+pub type Why = listed | in_use
+pub data ExceptionView { path: Text, covers: Int, why: Why }
+
 pub data RuleView {
   from: Text,
   to: Text,
+  except: List<ExceptionView>,
   order: Int,
   visits: Int,
   addresses: Int,
@@ -26,17 +30,33 @@ pub spec fn after_star(written: [u8]) -> [u8] {
   if written.find('*') is some(star) { written[star + 1..] } else { [] }
 }
 
-pub spec fn RuleView.captures(self, path: [u8]) -> Bool {
+pub spec fn is_covered(written: [u8], path: [u8]) -> Bool {
+  if written.ends_with("*") {
+    path.starts_with(written[..written.size - 1])
+  } else {
+    path == written
+  }
+}
+
+pub spec fn RuleView.fits(self, path: [u8]) -> Bool {
   path.size >= before_star(@from).size + after_star(@from).size
     and path.starts_with(before_star(@from))
     and path.ends_with(after_star(@from))
 }
 
+pub spec fn RuleView.captures(self, path: [u8]) -> Bool {
+  @fits(path) and every exception in @except { not is_covered(exception.path, path) }
+}
+
 // The star in `to` stands for what the one in `from` matched, and the query is passed on.
-pub spec fn RuleView.sends(self, page: Address, target: Address) -> Bool {
-  if not @captures(page.path) { return false }
+pub spec fn RuleView.rewrites(self, page: Address, target: Address) -> Bool {
+  if not @fits(page.path) { return false }
   middle = page.path.bytes[before_star(@from).size..page.path.size - after_star(@from).size]
   target.path.bytes == before_star(@to) + middle + after_star(@to) and target.query == page.query
+}
+
+pub spec fn RuleView.sends(self, page: Address, target: Address) -> Bool {
+  @captures(page.path) and @rewrites(page, target)
 }
 
 // Of all the `rules`, this one is the first to match the address, and sends it to a live page.

@@ -8,7 +8,7 @@ import server/verbs { Verbs }
 import ./address { Address }
 import ./chains { Redirects }
 import ./gap { Gap }
-import ./installed { Example, RuleView }
+import ./installed { Example, ExceptionView, RuleView }
 import ./loop_check
 import ./plan { Plan, Proposal }
 import ./rule { Rule }
@@ -20,7 +20,13 @@ pub fn add_routes(edit router: http.Router<Text>) { router.read("GET /proposals"
 
 type RuleCount = Int where 1 <= it <= 50
 type ExampleCount = Int where 0 <= it <= 1_000
-data Wanted is http.Query { limit: RuleCount = 20, examples: ExampleCount = 5 }
+type ExceptionCount = Int where 0 <= it <= 50
+
+data Wanted is http.Query {
+  limit: RuleCount = 20,
+  examples: ExampleCount = 5,
+  exceptions: ExceptionCount = 0,
+}
 
 data Proposals is Json { dead_visits: Int, rescued_visits: Int, rules: List<RuleView> }
 
@@ -37,7 +43,7 @@ fn proposals_for(state: State, wanted: Wanted, now: Moment) -> Proposals {
   }
 
   website = site.survey(state.live_pages(), state.traffic, now)
-  write_out(search.best_plan(website, wanted.limit), wanted.examples)
+  write_out(search.best_plan(website, wanted.limit, wanted.exceptions), wanted.examples)
 }
 
 fn explain(gap: Gap) -> error.Sentence {
@@ -63,7 +69,9 @@ fn write_out(best: Plan, example_count: ExampleCount) -> Proposals {
   }
 
   claim every rule in result.rules {
-    every path in best.site.other_readings { not rule.captures(path) }
+    if rule.except.is_empty() {
+      every path in best.site.other_readings { not rule.captures(path) }
+    }
   }
 
   // However long a journey is, the rules take only so many turns in it, so they're in no loop.
@@ -115,7 +123,7 @@ fn write_out(best: Plan, example_count: ExampleCount) -> Proposals {
   }
 
   proposals = best.proposals()
-  rules = proposals.map(proposal => view(proposal, example_count))
+  rules = proposals.map(proposal => view(proposal, best.site, example_count))
   proof all_are_shown(rules, proposals, best)
   prove every actual: Redirects {
     every journey: List<Address> {
@@ -144,13 +152,14 @@ fn write_out(best: Plan, example_count: ExampleCount) -> Proposals {
   }
 }
 
-fn view(proposal: Proposal, example_count: ExampleCount) -> RuleView {
+fn view(proposal: Proposal, website: Site, example_count: ExampleCount) -> RuleView {
   claim shows(result, proposal)
 
   most_visited = proposal.rescued.sorted_by(dead => -dead.visits)
   RuleView {
     from: proposal.rule.from.text(),
     to: proposal.rule.to.text(),
+    except: view_exceptions(proposal.rule, website),
     order: proposal.position + 1,
     visits: proposal.visits,
     addresses: proposal.rescued.size,
@@ -159,4 +168,17 @@ fn view(proposal: Proposal, example_count: ExampleCount) -> RuleView {
       Example { from: dead.address.text(), to: target.text(), visits: dead.visits }
     }),
   }
+}
+
+fn view_exceptions(rule: Rule, website: Site) -> List<ExceptionView> {
+  if rule.except.is_empty() { return [] }
+  working = website.in_use.filter(path => rule.from.matches(path))
+  listed = website.listed.filter(page => rule.from.matches(page.path))
+  rule.except
+    .map(exception => ExceptionView {
+      path: exception.text(),
+      covers: working.count(path => exception.covers(path)),
+      why: if listed.any(page => exception.covers(page.path)) { :listed } else { :in_use },
+    })
+    .sorted_by(exception => exception.path[..])
 }
