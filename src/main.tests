@@ -739,9 +739,16 @@ fn History.check(edit self) {
 
   expect failures.sorted() == @website.failures().map((address, n) => (copy address, n)).sorted()
 
-  shown = json.decode<Shown>(webmaster().get("/proposals?limit=50&examples=1000").body)
   unseen = Folder.all.flat_map(folder => Ending.all.map(ending => "{folder.path}z{ending.text}"))
-  @website.expect_promises_kept(shown, Clock.now(), unseen)
+  rescued = [0, 1, 50].map(max_count => {
+    asked = "/proposals?limit=50&examples=1000&exceptions={max_count}"
+    shown = json.decode<Shown>(webmaster().get(asked).body)
+    @website.expect_promises_kept(shown, Clock.now(), unseen)
+    expect shown.rules.all(rule => rule.except.size <= max_count)
+    shown.rescued_visits
+  })
+
+  expect rescued.min() == rescued[0]
 }
 
 fn expect_promises_kept(steps: [Step]) {

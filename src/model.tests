@@ -5,9 +5,12 @@ import json { Json }
 // The reply of GET /proposals, as the webmaster reads it.
 pub data Example { from: Text, to: Text, visits: Int }
 
+pub data ShownException { path: Text, covers: Int, why: Text }
+
 pub data ShownRule {
   from: Text,
   to: Text,
+  except: List<ShownException> = [],
   order: Int,
   visits: Int,
   addresses: Int,
@@ -73,16 +76,53 @@ fn Website.in_use(self, now: Moment) -> List<Text> {
 // A web server reads doubled slashes as one.
 pub fn tidied(address: Str) -> Text { address.replace("//", "/") }
 
+// Returns where the rule would send the address if it had no exceptions.
+fn ShownRule.result_for(self, address: Str) -> Text? {
+  path = path_of(address)
+  [before, after] = @from.split('*').list() else panic("a pattern has one star")
+  middle = try (try path.strip_prefix(before)).strip_suffix(after)
+  @to.replace("*", middle) + address[path.size..]
+}
+
+fn covers(exception: Str, address: Str) -> Bool {
+  address.starts_with(exception.strip_suffix("*") else return path_of(address) == exception)
+}
+
 // Returns the order of the first rule that matches, and where it sends the address.
 fn rewrite(installed: [ShownRule], address: Str) -> (Int, Text)? {
-  path = path_of(address)
   for rule in installed {
-    [before, after] = rule.from.split('*').list() else panic("a pattern has one star")
-    middle = (path.strip_prefix(before) else continue).strip_suffix(after) else continue
-    return (rule.order, rule.to.replace("*", middle) + address[path.size..])
+    if rule.except.any(exception => covers(exception.path, address)) { continue }
+    return (rule.order, rule.result_for(address) else continue)
   }
 
   none
+}
+
+// For each working path that the rule fits, the outermost subfolder that holds it and nothing that
+// the rule could rescue, or else the path itself.
+fn Website.exceptions_for(self, rule: ShownRule, now: Moment) -> List<ShownException> {
+  working = Set.of(@in_use(now).map(address => copy path_of(address)))
+  rescuable = @dead().keys().filter(address => {
+    not working.has(path_of(address)) and rule.result_for(address) is some(to) and @is_live(to)
+  })
+
+  fitted = working.keys().filter(path => rule.result_for(path) is not none)
+  chosen = fitted.map(path => {
+    for end in rule.from.cut('*').0.size..path.size {
+      if path[end] != '/' { continue }
+      folder = path[..end + 1]
+      if not rescuable.any(address => address.starts_with(folder)) { return "{folder}*" }
+    }
+
+    copy path
+  })
+
+  Set.of(chosen).keys().sorted().map(exception => {
+    inside = fitted.filter(path => covers(exception, path))
+    is_listed = @listed.any(address => inside.has(path_of(address)))
+    why = if is_listed { "listed" } else { "in_use" }
+    ShownException { path: exception, covers: inside.size, why }
+  })
 }
 
 fn Website.meets_a_rule_for_ever(self, installed: [ShownRule], start: Str) -> Bool {
@@ -128,7 +168,8 @@ pub fn Website.expect_promises_kept(self, shown: Shown, now: Moment, visited: [T
     expect rule.examples.sorted_by(it => it.from[..]) == rescued.sorted_by(it => it.from[..])
     expect rule.examples.map(it => -it.visits).is_sorted()
     expect rule.addresses == rescued.size and rule.visits == rescued.sum(it => it.visits)
-    expect rule.visits > 0
+    expect rule.visits > 0 and rule.addresses > rule.except.size
+    expect rule.except == @exceptions_for(rule, now)
   }
 
   expect shown.dead_visits == dead.values().sum()
