@@ -9,7 +9,7 @@ import ./rule { Rule }
 import ./site { DeadAddress, Site }
 
 // The rules are in the order that they apply: the first that matches an address redirects it.
-pub type Plan { pub readonly site: Frozen<Site>, pub readonly rules: List<Rule>, by_path: ByPath }
+pub type Plan { pub readonly site: read Site, pub readonly rules: List<Rule>, by_path: ByPath }
   // No rule captures a page that's in use.
   claim every rule in @rules { spares(rule, @site.in_use) }
   claim every rule in @rules {
@@ -28,7 +28,7 @@ pub type Plan { pub readonly site: Frozen<Site>, pub readonly rules: List<Rule>,
     }
   }
 
-pub fn Plan.new(take website: Frozen<Site>) -> Plan {
+pub fn Plan.new(website: Site) -> Plan {
   Plan { by_path: ByPath.new(website), site: website, rules: [] }
 }
 

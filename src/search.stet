@@ -84,8 +84,8 @@ fn max_tries(website: Site) -> Int {
   20_000_000 / (1_000 + website.redirects.size + paths / 10)
 }
 
-pub fn best_plan(take website: Site, max_rules: Int, max_exceptions: Int = 0) -> Plan {
-  claim identical(result.site.value, old website)
+pub fn best_plan(website: Site, max_rules: Int, max_exceptions: Int = 0) -> Plan {
+  claim identical(result.site, website)
   claim result.has_no_idle_rules()
   claim choose.calls.size <= if max_exceptions > 0 { 2 } else { 1 }
 
@@ -96,16 +96,16 @@ pub fn best_plan(take website: Site, max_rules: Int, max_exceptions: Int = 0) ->
   })
 
   // A wide rule with exceptions can crowd out narrower ones that would have done better together.
-  surveyed = Frozen.of(website)
   plain_count = options.partition_point(candidate => candidate.rule.except.is_empty())
-  plain = choose(surveyed, options[..plain_count], max_rules)
+  plain = choose(website, options[..plain_count], max_rules)
   if max_exceptions <= 0 or plain_count == options.size { return plain }
-  excepting = choose(surveyed, options, max_rules)
+  excepting = choose(website, options, max_rules)
   if excepting.rescued_visits() >= plain.rescued_visits() { excepting } else { plain }
 }
 
 // The options are in order of preference.
-fn choose(website: Frozen<Site>, options: [Candidate], max_rules: Int) -> Plan {
+fn choose(website: Site, options: [Candidate], max_rules: Int) -> Plan {
+  from website
   claim identical(result.site, website)
   claim result.has_no_idle_rules()
   claim Plan.try_add.calls.size <= max_tries(website)

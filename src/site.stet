@@ -30,8 +30,8 @@ spec fn is_doubtful(reported: Traffic, page: Address) -> Bool {
     and record.may_be_out_of_date()
 }
 
-pub fn survey(listed: Set<Address>, reported: Traffic, now: Moment) -> Site {
-  claim identical(result.listed, listed)
+pub fn survey(take listed: Set<Address>, reported: Traffic, now: Moment) -> Site {
+  claim identical(result.listed, old listed)
   claim every page in listed { result.in_use.has(page.path) }
   claim every page in result.live { listed.has(page) }
   claim every path: Text {
