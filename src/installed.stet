@@ -65,6 +65,16 @@ pub spec fn RuleView.rescues(self, rules: [RuleView], live: Set<Address>, page: 
     and any target in live { @sends(page, target) }
 }
 
+// The rule's `from` fits the path, and the exception covers it.
+pub spec fn RuleView.shields(self, exception: ExceptionView, path: [u8]) -> Bool {
+  @fits(path) and is_covered(exception.path, path)
+}
+
+// Whatever the exceptions and the other rules do.
+pub spec fn RuleView.could_rescue(self, website: Site, page: Address) -> Bool {
+  not website.in_use.has(page.path) and any target in website.live { @rewrites(page, target) }
+}
+
 // Each address redirects to the next, by the site's own redirect or else by any of the rules.
 pub spec fn is_journey(rules: [RuleView], redirects: Redirects, journey: [Address]) -> Bool {
   every at in 1..journey.size {

@@ -11,7 +11,7 @@ import ./gap { Gap }
 import ./installed { Example, ExceptionView, RuleView }
 import ./loop_check
 import ./plan { Plan, Proposal }
-import ./rule { Rule }
+import ./rule { Exception, Rule }
 import ./search
 import ./site { Site }
 import ./state { State, database }
@@ -73,6 +73,28 @@ fn write_out(best: Plan, example_count: ExampleCount) -> Proposals {
       every path in best.site.other_readings { not rule.captures(path) }
     }
   }
+
+  // Every exception shields a working path, and none covers an address that its rule could rescue.
+  claim every rule in result.rules {
+    every exception in rule.except {
+      (any path in best.site.in_use { rule.shields(exception, path) })
+        and every dead in best.site.dead {
+          not (installed.is_covered(exception.path, dead.address.path)
+            and rule.could_rescue(best.site, dead.address))
+        }
+    }
+  }
+
+  // Each says truly how many working paths it shields, and whether any of them is listed.
+  claim every rule in result.rules {
+    every exception in rule.except {
+      exception.covers == best.site.in_use.count(path => rule.shields(exception, path))
+        and (exception.why is :listed)
+          == any page in best.site.listed { rule.shields(exception, page.path) }
+    }
+  }
+
+  claim every rule in result.rules { rule.addresses > rule.except.size }
 
   // However long a journey is, the rules take only so many turns in it, so they're in no loop.
   // That holds whichever of the doubtful redirects have gone.
@@ -143,6 +165,14 @@ fn write_out(best: Plan, example_count: ExampleCount) -> Proposals {
     credited_as_planned(rules, best, rules[i], proposals[i])
   }
 
+  prove every i in 0..rules.size { has_true_exceptions(rules[i], best.site) } by {
+    excepts_as_planned(rules[i], proposals[i].rule, best.site)
+  }
+
+  prove every i in 0..rules.size { spares_working_paths(rules[i], best.site) } by {
+    spares_as_planned(rules[i], best, proposals[i].position)
+  }
+
   proof visits_add_up(rules, rules.size, best.site)
 
   Proposals {
@@ -154,6 +184,7 @@ fn write_out(best: Plan, example_count: ExampleCount) -> Proposals {
 
 fn view(proposal: Proposal, website: Site, example_count: ExampleCount) -> RuleView {
   claim shows(result, proposal)
+  claim are_counted(result.except, proposal.rule, website)
 
   most_visited = proposal.rescued.sorted_by(dead => -dead.visits)
   RuleView {
@@ -171,6 +202,9 @@ fn view(proposal: Proposal, website: Site, example_count: ExampleCount) -> RuleV
 }
 
 fn view_exceptions(rule: Rule, website: Site) -> List<ExceptionView> {
+  claim are_written(result, rule.except)
+  claim are_counted(result, rule, website)
+
   if rule.except.is_empty() { return [] }
   working = website.in_use.filter(path => rule.from.matches(path))
   listed = website.listed.filter(page => rule.from.matches(page.path))

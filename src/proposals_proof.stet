@@ -8,6 +8,87 @@ spec fn spells(shown: RuleView, rule: Rule) -> Bool {
     and installed.after_star(shown.from) == rule.from.ending.bytes
     and installed.before_star(shown.to) == rule.to.folder.bytes
     and installed.after_star(shown.to) == rule.to.ending.bytes
+    and are_written(shown.except, rule.except)
+}
+
+spec fn is_written(shown: ExceptionView, exception: Exception) -> Bool {
+  every path: [u8] {
+    installed.is_covered(shown.path, path) == exception.holds(path)
+  }
+}
+
+spec fn are_written(shown: [ExceptionView], except: [Exception]) -> Bool {
+  shown.size == except.size
+    and (every it in shown {
+      any exception in except { is_written(it, exception) }
+    })
+    and every exception in except {
+      any it in shown { is_written(it, exception) }
+    }
+}
+
+spec fn are_counted(shown: [ExceptionView], rule: Rule, website: Site) -> Bool {
+  every it in shown {
+    it.covers == website.in_use.count(
+      path => rule.from.fits(path) and installed.is_covered(it.path, path)
+    )
+      and (it.why is :listed) == any page in website.listed {
+        rule.from.fits(page.path) and installed.is_covered(it.path, page.path)
+      }
+  }
+}
+
+proof fn matches_as_planned(shown: RuleView, rule: Rule, page: Address) {
+  require spells(shown, rule)
+
+  claim shown.fits(page.path) == rule.from.fits(page.path)
+  claim shown.captures(page.path) == rule.captures(page.path)
+  claim every target: Address { shown.rewrites(page, target) == rule.rewrites(page, target) }
+}
+
+spec fn spares_working_paths(shown: RuleView, website: Site) -> Bool {
+  (every path in website.in_use { not shown.captures(path) })
+    and if shown.except.is_empty() {
+      every path in website.other_readings { not shown.captures(path) }
+    }
+}
+
+proof fn spares_as_planned(shown: RuleView, best: Plan, position: Int) {
+  require 0 <= position < best.rules.size, spells(shown, best.rules[position])
+
+  claim spares_working_paths(shown, best.site)
+
+  prove every path: Text { shown.captures(path) == best.rules[position].captures(path) } by {
+    matches_as_planned(shown, best.rules[position], Address { path })
+  }
+}
+
+spec fn has_true_exceptions(shown: RuleView, website: Site) -> Bool {
+  every exception in shown.except {
+    (any path in website.in_use { shown.shields(exception, path) })
+      and (every dead in website.dead {
+        not (installed.is_covered(exception.path, dead.address.path)
+          and shown.could_rescue(website, dead.address))
+      })
+      and exception.covers == website.in_use.count(path => shown.shields(exception, path))
+      and (exception.why is :listed)
+        == any page in website.listed { shown.shields(exception, page.path) }
+  }
+}
+
+proof fn excepts_as_planned(shown: RuleView, rule: Rule, website: Site) {
+  require spells(shown, rule),
+    plan.is_justified(rule, website),
+    are_counted(shown.except, rule, website)
+
+  claim has_true_exceptions(shown, website)
+
+  prove every path: Text { shown.fits(path) == rule.from.fits(path) }
+  prove every dead in website.dead {
+    shown.could_rescue(website, dead.address) == plan.could_rescue(rule, website, dead.address)
+  } by {
+    matches_as_planned(shown, rule, dead.address)
+  }
 }
 
 spec fn shows(shown: RuleView, proposal: Proposal) -> Bool {
@@ -38,6 +119,15 @@ proof fn never_loops(rules: [RuleView], best: Plan, actual: Redirects, journey: 
 
   claim loop_check.rule_hops(actual, journey) <= loop_check.most_rule_hops(journey[0])
 
+  prove every shown in rules {
+    every at in 1..journey.size {
+      shown.sends(journey[at - 1], journey[at])
+        == best.rules[shown.order - 1].sends(journey[at - 1], journey[at])
+    }
+  } by {
+    matches_as_planned(shown, best.rules[shown.order - 1], journey[at - 1])
+  }
+
   loop_check.rules_never_loop(best.rules, best.site.redirects, best.site.doubtful, actual, journey)
 }
 
@@ -47,8 +137,12 @@ proof fn rescues_as_planned(rules: [RuleView], best: Plan, shown: RuleView, page
   claim shown.rescues(rules, best.site.live, page) == best.lands(shown.order - 1, page)
 
   prove every other in rules {
-    other.captures(page.path) == best.rules[other.order - 1].from.fits(page.path)
+    other.captures(page.path) == best.rules[other.order - 1].captures(page.path)
+  } by {
+    matches_as_planned(other, best.rules[other.order - 1], page)
   }
+
+  matches_as_planned(shown, best.rules[shown.order - 1], page)
 
   prove every target in best.site.live {
     shown.sends(page, target) == best.rules[shown.order - 1].sends(page, target)

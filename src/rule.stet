@@ -48,6 +48,8 @@ pub type PlainPath = Text where not it.has('*')
 pub type Exception = path(PlainPath) | folder(Folder)
 
 pub fn Exception.text(self) -> Text {
+  claim every path: [u8] { installed.is_covered(result, path) == @holds(path) }
+
   match self {
     :path(only) => only
     :folder(folder) => "{folder}*"
