@@ -57,10 +57,6 @@ proof fn spares_as_planned(shown: RuleView, best: Plan, position: Int) {
   require 0 <= position < best.rules.size, spells(shown, best.rules[position])
 
   claim spares_working_paths(shown, best.site)
-
-  prove every path: Text { shown.captures(path) == best.rules[position].captures(path) } by {
-    matches_as_planned(shown, best.rules[position], Address { path })
-  }
 }
 
 spec fn has_true_exceptions(shown: RuleView, website: Site) -> Bool {
@@ -86,8 +82,6 @@ proof fn excepts_as_planned(shown: RuleView, rule: Rule, website: Site) {
   prove every path: Text { shown.fits(path) == rule.from.fits(path) }
   prove every dead in website.dead {
     shown.could_rescue(website, dead.address) == plan.could_rescue(rule, website, dead.address)
-  } by {
-    matches_as_planned(shown, rule, dead.address)
   }
 }
 
@@ -141,8 +135,6 @@ proof fn rescues_as_planned(rules: [RuleView], best: Plan, shown: RuleView, page
   } by {
     matches_as_planned(other, best.rules[other.order - 1], page)
   }
-
-  matches_as_planned(shown, best.rules[shown.order - 1], page)
 
   prove every target in best.site.live {
     shown.sends(page, target) == best.rules[shown.order - 1].sends(page, target)
