@@ -27,7 +27,7 @@ test "a form's redirect needn't say where to" {
 
 test "another site's line, or a redirect to nowhere, can't be read" {
   expect read(hosts, Line { url: "http://example.com/", status: 404 }) is none
-  expect read(hosts, Line { url: "/a", status: each(301, 302) }) is none
+  expect read(hosts, Line { url: "/a", status: each(301, 302, 303, 307) }) is none
   expect read(hosts, Line { url: "/a", status: each(301, 302), location: each("", "-") }) is none
 }
 

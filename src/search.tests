@@ -86,6 +86,19 @@ test "an address in a subfolder that one rule excepts is left to a wider one" {
     == ["/old/* /new/* /old/a/x/w 13", "/old/a/* /b/* /old/a/x/* 4"]
 }
 
+test "a rule may start from the same pattern as an earlier one, to rescue what that excepts" {
+  live = ["/a/1", "/a/2", "/b/x/3", "/b/x/4", "/old/x/w"]
+  dead: List<(Str, Size)> = [("/old/1", 2), ("/old/2", 2), ("/old/x/3", 1), ("/old/x/4", 1)]
+  expect proposed(live, dead, exceptions: 1) == ["/old/* /a/* /old/x/* 4", "/old/* /b/* /old/x/w 2"]
+}
+
+test "an exception that ends a loop does so whatever the query" {
+  (working, rules) = each(("/old/b", 1), ("/old/c", 0))
+  dead: List<(Str, Size)> = [("/old/1", 1), ("/old/2", 1)]
+  back = ("/new/b", "/old/b?lang=th")
+  expect proposed(["/new/1", "/new/2", working], dead, [back], exceptions: 1).size == rules
+}
+
 test "a rule isn't chosen if earlier ones have left it too few addresses for its exceptions" {
   live = ["/new/1", "/new/x/2", "/b/2", "/b/3", "/old/w"]
   dead: List<(Str, Size)> = [("/old/1", 1), ("/old/x/2", 1), ("/old/x/3", 5)]
