@@ -22,7 +22,7 @@ It listens on `HOST` and `PORT` (127.0.0.1:8080), and keeps its data in the fold
 
 The last of those answers:
 
-    {"dead_visits":2,"rescued_visits":2,"rules":[{"from":"/ข่าว/*.asp","to":"/news/*.php","order":1,"visits":2,"addresses":1,"examples":[{"from":"/ข่าว/1.asp","to":"/news/1.php","visits":2}]}]}
+    {"dead_visits":2,"rescued_visits":2,"rules":[{"from":"/ข่าว/*.asp","to":"/news/*.php","except":[],"order":1,"visits":2,"addresses":1,"examples":[{"from":"/ข่าว/1.asp","to":"/news/1.php","visits":2}]}]}
 
 ## Routes
 
@@ -32,7 +32,7 @@ A web server's token can only call `POST /requests`. The webmaster's can call th
 |-|-|
 | `POST /requests` | Counts up to 2,000 requests, in up to 16 MiB. Each has a `url` and a `status`, a redirect has a `location`, and any may have a `referrer`, `user_agent`, `method` and `time` (RFC 3339). The reply gives the positions of any that were `unreadable`, such as another site's. Send an `Idempotency-Key` header, so that a retry within a day isn't counted twice |
 | `PUT /pages`, `GET /pages` | Replaces or shows the list of up to 100,000 live pages. It can take 128 MiB as it's sent, and 64 MiB once it's decoded |
-| `GET /proposals?limit=20&examples=5` | Up to 50 rules, with the most visits rescued first. It answers 409 `incomplete` if there was no room for a line that still matters |
+| `GET /proposals?limit=20&examples=5&exceptions=0` | Up to 50 rules, with the most visits rescued first. `exceptions`, from 0 to 50, is the most that one rule may have. It answers 409 `incomplete` if there was no room for a line that still matters |
 | `GET /failures?offset=0&limit=50` | Addresses by their failed visits, with their top five referrers and spellings. `now` is `dead`, `served`, `redirected`, or `listed` for a live page that fails anyway, perhaps in only one spelling |
 | `GET /redirects?limit=100` | Loops, and chains of two redirects or more. A chain `ends` as `live`, `dead`, `unlisted`, `other_site`, `loops` or `too_long` (over 20) |
 | `GET /totals` | All requests, divided into `failed_visits`, `other_errors`, `answered`, `robots` and `unreadable`. `forgotten_visits` is the part of `failed_visits` that's no longer, or never was, kept at an address |
@@ -43,7 +43,7 @@ A URL may be whole or just a path, and its Thai may be plain, percent-encoded as
 
 ## When room runs out
 
-Up to 200,000 addresses are kept, and separately as many paths that were posted to in the last 7 days. With that many, the proposals take a few seconds and under 1 GB, or up to a minute and 6 GB if every address and form is near the longest. No batch is refused because of those limits.
+Up to 200,000 addresses are kept, and separately as many paths that were posted to in the last 7 days. With that many, the proposals take a few seconds and under 1 GB, or up to a minute and 6 GB if every address and form is near the longest. Allowing exceptions usually adds little, but can take about 10 seconds in all if every address is a dozen folders deep. No batch is refused because of those limits.
 
 When a use of a path, a redirect or a failed visit needs a new address's place and there's none, the address with the fewest failed visits gives way. Among equals, it's the one whose latest response is oldest. It's forgotten, with its referrers and spellings, and starts afresh if it returns. These never give way: a path's protection, a redirect, a listed page with failed visits, and an address with 10 failed visits or more.
 
@@ -59,22 +59,43 @@ If nothing can give way, or the forms are full, the line is accepted and only to
 
 ## What the rules leave alone
 
-No rule captures a page on the list, or a path that was in use in the last 7 days, by the response's `time`. A GET or a HEAD shows that by being served, or by being answered 302, 303, 307 or 401. No other response ends that early, whatever its status or spelling, and whatever order the logs arrive in. The price is that a folder that has just been moved gets its rule only after those 7 days, or after `DELETE /requests`, and that a page that was moved by a temporary redirect holds back its folder's rule. 301, 308 and 403 protect nothing. Nor does a redirect that only changes the scheme, the host name or the spelling. A 302, 303 or 307 that's posted without its `location` is `unreadable` and protects nothing, since it can't be told from a redirect to HTTPS. So have the web servers log locations. A POST needs none.
+No rule captures a *working* path, which is one that's on the list, or was in use in the last 7 days, by the response's `time`. A GET or a HEAD shows that by being served, or by being answered 302, 303, 307 or 401. No other response ends that early, whatever its status or spelling, and whatever order the logs arrive in. The price is that a folder that has just been moved gets its rule only after those 7 days, or after `DELETE /requests`, and that a page that was moved by a temporary redirect holds back its folder's rule, unless exceptions are allowed. 301, 308 and 403 protect nothing. Nor does a redirect that only changes the scheme, the host name or the spelling. A 302, 303 or 307 that's posted without its `location` is `unreadable` and protects nothing, since it can't be told from a redirect to HTTPS. So have the web servers log locations. A POST needs none.
 
 A POST that's answered with 200 to 299, 302 or 303 protects its path in the same way, and says nothing else about the address. Other answers to a POST protect nothing, and nor do methods other than GET, HEAD and POST.
 
 A page that `/failures` shows as `listed` is still never captured. But nobody counts as rescued to it, and a chain that ends on it is `dead`, until a later response shows it served. That holds even if it failed in only one spelling.
 
+## Exceptions
+
+One working path holds back every rule whose `from` fits it. With `exceptions` above 0, such a rule can be proposed with the working paths left out:
+
+    {"from":"/law/*.asp","to":"/new/*.php","except":[{"path":"/law/admin/*","covers":2,"why":"in_use"},{"path":"/law/search.asp","covers":1,"why":"in_use"}], …}
+
+A rule *could rescue* a dead address if its `from` fits, the path isn't working and the result is live. For each working path that `from` fits, the exception is the outermost subfolder, below the rule's own folder, that holds this path and nothing that the rule could rescue. If there's none, it's the path itself.
+
+`except` is sorted by `path`. `covers` is how many of the working paths that `from` fits are in the exception, and `why` is `listed` if any of those is on the list, and else `in_use`. `visits`, `addresses` and `examples` count what a rule rescues with every rule's exceptions in place.
+
+A rule has to be credited with more addresses than it has exceptions, and between rules that add as many visits, the one with fewer exceptions wins. No exception is made just to break a loop. Allowing exceptions never lowers `rescued_visits`.
+
 ## Installing the rules
 
 `*` stands for any text or none, including slashes, and the query is passed on. Put the rules **after the site's own redirects, and in their `order`**, since the first that matches applies. They're written in decoded form, so the web server has to match the other spellings too, which `/failures` shows.
+
+**Install each rule with all of its exceptions,** or it will capture working paths, and may loop. One that ends in `*` is a subfolder with everything in it, and any other is just that path. Each holds for every query and spelling. Make it a condition on its own rule, and not a rule that stops the matching, since an excepted path has to go on to the later rules. In Apache's server configuration, the rule above is:
+
+    RewriteCond %{REQUEST_URI} !^/law/admin/
+    RewriteCond %{REQUEST_URI} !^/law/search\.asp$
+    RewriteRule ^/law/(.*)\.asp$ /new/$1.php [R=301,L]
+
+**The price is that exceptions cover only what's known to work now.** A new `/law/contact.asp` would be redirected, and so would a form that nobody has used for 7 days. So whenever pages are added, put them on the list, fetch the rules again and install the new exceptions. The logs can't show that such a page works while a rule redirects it.
 
 ## What's proved, and what's tested
 
 ### Proved
 
-**The reply of `/proposals`,** for every list of pages and every log, once their addresses have been read. The proofs take each rule's `from`, `to` and `order` as they're written, and install them as the section above says.
-- No rule matches a page on the list, or a path that's on record as in use in the last 7 days.
+**The reply of `/proposals`,** for every list of pages and every log, once their addresses have been read. The proofs take each rule's `from`, `to`, `except` and `order` as they're written, and install them as the section above says.
+- With its exceptions, no rule matches a page on the list, or a path that's on record as in use in the last 7 days.
+- Every exception covers one of the paths that were found to be working, and that its rule's `from` fits. Its `covers` and `why` are true of those paths. None covers an address that its rule could rescue, and a rule has more `addresses` than exceptions.
 - No address, even one that was never seen, can be redirected for ever with a proposed rule taking part. That allows for the latest redirect on record for each address, and for the loss of any that are marked as doubtful because a later response may have been forgotten.
 - A rule's `addresses` and `visits` are exactly those of the dead addresses that it's the first to match and sends to a live page. Each example is one of those, with the page that it lands on.
 - No visit is credited to two rules. `rescued_visits` is their sum, and `dead_visits` counts each dead address once, with the visits on its record.
@@ -83,7 +104,7 @@ A page that `/failures` shows as `listed` is still never captured. But nobody co
 
 An address is *failing* if it has failed visits and its record's answer is that it's missing, and it's *dead* if it's failing and isn't on the list. A page is *live* if it's on the list, isn't failing and doesn't redirect.
 
-The first two hold because each rule is checked before it's taken. Those checks are proved sound, and a rule that passes them is never refused. The loop check may refuse a safe rule. It passes any rules whose folders or endings show that none can match a rule's result, if none matches where one of the site's redirects ends or meets a doubtful one. It's made twice: with the redirects as they were logged, and as they'd be on a web server that goes by the path alone. The search tries only so many rules.
+The first three hold because each rule is checked before it's taken. Those checks are proved sound, and a rule that passes them is never refused, though it's dropped if it rescues too few addresses. The loop check may refuse a safe rule. It passes any rules whose folders or endings show that none can match a rule's result, if none matches where one of the site's redirects ends or meets a doubtful one. It's made twice: with the redirects as they were logged, and as they'd be on a web server that goes by the path alone. The search tries only so many rules.
 
 **The records,** for every batch that's accepted:
 - The statuses and methods that count as served, missing or posted to are the ones given here and in NOTES.md: served is 200 to 299 or 304, to a GET or a HEAD. A redirect is 301 to 303, 307 or 308, unless it leads to its own address or can't be read in full. A GET or a HEAD protects its path just if it's served, or answered 401, or 302, 303 or 307 with a redirect that isn't ignored.
@@ -104,14 +125,15 @@ The first two hold because each rule is checked before it's taken. Those checks 
 - They'd also hold if no rule were ever proposed, if no address could be read, or if no address ever gave way.
 
 ### Only tested
-- That TIS-620 and look-alike Thai marks give the same address as plain Thai, that tracking parameters have no bearing on it, and that no rule captures a path in the other reading of its folder.
+- That TIS-620 and look-alike Thai marks give the same address as plain Thai, that tracking parameters have no bearing on it, that no rule captures a path in the other reading of its folder, and that exceptions allow for a name's two readings.
 - Taking the path from a whole URL, finding where a redirect leads, whether it's ignored and whether that's the very URL that was asked for, and reading the pages that are posted.
 - Which requests are robots'.
 - `/failures`, the other counts in `/totals`, and the chains and loops of `/redirects`.
 - That the search finds good rules. It's greedy, so a better set may exist.
+- That each exception is the outermost subfolder that it can be, and is given once and in order, that a rule has no more than were asked for, and that allowing them never lowers `rescued_visits`.
 - Which address gives way, that one does whenever it can, and that a robot's 404 or a served query never needs a place.
 - That the right redirects are marked as doubtful, so that no rule loops because a response was forgotten.
 - That expired rows do get cleared, and that a path stops being protected after its 7 days.
 - That an accepted batch survives crashes and disk faults, and is counted once. Also who may call each route, and the limits above.
 
-One test covers the whole way from log lines to installed rules. It draws a site's history, with queries, Thai in several spellings, served paths, forms, failing pages, redirects and robots, and tries the reply on a model of a web server. Its logs arrive in order, and late ones are tested separately, also on a service with room for only a few addresses. test/full.py runs out of room at the real size.
+One test covers the whole way from log lines to installed rules. It draws a site's history, with queries, Thai in several spellings, served paths, forms, failing pages, redirects and robots, and tries the reply on a model of a web server, with exceptions and without. Its logs arrive in order, and late ones are tested separately, also on a service with room for only a few addresses. test/full.py runs out of room at the real size, and test/exceptions.py asks for exceptions at that size.
