@@ -25,6 +25,10 @@ None.
     address that its rule could rescue.
 11. A rule is credited with more addresses than it has exceptions, and has no more than were asked for.
 12. Allowing exceptions never gives a lower `rescued_visits` than the same call with none.
+13. The reply of `DELETE /failures` counts exactly the addresses and visits that it took out of
+    `/failures`.
+14. Clearing a folder leaves every address outside it with its visits, referrers and spellings.
+15. Once `DELETE /failures` has answered, what it cleared stays cleared after a restart.
 
 ## Other rules
 - A rule only leads to pages on the webmaster's list.
@@ -56,6 +60,15 @@ None.
 - A use of a path that's already over 7 days old needs no place, so nothing gives way to it.
 - Addresses with as many failed visits, and latest responses at the same time, give way in
   alphabetical order. Only a response that says whether the page is there counts as the latest.
+- Cleared visits stay in `/totals`, and are added to `forgotten_visits`, as rules 7 and 8 require.
+- A cleared address keeps its latest response, its redirect and its path's protection, as rules 1 and 2
+  require. It's then like any other address with no failed visits: it can expire or give way, and if
+  it's listed and doesn't redirect, it's live. Clearing doesn't end a 409 `incomplete`.
+- The `folder` to clear is compared letter for letter with the paths that `/failures` shows. So `//`,
+  `/a/../` and `/a b/` hold nothing, and a name with two readings is cleared in just the one that's given.
+- A large folder is cleared in parts, and each address only once. A visit that's posted meanwhile is
+  either cleared and counted in the reply, or kept. A call that fails may have cleared some addresses,
+  and another clears the rest. An `Idempotency-Key` has no effect on it.
 - Only an address's first 100 referrers and first 100 spellings are tallied, and no spelling of over
   4,000 bytes. The visits still count. A referrer on another site is kept without its query.
 - A listed page that's known to redirect is never captured, but nobody counts as rescued to it.
