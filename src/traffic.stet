@@ -488,6 +488,34 @@ pub fn Traffic.drop_expired(edit self, now: Moment, limit: Int) {
   }
 }
 
+pub data Cleared is Json { addresses: Size = 0, visits: Size = 0 }
+
+// Clears the failed visits in a folder, in order from `first`, until about `rows` rows have been
+// read or removed. Returns what it cleared, and the address to go on from if the folder has more.
+pub fn Traffic.clear_some(
+  edit self,
+  folder: Str,
+  first: Address,
+  rows: Int,
+) -> (Cleared, Address?) {
+  var cleared = Cleared {}, used = 0
+  for (page, record) in @records.all().from(first).limit(rows + 1).to_list() {
+    if not page.path.starts_with(folder) { break }
+    if used >= rows { return (cleared, page) }
+    used += 1
+    if record.failed_visits == 0 { continue }
+
+    // The record stays, since it may protect a path, hold a redirect or outrank a late log.
+    @records.put(page, Record { ..record, failed_visits: 0 })
+    used += @referrers.forget(page) + @spellings.forget(page)
+    @totals.forgotten_visits += record.failed_visits
+    cleared.addresses += 1
+    cleared.visits += record.failed_visits
+  }
+
+  (cleared, none)
+}
+
 // Forgets addresses until about `rows` rows are gone. Returns true once nothing is left.
 pub fn Traffic.forget_some(edit self, rows: Int) -> Bool {
   var removed = @forms.remove_range(:all, rows).size
