@@ -34,6 +34,7 @@ A web server's token can only call `POST /requests`. The webmaster's can call th
 | `PUT /pages`, `GET /pages` | Replaces or shows the list of up to 100,000 live pages. It can take 128 MiB as it's sent, and 64 MiB once it's decoded |
 | `GET /proposals?limit=20&examples=5&exceptions=0` | Up to 50 rules, with the most visits rescued first. `exceptions`, from 0 to 50, is the most that one rule may have. It answers 409 `incomplete` if there was no room for a line that still matters |
 | `GET /failures?offset=0&limit=50` | Addresses by their failed visits, with their top five referrers and spellings. `now` is `dead`, `served`, `redirected`, or `listed` for a live page that fails anyway, perhaps in only one spelling |
+| `DELETE /failures?folder=/board/` | Clears the failed visits, referrers and spellings of every address in the folder and its subfolders, and answers with how many it cleared, as in `{"addresses":5,"visits":8}`. Write `folder` as `/failures` shows it, and then escape it for the query, so `/a%20b/` is sent as `/a%2520b/`. It has to begin and end with `/` and have no `?`, and `/` holds every address. The visits stay in `/totals`, as `forgotten_visits`. Redirects, what was in use and the pages are kept |
 | `GET /redirects?limit=100` | Loops, and chains of two redirects or more. A chain `ends` as `live`, `dead`, `unlisted`, `other_site`, `loops` or `too_long` (over 20) |
 | `GET /totals` | All requests, divided into `failed_visits`, `other_errors`, `answered`, `robots` and `unreadable`. `forgotten_visits` is the part of `failed_visits` that's no longer, or never was, kept at an address |
 | `DELETE /requests` | Forgets every request, including the redirects that were seen and what was in use, and keeps the pages |
@@ -52,7 +53,7 @@ If nothing can give way, or the forms are full, the line is accepted and only to
 ## Other limits
 
 - An address's latest response by `time` decides, in whatever order the logs arrive. A robot's 404 and a served query are only remembered in spare room, so that's promised only for responses from the last 7 days, and while nothing has had to give way or go unkept.
-- A listed page that only robots have missed counts as live.
+- A listed page that only robots have missed counts as live. So does one whose failed visits were cleared, until a person misses it again.
 - Bytes that are valid in both TIS-620 and UTF-8 are read by a guess, so a name that's just `é` is shown as Thai, and `/oldแผน/` in TIS-620 may be counted apart from its plain spelling.
 - Garbled Thai, such as `¢èÒÇ` for ข่าว, is counted apart.
 - Loops between HTTP and HTTPS, or between two of the site's host names, aren't reported.
@@ -63,7 +64,7 @@ No rule captures a *working* path, which is one that's on the list, or was in us
 
 A POST that's answered with 200 to 299, 302 or 303 protects its path in the same way, and says nothing else about the address. Other answers to a POST protect nothing, and nor do methods other than GET, HEAD and POST.
 
-A page that `/failures` shows as `listed` is still never captured. But nobody counts as rescued to it, and a chain that ends on it is `dead`, until a later response shows it served. That holds even if it failed in only one spelling.
+A page that `/failures` shows as `listed` is still never captured. But nobody counts as rescued to it, and a chain that ends on it is `dead`, until a later response shows it served, or its folder is cleared. That holds even if it failed in only one spelling.
 
 ## Exceptions
 

@@ -1,4 +1,4 @@
-// The route that lists the addresses where visits have failed.
+// The routes that list the addresses where visits have failed, and clear a folder of them.
 import json { Json }
 import server/http { Request, Staff }
 import server/verbs { Verbs }
@@ -6,8 +6,12 @@ import ./address { Address }
 import ./hit { Answer }
 import ./state { State, database }
 import ./tallies { Tally }
+import ./traffic { Cleared }
 
-pub fn add_routes(edit router: http.Router<Text>) { router.read("GET /failures", list) }
+pub fn add_routes(edit router: http.Router<Text>) {
+  router.read("GET /failures", list)
+  router.write("DELETE /failures", clear)
+}
 
 const tallies_shown = 5
 
@@ -61,4 +65,27 @@ fn most_visited(state: State, wanted: Wanted) -> Failures {
   })
 
   Failures { total: failed.size, failures }
+}
+
+type Folder = Text
+  where it.starts_with("/") and it.ends_with("/") and not it.has('?'),
+    "must begin and end with /, and have no ?"
+
+data ToClear is http.Query { folder: Folder }
+
+const rows_per_change = 5_000
+
+// Each change clears a part, so that the web servers' batches aren't kept waiting. None goes back
+// over an address, so one that fails again meanwhile isn't counted twice.
+fn clear(caller: Staff<Text>, wanted: ToClear) -> Cleared {
+  var total = Cleared {}, first = Address { path: wanted.folder }
+  loop {
+    (cleared, next) = database.change(caller, (state, _) => {
+      state.traffic.clear_some(wanted.folder, first, rows_per_change)
+    })
+
+    total.addresses += cleared.addresses
+    total.visits += cleared.visits
+    first = next else return total
+  }
 }

@@ -1,7 +1,7 @@
 // These tests run the real server on a simulated network, disk and clock.
 import json
 import tasks
-import server/scenarios { Reply, TestClient, anonymous, as_user, kill, start, wait }
+import server/scenarios { Reply, TestClient, anonymous, as_user, kill, power_loss, start, wait }
 import ./hit { Line, Status }
 import ./model { Event, Outcome, Shown, Website }
 
@@ -979,5 +979,118 @@ test "an exception doesn't take a folder from its rule by way of the folder's ot
     _ = post([missing("/a/1.asp"), missing("/a/2.asp"), missing("/a/{folder}/3.asp")])
     _ = post([served("/a/{folder}/%A2%E8%D2%C7.asp")])
     expect with_exceptions(1) == ["/a/*.asp /new/*.php 3 3 (/a/oldแผน/ข่าว.asp 1 in_use)"]
+  })
+}
+
+fn clear(folder: Str) -> Reply {
+  webmaster().delete("/failures?folder={folder.percent_encode()}")
+}
+
+// Returns each address in /failures with its visits.
+fn failed() -> List<Text> {
+  reply = webmaster().get("/failures")
+  List.filled_by(reply.int_at("total"), i => {
+    "{reply.text_at("failures.{i}.address")} {reply.int_at("failures.{i}.visits")}"
+  })
+}
+
+test "a folder is cleared for good, and its addresses then count from 1" {
+  with_server(() => {
+    linked = Line { ..missing("/board/1.html"), referrer: "https://pantip.com/topic/1" }
+    _ = post(List.filled(4, linked))
+    _ = post(
+      ["/board/old/2.html", "/board/", "/board/t.asp?id=1", "/board/t.asp?id=2"].map(missing)
+    )
+    _ = post(List.filled(3, missing("/board")) + List.filled(2, missing("/boards/1.html")))
+    _ = post([missing("/Board/1.html")])
+
+    reply = clear("/board/")
+    expect reply.status() == 200 and reply.body == `{"addresses":5,"visits":8}`
+    expect failed() == ["/board 3", "/boards/1.html 2", "/Board/1.html 1"] and dead_visits() == 6
+    expect clear("/board/").body == `{"addresses":0,"visits":0}`
+    expect webmaster().get("/totals").body
+      == `{"requests":14,"failed_visits":14,"other_errors":0,"answered":0,"robots":0,`
+        + `"unreadable":0,"forgotten_visits":8}`
+
+    before = webmaster().get("/failures").body
+    if each(true, false) { kill() } else { power_loss() }
+    start([])
+    expect webmaster().get("/failures").body == before
+
+    _ = post([Line { ..linked, referrer: "https://www.sanook.com/a" }])
+    expect webmaster().get("/failures").json_at("failures.3")
+      == `{"address":"/board/1.html","visits":1,"now":"dead",`
+        + `"referrers":[{"text":"https://www.sanook.com/a","visits":1}],`
+        + `"spellings":[{"text":"/board/1.html","visits":1}]}`
+  })
+}
+
+test "cleared visits earn no rule, and the list of pages is kept" {
+  with_server(() => {
+    _ = put_pages(["/new/a.html", "/new/b.html"])
+    _ = post(List.filled(3, missing("/old/a.html")) + List.filled(2, missing("/past/b.html")))
+    expect proposed() == ["/old/* /new/* 3", "/past/* /new/* 2"]
+    expect clear("/old/").body == `{"addresses":1,"visits":3}`
+    expect proposed() == ["/past/* /new/* 2"]
+    expect clear("/").body == `{"addresses":1,"visits":2}`
+    expect failed().is_empty() and proposed().is_empty()
+    expect webmaster().get("/pages").json_at("pages") == `["/new/a.html","/new/b.html"]`
+  })
+}
+
+test "a Thai folder is cleared in every spelling" {
+  with_server(() => {
+    _ = post(["/ข่าว/1.asp", "/%A2%E8%D2%C7/1.asp", "/%A2%E8%D2%C7/2.asp"].map(missing))
+    expect webmaster().delete("/failures?folder=/%E0%B8%82%E0%B9%88%E0%B8%B2%E0%B8%A7/").body
+      == `{"addresses":2,"visits":3}`
+
+    expect failed().is_empty()
+  })
+}
+
+test "nothing is cleared without a folder, or for a web server" {
+  with_server(() => {
+    _ = post([missing("/board/1.html")])
+    expect webmaster().delete("/failures").status() == 400
+    for folder in [
+      "", "board/", "/board", "/board/?id=/", "/board/%3Fid=/", "/%A2%E8%D2%C7/", "/a/&folder=/",
+    ] {
+      expect webmaster().delete("/failures?folder={folder}").status() == 400
+    }
+
+    expect web_server().delete("/failures?folder=/board/").status() == 403
+    expect failed() == ["/board/1.html 1"]
+  })
+}
+
+test "a folder is named just as /failures shows it" {
+  url = each(
+    "/a%20b/1",
+    "/a%3Fb/1",
+    "/a*/1",
+    "/c++/1",
+    "/a&b=/1",
+    "/100%/1",
+    "/a%2Fb/1",
+    "/%FF/1",
+    "/old{plans_in_tis620}/1",
+  )
+  with_server(() => {
+    _ = post([missing(url)])
+    for other in [
+      "//",
+      "/./",
+      "/a/../",
+      "/#/",
+      "/a b/",
+      "/a/",
+      "/\u{0}/",
+      "/{"a".repeat(20_000)}/",
+    ] {
+      expect clear(other).body == `{"addresses":0,"visits":0}`
+    }
+
+    shown = webmaster().get("/failures").text_at("failures.0.address")
+    expect clear(shown.trim_suffix("1")).body == `{"addresses":1,"visits":1}`
   })
 }
