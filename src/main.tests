@@ -666,6 +666,7 @@ type Step =
   | request(Where, Spelling, Response, is_robot: Bool)
   | list(Where)
   | unlist(Where)
+  | clear(Folder)
   | four_days_pass
 
 type Steps = List<Step> where it.size <= 24
@@ -720,6 +721,11 @@ fn History.take_step(edit self, step: Step) {
     }
     :list(where_to) => @website.listed.add(@find(where_to))
     :unlist(where_to) => _ = @website.listed.swap_remove(@find(where_to))
+    :clear(folder) => {
+      @post_lines()
+      reply = clear(folder.path)
+      expect (reply.int_at("addresses"), reply.int_at("visits")) == @website.clear(folder.path)
+    }
     :four_days_pass => {
       @check()
       wait(96h)
@@ -727,10 +733,14 @@ fn History.take_step(edit self, step: Step) {
   }
 }
 
+fn History.post_lines(edit self) {
+  expect post(replace(edit @unposted, [])).json_at("unreadable") == "[]"
+}
+
 // Posts what's new, and compares the reports with the model.
 fn History.check(edit self) {
   expect put_pages(@website.listed.map(address => Spelling.utf8.write(address))).status() == 200
-  expect post(replace(edit @unposted, [])).json_at("unreadable") == "[]"
+  @post_lines()
 
   reply = webmaster().get("/failures?limit=1000")
   failures = List.filled_by(reply.int_at("total"), i => {
@@ -1092,5 +1102,49 @@ test "a folder is named just as /failures shows it" {
 
     shown = webmaster().get("/failures").text_at("failures.0.address")
     expect clear(shown.trim_suffix("1")).body == `{"addresses":1,"visits":1}`
+  })
+}
+
+test "a path that's in use is still protected once its failures are cleared" {
+  url = "/old/files/7.pdf"
+  use = each(served(url), served("{url}?v=2"), Line { url, status: 401 }, posted(url, 200))
+  with_server(() => {
+    _ = put_pages(["/new/a.html"])
+    _ = post([missing("/old/a.html"), missing(url), use, missing(url)])
+    expect clear("/old/files/").body == `{"addresses":1,"visits":2}`
+    expect proposed() == [only_html]
+    wait(169h)
+    expect proposed() == [whole_folder]
+  })
+}
+
+test "a redirect still holds back a rule that would loop, once its failures are cleared" {
+  with_server(() => {
+    _ = put_pages(["/new/a.html"])
+    _ = post([missing("/old/a.html"), missing("/new/b.html"), moved("/new/b.html", "/old/b.html")])
+    expect clear("/new/").body == `{"addresses":1,"visits":1}`
+    expect failed() == ["/old/a.html 1"] and proposed().is_empty()
+  })
+}
+
+test "a late log doesn't hide a loop behind a redirect that a cleared visit found gone" {
+  with_server(() => {
+    _ = put_pages(["/new/a.html"])
+    _ = post([missing("/old/a.html"), missing("/old/x/b.html").ago(1h)])
+    expect clear("/old/x/").body == `{"addresses":1,"visits":1}`
+    _ = post([moved("/old/x/b.html", "/x").ago(50h), moved("/new/x/b.html", "/old/x/b.html")])
+    expect proposed().is_empty()
+  })
+}
+
+test "a listed page whose failures are cleared is live, until it fails again" {
+  with_server(() => {
+    _ = put_pages(["/new/a.html"])
+    _ = post([missing("/old/a.html"), missing("/new/a.html")])
+    expect proposed().is_empty()
+    expect clear("/new/").body == `{"addresses":1,"visits":1}`
+    expect proposed() == [whole_folder]
+    _ = post([missing("/new/a.html")])
+    expect proposed().is_empty()
   })
 }

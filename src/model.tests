@@ -28,7 +28,13 @@ pub type Outcome =
   | form_accepted
   | form_missing
 
-pub data Event { address: Text, outcome: Outcome, is_robot: Bool, time: Moment }
+pub data Event {
+  address: Text,
+  outcome: Outcome,
+  is_robot: Bool,
+  time: Moment,
+  is_cleared: Bool = false,
+}
 
 // The events are in order of time.
 pub data Website { listed: Set<Text> = Set(), events: List<Event> = [] }
@@ -45,10 +51,23 @@ fn Website.latest(self, address: Str) -> Outcome? {
 pub fn Website.failures(self) -> Map<Text, Int> {
   var visits = Map<Text, Int>()
   for event in @events {
-    if event.outcome is :missing and not event.is_robot { visits.increment(event.address) }
+    if event.outcome is :missing and not event.is_robot and not event.is_cleared {
+      visits.increment(event.address)
+    }
   }
 
   visits
+}
+
+// Returns how many addresses and visits that takes out of the failures.
+pub fn Website.clear(edit self, folder: Str) -> (Int, Int) {
+  before = @failures()
+  for edit event in @events {
+    if path_of(event.address).starts_with(folder) { event.is_cleared = true }
+  }
+
+  after = @failures()
+  (before.size - after.size, before.values().sum() - after.values().sum())
 }
 
 fn Website.dead(self) -> Map<Text, Int> {

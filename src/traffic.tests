@@ -318,14 +318,14 @@ table Age | length: Duration {
 
 data Logged { name: Name, kind: Kind, age: Age }
 type FewLines = List<Logged> where it.size <= 8
-data Batch { pause: Age, listed: List<Name>, lines: FewLines }
+data Batch { pause: Age, listed: List<Name>, cleared: Name?, lines: FewLines }
 type Room = Int where 1 <= it <= 4
 
 fn hit_of(line: Line) -> Hit? { hit.read(Hosts { names: [] }, line) }
 
 fn Logged.hits(self, now: Moment) -> List<Hit?> {
   line = Line {
-    url: "/{@name}",
+    url: "/{@name}/",
     status: @kind.status,
     location: "/",
     user_agent: if @kind is :by_robot { "Googlebot/2.1" } else { "Mozilla/5.0" },
@@ -398,8 +398,13 @@ test "the right address gives way, and a gap lasts for as long as it should" (
 ) {
   var traffic = with_room_for(room), plain = Plain { room }, now = start
   for batch in batches {
+    if batch.cleared is some(name) {
+      _ = traffic.clear("/{name}/")
+      if edit plain.known.get(name) is some(it) { plain.forgotten += replace(edit it.visits, 0) }
+    }
+
     now += batch.pause.length
-    listed = Set.of(batch.listed.map(name => Address { path: "/{name}" }))
+    listed = Set.of(batch.listed.map(name => Address { path: "/{name}/" }))
     traffic.add_batch(batch.lines.flat_map(line => line.hits(now)), now, 40, () => listed)
     plain.expire(now)
     for line in batch.lines {
@@ -408,11 +413,11 @@ test "the right address gives way, and a gap lasts for as long as it should" (
 
     in_use = traffic.paths_in_use(now)
     for name in Name.all {
-      (record, known) = (traffic.records.get(Address { path: "/{name}" }), plain.known.get(name))
+      (record, known) = (traffic.records.get(Address { path: "/{name}/" }), plain.known.get(name))
       expect record.map(it => (Int(it.failed_visits), it.answer is :moved(_), it.answered_at))
         == known.map(it => (it.visits, it.is_redirect, it.at))
 
-      expect in_use.has("/{name}") == (known is some(it) and it.is_protected(now))
+      expect in_use.has("/{name}/") == (known is some(it) and it.is_protected(now))
     }
 
     expect traffic.totals.forgotten_visits == plain.forgotten
