@@ -1148,3 +1148,49 @@ test "a listed page whose failures are cleared is live, until it fails again" {
     expect proposed().is_empty()
   })
 }
+
+// With their referrers and spellings, this many addresses take more than one change to clear.
+const two_parts = 1_700
+
+fn fill_board(count: Size) {
+  _ = post(List.filled_by(count, n => Line { ..missing("/board/{n}"), referrer: "/" }))
+  _ = post([missing("/law/a.asp")])
+}
+
+fn forgotten_visits() -> Int { webmaster().get("/totals").int_at("forgotten_visits") }
+
+test "two calls that clear a folder while a batch arrives count each visit once" {
+  set_time_limit(120s)
+  count = each(2, two_parts)
+  with_server(() => {
+    fill_board(count)
+    replies = simulate(only: [], () => tasks.map_index(3, caller => {
+      if caller < 2 { return clear("/board/") }
+      post([missing("/board/0"), missing("/board/999")])
+    }))
+
+    visits = replies[..2].sum(reply => reply.int_at("visits"))
+    expect replies.all(reply => reply.status() == 200)
+    expect visits == forgotten_visits() and visits + dead_visits() == count + 3
+    expect failed().all(it => it is "/board/0 1" | "/board/999 1" | "/law/a.asp 1")
+    expect failed().has("/law/a.asp 1")
+  })
+}
+
+test "whatever fails, a call that answered has cleared its folder, and a retry clears the rest" {
+  set_time_limit(120s)
+  with_server(() => {
+    fill_board(two_parts)
+    first = simulate(() => clear("/board/"))
+    left = webmaster().get("/failures").int_at("total") - 1
+    if first.end is :status(200) {
+      expect first.int_at("addresses") == two_parts and first.int_at("visits") == two_parts
+      expect left == 0
+    }
+
+    expect clear("/board/").body == "\{\"addresses\":{left},\"visits\":{left}\}"
+    power_loss()
+    start([])
+    expect failed() == ["/law/a.asp 1"] and forgotten_visits() == two_parts
+  })
+}
