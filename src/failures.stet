@@ -73,7 +73,8 @@ type Folder = Text
 
 data ToClear is http.Query { folder: Folder }
 
-const rows_per_change = 5_000
+// With their index entries, these stay under the 10,000 rows that the store asks for.
+const rows_per_change = 2_000
 
 // Each change clears a part, so that the web servers' batches aren't kept waiting. None goes back
 // over an address, so one that fails again meanwhile isn't counted twice.

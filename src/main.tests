@@ -1150,7 +1150,7 @@ test "a listed page whose failures are cleared is live, until it fails again" {
 }
 
 // With their referrers and spellings, this many addresses take more than one change to clear.
-const two_parts = 1_700
+const two_parts = 700
 
 fn fill_board(count: Size) {
   _ = post(List.filled_by(count, n => Line { ..missing("/board/{n}"), referrer: "/" }))
@@ -1166,13 +1166,13 @@ test "two calls that clear a folder while a batch arrives count each visit once"
     fill_board(count)
     replies = simulate(only: [], () => tasks.map_index(3, caller => {
       if caller < 2 { return clear("/board/") }
-      post([missing("/board/0"), missing("/board/999")])
+      post([missing("/board/0"), missing("/board/99")])
     }))
 
     visits = replies[..2].sum(reply => reply.int_at("visits"))
     expect replies.all(reply => reply.status() == 200)
     expect visits == forgotten_visits() and visits + dead_visits() == count + 3
-    expect failed().all(it => it is "/board/0 1" | "/board/999 1" | "/law/a.asp 1")
+    expect failed().all(it => it is "/board/0 1" | "/board/99 1" | "/law/a.asp 1")
     expect failed().has("/law/a.asp 1")
   })
 }
