@@ -498,8 +498,10 @@ pub fn Traffic.clear_some(
   first: Address,
   rows: Int,
 ) -> (Cleared, Address?) {
+  before = copy @records
   var cleared = Cleared {}, used = 0
-  for (page, record) in @records.all().from(first).limit(rows + 1).to_list() {
+  for row in before.all().from(first) {
+    (page, record) = (row.key(), row.value())
     if not page.path.starts_with(folder) { break }
     if used >= rows { return (cleared, page) }
     used += 1
