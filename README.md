@@ -55,6 +55,7 @@ If nothing can give way, or the forms are full, the line is accepted and only to
 - An address's latest response by `time` decides, in whatever order the logs arrive. A robot's 404 and a served query are only remembered in spare room, so that's promised only for responses from the last 7 days, and while nothing has had to give way or go unkept.
 - A listed page that only robots have missed counts as live. So does one whose failed visits were cleared, until a person misses it again.
 - Bytes that are valid in both TIS-620 and UTF-8 are read by a guess, so a name that's just `é` is shown as Thai, and `/oldแผน/` in TIS-620 may be counted apart from its plain spelling.
+- Clearing 200,000 addresses takes about 2 seconds if each has one referrer, and batches are accepted meanwhile. It's about 20 seconds if every address and referrer is near the longest, and about a minute if each has 100 referrers and 100 spellings. A call that's cut short has cleared part of its folder, so call it again.
 - Garbled Thai, such as `¢èÒÇ` for ข่าว, is counted apart.
 - Loops between HTTP and HTTPS, or between two of the site's host names, aren't reported.
 
@@ -117,6 +118,12 @@ The first three hold because each rule is checked before it's taken. Those check
 - No route can make the total of failed visits differ from their sum over the addresses plus `forgotten_visits`. That's also checked on every change.
 - The list of pages is read back with just the pages that were saved.
 
+**Clearing a folder,** for each of the parts that it's done in:
+- A part leaves no failed visit in the folder between where it starts and where the next does, or the folder's end if it's the last. An address that it clears has no referrers or spellings left.
+- Its counts are exactly the addresses and visits that it cleared. Those visits are added to `forgotten_visits`, and no other total changes.
+- An address outside the folder keeps its visits, referrers and spellings.
+- Every address keeps its latest response and any redirect, every path keeps its protection, and whatever held back the proposals still does.
+
 **Spellings.** In a path and its query, writing a character as `%XX`, `\xXX` or `%uXXXX` gives the same address, with its UTF-8 bytes in the first two. That holds in any mix and however often it's encoded again, for every character but the separators `/ ? # & = +`.
 
 ### Where the proofs stop
@@ -130,6 +137,7 @@ The first three hold because each rule is checked before it's taken. Those check
 - Taking the path from a whole URL, finding where a redirect leads, whether it's ignored and whether that's the very URL that was asked for, and reading the pages that are posted.
 - Which requests are robots'.
 - `/failures`, the other counts in `/totals`, and the chains and loops of `/redirects`.
+- That `DELETE /failures` refuses a bad `folder`, goes through all the parts and adds up their counts, and that what it cleared stays cleared after a crash.
 - That the search finds good rules. It's greedy, so a better set may exist.
 - That each exception is the outermost subfolder that it can be, and is given once and in order, that a rule has no more than were asked for, and that allowing them never lowers `rescued_visits`.
 - Which address gives way, that one does whenever it can, and that a robot's 404 or a served query never needs a place.
@@ -137,4 +145,4 @@ The first three hold because each rule is checked before it's taken. Those check
 - That expired rows do get cleared, and that a path stops being protected after its 7 days.
 - That an accepted batch survives crashes and disk faults, and is counted once. Also who may call each route, and the limits above.
 
-One test covers the whole way from log lines to installed rules. It draws a site's history, with queries, Thai in several spellings, served paths, forms, failing pages, redirects and robots, and tries the reply on a model of a web server, with exceptions and without. Its logs arrive in order, and late ones are tested separately, also on a service with room for only a few addresses. test/full.py runs out of room at the real size, and test/exceptions.py asks for exceptions at that size.
+One test covers the whole way from log lines to installed rules. It draws a site's history, with queries, Thai in several spellings, served paths, forms, failing pages, redirects, robots and cleared folders, and tries the reply on a model of a web server, with exceptions and without. Its logs arrive in order, and late ones are tested separately, also on a service with room for only a few addresses. test/full.py runs out of room at the real size, test/exceptions.py asks for exceptions at that size, and test/clear.py clears folders.

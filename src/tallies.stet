@@ -29,5 +29,15 @@ pub fn Tallies.commonest(self, page: Address, limit: Size) -> List<Tally> {
   found
 }
 
+pub spec fn Tallies.count_of(self, page: Address, text: Text) -> Int? { @counts.row((page, text)) }
+
 // Returns how many rows that removed.
-pub fn Tallies.forget(edit self, page: Address) -> Int { @counts.remove_range(:under(page)).size }
+pub fn Tallies.forget(edit self, page: Address) -> Int {
+  claim every other: Address {
+    every text: Text {
+      @count_of(other, text) == if other == page { none } else { (old self).count_of(other, text) }
+    }
+  }
+
+  @counts.remove_range(:under(page)).size
+}

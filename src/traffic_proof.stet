@@ -1,4 +1,4 @@
-// What the claims say that a line, a batch or the making of room has to keep.
+// What the claims say that a line, a batch, the making of room or clearing a folder has to keep.
 part of traffic
 
 // The path is still known to have been used whenever it was before, from `earliest` on.
@@ -113,4 +113,36 @@ spec fn Traffic.keeps_everything(self, before: Traffic, lines: [Hit?], now: Mome
         @was_answered_since(request.address, min(request.time else now, now))
       }
     }
+}
+
+// An address is in /failures once if it has failed visits, and otherwise not at all.
+spec fn failures_in(record: Record) -> Int { Int(record.failed_visits > 0) }
+
+spec fn Traffic.has_moved_to_forgotten(self, before: Traffic, visits: Int) -> Bool {
+  @totals.forgotten_visits == before.totals.forgotten_visits + visits
+    and Totals { ..@totals, forgotten_visits: 0 } == Totals { ..before.totals, forgotten_visits: 0 }
+}
+
+spec fn Traffic.keeps_address(self, before: Traffic, page: Address) -> Bool {
+  identical(@records.row(page), before.records.row(page)) and every text: Text {
+    @referrers.count_of(page, text) == before.referrers.count_of(page, text)
+      and @spellings.count_of(page, text) == before.spellings.count_of(page, text)
+  }
+}
+
+// The address has no failed visits, referrers or spellings, and the rest of its record is as it
+// was.
+spec fn Traffic.has_cleared(self, before: Traffic, page: Address) -> Bool {
+  before.records.row(page) is some(record)
+    and identical(@records.row(page), some(Record { ..record, failed_visits: 0 }))
+    and every text: Text {
+      @referrers.count_of(page, text) is none and @spellings.count_of(page, text) is none
+    }
+}
+
+// In order, the paths in a folder are all next to each other.
+proof fn folder_has_no_holes(folder: [u8], low: [u8], path: [u8], high: [u8]) {
+  claim if low.starts_with(folder) and high.starts_with(folder) and low <= path <= high {
+    path.starts_with(folder)
+  }
 }
