@@ -55,7 +55,7 @@ If nothing can give way, or the forms are full, the line is accepted and only to
 - An address's latest response by `time` decides, in whatever order the logs arrive. A robot's 404 and a served query are only remembered in spare room, so that's promised only for responses from the last 7 days, and while nothing has had to give way or go unkept.
 - A listed page that only robots have missed counts as live. So does one whose failed visits were cleared, until a person misses it again.
 - Bytes that are valid in both TIS-620 and UTF-8 are read by a guess, so a name that's just `é` is shown as Thai, and `/oldแผน/` in TIS-620 may be counted apart from its plain spelling.
-- Clearing 200,000 addresses takes about 2 seconds if each has one referrer, and batches are accepted meanwhile. It's about 20 seconds if every address and referrer is near the longest, and about a minute if each has 100 referrers and 100 spellings. A call that's cut short has cleared part of its folder, so call it again.
+- Clearing 200,000 addresses takes about 2 seconds if each has one referrer, and batches are accepted meanwhile. It's about 20 seconds if every address and referrer is near the longest, and about a minute if each has 100 referrers and 100 spellings. A call that's cut short may have cleared only part of its folder, so call it again.
 - Garbled Thai, such as `¢èÒÇ` for ข่าว, is counted apart.
 - Loops between HTTP and HTTPS, or between two of the site's host names, aren't reported.
 
