@@ -96,45 +96,49 @@ A rule has to be credited with more addresses than it has exceptions, and betwee
 ### Proved
 
 **The reply of `/proposals`,** for every list of pages and every log, once their addresses have been read. The proofs take each rule's `from`, `to`, `except` and `order` as they're written, and install them as the section above says.
+
+Here an address is *failing* if it has failed visits on record and its latest response was 404 or 410. It's *dead* if it's failing and isn't on the list. A page is *live* if it's on the list, isn't failing and doesn't redirect. So a listed page can be live while it answers 404, if its failed visits were cleared or only robots have missed it.
 - With its exceptions, no rule matches a page on the list, or a path that's on record as in use in the last 7 days.
 - Every exception covers one of the paths that were found to be working, and that its rule's `from` fits. Its `covers` and `why` are true of those paths. None covers an address that its rule could rescue, and a rule has more `addresses` than exceptions.
-- No address, even one that was never seen, can be redirected for ever with a proposed rule taking part. That allows for the latest redirect on record for each address, and for the loss of any that are marked as doubtful because a later response may have been forgotten.
+- No address, even one that was never seen, can be redirected for ever with a proposed rule taking part. That allows for the latest redirect on record for each address. It still holds if the site has dropped any that are marked as *doubtful*, which means that a later response may have been forgotten.
 - A rule's `addresses` and `visits` are exactly those of the dead addresses that it's the first to match and sends to a live page. Each example is one of those, with the page that it lands on.
 - No visit is credited to two rules. `rescued_visits` is their sum, and `dead_visits` counts each dead address once, with the visits on its record.
 - The rules are ranked by their visits, and their orders count up from 1 without a gap.
-- It's refused just when a line that still matters is on record as unkept.
+- It answers 409 `incomplete` just when it's on record that a line which still matters found no room.
 
-An address is *failing* if it has failed visits and its record's answer is that it's missing, and it's *dead* if it's failing and isn't on the list. A page is *live* if it's on the list, isn't failing and doesn't redirect.
-
-The first three hold because each rule is checked before it's taken. Those checks are proved sound, and a rule that passes them is never refused, though it's dropped if it rescues too few addresses. The loop check may refuse a safe rule. It passes any rules whose folders or endings show that none can match a rule's result, if none matches where one of the site's redirects ends or meets a doubtful one. It's made twice: with the redirects as they were logged, and as they'd be on a web server that goes by the path alone. The search tries only so many rules.
+The first three hold because each rule is checked before it's taken, and those checks are proved never to pass a rule that breaks them. A safe rule may still be missing, since the loop check is cautious and the search tries only so many rules.
 
 **The records,** for every batch that's accepted:
 - The statuses and methods that count as served, missing or posted to are the ones given here and in NOTES.md: served is 200 to 299 or 304, to a GET or a HEAD. A redirect is 301 to 303, 307 or 308, unless it leads to its own address or can't be read in full. A GET or a HEAD protects its path just if it's served, or answered 401, or 302, 303 or 307 with a redirect that isn't ignored.
 - No batch takes the addresses or the forms over their limit.
-- Each use of a path that can be read is put on record, however long its query is, or else holds back the proposals for its 7 days. No other response, clearing of old rows or making of room ends either early.
-- A failed visit is only ever counted at its own address, and a request that's taken for a robot's adds none. A listed page with failed visits, or an address with 10, loses none. Clearing old rows loses no visit, and neither that nor making room loses a redirect.
-- If there's room for the whole batch, it loses no visit and doesn't hold back the proposals, and each address's record has a response that's no earlier than any that the batch has for it.
-- A redirect is put on record, or else holds back the proposals for good, unless the record has a later response or the batch shows that address served or missing. A record's answer is only replaced by one for that address that's no earlier than any that the record has had.
+- Each use of a path that can be read is put on record, however long its query is, or else holds back the proposals for its 7 days. No other response ends either early, and nor does making room or dropping expired records.
+- A failed visit is only ever counted at its own address, and a request that's taken for a robot's adds none. A listed page with failed visits, or an address with 10, loses none. Dropping expired records loses no visit, and neither that nor making room loses a redirect.
+- If there's room for the whole batch, it loses no visit and doesn't hold back the proposals, and each of its responses is put on record unless the address has one that's as recent.
+- A redirect is put on record, or else holds back the proposals for good, unless the record has a later response or the batch shows that address served or missing. An older response never replaces a newer one that's on record.
 - No route can make the total of failed visits differ from their sum over the addresses plus `forgotten_visits`. That's also checked on every change.
 - The list of pages is read back with just the pages that were saved.
 
-**Clearing a folder,** for each of the parts that it's done in:
-- A part leaves no failed visit in the folder between where it starts and where the next does, or the folder's end if it's the last. An address that it clears has no referrers or spellings left.
+**Clearing a folder.** A folder is cleared in parts, in order of address, and these are proved of each part:
+- It skips no address in its stretch of the folder. Those that it clears have no failed visits, referrers or spellings left.
 - Its counts are exactly the addresses and visits that it cleared. Those visits are added to `forgotten_visits`, and no other total changes.
 - An address outside the folder keeps its visits, referrers and spellings.
 - Every address keeps its latest response and any redirect, every path keeps its protection, and whatever held back the proposals still does.
 
-**Spellings.** In a path and its query, writing a character as `%XX`, `\xXX` or `%uXXXX` gives the same address, with its UTF-8 bytes in the first two. That holds in any mix and however often it's encoded again, for every character but the separators `/ ? # & = +`.
+**Spellings in UTF-8.** In a path and its query, a character gives the same address whether it's plain, has its UTF-8 bytes written as `%XX` or `\xXX`, or is written as one `%uXXXX`. That holds in any mix and however often it's encoded again, for every character but the separators `/ ? # & = +`. It doesn't cover TIS-620, or an emoji that's written as two `%uXXXX`, which is counted apart.
 
 ### Where the proofs stop
 - They trust the store, the HTTP server and the JSON writer. That each route hands the right data and the time to the proved functions is only tested.
+- They go by what's on record. `DELETE /requests` forgets that a part at a time, so while it runs, or after one that was cut short, a rule can capture a path whose use is already forgotten. Call it again until it answers 204 before you fetch rules.
+- They take every spelling of a live page to work. A visitor who asked in TIS-620 counts as rescued, but only arrives if the web server converts the part that `*` matched.
 - The loop proof takes a rule's result as it's written, and doesn't follow a web server that tidies `//` or `..` in it. A rule is refused if it would send a redirected visitor to such a path, and that this prevents those loops is only tested.
-- They compare addresses as they were read, and take a redirect to apply to just the query that it was logged with. A few names that are valid in both TIS-620 and UTF-8 can be read in two ways, as NOTES.md explains. That no rule loops through a name's two readings, or on a web server whose redirects apply to any query, is only tested.
+- They compare addresses as they were read, and take a redirect to apply to just the query that it was logged with. A name whose bytes are valid in both TIS-620 and UTF-8 can be read in two ways, as NOTES.md explains. That no rule loops through a name's two readings, or on a web server whose redirects apply to any query, is only tested.
 - They'd also hold if no rule were ever proposed, if no address could be read, or if no address ever gave way.
 
 ### Only tested
-- That TIS-620 and look-alike Thai marks give the same address as plain Thai, that tracking parameters have no bearing on it, that no rule captures a path in the other reading of its folder, and that exceptions allow for a name's two readings.
-- Taking the path from a whole URL, finding where a redirect leads, whether it's ignored and whether that's the very URL that was asked for, and reading the pages that are posted.
+- That TIS-620 gives the same address as plain Thai. It doesn't for some ordinary words, such as สถาบัน and อนุญาต, which are garbled and counted apart (see REVIEWS.md).
+- That look-alike Thai marks and tracking parameters make no difference to an address, and that different addresses aren't taken for one.
+- That no rule captures a path in the other reading of its folder, and that exceptions allow for a name's two readings.
+- Taking the path and query from a logged URL, finding where a redirect leads, whether it's ignored and whether that's the very URL that was asked for, and reading the pages that are posted.
 - Which requests are robots'.
 - `/failures`, the other counts in `/totals`, and the chains and loops of `/redirects`.
 - That `DELETE /failures` refuses a bad `folder`, goes through all the parts and adds up their counts, and that what it cleared stays cleared after a crash.
@@ -142,7 +146,7 @@ The first three hold because each rule is checked before it's taken. Those check
 - That each exception is the outermost subfolder that it can be, and is given once and in order, that a rule has no more than were asked for, and that allowing them never lowers `rescued_visits`.
 - Which address gives way, that one does whenever it can, and that a robot's 404 or a served query never needs a place.
 - That the right redirects are marked as doubtful, so that no rule loops because a response was forgotten.
-- That expired rows do get cleared, and that a path stops being protected after its 7 days.
+- That expired records do get dropped, and that a path stops being protected after its 7 days.
 - That an accepted batch survives crashes and disk faults, and is counted once. Also who may call each route, and the limits above.
 
 One test covers the whole way from log lines to installed rules. It draws a site's history, with queries, Thai in several spellings, served paths, forms, failing pages, redirects, robots and cleared folders, and tries the reply on a model of a web server, with exceptions and without. Its logs arrive in order, and late ones are tested separately, also on a service with room for only a few addresses. test/full.py runs out of room at the real size, test/exceptions.py asks for exceptions at that size, and test/clear.py clears folders.
