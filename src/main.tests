@@ -1194,3 +1194,52 @@ test "whatever fails, a call that answered has cleared its folder, and a retry c
     expect failed() == ["/law/a.asp 1"] and forgotten_visits() == two_parts
   })
 }
+
+const old_pages: List<Str> = ["/old/a.asp", "/old/b.asp"]
+
+fn post_a_form_beside_a_full_board() {
+  _ = put_pages(["/new/a.php", "/new/b.php"])
+  _ = post(old_pages.map(missing) + [posted("/old/form.asp", 200)])
+
+  // With their referrers and spellings, these take more than one change to forget.
+  _ = post(List.filled_by(2_000, n => Line { ..missing("/board/{n}"), referrer: "/" }))
+}
+
+fn expect_no_rule_or_a_refusal() {
+  reply = webmaster().get("/proposals")
+  if reply.status() == 409 {
+    expect reply.text_at("error") == "incomplete" and reply.contains("DELETE /requests")
+  } else {
+    expect reply.json_at("rules") == "[]"
+  }
+}
+
+test "whatever cuts a fresh count short, no rule captures a form, and a retry finishes it" {
+  set_time_limit(120s)
+  with_server(() => {
+    post_a_form_beside_a_full_board()
+    _ = simulate(() => webmaster().delete("/requests"))
+    expect_no_rule_or_a_refusal()
+
+    expect webmaster().delete("/requests").status() == 204
+    expect proposed().is_empty()
+    _ = post(old_pages.map(missing))
+    expect proposed() == ["/old/*.asp /new/*.php 2"]
+  })
+}
+
+test "while a fresh count takes several changes, no rule captures a form and no batch is split" {
+  set_time_limit(120s)
+  with_server(() => {
+    post_a_form_beside_a_full_board()
+    _ = simulate(only: [], () => tasks.map_index(4, caller => match caller {
+      0 | 1 => expect webmaster().delete("/requests").status() == 204
+      2 => expect post([missing("/a"), missing("/z")]).status() == 200
+      else => for _ in 0..3 { expect_no_rule_or_a_refusal() }
+    }))
+
+    expect failed() is [] | ["/a 1", "/z 1"]
+    expect webmaster().get("/totals").int_at("requests") == failed().size
+    expect proposed().is_empty()
+  })
+}

@@ -35,7 +35,8 @@ def call(method, path, body=None, token=WEBMASTER, status=200):
     response = connection.getresponse()
     text = response.read()
     connection.close()
-    assert response.status == status, (method, path, response.status, text[:300])
+    expected = status if isinstance(status, tuple) else (status,)
+    assert response.status in expected, (method, path, response.status, text[:300])
     if method != "POST":
         print(f"{method} {path}: {time.monotonic() - began:.1f} s", flush=True)
     return json.loads(text) if text else None
