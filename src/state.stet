@@ -22,6 +22,7 @@ pub State is saved_state.Stored {
     tx.guard_rule("each failed visit is counted at one address, or as forgotten", adds_up)
     if not tx.skips_proof {
       proved require if before.traffic.adds_up() { after.traffic.adds_up() }
+      proved require after.traffic.is_blank() or after.traffic.protects_as(before.traffic, tx.now)
     }
   }
 }

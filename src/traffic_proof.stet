@@ -26,6 +26,16 @@ spec fn Traffic.keeps_gap(self, before: Traffic) -> Bool {
   }
 }
 
+// Whenever a path was safe from the rules, by being in use or because none is proposed, it still
+// is.
+pub spec fn Traffic.protects_as(self, before: Traffic, now: Moment) -> Bool {
+  (every time: Moment { @is_incomplete_at(time) })
+    or (@keeps_gap(before) and @keeps_uses(before, now - 168h))
+}
+
+// No address is dead, so there's nothing for a rule to come from.
+pub spec fn Traffic.is_blank(self) -> Bool { @records.size() == 0 and @forms.size() == 0 }
+
 // If the line protects its path, that's on record, or else no rule is proposed while it lasts.
 spec fn Traffic.honors_use(self, request: Hit, now: Moment) -> Bool {
   time = min(request.time else now, now)
