@@ -7,7 +7,8 @@ None.
 1. No proposed rule captures a listed page, or a path that an accepted line has protected in the last
    7 days: one that was served, successfully posted to, redirected temporarily or asked for a password.
    That holds however many addresses arrive, and in whatever order. Those are the *working* paths, and
-   a rule doesn't capture one that its exceptions cover.
+   a rule doesn't capture one that its exceptions cover. Only forgetting all the requests ends a
+   protection early.
 2. Installed with their exceptions, the proposed rules never create a redirect loop, among themselves
    or with the site's redirects. Running out of room never lets one loop with a redirect that was
    accepted.
@@ -29,6 +30,8 @@ None.
     `/failures`.
 14. Clearing a folder leaves every address outside it with its visits, referrers and spellings.
 15. Once `DELETE /failures` has answered, what it cleared stays cleared after a restart.
+16. No rule comes from requests that are only partly forgotten, even after a restart. A batch that's
+    accepted meanwhile ends up wholly kept or wholly forgotten.
 
 ## Other rules
 - A rule only leads to pages on the webmaster's list.
@@ -69,6 +72,8 @@ None.
 - A large folder is cleared in parts, and each address only once. A visit that's posted meanwhile is
   either cleared and counted in the reply, or kept. A call that fails may have cleared some addresses,
   and another clears the rest. An `Idempotency-Key` has no effect on it.
+- After a `DELETE /requests` that was cut short, batches are still accepted, and the other reports
+  show what's left. The call that finishes it forgets those batches too.
 - Only an address's first 100 referrers and first 100 spellings are tallied, and no spelling of over
   4,000 bytes. The visits still count. A referrer on another site is kept without its query.
 - A listed page that's known to redirect is never captured, but nobody counts as rescued to it.

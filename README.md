@@ -32,12 +32,12 @@ A web server's token can only call `POST /requests`. The webmaster's can call th
 |-|-|
 | `POST /requests` | Counts up to 2,000 requests, in up to 16 MiB. Each has a `url` and a `status`, a redirect has a `location`, and any may have a `referrer`, `user_agent`, `method` and `time` (RFC 3339). The reply gives the positions of any that were `unreadable`, such as another site's. Send an `Idempotency-Key` header, so that a retry within a day isn't counted twice |
 | `PUT /pages`, `GET /pages` | Replaces or shows the list of up to 100,000 live pages. It can take 128 MiB as it's sent, and 64 MiB once it's decoded |
-| `GET /proposals?limit=20&examples=5&exceptions=0` | Up to 50 rules, with the most visits rescued first. `exceptions`, from 0 to 50, is the most that one rule may have. It answers 409 `incomplete` if there was no room for a line that still matters |
+| `GET /proposals?limit=20&examples=5&exceptions=0` | Up to 50 rules, with the most visits rescued first. `exceptions`, from 0 to 50, is the most that one rule may have. It answers 409 `incomplete` if there was no room for a line that still matters, or if the requests are only partly forgotten |
 | `GET /failures?offset=0&limit=50` | Addresses by their failed visits, with their top five referrers and spellings. `now` is `dead`, `served`, `redirected`, or `listed` for a live page that fails anyway, perhaps in only one spelling |
 | `DELETE /failures?folder=/board/` | Clears the failed visits, referrers and spellings of every address in the folder and its subfolders, and answers with how many it cleared, as in `{"addresses":5,"visits":8}`. Write `folder` as `/failures` shows it, and then escape it for the query, so `/a%20b/` is sent as `/a%2520b/`. It has to begin and end with `/` and have no `?`, and `/` holds every address. The visits stay in `/totals`, as `forgotten_visits`. Redirects, what was in use and the pages are kept |
 | `GET /redirects?limit=100` | Loops, and chains of two redirects or more. A chain `ends` as `live`, `dead`, `unlisted`, `other_site`, `loops` or `too_long` (over 20) |
 | `GET /totals` | All requests, divided into `failed_visits`, `other_errors`, `answered`, `robots` and `unreadable`. `forgotten_visits` is the part of `failed_visits` that's no longer, or never was, kept at an address |
-| `DELETE /requests` | Forgets every request, including the redirects that were seen and what was in use, and keeps the pages |
+| `DELETE /requests` | Forgets every request, including the redirects that were seen and what was in use, and keeps the pages. A batch that's accepted meanwhile is wholly forgotten, or wholly kept. Until it has finished, `/proposals` answers 409 `incomplete`, even after a restart, so if it doesn't answer 204, call it again |
 | `GET /healthz` | Needs no token |
 
 A URL may be whole or just a path, and its Thai may be plain, percent-encoded as UTF-8 or TIS-620 (Windows-874), encoded twice, or written as `%u0E01` or `\xE0`. Fragments, `utm_*`, `fbclid` and `gclid` are dropped. An address can have 2,000 bytes once it's decoded.
@@ -104,7 +104,7 @@ Here an address is *failing* if it has failed visits on record and its latest re
 - A rule's `addresses` and `visits` are exactly those of the dead addresses that it's the first to match and sends to a live page. Each example is one of those, with the page that it lands on.
 - No visit is credited to two rules. `rescued_visits` is their sum, and `dead_visits` counts each dead address once, with the visits on its record.
 - The rules are ranked by their visits, and their orders count up from 1 without a gap.
-- It answers 409 `incomplete` just when it's on record that a line which still matters found no room.
+- It answers 409 `incomplete` just when it's on record that a line which still matters found no room, or that the requests are partly forgotten.
 
 The first three hold because each rule is checked before it's taken, and those checks are proved never to pass a rule that breaks them. A safe rule may still be missing, since the loop check is cautious and the search tries only so many rules.
 
@@ -116,6 +116,7 @@ The first three hold because each rule is checked before it's taken, and those c
 - If there's room for the whole batch, it loses no visit and doesn't hold back the proposals, and each of its responses is put on record unless the address has one that's as recent.
 - A redirect is put on record, or else holds back the proposals for good, unless the record has a later response or the batch shows that address served or missing. An older response never replaces a newer one that's on record.
 - No route can make the total of failed visits differ from their sum over the addresses plus `forgotten_visits`. That's also checked on every change.
+- No route can take a use of a path off the record within its 7 days, or end a 409 `incomplete` early, unless it leaves no address or form at all, or holds back the proposals until there's none. So no rule comes from requests that are partly forgotten.
 - The list of pages is read back with just the pages that were saved.
 
 **Clearing a folder.** A folder is cleared in parts, in order of address, and these are proved of each part:
@@ -128,7 +129,7 @@ The first three hold because each rule is checked before it's taken, and those c
 
 ### Where the proofs stop
 - They trust the store, the HTTP server and the JSON writer. That each route hands the right data and the time to the proved functions is only tested.
-- They go by what's on record. `DELETE /requests` forgets that a part at a time, so while it runs, or after one that was cut short, a rule can capture a path whose use is already forgotten. Call it again until it answers 204 before you fetch rules.
+- They go by what's on record. Once `DELETE /requests` has finished, a path that isn't listed is only protected when it's used again.
 - They take every spelling of a live page to work. A visitor who asked in TIS-620 counts as rescued, but only arrives if the web server converts the part that `*` matched.
 - The loop proof takes a rule's result as it's written, and doesn't follow a web server that tidies `//` or `..` in it. A rule is refused if it would send a redirected visitor to such a path, and that this prevents those loops is only tested.
 - They compare addresses as they were read, and take a redirect to apply to just the query that it was logged with. A name whose bytes are valid in both TIS-620 and UTF-8 can be read in two ways, as NOTES.md explains. That no rule loops through a name's two readings, or on a web server whose redirects apply to any query, is only tested.

@@ -1,12 +1,14 @@
-// A line that was only totalled, because there was no room to keep it. Without it, a rule might
-// capture a path, lead to a failing page or close a loop.
+// Something that's missing from the records: a line that there was no room for, or whatever has
+// been forgotten so far. Without it, a rule might capture a path, lead to a failing page or close a
+// loop.
 
-// `address` is for a use of a path or a failed visit. A redirect is missed for good.
-pub type Gap = redirect | address(until: Moment) | form(until: Moment)
+// `address` is for a use of a path or a failed visit. A gap with no `until` lasts until all the
+// requests have been forgotten.
+pub type Gap = redirect | address(until: Moment) | form(until: Moment) | partly_forgotten
 
 pub fn Gap.lasts_at(self, now: Moment) -> Bool {
   match self {
-    :redirect => true
+    :redirect | :partly_forgotten => true
     :address(until) | :form(until) => now <= until
   }
 }

@@ -51,6 +51,9 @@ fn explain(gap: Gap) -> error.Sentence {
     :redirect => ("a redirect", "DELETE /requests")
     :address(until) => ("a use of a path or a failed visit", "{until}, or DELETE /requests")
     :form(until) => ("a form", "{until}, or DELETE /requests")
+    :partly_forgotten => {
+      return "the requests are only partly forgotten: wait for DELETE /requests, or call it again"
+    }
   }
 
   "there was no room to keep {unkept}, so no rule can be shown to be safe until {end}"

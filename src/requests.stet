@@ -42,7 +42,8 @@ fn add_batch(caller: SignedIn<Text>, request: Request, batch: Batch) -> Response
 
 fn show_totals(_: Staff<Text>) -> Totals { database.state().traffic.totals }
 
-// Each change removes a part, so that the web servers' batches aren't kept waiting.
+// Each change removes a part, so that the web servers' batches aren't kept waiting. Those that
+// arrive before the last change are forgotten too.
 fn forget_all(caller: Staff<Text>) {
   while not database.change(caller, (state, _) => state.traffic.forget_some(5_000)) {}
 }

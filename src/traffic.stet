@@ -99,7 +99,7 @@ pub type Traffic {
     store.Table.new(max_rows: max_addresses),
   pub readonly referrers: Tallies = Tallies.new(),
   pub readonly spellings: Tallies = Tallies.new(),
-  // Of the lines that there was no room for, the one that matters for longest.
+  // Of all that's missing from the records, what matters for longest.
   pub readonly gap: Gap? = none,
   // The time of the latest response that has given way or gone unkept.
   forgotten_until: Moment? = none,
@@ -574,6 +574,10 @@ pub fn Traffic.clear_some(
 
 // Forgets addresses until about `rows` rows are gone. Returns true once nothing is left.
 pub fn Traffic.forget_some(edit self, rows: Int) -> Bool {
+  claim if result { @is_blank() and @gap is none } else { @gap is some(:partly_forgotten) }
+  claim if (old self).adds_up() { @adds_up() }
+
+  @gap = Gap.partly_forgotten
   var removed = @forms.remove_range(:all, rows).size
   for (page, record) in @records.all().limit(rows).to_list() {
     if removed >= rows { break }

@@ -123,6 +123,16 @@ test "the traffic isn't forgotten until its last form is" {
   expect traffic.forget_some(2) and traffic.forms.size() == 0
 }
 
+test "traffic that's half forgotten has a gap, whatever is posted, until the rest is forgotten" {
+  var traffic = with_room_for(2)
+  for url in ["/a", "/b"] { traffic.add(form(url), start) }
+
+  expect not traffic.forget_some(1)
+  traffic.add_batch(["/c", "/d"].map(url => some(form(url))), start, 2, () => Set())
+  expect traffic.gap == Gap.partly_forgotten
+  expect traffic.forget_some(2) and traffic.gap is none
+}
+
 test "only so many expired rows are dropped at a time, and the oldest go first" {
   var traffic = Traffic {}
   for hours, path in ["/c", "/b", "/a"] {

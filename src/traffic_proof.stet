@@ -15,7 +15,7 @@ spec fn Traffic.was_answered_since(self, page: Address, since: Moment) -> Bool {
   @records.row(page) is some(record) and record.answered_at >= since
 }
 
-// A line that still matters at that time has gone unkept, so no rule is proposed.
+// Something that still matters at that time is missing from the records, so no rule is proposed.
 pub spec fn Traffic.is_incomplete_at(self, time: Moment) -> Bool {
   @gap is some(gap) and gap.lasts_at(time)
 }
