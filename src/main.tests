@@ -1243,3 +1243,34 @@ test "while a fresh count takes several changes, no rule captures a form and no 
     expect proposed().is_empty()
   })
 }
+
+// Returns fifty addresses, with a number from 1 in place of the #.
+fn fifty(address: Str) -> List<Text> { List.filled_by(50, n => address.replace("#", "{n + 1}")) }
+
+test "one page that's failing doesn't send its folder to another year" {
+  with_server(() => {
+    _ = put_pages(fifty("/new/2020/#.html") + fifty("/new/2021/#.html"))
+    _ = post(fifty("/old/2020/#.html").map(missing))
+    expect proposed() == ["/old/* /new/* 50"]
+    _ = post([missing("/new/2020/1.html")])
+    expect proposed() == ["/old/* /new/* 49"]
+    _ = post([served("/new/2020/1.html")])
+    expect proposed() == ["/old/* /new/* 50"]
+  })
+}
+
+test "an address that's most like a failing page suggests no rule" {
+  with_server(() => {
+    _ = put_pages(["/new/2020/a.html", "/new/2021/a.html"])
+    _ = post([missing("/old/2020/a.html"), missing("/new/2020/a.html")])
+    expect dead_visits() == 1 and proposed().is_empty()
+  })
+}
+
+test "an address that's most like a failing page may still be rescued by another's rule" {
+  with_server(() => {
+    _ = put_pages(["/new/2020/a.html", "/new/2021/a.html", "/new/2021/b.html"])
+    _ = post(["/old/2020/a.html", "/old/2020/b.html", "/new/2020/a.html"].map(missing))
+    expect proposed() == ["/old/2020/* /new/2021/* 2"]
+  })
+}
