@@ -1,7 +1,8 @@
 import ./samples { site_of, text_of }
 
-fn found(dead: Str, live: [Str]) -> List<Text> {
-  Lookalikes.new(site_of(live, []).live).of(address.read(dead) else panic("not an address"))
+fn found(dead: Str, live: [Str], failing: [Str] = []) -> List<Text> {
+  Lookalikes.new(site_of(live, [], failing: failing).live)
+    .of(address.read(dead) else panic("not an address"))
 }
 
 test "the pages that share the most of an address's last names are its lookalikes" {
@@ -28,4 +29,54 @@ test "the rules between two paths go from wide to narrow" {
   expect rules_between("/old/a.pdf", "/a.pdf").map(text_of) == ["/old/* /*", "/old/*.pdf /*.pdf"]
   expect rules_between("/index.php", "/").map(text_of) == ["/*index.php /*"]
   expect rules_between("/a.html", "/a/").map(text_of) == ["/*.html /*/"]
+}
+
+// What follows draws lists of pages, and works out which are most like an address by counting.
+
+type Name = a | b
+type Names = List<Name> where it.size <= 3
+
+table Ending | text: Str    | is_page: Bool {
+  html       | ".html"      | true
+  slash      | "/"          | true
+  index      | "/index.php" | true
+  picture    | ".png"       | false
+}
+
+data Drawn { folders: Names, name: Name, ending: Ending, has_query: Bool }
+
+fn Drawn.names(self) -> List<Name> { @folders + [@name] }
+fn Drawn.path(self) -> Text { @names().map(name => "/{name}").join("") + @ending.text }
+
+fn Drawn.text(self) -> Text {
+  @path() + if @has_query { "?id=1" } else { "" }
+}
+
+// Higher is more alike, and none isn't alike at all.
+fn likeness(dead: Drawn, page: Drawn) -> Int? {
+  if dead.has_query != page.has_query or dead.ending.is_page != page.ending.is_page { return none }
+  (ours, theirs) = (dead.names().reversed(), page.names().reversed())
+  if ours == theirs { return ours.size + 1 }
+  var count = 0
+  while ours.get(count) is some(name) and theirs.get(count) == name { count += 1 }
+
+  if count > 0 { count } else { none }
+}
+
+type FewPages = List<(Drawn, Bool)> where it.size <= 12
+
+test "an address is only like the live pages that no listed page outdoes" (
+  dead: Drawn,
+  drawn: FewPages,
+) {
+  listed = Map.of(drawn, ((page, is_failing)) => (page.text(), (page, is_failing))).values()
+  best = listed.filter_map(((page, _)) => likeness(dead, page)).max()
+  [live, failing] = [false, true].map(wanted => {
+    listed.filter(((_, is_failing)) => is_failing == wanted).map(((page, _)) => page)
+  }) else panic("there are two kinds")
+
+  alike = live.filter(page => best is not none and likeness(dead, page) == best)
+  (live_texts, failing_texts) = (live.map(it => it.text()), failing.map(it => it.text()))
+  expect found(dead.text(), live_texts.map(it => it[..]), failing_texts.map(it => it[..]))
+    == alike.map(page => page.path())
 }

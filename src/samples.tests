@@ -26,14 +26,20 @@ pub fn text_of(rule: Rule) -> Text {
 
 fn page(written: Str) -> Address { address.read(written) else panic("a sample is an address") }
 
-pub fn site_of(live: [Str], dead: [(Str, Size)], existing: [(Str, Str)] = []) -> Site {
-  in_use = Set.of(live.map(written => page(written).path))
+pub fn site_of(
+  live: [Str],
+  dead: [(Str, Size)],
+  existing: [(Str, Str)] = [],
+  failing: [Str] = [],
+) -> Site {
+  listed = Set.of(live.map(page) + failing.map(page))
+  in_use = Set.of(listed.map(it => it.path))
   Site {
-    listed: Set.of(live.map(page)),
+    listed,
     live: Set.of(live.map(page)),
     other_readings: Set.of(in_use.filter_map(path => address.other_reading(path))),
     in_use,
-    failing: Set(),
+    failing: Set.of(failing.map(page)),
     dead: dead.map(((written, visits)) => DeadAddress { address: page(written), visits }),
     redirects: Map.of(existing, ((from, to)) => (page(from), Link.here(page(to)))),
     doubtful: Set(),
