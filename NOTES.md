@@ -32,6 +32,8 @@ None.
 15. Once `DELETE /failures` has answered, what it cleared stays cleared after a restart.
 16. No rule comes from requests that are only partly forgotten, even after a restart. A batch that's
     accepted meanwhile ends up wholly kept or wholly forgotten.
+17. A listed page that starts failing never makes its old address suggest a page that's less like it,
+    by the names that they share at the end of the path.
 
 ## Other rules
 - A rule only leads to pages on the webmaster's list.
@@ -77,10 +79,13 @@ None.
 - Only an address's first 100 referrers and first 100 spellings are tallied, and no spelling of over
   4,000 bytes. The visits still count. A referrer on another site is kept without its query.
 - A listed page that's known to redirect is never captured, but nobody counts as rescued to it.
-  Like one that's failing, it isn't a live page that dead addresses are compared with.
+  Dead addresses aren't compared with it.
 - A dead address is compared with the live pages that have the same query and share the most names
   with the end of its path. A web page is never matched with a picture or a download. If more than 16
   pages are equally alike, the address suggests no rule, though another's rule may still rescue it.
+  The same goes if it shares more names with a failing page than with any live one.
+- Only a path's last 12 names are counted, and without its ending or its `index.php`. A page that has
+  just the same names is more alike than one that has them under more folders.
 - A rule starts from a folder at most 12 deep. It may change or drop an ending, but not add one to a
   name that had none.
 - A rule that rescues a single address is only proposed if no other live page is as like that address.

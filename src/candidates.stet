@@ -103,7 +103,7 @@ fn drop_capturing(edit suggestions: Suggestions, paths: Set<Text>, fitted: Fitte
 }
 
 fn suggest(website: Site, max_bytes: Int) -> Suggestions {
-  index = Lookalikes.new(website.live)
+  index = Lookalikes.new(website)
   var suggestions = Suggestions(), bytes = 0
   for dead in website.dead.sorted_by(dead => -dead.visits) {
     if bytes >= max_bytes { break }

@@ -2,6 +2,7 @@
 import ./address { Address }
 import ./path_parts { is_page, stem_and_ending }
 import ./rule { Pattern, Rule }
+import ./site { Site }
 
 // A name that more live pages than this share says nothing about where a page went.
 const max_lookalikes = 16
@@ -25,11 +26,12 @@ fn likenesses_of(page: Address) -> List<Likeness> {
   tails.map(tail => (copy tail, copy page.query, is_web_page))
 }
 
-// Each likeness has the positions of its pages, up to one more than could be of use.
+// Each likeness has the positions of its live pages, up to one more than could be of use. One that
+// only failing pages have is kept with none, so that a worse likeness doesn't stand in for it.
 pub type Lookalikes { pages: List<Address>, by_likeness: Map<Likeness, List<Size>> }
 
-pub fn Lookalikes.new(live: Set<Address>) -> Lookalikes {
-  pages = live.keys()
+pub fn Lookalikes.new(website: Site) -> Lookalikes {
+  pages = website.live.keys()
   var by_likeness = Map<Likeness, List<Size>>()
   for position, page in pages {
     for likeness in likenesses_of(page) {
@@ -38,10 +40,17 @@ pub fn Lookalikes.new(live: Set<Address>) -> Lookalikes {
     }
   }
 
+  for page in website.failing {
+    for likeness in likenesses_of(page) {
+      if not by_likeness.has(likeness) { by_likeness[likeness] = [] }
+    }
+  }
+
   Lookalikes { pages, by_likeness }
 }
 
-// Returns the paths of the live pages that share the most names with the end of the dead address.
+// Returns the paths of the live pages that share the most names with the end of the dead address,
+// unless a failing page shares more.
 pub fn Lookalikes.of(self, dead: Address) -> List<Text> {
   for likeness in likenesses_of(dead) {
     alike = @by_likeness.get(likeness) else continue

@@ -1,7 +1,7 @@
 import ./samples { site_of, text_of }
 
 fn found(dead: Str, live: [Str], failing: [Str] = []) -> List<Text> {
-  Lookalikes.new(site_of(live, [], failing: failing).live)
+  Lookalikes.new(site_of(live, [], failing: failing))
     .of(address.read(dead) else panic("not an address"))
 }
 
