@@ -1274,3 +1274,34 @@ test "an address that's most like a failing page may still be rescued by another
     expect proposed() == ["/old/2020/* /new/2021/* 2"]
   })
 }
+
+test "a page that hands its visitors to another port isn't captured for a week" {
+  (status, from, to, protects) = each<(Status, Str, Str, Bool)>(
+    (302, "https://moc.go.th", "https://moc.go.th:8443", true),
+    (302, "", "https://moc.go.th:8443", true),
+    (307, "https://moc.go.th:8443", "https://moc.go.th", true),
+    (301, "https://moc.go.th", "https://moc.go.th:8443", false),
+    (302, "http://moc.go.th", "https://moc.go.th:443", false),
+    (302, "http://moc.go.th:8443", "https://moc.go.th:8443", false),
+  )
+
+  with_server(() => {
+    _ = put_pages(["/new/a.php"])
+    pay = Line { url: "{from}/old/pay.php", status, location: "{to}/old/pay.php" }
+    _ = post([missing("/old/a.php"), pay])
+    expect proposed() == if protects { [] } else { [whole_folder] }
+    expect webmaster().get("/redirects").json_at("loops") == "[]"
+    wait(169h)
+    expect proposed() == [whole_folder]
+  })
+}
+
+test "another site's referrer is shown with its port, unless that's a usual one" {
+  with_server(() => {
+    written = ["http://intra.go.th:8080/x?k=1", "http://intra.go.th/x", "http://intra.go.th:80/x"]
+    _ = post(written.map(referrer => Line { ..missing("/a"), referrer }))
+    expect webmaster().get("/failures").json_at("failures.0.referrers")
+      == `[{"text":"http://intra.go.th/x","visits":2},`
+        + `{"text":"http://intra.go.th:8080/x","visits":1}]`
+  })
+}
