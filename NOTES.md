@@ -54,8 +54,11 @@ None.
 - A line that the reply calls `unreadable`, such as one whose path is too long, protects nothing. One
   whose query is too long, or whose `location` is given but can't be read, is still accepted if it
   shows that its path is in use. It isn't then kept as a redirect.
-- A redirect that only changes the scheme, the host name or the spelling is ignored. So one from `/a`
-  to `https://site/a` is only seen as a loop if the request was posted as that same whole URL.
+- A redirect that only changes the scheme, the host name, the port or the spelling is ignored, except
+  that a temporary one to another port protects its path. So one from `/a` to `https://site/a` is only
+  seen as a loop if the request was posted as that same whole URL.
+- A request that's posted as just a path is taken to be on port 80 or 443. So a site on another port
+  has to post whole URLs, or each 302 to a whole URL of its own protects the path.
 - An address is dead, served or redirected as its latest response says, by `time` and then by order
   of arrival. Responses to robots count for that, and for protecting a path. A `time` in the future is
   taken as the time of arrival.

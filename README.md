@@ -40,7 +40,7 @@ A web server's token can only call `POST /requests`. The webmaster's can call th
 | `DELETE /requests` | Forgets every request, including the redirects that were seen and what was in use, and keeps the pages. A batch that's accepted meanwhile is wholly forgotten, or wholly kept. Until it has finished, `/proposals` answers 409 `incomplete`, even after a restart, so if it doesn't answer 204, call it again |
 | `GET /healthz` | Needs no token |
 
-A URL may be whole or just a path, and its Thai may be plain, percent-encoded as UTF-8 or TIS-620 (Windows-874), encoded twice, or written as `%u0E01` or `\xE0`. Fragments, `utm_*`, `fbclid` and `gclid` are dropped. An address can have 2,000 bytes once it's decoded.
+A URL may be whole or just a path, and its Thai may be plain, percent-encoded as UTF-8 or TIS-620 (Windows-874), encoded twice, or written as `%u0E01` or `\xE0`. Fragments, `utm_*`, `fbclid` and `gclid` are dropped. An address can have 2,000 bytes once it's decoded. The site's own addresses have no port, and another site's URL is shown with its port, unless that's 80 or 443.
 
 ## When room runs out
 
@@ -57,11 +57,11 @@ If nothing can give way, or the forms are full, the line is accepted and only to
 - Bytes that are valid in both TIS-620 and UTF-8 are read by a guess, so a name that's just `é` is shown as Thai, and `/oldแผน/` in TIS-620 may be counted apart from its plain spelling.
 - Clearing 200,000 addresses takes about 2 seconds if each has one referrer, and batches are accepted meanwhile. It's about 20 seconds if every address and referrer is near the longest, and about a minute if each has 100 referrers and 100 spellings. A call that's cut short may have cleared only part of its folder, so call it again.
 - Garbled Thai, such as `¢èÒÇ` for ข่าว, is counted apart.
-- Loops between HTTP and HTTPS, or between two of the site's host names, aren't reported.
+- Loops between HTTP and HTTPS, or between two of the site's host names or ports, aren't reported. And since a port isn't part of an address, redirects from `/` to `/portal`, and from there to `/` on port 8443, are reported as a loop.
 
 ## What the rules leave alone
 
-No rule captures a *working* path, which is one that's on the list, or was in use in the last 7 days, by the response's `time`. A GET or a HEAD shows that by being served, or by being answered 302, 303, 307 or 401. No other response ends that early, whatever its status or spelling, and whatever order the logs arrive in. The price is that a folder that has just been moved gets its rule only after those 7 days, or after `DELETE /requests`, and that a page that was moved by a temporary redirect holds back its folder's rule, unless exceptions are allowed. 301, 308 and 403 protect nothing. Nor does a redirect that only changes the scheme, the host name or the spelling. A 302, 303 or 307 that's posted without its `location` is `unreadable` and protects nothing, since it can't be told from a redirect to HTTPS. So have the web servers log locations. A POST needs none.
+No rule captures a *working* path, which is one that's on the list, or was in use in the last 7 days, by the response's `time`. A GET or a HEAD shows that by being served, or by being answered 302, 303, 307 or 401. No other response ends that early, whatever its status or spelling, and whatever order the logs arrive in. The price is that a folder that has just been moved gets its rule only after those 7 days, or after `DELETE /requests`, and that a page that was moved by a temporary redirect holds back its folder's rule, unless exceptions are allowed. 301, 308 and 403 protect nothing. Nor does a redirect that only changes the scheme, the host name or the spelling. But a 302, 303 or 307 that changes the port does, even if the address is otherwise the same. For that, 80, 443 and no port are one port, and a location with no host keeps the request's. A 302, 303 or 307 that's posted without its `location` is `unreadable` and protects nothing, since it can't be told from a redirect to HTTPS. So have the web servers log locations. A POST needs none.
 
 A POST that's answered with 200 to 299, 302 or 303 protects its path in the same way, and says nothing else about the address. Other answers to a POST protect nothing, and nor do methods other than GET, HEAD and POST.
 
@@ -109,7 +109,7 @@ Here an address is *failing* if it has failed visits on record and its latest re
 The first three hold because each rule is checked before it's taken, and those checks are proved never to pass a rule that breaks them. A safe rule may still be missing, since the loop check is cautious and the search tries only so many rules.
 
 **The records,** for every batch that's accepted:
-- The statuses and methods that count as served, missing or posted to are the ones given here and in NOTES.md: served is 200 to 299 or 304, to a GET or a HEAD. A redirect is 301 to 303, 307 or 308, unless it leads to its own address or can't be read in full. A GET or a HEAD protects its path just if it's served, or answered 401, or 302, 303 or 307 with a redirect that isn't ignored.
+- The statuses and methods that count as served, missing or posted to are the ones given here and in NOTES.md: served is 200 to 299 or 304, to a GET or a HEAD. A redirect is 301 to 303, 307 or 308, unless it leads to its own address or can't be read in full. A GET or a HEAD protects its path just if it's served, or answered 401, or 302, 303 or 307 with a redirect that isn't ignored or that changes the port.
 - No batch takes the addresses or the forms over their limit.
 - Each use of a path that can be read is put on record, however long its query is, or else holds back the proposals for its 7 days. No other response ends either early, and nor does making room or dropping expired records.
 - A failed visit is only ever counted at its own address, and a request that's taken for a robot's adds none. A listed page with failed visits, or an address with 10, loses none. Dropping expired records loses no visit, and neither that nor making room loses a redirect.
@@ -139,7 +139,7 @@ The first three hold because each rule is checked before it's taken, and those c
 - That TIS-620 gives the same address as plain Thai. It doesn't for some ordinary words, such as สถาบัน and อนุญาต, which are garbled and counted apart (see REVIEWS.md).
 - That look-alike Thai marks and tracking parameters make no difference to an address, and that different addresses aren't taken for one.
 - That no rule captures a path in the other reading of its folder, and that exceptions allow for a name's two readings.
-- Taking the path and query from a logged URL, finding where a redirect leads, whether it's ignored and whether that's the very URL that was asked for, and reading the pages that are posted.
+- Taking the path and query from a logged URL, finding where a redirect leads, whether it's ignored, whether it changes the port and whether that's the very URL that was asked for, and reading the pages that are posted.
 - Which requests are robots'.
 - `/failures`, the other counts in `/totals`, and the chains and loops of `/redirects`.
 - That `DELETE /failures` refuses a bad `folder`, goes through all the parts and adds up their counts, and that what it cleared stays cleared after a crash.

@@ -60,14 +60,14 @@ pub fn read(hosts: Hosts, line: Line) -> Hit? {
   }
 
   // A path is protected by being served, by asking for a password, or by a temporary redirect that
-  // isn't ignored.
+  // isn't ignored or that changes the port.
   claim if result is some(hit) {
     is_temporary = line.status == 302 or line.status == 303 or line.status == 307
     hit.protects
       == ((line.method == "GET" or line.method == "HEAD")
         and (hit.answer is some(:served)
           or line.status == 401
-          or (is_temporary and leads_on(hosts, line))))
+          or (is_temporary and (leads_on(hosts, line) or changes_port(line)))))
   }
 
   // A link's redirect is taken for one, unless it leads to its own address. One that can't be read
@@ -99,7 +99,7 @@ pub fn read(hosts: Hosts, line: Line) -> Hit? {
       and (200 <= line.status < 300
         or line.status == 304
         or line.status == 401
-        or (is_temporary and leads_on(hosts, line)))
+        or (is_temporary and (leads_on(hosts, line) or changes_port(line))))
 
     is_posted_to = line.method == "POST"
       and (200 <= line.status < 300 or line.status == 302 or line.status == 303)
@@ -109,7 +109,7 @@ pub fn read(hosts: Hosts, line: Line) -> Hit? {
 
   protects = line.method is "GET" | "HEAD" and match line.status {
     200..=299 | 304 | 401 => true
-    302 | 303 | 307 => leads_on(hosts, line)
+    302 | 303 | 307 => leads_on(hosts, line) or changes_port(line)
     else => false
   }
 
@@ -159,10 +159,14 @@ fn target_of(hosts: Hosts, line: Line) -> Link? {
   hosts.link(try links.resolve(line.url, try line.given_location()))
 }
 
-// Returns whether a redirect says where it leads, and changes more than the scheme, the host name
-// or the spelling.
+// Returns whether a redirect says where it leads, and changes more than the scheme, the host name,
+// the port or the spelling.
 fn leads_on(hosts: Hosts, line: Line) -> Bool {
   location = line.given_location() else return false
   whole = links.resolve(line.url, location) else return true
   not hosts.is_same_address(line.url, whole) or links.is_same_url(line.url, location)
+}
+
+fn changes_port(line: Line) -> Bool {
+  links.changes_port(line.url, line.given_location() else return false)
 }

@@ -51,15 +51,22 @@ fn request_for(whole: Str) -> Request? {
   }
 }
 
+// Ports 80 and 443 both reach a host's main website, and any other is a service of its own.
+fn Request.own_port(self) -> Int? {
+  if @port is 80 | 443 { none } else { @port }
+}
+
 // Reads a whole URL, or a path within the site. Returns none if it's neither, or is too long.
 pub fn Hosts.link(self, written: Str) -> Link? {
-  Request { scheme, host: written_host, path, query, .. } = try request_for(whole_url(written))
+  request = try request_for(whole_url(written))
+  Request { scheme, host: written_host, path, query, .. } = request
   host = written_host.trim_suffix(".")
   if scheme is "http" | "https" and (host == unnamed_host or @names.has(host)) {
     return :here(try address.read("{path}?{query else ""}"))
   }
 
-  other = "{scheme}://{host}{(try address.read(path)).path}"
+  port = if request.own_port() is some(number) { ":{number}" } else { "" }
+  other = "{scheme}://{host}{port}{(try address.read(path)).path}"
   if other.size > address.max_size { return none }
   :elsewhere(other)
 }
@@ -89,4 +96,11 @@ pub fn resolve(requested: Str, location: Str) -> Text? {
 pub fn is_same_url(requested: Str, location: Str) -> Bool {
   first = request_for(whole_url(requested)) else return false
   request_for(resolve(requested, location) else return false) == first
+}
+
+// Returns whether a redirect hands the visitor to a service on another port.
+pub fn changes_port(requested: Str, location: Str) -> Bool {
+  first = request_for(whole_url(requested)) else return false
+  second = request_for(resolve(requested, location) else return false) else return false
+  first.own_port() != second.own_port()
 }
