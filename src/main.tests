@@ -1305,3 +1305,40 @@ test "another site's referrer is shown with its port, unless that's a usual one"
         + `{"text":"http://intra.go.th:8080/x","visits":1}]`
   })
 }
+
+test "a renamed folder gets its rule if its pages are index pages with a query" {
+  (dead, live, rule) = each(
+    ("/web/index.php?id=#", "/main/index.php?id=#", "/web/* /main/* 50"),
+    ("/web/Default.aspx?tabid=#", "/main/Default.aspx?tabid=#", "/web/* /main/* 50"),
+    ("/web/?p=#", "/main/?p=#", "/web/* /main/* 50"),
+    ("/web/index.asp?id=#", "/main/index.php?id=#", "/web/*.asp /main/*.php 50"),
+    ("/web/index.php?id=#", "/index.php?id=#", "/web/* /* 50"),
+  )
+
+  with_server(() => {
+    _ = put_pages(fifty(live))
+    _ = post(fifty(dead).map(missing))
+    expect proposed() == [rule]
+  })
+}
+
+test "an index page gets no rule if it's in use, could be in two places, or has no query" {
+  with_server(() => {
+    match each(0..3) {
+      0 => {
+        _ = put_pages(fifty("/main/index.php?id=#"))
+        _ = post(fifty("/web/index.php?id=#").map(missing) + [served("/web/index.php?id=99")])
+      }
+      1 => {
+        _ = put_pages(["/a/index.php?id=1", "/b/index.php?id=1"])
+        _ = post([missing("/web/index.php?id=1")])
+      }
+      else => {
+        _ = put_pages(["/main/index.php"])
+        _ = post([missing("/web/index.php")])
+      }
+    }
+
+    expect dead_visits() > 0 and proposed().is_empty()
+  })
+}
