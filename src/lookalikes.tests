@@ -22,6 +22,24 @@ test "a name that's everywhere has no lookalikes" {
   expect found("/old/contact", live[1..].map(it => it[..])).size == 16
 }
 
+test "an index page is known by its query, unless more than 16 have that" {
+  live = List.filled_by(17, n => "/{n}/index.php?id=1")
+  expect found("/old/?id=1", live.map(it => it[..])).is_empty()
+  expect found("/old/?id=1", live[1..].map(it => it[..])).size == 16
+  expect found("/old/?id=1", ["/new/default.asp?id=1", "/?id=1", "/b/?id=2"]).size == 2
+}
+
+test "an index page has the whole name, and an ending" {
+  other = each("priceindex.php", "index2.php", "Index.php", "index")
+  expect found("/old/index.php?id=1", ["/new/{other}?id=1"]).is_empty()
+  expect found("/old/{other}?id=1", ["/new/index.php?id=1"]).is_empty()
+}
+
+test "an index page whose name is everywhere isn't compared by its query alone" {
+  live = List.filled_by(17, n => "/{n}/news.php?id=1") + ["/main/?id=1"]
+  expect found("/old/news/?id=1", live.map(it => it[..])).is_empty()
+}
+
 test "the rules between two paths go from wide to narrow" {
   expect rules_between("/old/x/a.asp", "/new/x/a.php").map(text_of)
     == ["/old/*.asp /new/*.php", "/old/x/*.asp /new/x/*.php"]
@@ -36,11 +54,13 @@ test "the rules between two paths go from wide to narrow" {
 type Name = a | b
 type Names = List<Name> where it.size <= 3
 
-table Ending | text: Str    | is_page: Bool {
-  html       | ".html"      | true
-  slash      | "/"          | true
-  index      | "/index.php" | true
-  picture    | ".png"       | false
+table Ending | text: Str       | is_page: Bool | is_index: Bool {
+  html       | ".html"         | true          | false
+  slash      | "/"             | true          | true
+  index      | "/index.php"    | true          | true
+  default    | "/Default.aspx" | true          | true
+  picture    | ".png"          | false         | false
+  cover      | "/index.png"    | false         | false
 }
 
 data Drawn { folders: Names, name: Name, ending: Ending, has_query: Bool }
@@ -60,7 +80,8 @@ fn likeness(dead: Drawn, page: Drawn) -> Int? {
   var count = 0
   while ours.get(count) is some(name) and theirs.get(count) == name { count += 1 }
 
-  if count > 0 { count } else { none }
+  are_indexes = dead.has_query and dead.ending.is_index and page.ending.is_index
+  if count > 0 or are_indexes { count } else { none }
 }
 
 type FewPages = List<(Drawn, Bool)> where it.size <= 12
