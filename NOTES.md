@@ -89,6 +89,10 @@ None.
   The same goes if it shares more names with a failing page than with any live one.
 - Only a path's last 12 names are counted, and without its ending or its `index.php`. A page that has
   just the same names is more alike than one that has them under more folders.
+- An *index page* is a path that ends in `/`, or in `index`, `default` or `Default` with a web page's
+  ending, as a whole name. A bare `/index` isn't one. If a dead one has a query, and shares its last
+  name with no live or failing page that has that query, it's compared with the live index pages that
+  have the query.
 - A rule starts from a folder at most 12 deep. It may change or drop an ending, but not add one to a
   name that had none.
 - A rule that rescues a single address is only proposed if no other live page is as like that address.

@@ -8,19 +8,22 @@ import ./site { Site }
 const max_lookalikes = 16
 
 // What a dead address has to share with a page: the last names of its stem, its query, and whether
-// it's a web page.
-type Likeness = (Text, Text, Bool)
+// it's a web page. Two index pages may share no names.
+type Likeness = (Text?, Text, Bool)
 
 // Returns the address's likenesses, from the closest, which is the whole stem, to its last name.
+// An index page's name is its folder's, so once that's renamed, only its query is left to go by.
 fn likenesses_of(page: Address) -> List<Likeness> {
   stem = stem_and_ending(page.path).0
-  var tails: List<Text> = [stem]
+  var tails: List<Text?> = [stem]
   var starts = List<Size>()
   for at, byte in stem.bytes {
     if byte == '/' { starts.push(at + 1) }
   }
 
   for start in starts.last_items(path_parts.max_depth) { tails.push(stem[start..]) }
+
+  if page.query != "" and path_parts.is_index_page(page.path) { tails.push(none) }
 
   is_web_page = is_page(page.path)
   tails.map(tail => (copy tail, copy page.query, is_web_page))

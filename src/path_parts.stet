@@ -43,6 +43,11 @@ pub fn stem_and_ending(path: Str) -> (Str, Str) {
   (path[..path.size - ending.size], path[path.size - ending.size..])
 }
 
+// Returns whether the path is a folder's own page, such as /about/ or /about/index.php.
+pub fn is_index_page(path: Str) -> Bool {
+  is_page(path) and stem_and_ending(path).1.starts_with("/")
+}
+
 // Returns the folders that the path is in, from the root down.
 pub fn folders_of(path: Str) -> List<Folder> {
   var folders = List<Folder>()
