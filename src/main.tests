@@ -1342,3 +1342,12 @@ test "an index page gets no rule if it's in use, could be in two places, or has 
     expect dead_visits() > 0 and proposed().is_empty()
   })
 }
+
+test "a popular page that's gone doesn't take away its folder's rule" {
+  contacts = List.filled_by(each(7, 8, 16, 17), n => "/dept{n + 1}/contact.html")
+  with_server(() => {
+    _ = put_pages(fifty("/new/#.html") + contacts)
+    _ = post(fifty("/old/#.html").map(missing) + List.filled(51, missing("/old/contact.html")))
+    expect dead_visits() == 101 and proposed() == ["/old/* /new/* 50"]
+  })
+}
