@@ -264,3 +264,53 @@ test "a redirect doesn't stand for its whole path if other queries there go else
   expect proposed(["/new/a"], [("/old/a", 1)], [back, ("/new/view?id=8", "/b")])
     == ["/old/* /new/* 1"]
 }
+
+// What follows surrounds a renamed folder with guesses that have more visits, but can't be
+// proposed.
+
+// Why a guess can't be: it's about one address that could be in two places, it closes a loop, even
+// if only on a web server that ignores queries, or it needs an exception too many.
+type Flaw = ambiguous | loops | loops_by_path | needs_exceptions
+
+type Count = Int where 0 <= it <= 20
+data Guesses { flaw: Flaw, count: Count }
+type FewGuesses = List<Guesses> where it.size <= 4
+
+test "guesses that can't be proposed never cost a folder its rule" (
+  drawn: FewGuesses,
+  has_forms: Bool,
+) {
+  var live: List<Text> = ["/new/1", "/new/2"]
+  var dead: List<(Text, Size)> = [("/old/1", 1), ("/old/2", 1)]
+
+  var existing = List<(Text, Text)>()
+  if has_forms { live += ["/old/forms/a", "/old/forms/b"] }
+  for group, guesses in drawn {
+    for n in 0..guesses.count {
+      name = "{group}-{n}"
+      if guesses.flaw is :needs_exceptions and not has_forms { continue }
+      folder = if guesses.flaw is :needs_exceptions { "forms/" } else { "" }
+      tails: List<Text> = if guesses.flaw is :ambiguous {
+        [name]
+      } else {
+        ["{folder}{name}", "{name}b"]
+      }
+
+      live += tails.map(tail => "/d{name}/{tail}")
+      dead += tails.map(tail => ("/old/{tail}", Size(9)))
+      match guesses.flaw {
+        :ambiguous => live.push("/e{name}/{name}")
+        :loops => existing.push(("/d{name}/z{name}", "/old/z{name}"))
+        :loops_by_path => existing.push(("/d{name}/z{name}", "/old/z{name}?lang=th"))
+        :needs_exceptions => {}
+      }
+    }
+  }
+
+  expect proposed(
+    live.map(it => it[..]),
+    dead.map(((path, visits)) => (path[..], visits)),
+    existing.map(((from, to)) => (from[..], to[..])),
+    exceptions: if has_forms { 1 } else { each(0, 1) },
+  ) == [if has_forms { "/old/* /new/* /old/forms/* 2" } else { "/old/* /new/* 2" }]
+}

@@ -1,0 +1,51 @@
+#!/usr/bin/env python3
+# Fills the built server with guesses that can't be proposed, and looks for the one rule that can.
+import time
+
+from service import call, moved, post, posted, start
+
+
+def expect_only_the_good_rule(pages, dead, others=()):
+    """The good rule's one address has the fewest visits, so it's the last to suggest anything."""
+    call("DELETE", "/requests", status=204)
+    call("PUT", "/pages", {"pages": [*pages, "/new/good.html"]})
+    post([{"url": path, "status": 404} for path in dead * 2 + ["/old/good.html"]] + list(others))
+    for exceptions in [0, 1]:
+        began = time.monotonic()
+        reply = call("GET", f"/proposals?exceptions={exceptions}")
+        assert time.monotonic() - began < 30
+        assert reply["dead_visits"] == 2 * len(dead) + 1
+        found = [(it["from"], it["to"], it["visits"]) for it in reply["rules"]]
+        assert found == [("/old/*", "/new/*", 1)], found
+
+
+def each_address_could_be_in_sixteen_places():
+    pages = [f"/s{n}/a/b/c/{n // 16}/index.php" for n in range(99_984)]
+    folders = ["old"] + [f"o{n}" for n in range(31)]
+    dead = [f"/{folder}/a/b/c/{n}/index.php" for folder in folders for n in range(6_249)]
+    expect_only_the_good_rule(pages, dead)
+
+
+def each_guess_closes_a_loop(folder):
+    count = range(99_999)
+    pages = [f"/new{n}/{n}.html" for n in count]
+    back = [moved(f"/new{n}/y{n}.html", f"{folder(n)}y{n}.html") for n in count]
+    expect_only_the_good_rule(pages, [f"{folder(n)}{n}.html" for n in count], back)
+
+
+def each_guess_captures_a_form():
+    count, folders = range(99_999), "a/b/c/d/e/f/g/h"
+    pages = [f"/new{n}/{folders}/{n}/index.php" for n in count]
+    dead = [f"/old{n}/{folders}/{n}/index.php" for n in count]
+    expect_only_the_good_rule(pages, dead, [posted(path.replace("index", "x/index")) for path in dead])
+
+
+server = start()
+try:
+    each_address_could_be_in_sixteen_places()
+    each_guess_closes_a_loop(lambda n: "/old/")
+    each_guess_closes_a_loop(lambda n: f"/old{n}/")
+    each_guess_captures_a_form()
+finally:
+    server.kill()
+    server.wait()
