@@ -2,12 +2,13 @@
 import ./address
 import ./exceptions
 import ./lookalikes { Lookalikes, closeness, rules_between }
+import ./path_index { Entry, PathIndex }
 import ./path_parts { patterns_of }
 import ./rule { Pattern, Rule }
 import ./site { Site }
 
 // Seldom can more than one rule start from a pattern, so only its best supported destinations are
-// tried.
+// kept, of those that could be proposed.
 const max_destinations = 8
 
 // Each dead address can suggest hundreds of rules, so this bounds the memory and the time that they
@@ -35,14 +36,7 @@ pub fn find(website: Site, max_exceptions: Int) -> List<Candidate> {
   if max_exceptions == 0 { drop_capturing(edit suggestions, website.in_use, fitted) }
   drop_capturing(edit suggestions, website.other_readings, fitted)
 
-  var matches = Map<Pattern, List<Size>>()
-  for position, dead in website.dead {
-    if website.in_use.has(dead.address.path) { continue }
-    for pattern in patterns_of(dead.address.path) {
-      if suggestions.has(pattern) { matches.get_or_insert(pattern, []).push(position) }
-    }
-  }
-
+  (dead_index, live_index) = (index_dead(website), index_live(website))
   readings = if fitted.is_empty() {
     []
   } else {
@@ -50,14 +44,14 @@ pub fn find(website: Site, max_exceptions: Int) -> List<Candidate> {
   }
 
   var found = List<Candidate>()
-  for from, positions in matches {
-    matched = Frozen.of(positions)
-    destinations = suggestions[from].entry_list().sorted_by(entry => -entry.value.visits)
-    for entry in destinations.first_items(max_destinations) {
+  for from, destinations in suggestions {
+    fits = dead_index.fits(from)
+    matched = Frozen.of(fits.positions())
+    full_size = found.size + max_destinations
+    for entry in destinations.entry_list().sorted_by(entry => -entry.value.visits) {
+      if found.size == full_size { break }
       var rule = Rule { from, to: entry.key }
-      rescued = positions.filter(position => {
-        rule.apply(website.dead[position].address) is some(target) and website.live.has(target)
-      })
+      rescued = fits.sent_to(live_index.fits(rule.to))
 
       // One address that could as well have gone elsewhere is no evidence.
       is_clear = entry.value.is_clear
@@ -77,6 +71,21 @@ pub fn find(website: Site, max_exceptions: Int) -> List<Candidate> {
   }
 
   found
+}
+
+// No rule can rescue an address whose path is working.
+fn index_dead(website: Site) -> PathIndex {
+  var entries = List<Entry>()
+  for position, dead in website.dead {
+    if website.in_use.has(dead.address.path) { continue }
+    entries.push(Entry { path: dead.address.path, query: dead.address.query, position })
+  }
+
+  PathIndex.new(entries)
+}
+
+fn index_live(website: Site) -> PathIndex {
+  PathIndex.new(website.live.map(page => Entry { path: page.path, query: page.query, position: 0 }))
 }
 
 fn working_paths(website: Site, suggestions: Suggestions) -> Fitted {
