@@ -11,14 +11,18 @@ import ./loop_check
 import ./rule { Rule }
 import ./site { Site }
 
-pub type ByPath { redirects: Redirects, doubtful: Set<Address>, rules: List<Rule> }
+pub type ByPath {
+  pub readonly redirects: Redirects,
+  pub readonly doubtful: Set<Address>,
+  rules: List<Rule>,
+}
   claim loop_check.is_safe(@rules, @redirects, @doubtful)
 
 fn place_of(page: Address) -> Address {
   Address { path: address.other_reading(page.path) else page.path }
 }
 
-fn in_one_reading(rule: Rule) -> Rule {
+pub fn in_one_reading(rule: Rule) -> Rule {
   Rule {
     from: rule.from.other_reading() else rule.from,
     to: rule.to.other_reading() else rule.to,

@@ -1,9 +1,11 @@
 // Gathers the rules that are worth considering, and what each would do by itself.
-import ./address
+import ./address { Address }
+import ./by_path { ByPath }
 import ./exceptions
 import ./lookalikes { Lookalikes, closeness, rules_between }
 import ./path_index { Entry, PathIndex }
 import ./path_parts { patterns_of }
+import ./round_trips { RoundTrips }
 import ./rule { Pattern, Rule }
 import ./site { Site }
 
@@ -37,6 +39,9 @@ pub fn find(website: Site, max_exceptions: Int) -> List<Candidate> {
   drop_capturing(edit suggestions, website.other_readings, fitted)
 
   (dead_index, live_index) = (index_dead(website), index_live(website))
+  any_query = ByPath.new(website)
+  trips = RoundTrips.new(website.redirects, website.doubtful)
+  trips_by_path = RoundTrips.new(any_query.redirects, any_query.doubtful)
   readings = if fitted.is_empty() {
     []
   } else {
@@ -66,6 +71,7 @@ pub fn find(website: Site, max_exceptions: Int) -> List<Candidate> {
         rule.except = exceptions.needed(paths, rescuable.sorted(), max_count) else continue
       }
 
+      if trips.refuses(rule) or trips_by_path.refuses(by_path.in_one_reading(rule)) { continue }
       found.push(Candidate { rule, is_clear, matched, rescued })
     }
   }
@@ -85,7 +91,10 @@ fn index_dead(website: Site) -> PathIndex {
 }
 
 fn index_live(website: Site) -> PathIndex {
-  PathIndex.new(website.live.map(page => Entry { path: page.path, query: page.query, position: 0 }))
+  var pages = List<read Address>()
+  for page in website.live { pages.push(page) }
+
+  PathIndex.of(pages)
 }
 
 fn working_paths(website: Site, suggestions: Suggestions) -> Fitted {

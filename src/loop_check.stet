@@ -19,15 +19,38 @@ const max_hops = 10
 pub fn is_loop_free(rules: [Rule], redirects: Redirects, doubtful: Set<Address>) -> Bool {
   claim result == is_safe(rules, redirects, doubtful)
 
-  if not settles(rules, none, 0, max_rewrites) { return false }
+  if not all_settle(rules) { return false }
   for _, link in redirects {
-    :here(page) = link else continue
-    if redirects.has(page) and not doubtful.has(page) { continue }
-    if not rules.any(rule => rule.matches(page.path)) { continue }
-    if not ends_within(rules, redirects, doubtful, page, max_hops) { return false }
+    if link is :here(page) and not ends_from(rules, redirects, doubtful, page) { return false }
   }
 
   true
+}
+
+// Returns whether the rules are sure not to loop among themselves.
+pub fn all_settle(rules: [Rule]) -> Bool {
+  claim result == must_settle(rules, none, 0, max_rewrites)
+
+  settles(rules, none, 0, max_rewrites)
+}
+
+// Returns false if a rule may take a visitor whom the site has redirected to `page`, and that may
+// not end.
+pub fn ends_from(
+  rules: [Rule],
+  redirects: Redirects,
+  doubtful: Set<Address>,
+  page: Address,
+) -> Bool {
+  claim result
+    == if rules_may_apply(redirects, doubtful, page)
+        and any rule in rules { rule.captures(page.path) } {
+          must_end(rules, redirects, doubtful, page, max_hops)
+        }
+
+  if redirects.has(page) and not doubtful.has(page) { return true }
+  if not rules.any(rule => rule.matches(page.path)) { return true }
+  ends_within(rules, redirects, doubtful, page, max_hops)
 }
 
 // allow(deep-input): it goes no deeper than `hops`.

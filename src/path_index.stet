@@ -1,5 +1,6 @@
 // Finds the addresses that a pattern fits, and those that a rule sends from one list to another,
 // without going through the rest.
+import ./address { Address }
 import ./path_parts
 import ./rule { Pattern }
 
@@ -10,7 +11,7 @@ pub data Entry { path: Str, query: Str, position: Size }
 // those in a folder are together.
 pub type PathIndex { by_ending: Map<Str, List<Entry>> }
 
-// The addresses have to be distinct.
+// An address that's given twice is only found once.
 pub fn PathIndex.new(pages: [Entry]) -> PathIndex {
   var by_ending = Map<Str, List<Entry>>()
   for page in pages {
@@ -20,9 +21,18 @@ pub fn PathIndex.new(pages: [Entry]) -> PathIndex {
     }
   }
 
-  for _, edit entries in by_ending { entries.sort_by(entry => (entry.path, entry.query)) }
+  for _, edit entries in by_ending {
+    entries.sort_by(entry => (entry.path, entry.query))
+    entries.dedup_by(entry => (entry.path, entry.query))
+  }
 
   PathIndex { by_ending }
+}
+
+pub fn PathIndex.of(pages: [read Address]) -> PathIndex {
+  PathIndex.new(List.filled_by(pages.size, position => {
+    Entry { path: pages[position].path, query: pages[position].query, position }
+  }))
 }
 
 // The addresses that a pattern fits, in order of what its star stands for and then of their query.

@@ -20,11 +20,7 @@ fn addresses(drawn: [Drawn]) -> List<Address> {
   })).keys()
 }
 
-fn index_of(pages: [Address]) -> PathIndex {
-  PathIndex.new(List.filled_by(pages.size, position => {
-    Entry { path: pages[position].path, query: pages[position].query, position }
-  }))
-}
+fn index_of(pages: [Address]) -> PathIndex { PathIndex.of(pages.map(page => page)) }
 
 fn patterns(pages: [Address]) -> List<Pattern> {
   Set.of(pages.flat_map(page => path_parts.patterns_of(page.path))).keys()
