@@ -1,4 +1,7 @@
 // Gathers the rules that are worth considering, and what each would do by itself.
+//
+// The search has several limits, so a guess that can't be proposed is thrown out before it counts
+// toward them.
 import ./address { Address }
 import ./by_path { ByPath }
 import ./exceptions
@@ -10,7 +13,7 @@ import ./rule { Pattern, Rule }
 import ./site { Site }
 
 // Seldom can more than one rule start from a pattern, so only its best supported destinations are
-// kept, of those that could be proposed.
+// kept.
 const max_destinations = 8
 
 // Each dead address can suggest hundreds of rules, so this bounds the memory and the time that they
@@ -28,111 +31,74 @@ data Support { visits: Int = 0, is_clear: Bool = false }
 // For each pattern that a rule could start from, where the dead addresses suggest that it goes.
 type Suggestions = Map<Pattern, Map<Pattern, Support>>
 
-// For each pattern that needs exceptions, the working paths that it fits, in order.
-type Fitted = Map<Pattern, List<Str>>
-
 // Allowing exceptions only adds candidates that have some.
 pub fn find(website: Site, max_exceptions: Int) -> List<Candidate> {
-  var suggestions = suggest(website, max_suggested_bytes)
-  fitted = if max_exceptions > 0 { working_paths(website, suggestions) } else { Fitted() }
-  if max_exceptions == 0 { drop_capturing(edit suggestions, website.in_use, fitted) }
-  drop_capturing(edit suggestions, website.other_readings, fitted)
-
-  (dead_index, live_index) = (index_dead(website), index_live(website))
+  index = SiteIndex.new(website)
   any_query = ByPath.new(website)
   trips = RoundTrips.new(website.redirects, website.doubtful)
   trips_by_path = RoundTrips.new(any_query.redirects, any_query.doubtful)
-  readings = if fitted.is_empty() {
-    []
-  } else {
+  readings = if max_exceptions > 0 {
     website.dead.map(dead => address.other_reading(dead.address.path))
+  } else {
+    []
   }
 
   var found = List<Candidate>()
-  for from, destinations in suggestions {
-    fits = dead_index.fits(from)
-    matched = Frozen.of(fits.positions())
-    full_size = found.size + max_destinations
-    for entry in destinations.entry_list().sorted_by(entry => -entry.value.visits) {
-      if found.size == full_size { break }
-      var rule = Rule { from, to: entry.key }
-      rescued = fits.sent_to(live_index.fits(rule.to))
+  for has_exceptions in [false, true] {
+    if has_exceptions and max_exceptions <= 0 { break }
+    for from, destinations in suggest(website, index, has_exceptions, max_suggested_bytes) {
+      if not has_exceptions and index.captures_another_reading(from) { continue }
+      fits = index.dead.fits(from)
+      matched = Frozen.of(fits.positions())
+      working = index.working.fits(from).positions().map(at => index.working_paths[at]).sorted()
+      full_size = found.size + max_destinations
+      for entry in destinations.entry_list().sorted_by(entry => -entry.value.visits) {
+        if found.size == full_size { break }
+        var rule = Rule { from, to: entry.key }
+        rescued = fits.sent_to(index.live.fits(rule.to))
+        if has_exceptions {
+          rescuable = rescued.map(at => {
+            if readings[at] is some(other) { other[..] } else { website.dead[at].address.path[..] }
+          })
 
-      // One address that could as well have gone elsewhere is no evidence.
-      is_clear = entry.value.is_clear
-      if not is_clear and rescued.size <= 1 { continue }
-      if fitted.get(from) is some(paths) {
-        if rescued.size <= 1 { continue }
-        rescuable = rescued.map(at => {
-          if readings[at] is some(other) { other[..] } else { website.dead[at].address.path[..] }
-        })
+          max_count = min(max_exceptions, rescued.size - 1)
+          rule.except = exceptions.needed(working, rescuable.sorted(), max_count) else continue
+        }
 
-        max_count = min(max_exceptions, rescued.size - 1)
-        rule.except = exceptions.needed(paths, rescuable.sorted(), max_count) else continue
+        if trips.refuses(rule) or trips_by_path.refuses(by_path.in_one_reading(rule)) { continue }
+        found.push(Candidate { rule, is_clear: entry.value.is_clear, matched, rescued })
       }
-
-      if trips.refuses(rule) or trips_by_path.refuses(by_path.in_one_reading(rule)) { continue }
-      found.push(Candidate { rule, is_clear, matched, rescued })
     }
   }
 
   found
 }
 
-// No rule can rescue an address whose path is working.
-fn index_dead(website: Site) -> PathIndex {
-  var entries = List<Entry>()
-  for position, dead in website.dead {
-    if website.in_use.has(dead.address.path) { continue }
-    entries.push(Entry { path: dead.address.path, query: dead.address.query, position })
-  }
-
-  PathIndex.new(entries)
-}
-
-fn index_live(website: Site) -> PathIndex {
-  var pages = List<read Address>()
-  for page in website.live { pages.push(page) }
-
-  PathIndex.of(pages)
-}
-
-fn working_paths(website: Site, suggestions: Suggestions) -> Fitted {
-  from website
-
-  var fitted = Fitted()
-  for path in website.in_use.map(path => path[..]).sorted() {
-    for pattern in patterns_of(path) {
-      if suggestions.has(pattern) { fitted.get_or_insert(pattern, []).push(path) }
-    }
-  }
-
-  fitted
-}
-
-// Drops the patterns that match any of the paths, unless they're to have exceptions. A set of all
-// the patterns that would capture something could take gigabytes.
-fn drop_capturing(edit suggestions: Suggestions, paths: Set<Text>, fitted: Fitted) {
-  for path in paths {
-    for pattern in patterns_of(path) {
-      if not fitted.has(pattern) { _ = suggestions.swap_remove(pattern) }
-    }
-  }
-}
-
-fn suggest(website: Site, max_bytes: Int) -> Suggestions {
-  index = Lookalikes.new(website)
+// Returns either the suggestions that fit working paths, and so need exceptions, or the others.
+fn suggest(website: Site, index: SiteIndex, has_exceptions: Bool, max_bytes: Int) -> Suggestions {
   var suggestions = Suggestions(), bytes = 0
   for dead in website.dead.sorted_by(dead => -dead.visits) {
     if bytes >= max_bytes { break }
-    is_working = website.in_use.has(dead.address.path)
-    alike = index.of(dead.address)
+    if website.in_use.has(dead.address.path) { continue }
+    alike = index.lookalikes.of(dead.address)
+    if alike.is_empty() { continue }
+    starts = patterns_of(dead.address.path)
+      .filter(from => { index.working.fits(from).is_empty() != has_exceptions })
+
     scores = alike.map(path => closeness(dead.address.path, path))
     for at, path in alike {
       is_clear = scores.count(score => score >= scores[at]) == 1
-      for rule in rules_between(dead.address.path, path) {
+
+      // One address is no evidence if it could as well have gone elsewhere, and it's too few for
+      // an exception.
+      rules = rules_between(dead.address.path, path, starts, (from, to) => {
+        (is_clear and not has_exceptions)
+          or (suggestions.get(from) is some(known) and known.has(to))
+          or index.dead.fits(from).sent_to(index.live.fits(to), 2).size == 2
+      })
+
+      for rule in rules {
         bytes += bytes_per_suggestion + dead.address.path.size + path.size
-        if is_working { continue }
         edit support =
           suggestions.get_or_insert(rule.from, Map()).get_or_insert(rule.to, Support {})
         support.visits += dead.visits
@@ -142,4 +108,40 @@ fn suggest(website: Site, max_bytes: Int) -> Suggestions {
   }
 
   suggestions
+}
+
+// `dead` leaves out the addresses whose paths are working, since no rule can rescue those.
+data SiteIndex {
+  lookalikes: Lookalikes,
+  dead: PathIndex,
+  live: PathIndex,
+  working_paths: List<Str>,
+  working: PathIndex,
+  other_readings: PathIndex,
+}
+
+fn SiteIndex.new(website: Site) -> SiteIndex {
+  var dead = List<Entry>(), live = List<read Address>()
+  for position, it in website.dead {
+    if website.in_use.has(it.address.path) { continue }
+    dead.push(Entry { path: it.address.path, query: it.address.query, position })
+  }
+
+  for page in website.live { live.push(page) }
+
+  working_paths = website.in_use.map(path => path[..]).sorted()
+  SiteIndex {
+    lookalikes: Lookalikes.new(website),
+    dead: PathIndex.new(dead),
+    live: PathIndex.of(live),
+    working: PathIndex.of_paths(working_paths),
+    working_paths,
+    other_readings: PathIndex.of_paths(website.other_readings.map(path => path[..])),
+  }
+}
+
+fn SiteIndex.captures_another_reading(self, from: Pattern) -> Bool {
+  if not @other_readings.fits(from).is_empty() { return true }
+  other = from.other_reading() else return false
+  not (@working.fits(other).is_empty() and @other_readings.fits(other).is_empty())
 }

@@ -2,8 +2,17 @@ import ./samples { site_of, text_of }
 
 test "when there's too little room, the most visited address is the one that suggests rules" {
   website = site_of(["/new/1", "/new/2"], [("/a/1", 1), ("/b/2", 5)])
-  expect suggest(website, 1).keys() == [Pattern { folder: "/b/" }]
-  expect suggest(website, max_suggested_bytes).size == 2
+  index = SiteIndex.new(website)
+  expect suggest(website, index, false, 1).keys() == [Pattern { folder: "/b/" }]
+  expect suggest(website, index, false, max_suggested_bytes).size == 2
+}
+
+test "a guess takes no room if it's ambiguous, or would need an exception for its one address" {
+  live = ["/new/1", "/x/2", "/y/2", "/new/3", "/c/form"]
+  website = site_of(live, [("/a/1", 1), ("/b/2", 5), ("/c/3", 5)])
+  index = SiteIndex.new(website)
+  expect suggest(website, index, false, 1).keys() == [Pattern { folder: "/a/" }]
+  expect suggest(website, index, true, 1).is_empty()
 }
 
 test "a rule that fits working paths is a candidate if it rescues more than it has to except" {

@@ -73,18 +73,34 @@ pub fn closeness(dead: Str, live: Str) -> (Int, Bool) {
 }
 
 // Returns the rules that send the dead path to the live one, from the widest to the narrowest,
-// since a wide one may turn out to capture a live page.
-pub fn rules_between(dead: Str, live: Str) -> List<Rule> {
-  var rules = List<Rule>()
-  for from in path_parts.patterns_of(dead) {
+// since a wide one may turn out to capture a live page. `starts` has some of the dead path's
+// patterns, in order. If a rule doesn't rescue enough, nor would its narrower forms, so those
+// aren't asked about.
+pub fn rules_between(
+  dead: Str,
+  live: Str,
+  starts: [Pattern],
+  rescues_enough: fn(Pattern, Pattern) -> Bool,
+) -> List<Rule> {
+  endings = path_parts.endings_of(live)
+  var rules = List<Rule>(), refused = List<(Size, Size)>()
+  for from in starts {
     middle = dead[from.folder.size..dead.size - from.ending.size]
-    for ending in path_parts.endings_of(live) {
+    for ending in endings {
       // An ending can't be added to everything, as the rule would then match its own results.
       if from.ending == "" and ending != "" { continue }
+
+      // A narrower form has as much more of the dead path in its ending as of the live one.
+      if refused.any(sizes => 0 <= from.ending.size - sizes.0 == ending.size - sizes.1) { continue }
       folder = live[..live.size - ending.size].strip_suffix(middle) else continue
       if not folder.ends_with("/") { continue }
       to = Pattern { folder, ending }
-      if to != from { rules.push(Rule { from, to }) }
+      if to == from { continue }
+      if rescues_enough(from, to) {
+        rules.push(Rule { from, to })
+      } else {
+        refused.push((from.ending.size, ending.size))
+      }
     }
   }
 

@@ -40,13 +40,17 @@ test "an index page whose name is everywhere isn't compared by its query alone" 
   expect found("/old/news/?id=1", live.map(it => it[..])).is_empty()
 }
 
+fn all_between(dead: Str, live: Str) -> List<Rule> {
+  rules_between(dead, live, path_parts.patterns_of(dead), (_, _) => true)
+}
+
 test "the rules between two paths go from wide to narrow" {
-  expect rules_between("/old/x/a.asp", "/new/x/a.php").map(text_of)
+  expect all_between("/old/x/a.asp", "/new/x/a.php").map(text_of)
     == ["/old/*.asp /new/*.php", "/old/x/*.asp /new/x/*.php"]
 
-  expect rules_between("/old/a.pdf", "/a.pdf").map(text_of) == ["/old/* /*", "/old/*.pdf /*.pdf"]
-  expect rules_between("/index.php", "/").map(text_of) == ["/*index.php /*"]
-  expect rules_between("/a.html", "/a/").map(text_of) == ["/*.html /*/"]
+  expect all_between("/old/a.pdf", "/a.pdf").map(text_of) == ["/old/* /*", "/old/*.pdf /*.pdf"]
+  expect all_between("/index.php", "/").map(text_of) == ["/*index.php /*"]
+  expect all_between("/a.html", "/a/").map(text_of) == ["/*.html /*/"]
 }
 
 // What follows draws lists of pages, and works out which are most like an address by counting.
@@ -100,4 +104,23 @@ test "an address is only like the live pages that no listed page outdoes" (
   (live_texts, failing_texts) = (live.map(it => it.text()), failing.map(it => it.text()))
   expect found(dead.text(), live_texts.map(it => it[..]), failing_texts.map(it => it[..]))
     == alike.map(page => page.path())
+}
+
+test "passing over a refused rule's narrower forms loses none that rescues another address" (
+  dead: Drawn,
+  live: Drawn,
+  others: List<(Drawn, Drawn)>,
+) {
+  (from, to) = (dead.path(), Drawn { ..live, name: dead.name }.path())
+  moves = others.map(((old_page, new_page)) => (old_page.path(), new_page.path()))
+  wanted = all_between(from, to).filter(rule => makes_any(rule, moves))
+  expect rules_between(from, to, path_parts.patterns_of(from), (start, end) => {
+    makes_any(Rule { from: start, to: end }, moves)
+  }) == wanted
+}
+
+fn makes_any(rule: Rule, moves: [(Text, Text)]) -> Bool {
+  moves.any(((from, _)) => {
+    rule.apply(Address { path: from }) is some(target) and moves.any(((_, to)) => to == target.path)
+  })
 }

@@ -35,6 +35,12 @@ pub fn PathIndex.of(pages: [read Address]) -> PathIndex {
   }))
 }
 
+pub fn PathIndex.of_paths(paths: [Str]) -> PathIndex {
+  PathIndex.new(List.filled_by(paths.size, position => {
+    Entry { path: paths[position], query: "", position }
+  }))
+}
+
 // The addresses that a pattern fits, in order of what its star stands for and then of their query.
 pub type Fits { entries: [Entry], folder_size: Size }
 
