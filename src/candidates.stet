@@ -21,6 +21,11 @@ const max_destinations = 8
 const max_suggested_bytes = 1 << 30
 const bytes_per_suggestion = 300  // apart from its paths
 
+// Throwing out a guess that isn't clear takes no memory, but may compare many names. Only a full
+// site whose names are long comes to this limit, and no clear guess is affected by it.
+const max_compared_bytes = 1 << 34
+const bytes_per_comparison = 40  // apart from its names
+
 // `matched` and `rescued` are positions in the site's dead addresses, and `matched` includes those
 // in the rule's excepted folders. The rule `is_clear` if for some address, it leads to the one page
 // that's closer than any other.
@@ -46,7 +51,7 @@ pub fn find(website: Site, max_exceptions: Int) -> List<Candidate> {
   var found = List<Candidate>()
   for has_exceptions in [false, true] {
     if has_exceptions and max_exceptions <= 0 { break }
-    for from, destinations in suggest(website, index, has_exceptions, max_suggested_bytes) {
+    for from, destinations in suggest(website, index, has_exceptions) {
       if not has_exceptions and index.captures_another_reading(from) { continue }
       fits = index.dead.fits(from)
       matched = Frozen.of(fits.positions())
@@ -75,15 +80,21 @@ pub fn find(website: Site, max_exceptions: Int) -> List<Candidate> {
 }
 
 // Returns either the suggestions that fit working paths, and so need exceptions, or the others.
-fn suggest(website: Site, index: SiteIndex, has_exceptions: Bool, max_bytes: Int) -> Suggestions {
-  var suggestions = Suggestions(), bytes = 0
+fn suggest(
+  website: Site,
+  index: SiteIndex,
+  has_exceptions: Bool,
+  max_bytes: Int = max_suggested_bytes,
+  max_compared: Int = max_compared_bytes,
+) -> Suggestions {
+  var suggestions = Suggestions(), bytes = 0, compared_bytes = 0
   for dead in website.dead.sorted_by(dead => -dead.visits) {
     if bytes >= max_bytes { break }
     if website.in_use.has(dead.address.path) { continue }
     alike = index.lookalikes.of(dead.address)
     if alike.is_empty() { continue }
     starts = patterns_of(dead.address.path)
-      .filter(from => { index.working.fits(from).is_empty() != has_exceptions })
+      .filter(from => index.working.fits(from).is_empty() != has_exceptions)
 
     scores = alike.map(path => closeness(dead.address.path, path))
     for at, path in alike {
@@ -92,9 +103,14 @@ fn suggest(website: Site, index: SiteIndex, has_exceptions: Bool, max_bytes: Int
       // One address is no evidence if it could as well have gone elsewhere, and it's too few for
       // an exception.
       rules = rules_between(dead.address.path, path, starts, (from, to) => {
-        (is_clear and not has_exceptions)
-          or (suggestions.get(from) is some(known) and known.has(to))
-          or index.dead.fits(from).sent_to(index.live.fits(to), 2).size == 2
+        if is_clear and not has_exceptions { return true }
+        if suggestions.get(from) is some(known) and known.has(to) { return true }
+        if not is_clear and compared_bytes >= max_compared { return false }
+        (old_fits, new_fits) = (index.dead.fits(from), index.live.fits(to))
+        if old_fits.sent_to(new_fits, 2).size == 2 { return true }
+        name_size = dead.address.path.size - from.folder.size
+        compared_bytes += min(old_fits.size(), new_fits.size()) * (bytes_per_comparison + name_size)
+        false
       })
 
       for rule in rules {

@@ -15,6 +15,14 @@ test "a guess takes no room if it's ambiguous, or would need an exception for it
   expect suggest(website, index, true, 1).is_empty()
 }
 
+test "once too many names have been compared, only clear guesses are made" {
+  live = ["/x/1", "/y/1", "/en/2", "/en/3", "/th/2", "/th/3", "/new/4"]
+  website = site_of(live, [("/a/1", 3), ("/b/2", 2), ("/b/3", 2), ("/c/4", 1)])
+  index = SiteIndex.new(website)
+  expect suggest(website, index, false).keys().map(from => from.text()) == ["/b/*", "/c/*"]
+  expect suggest(website, index, false, max_compared: 1).keys() == [Pattern { folder: "/c/" }]
+}
+
 test "a rule that fits working paths is a candidate if it rescues more than it has to except" {
   live = ["/new/a.php", "/new/b.php", "/new/w.php?q=1", "/old/w.asp"]
   dead: List<(Str, Size)> = [("/old/a.asp", 1), ("/old/w.asp?q=1", 1), ("/old/b.asp", 1)]

@@ -67,7 +67,7 @@ pub fn Lookalikes.of(self, dead: Address) -> List<Text> {
 // Higher is closer. Among lookalikes, the best is under the same folders and has the same ending.
 pub fn closeness(dead: Str, live: Str) -> (Int, Bool) {
   (
-    path_parts.folders_of(dead).count(folder => live.starts_with(folder)),
+    min(dead.bytes.common_prefix(live).count(byte => byte == '/'), path_parts.max_depth + 1),
     stem_and_ending(dead).1 == stem_and_ending(live).1,
   )
 }

@@ -50,15 +50,19 @@ pub fn PathIndex.fits(self, pattern: Pattern) -> Fits {
 
   all = @by_ending.get(pattern.ending) else return Fits { entries: [], folder_size: 0 }
   rest = all[all.partition_point(entry => entry.path < pattern.folder)..]
-  count = rest.partition_point(entry => entry.path.starts_with(pattern.folder))
+  count = rest.size - skip_while(rest, entry => entry.path.starts_with(pattern.folder)).size
   Fits { entries: rest[..count], folder_size: pattern.folder.size }
 }
+
+pub fn Fits.size(self) -> Size { @entries.size }
 
 pub fn Fits.is_empty(self) -> Bool { @entries.is_empty() }
 
 pub fn Fits.positions(self) -> List<Size> { @entries.map(entry => entry.position) }
 
-fn Fits.key_of(self, entry: Entry) -> (Str, Str) { (entry.path[@folder_size..], entry.query) }
+fn Fits.key_of(self, entry: Entry) -> ([u8], Str) {
+  (entry.path.bytes[@folder_size..], entry.query)
+}
 
 // Returns the positions of up to `limit` addresses that a rule from this pattern to the other's
 // would send to one of the other's. It takes about as long as the shorter of the two.
@@ -70,11 +74,24 @@ pub fn Fits.sent_to(self, other: Fits, limit: Int = Int.max_value()) -> List<Siz
       positions.push(from.position)
       (ours, theirs) = (ours[1..], theirs[1..])
     } else if our_key < their_key {
-      ours = ours[ours.partition_point(entry => @key_of(entry) < their_key)..]
+      ours = skip_while(ours[1..], entry => @key_of(entry) < their_key)
     } else {
-      theirs = theirs[theirs.partition_point(entry => other.key_of(entry) < our_key)..]
+      theirs = skip_while(theirs[1..], entry => other.key_of(entry) < our_key)
     }
   }
 
   positions
+}
+
+// Like a binary search, but quicker if few are skipped, as is usual.
+fn skip_while(entries: [Entry], is_skipped: fn(Entry) -> Bool) -> [Entry] {
+  from entries
+
+  var rest = entries, stride = 1
+  while stride <= rest.size and is_skipped(rest[stride - 1]) {
+    rest = rest[stride..]
+    stride *= 2
+  }
+
+  rest[rest.first_items(stride - 1).partition_point(is_skipped)..]
 }
