@@ -1,7 +1,10 @@
 # Notes
 
 ## Open questions
-None.
+- **Should a failing page also win a tie?** Only the names at the end of the path decide whether it
+  stops a suggestion. So while `/th/new/a` is failing, `/th/old/a` can get a rule to `/en/new/a`.
+- **Is it enough that rule 18 holds up to the search's limits?** They're the last four lines below, and
+  they keep the proposals to seconds. Without them, some full sites would get no answer.
 
 ## Rules that must always hold
 1. No proposed rule captures a listed page, or a path that an accepted line has protected in the last
@@ -34,6 +37,7 @@ None.
     accepted meanwhile ends up wholly kept or wholly forgotten.
 17. A listed page that starts failing never makes its old address suggest a page that's less like it,
     by the names that they share at the end of the path.
+18. Guesses that can't be proposed never cost a rule that can, except as the search's limits below say.
 
 ## Other rules
 - A rule only leads to pages on the webmaster's list.
@@ -116,7 +120,14 @@ None.
 - With exceptions allowed, the rules are chosen twice, with them and without. The rules without are
   only given if they rescue more visits in all.
 - A rule that ends up rescuing nobody is dropped, so there may be fewer rules than `limit` allows.
+- Of the rules from one pattern, the search keeps the 8 that the most visits suggest. A guess takes no
+  place if it has too little evidence, needs too many exceptions or closes a loop by itself. It does if
+  its loop needs another rule, a doubtful redirect, a second turn of its own or a path with `//`.
 - Dead addresses suggest rules in order of their visits, and stop after two or three million
-  suggestions, or fewer if they're long. Those that are left are still credited to the rules.
+  suggestions, or fewer if they're long. Those that are left are still credited to the rules. A guess
+  with too little evidence doesn't count, though one that loops does. Those that fit a working path
+  have a limit of their own.
+- On a full site with long names, an address that's as like several pages may suggest no new rule once
+  some 16 GB of names have been compared.
 - Each search stops once it has tried 20,000 rules, or fewer on a large site, down to about 65 on the
-  largest. It tries those that rescue the most first, and a rule that's refused counts as a try.
+  largest. It tries those that it kept, with the most visits first, and one that's refused is a try.

@@ -44,7 +44,7 @@ A URL may be whole or just a path, and its Thai may be plain, percent-encoded as
 
 ## When room runs out
 
-Up to 200,000 addresses are kept, and separately as many paths that were posted to in the last 7 days. With that many, the proposals take a few seconds and under 1 GB, or up to a minute and 6 GB if every address and form is near the longest. Allowing exceptions usually adds little, but can take about 10 seconds in all if every address is a dozen folders deep. No batch is refused because of those limits.
+Up to 200,000 addresses are kept, and separately as many paths that were posted to in the last 7 days. With that many, the proposals take a few seconds and under 1 GB, or up to a minute and 6 GB if every address and form is near the longest. It can be about 15 seconds if every address has a dozen lookalikes in scattered folders. Allowing exceptions usually adds little, but can take about 10 seconds in all if every address is a dozen folders deep. No batch is refused because of those limits.
 
 When a use of a path, a redirect or a failed visit needs a new address's place and there's none, the address with the fewest failed visits gives way. Among equals, it's the one whose latest response is oldest. It's forgotten, with its referrers and spellings, and starts afresh if it returns. These never give way: a path's protection, a redirect, a listed page with failed visits, and an address with 10 failed visits or more.
 
@@ -144,10 +144,12 @@ The first three hold because each rule is checked before it's taken, and those c
 - `/failures`, the other counts in `/totals`, and the chains and loops of `/redirects`.
 - That `DELETE /failures` refuses a bad `folder`, goes through all the parts and adds up their counts, and that what it cleared stays cleared after a crash.
 - That the search finds good rules. It's greedy, so a better set may exist.
+- Which pages a dead address is like, that a failing page is never replaced by a worse match, and that guesses which can't be proposed don't crowd out a rule that can.
 - That each exception is the outermost subfolder that it can be, and is given once and in order, that a rule has no more than were asked for, and that allowing them never lowers `rescued_visits`.
 - Which address gives way, that one does whenever it can, and that a robot's 404 or a served query never needs a place.
 - That the right redirects are marked as doubtful, so that no rule loops because a response was forgotten.
 - That expired records do get dropped, and that a path stops being protected after its 7 days.
+- That a batch which arrives during `DELETE /requests` is kept or forgotten whole, and that the 409 for one that was cut short survives a crash.
 - That an accepted batch survives crashes and disk faults, and is counted once. Also who may call each route, and the limits above.
 
-One test covers the whole way from log lines to installed rules. It draws a site's history, with queries, Thai in several spellings, served paths, forms, failing pages, redirects, robots and cleared folders, and tries the reply on a model of a web server, with exceptions and without. Its logs arrive in order, and late ones are tested separately, also on a service with room for only a few addresses. test/full.py runs out of room at the real size, test/exceptions.py asks for exceptions at that size, and test/clear.py clears folders.
+One test covers the whole way from log lines to installed rules. It draws a site's history, with queries, Thai in several spellings, served paths, forms, failing pages, redirects, robots and cleared folders, and tries the reply on a model of a web server, with exceptions and without. Its logs arrive in order, and late ones are tested separately, also on a service with room for only a few addresses. test/full.py runs out of room at the real size, test/exceptions.py asks for exceptions at that size, test/guesses.py looks for one rule among guesses that can't be proposed, test/clear.py clears folders, and test/forget.py kills the server while it forgets.
