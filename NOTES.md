@@ -20,8 +20,8 @@
 4. Each failed visit is credited to at most one rule.
 5. Encoded and plain spellings of one address are counted together, within the limits in README.md.
 6. A robot's request never counts as a visit.
-7. No batch is refused for lack of room. One that was accepted stays in the totals, and a retry under
-   its key within a day isn't counted again.
+7. No batch is refused because the addresses or the forms are full. One that was accepted stays in the
+   totals until the requests are forgotten, and a retry under its key within a day isn't counted again.
 8. `failed_visits` is always the sum of the visits in `/failures`, plus `forgotten_visits`.
 9. These never give way: a path's protection, a redirect, a listed page with failed visits, and an
    address with 10 failed visits or more.
@@ -47,9 +47,11 @@
 - Upper and lower case are different addresses, and so are `/a` and `/a/`. The order of a query's
   parameters matters too.
 - Escapes are undone however deeply they're nested, so a file that's really named `%41` is taken for `A`.
-- A name whose bytes are valid both as UTF-8 and as TIS-620 is read as Thai if it makes whole syllables
-  that touch no Latin letter and aren't a word in an alphabet such as Lao, or if another part of the
-  address can only be TIS-620. One that's Thai in UTF-8 is always read as that.
+- A name whose bytes are valid both as UTF-8 and as TIS-620 is read as Thai if another part of the
+  address can only be TIS-620. Otherwise each of its UTF-8 characters has to be a syllable like รถ or
+  แผน, which is two consonants with perhaps เ, แ or โ before them, and they mustn't touch a Latin letter
+  or be a word in an alphabet such as Lao. That misses some ordinary words, such as สถาบัน. A name that's
+  Thai in UTF-8 is always read as that.
 - A robot is known by a word in its user agent, by `compatible;` in any but an old browser's, by a
   blank one, by HEAD, or by asking for a path that scanners probe, such as `/wp-login.php`. A line with
   no `user_agent` field at all is a person's, and so is one from a library that phone apps use, such as
@@ -99,7 +101,9 @@
   have the query.
 - A rule starts from a folder at most 12 deep. It may change or drop an ending, but not add one to a
   name that had none.
-- A rule that rescues a single address is only proposed if no other live page is as like that address.
+- A rule that could rescue only one address is only proposed if no other live page is as like that
+  address. Among those that share as many names, the closest is under the most of its folders, and
+  then has its ending. That's judged before narrower rules take their addresses.
 - A rule is passed over if it can't be shown to be free of loops. It may still send an address that it
   doesn't claim into a loop that the site already has.
 - A rule is passed over if it would capture a path in use in the other reading of a name, or would

@@ -53,9 +53,23 @@ If nothing can give way, or the forms are full, the line is accepted and only to
 ## Other limits
 
 - An address's latest response by `time` decides, in whatever order the logs arrive. A robot's 404 and a served query are only remembered in spare room, so that's promised only for responses from the last 7 days, and while nothing has had to give way or go unkept.
-- A listed page that only robots have missed counts as live. So does one whose failed visits were cleared, until a person misses it again.
+- A listed page that only robots have missed counts as live. So does one whose failed visits were cleared, until a person misses it again, and a chain that ends on a cleared address is `live` or `unlisted`, not `dead`.
 - Bytes that are valid in both TIS-620 and UTF-8 are read by a guess, so a name that's just `é` is shown as Thai, and `/oldแผน/` in TIS-620 may be counted apart from its plain spelling.
+- That guess garbles some ordinary words in TIS-620, such as สถาบัน and อนุญาต, which are then counted, rescued and cleared apart from their plain spelling.
+- A visit in TIS-620 counts as rescued, though it only arrives if the web server converts the part that `*` matched.
 - Clearing 200,000 addresses takes about 2 seconds if each has one referrer, and batches are accepted meanwhile. It's about 20 seconds if every address and referrer is near the longest, and about a minute if each has 100 referrers and 100 spellings. A call that's cut short may have cleared only part of its folder, so call it again.
+- `DELETE /requests` may not finish while web servers post a backlog without a pause, and then answers 500 after 30 seconds, so pause them and call it again.
+- One malformed line, such as a `status` of 0 or a raw TIS-620 byte in a text, gets 400 for its whole batch, so have the log shipper escape such bytes.
+- A web server's 100,001st `Idempotency-Key` in a day gets 429.
+- Referrers don't give way to save memory, so many long ones can fill it, and further such batches then get 503.
+- One redirect that's logged with over 200,000 different queries fills the addresses, and `/proposals` then answers 409 until `DELETE /requests`.
+- Only an address's first 100 referrers and spellings are tallied, so a later one never reaches its top five, however many visits it has.
+- `/failures` shows spellings without their query, so it can't show which spelling of a query failed.
+- A session id in a path, as in `/a.do;jsessionid=…`, is part of the address, so such a visit isn't rescued, and such a use doesn't protect `/a.do`.
+- A listed page with a stray space or carriage return after it is another address, so it doesn't protect the real page.
+- If two folders match equally well, as `/en/news/` and `/th/news/` may, the rule leads to the first in alphabetical order with no warning, so check its language.
+- Once narrower rules have taken its other addresses, a rule may be left with a single one that could as well have gone elsewhere.
+- A move that adds or drops a last `/` or an `index` page may get no rule, since the check for loops is cautious.
 - Garbled Thai, such as `¢èÒÇ` for ข่าว, is counted apart.
 - Loops between HTTP and HTTPS, or between two of the site's host names or ports, aren't reported. And since a port isn't part of an address, redirects from `/` to `/portal`, and from there to `/` on port 8443, are reported as a loop.
 
@@ -81,7 +95,13 @@ A rule has to be credited with more addresses than it has exceptions, and betwee
 
 ## Installing the rules
 
-`*` stands for any text or none, including slashes, and the query is passed on. Put the rules **after the site's own redirects, and in their `order`**, since the first that matches applies. They're written in decoded form, so the web server has to match the other spellings too, which `/failures` shows.
+`*` stands for any text or none, including slashes, and the query is passed on. Put the rules **after the site's own redirects, and in their `order`**, since the first that matches applies. Their Thai is written in plain letters, so the web server has to match the other spellings too, which `/failures` shows.
+
+**Some characters stay escaped** in a rule and its exceptions: a space (`%20`), control characters, `% ? # \ * " < >`, a `/` that's inside a name, and the bytes of a name that's neither UTF-8 nor TIS-620. So `%2A` is a real star, and not the wildcard. Apache and nginx match the decoded path, so in `from` and `except`, write each `%XX` as `\xXX` in the regular expression. Copied as it is, the rule wouldn't match, or the exception would leave its page captured. The exception `/law/my%20form.asp` is:
+
+    RewriteCond %{REQUEST_URI} !^/law/my\x20form\.asp$
+
+In `to`, the escape has to reach the browser as it is. In Apache, write `\%20` and add the flag `NE`, or for a space, put the target in quotes with a plain space in it. None of this has been tried on a real web server, so request each such address once it's installed.
 
 **Install each rule with all of its exceptions,** or it will capture working paths, and may loop. One that ends in `*` is a subfolder with everything in it, and any other is just that path. Each holds for every query and spelling. Make it a condition on its own rule, and not a rule that stops the matching, since an excepted path has to go on to the later rules. In Apache's server configuration, the rule above is:
 
@@ -89,7 +109,7 @@ A rule has to be credited with more addresses than it has exceptions, and betwee
     RewriteCond %{REQUEST_URI} !^/law/search\.asp$
     RewriteRule ^/law/(.*)\.asp$ /new/$1.php [R=301,L]
 
-**The price is that exceptions cover only what's known to work now.** A new `/law/contact.asp` would be redirected, and so would a form that nobody has used for 7 days. So whenever pages are added, put them on the list, fetch the rules again and install the new exceptions. The logs can't show that such a page works while a rule redirects it.
+**The price is that exceptions cover only what's known to work now.** A new `/law/contact.asp` would be redirected, and so would a form that nobody has used for 7 days. The logs can't show that such a page works while a rule redirects it. And **an installed rule is no longer proposed once its redirects are logged,** since its addresses are then no longer dead. So whenever you add a page that an installed rule fits, put it on the list, and add its exception to that rule by hand.
 
 ## What's proved, and what's tested
 
@@ -136,7 +156,7 @@ The first three hold because each rule is checked before it's taken, and those c
 - They'd also hold if no rule were ever proposed, if no address could be read, or if no address ever gave way.
 
 ### Only tested
-- That TIS-620 gives the same address as plain Thai. It doesn't for some ordinary words, such as สถาบัน and อนุญาต, which are garbled and counted apart (see REVIEWS.md).
+- That TIS-620 gives the same address as plain Thai. It doesn't for some ordinary words, as the limits above say.
 - That look-alike Thai marks and tracking parameters make no difference to an address, and that different addresses aren't taken for one.
 - That no rule captures a path in the other reading of its folder, and that exceptions allow for a name's two readings.
 - Taking the path and query from a logged URL, finding where a redirect leads, whether it's ignored, whether it changes the port and whether that's the very URL that was asked for, and reading the pages that are posted.
