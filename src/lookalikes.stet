@@ -66,10 +66,8 @@ pub fn Lookalikes.of(self, dead: Address) -> List<Text> {
 
 // Higher is closer. Among lookalikes, the best is under the same folders and has the same ending.
 pub fn closeness(dead: Str, live: Str) -> (Int, Bool) {
-  (
-    min(dead.bytes.common_prefix(live).count(byte => byte == '/'), path_parts.max_depth + 1),
-    stem_and_ending(dead).1 == stem_and_ending(live).1,
-  )
+  folders = dead.bytes.common_prefix(live).count(byte => byte == '/')
+  (min(folders, path_parts.max_depth + 1), stem_and_ending(dead).1 == stem_and_ending(live).1)
 }
 
 // Returns the rules that send the dead path to the live one, from the widest to the narrowest,

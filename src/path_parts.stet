@@ -49,7 +49,7 @@ pub fn is_index_page(path: Str) -> Bool {
 }
 
 // Returns the folders that the path is in, from the root down.
-pub fn folders_of(path: Str) -> List<Folder> {
+fn folders_of(path: Str) -> List<Folder> {
   var folders = List<Folder>()
   for at, byte in path.bytes {
     if folders.size > max_depth { break }

@@ -27,6 +27,7 @@ pub fn RoundTrips.new(redirects: Redirects, doubtful: Set<Address>) -> RoundTrip
   RoundTrips { redirects, doubtful, targets, target_index, source_index }
 }
 
+// Returns true if the rule might loop. A loop that takes another rule or a second turn is missed.
 pub fn RoundTrips.refuses(self, rule: Rule) -> Bool {
   alone = [rule]
   handed_on = @target_index.fits(rule.from).sent_to(@source_index.fits(rule.to))
