@@ -21,28 +21,31 @@ def forget():
     call("DELETE", "/requests", status=204)
 
 
+def while_it_runs(forgotten):
+    while not forgotten.done():
+        expect_no_rule()
+    forgotten.result()
+
+
+def after_a_kill(forgotten):
+    global server
+    while not forgotten.done() and call("GET", "/totals")["failed_visits"] >= len(board):
+        pass
+    server.kill()
+    server.wait()
+    server = start()
+    expect_no_rule()
+    forget()
+
+
 server = start()
 try:
     call("PUT", "/pages", {"pages": ["/new/a.php", "/new/b.php"]})
-    for is_killed in [False, True]:
+    for ask in [while_it_runs, after_a_kill]:
         post(old_pages + [posted("/old/form.asp")] + board)
         assert rules() == []
         with ThreadPoolExecutor(1) as webmaster:
-            forgotten = webmaster.submit(forget)
-            while not forgotten.done():
-                if not is_killed:
-                    expect_no_rule()
-                elif call("GET", "/totals")["failed_visits"] < len(board):
-                    server.kill()
-                    server.wait()
-                    break
-
-        if is_killed:
-            server = start()
-            expect_no_rule()
-            forget()
-        else:
-            forgotten.result()
+            ask(webmaster.submit(forget))
 
         assert rules() == []
         post(old_pages)
