@@ -1,11 +1,5 @@
 # Notes
 
-## Open questions
-- **Should a failing page also win a tie?** Only the names at the end of the path decide whether it
-  stops a suggestion. So while `/th/new/a` is failing, `/th/old/a` can get a rule to `/en/new/a`.
-- **Is it enough that rule 18 holds up to the search's limits?** They're the last four lines below, and
-  they keep the proposals to seconds. Without them, some full sites would get no answer.
-
 ## Rules that must always hold
 1. No proposed rule captures a listed page, or a path that an accepted line has protected in the last
    7 days: one that was served, successfully posted to, redirected temporarily or asked for a password.
@@ -92,7 +86,8 @@
 - A dead address is compared with the live pages that have the same query and share the most names
   with the end of its path. A web page is never matched with a picture or a download. If more than 16
   pages are equally alike, the address suggests no rule, though another's rule may still rescue it.
-  The same goes if it shares more names with a failing page than with any live one.
+  The same goes if it shares more names with a failing page than with any live one. A failing page
+  doesn't win a tie.
 - Only a path's last 12 names are counted, and without its ending or its `index.php`. A page that has
   just the same names is more alike than one that has them under more folders.
 - An *index page* is a path that ends in `/`, or in `index`, `default` or `Default` with a web page's

@@ -97,6 +97,8 @@ A rule has to be credited with more addresses than it has exceptions, and betwee
 
 `*` stands for any text or none, including slashes, and the query is passed on. Put the rules **after the site's own redirects, and in their `order`**, since the first that matches applies. Their Thai is written in plain letters, so the web server has to match the other spellings too, which `/failures` shows.
 
+**Check each rule's `to`.** Where two folders have the same names, as two languages or two years may, one page that's failing, redirecting or off the list can tip the whole rule to the other folder.
+
 **Some characters stay escaped** in a rule and its exceptions: a space (`%20`), control characters, `% ? # \ * " < >`, a `/` that's inside a name, and the bytes of a name that's neither UTF-8 nor TIS-620. So `%2A` is a real star, and not the wildcard. Apache and nginx match the decoded path, so in `from` and `except`, write each `%XX` as `\xXX` in the regular expression. Copied as it is, the rule wouldn't match, or the exception would leave its page captured. The exception `/law/my%20form.asp` is:
 
     RewriteCond %{REQUEST_URI} !^/law/my\x20form\.asp$
