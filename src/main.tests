@@ -3,6 +3,7 @@ import json
 import tasks
 import server/scenarios { Reply, TestClient, anonymous, as_user, kill, power_loss, start, wait }
 import ./hit { Line, Status }
+import ./log_lines { line_for, missing, moved, posted, served, user_agent_of }
 import ./model { Event, Outcome, Shown, Website }
 
 with scenarios
@@ -25,8 +26,6 @@ fn web_server() -> TestClient {
 fn post(lines: List<Line>, client: TestClient = web_server()) -> Reply {
   client.post("/requests", json.object().put("requests", lines).finish())
 }
-
-fn missing(url: Str) -> Line { Line { url, status: 404 } }
 
 fn put_pages(live: List<Text>) -> Reply {
   webmaster().put("/pages", json.object().put("pages", live).finish())
@@ -195,8 +194,6 @@ test "an address's spellings are counted together, with the pages that link to i
     expect webmaster().get("/failures?offset=3").json_at("failures") == "[]"
   })
 }
-
-fn moved(url: Str, location: Str) -> Line { Line { url, status: 301, location } }
 
 test "each failure says how its address stands now" {
   with_server(() => {
@@ -393,8 +390,6 @@ test "a temporary redirect to HTTPS protects nothing" {
   })
 }
 
-fn posted(url: Str, status: Status) -> Line { Line { url, status, method: "POST" } }
-
 test "a form that works isn't captured, until a week has passed without it" {
   form = Line { ..posted("/old/send.php?form=2", each(200, 302, 303)), location: "/thanks" }
   with_server(() => {
@@ -548,7 +543,7 @@ fn Logged.line(self) -> Line {
     url: @target.url,
     status: @result.status,
     method: if @is_post { "POST" } else { "GET" },
-    user_agent: if @is_robot { "Googlebot/2.1" } else { "Mozilla/5.0" },
+    user_agent: user_agent_of(@is_robot),
     time: if @is_late { Clock.now() - 1h } else { none },
   }
 }
@@ -683,20 +678,9 @@ fn History.find(self, where_to: Where) -> Text {
 }
 
 fn History.request(edit self, address: Str, spelling: Spelling, outcome: Outcome, is_robot: Bool) {
-  url = spelling.write(address)
-  line = match outcome {
-    :served => Line { url, status: 200 }
-    :missing => missing(url)
-    :moved(target, false) => moved(url, spelling.write(target))
-    :moved(target, true) => Line { url, status: 302, location: spelling.write(target) }
-    :asks_for_password => Line { url, status: 401 }
-    :broken => Line { url, status: 500 }
-    :form_accepted => posted(url, 303)
-    :form_missing => posted(url, 404)
-  }
-
-  user_agent = if is_robot { "Googlebot/2.1" } else { "Mozilla/5.0" }
-  @unposted.push(Line { ..line, user_agent })
+  line = line_for(spelling.write(address), outcome, form_status: 303)
+  location = line.location.map(target => spelling.write(target))
+  @unposted.push(Line { ..line, location, user_agent: user_agent_of(is_robot) })
   @website.events.push(Event { address, outcome, is_robot, time: Clock.now() })
 }
 
@@ -892,8 +876,6 @@ fn with_exceptions(max_count: Int) -> List<Text> {
     text
   })
 }
-
-fn served(url: Str) -> Line { Line { url, status: 200 } }
 
 test "from 0 to 50 exceptions may be asked for" {
   with_server(() => {

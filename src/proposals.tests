@@ -1,6 +1,7 @@
 // These tests draw sites with few names, where most rules need exceptions and bear on each other.
-import ./hit { Line }
+import ./hit
 import ./links { Hosts }
+import ./log_lines { line_for }
 import ./model { Event, Outcome, Shown, Website }
 import ./traffic { Traffic }
 
@@ -80,14 +81,7 @@ fn website_after(redesigns: [Redesign], others: [Other]) -> Website {
 fn surveyed(website: Website) -> Site {
   var reported = Traffic.new()
   for event in website.events {
-    url = event.address
-    line = match event.outcome {
-      :served => Line { url, status: 200 }
-      :form_accepted => Line { url, status: 200, method: "POST" }
-      :moved(location, _) => Line { url, status: 301, location }
-      else => Line { url, status: 404 }
-    }
-
+    line = line_for(event.address, event.outcome)
     reported.add(hit.read(hosts, line) else panic("unreadable"), now)
   }
 

@@ -1,5 +1,6 @@
 import ./hit { Hit, Line, Status }
 import ./links { Hosts }
+import ./log_lines { user_agent_of }
 
 const start = Moment.epoch()
 const hosts = Hosts { names: ["moc.go.th"] }
@@ -98,7 +99,7 @@ fn Entry.line(self, now: Moment, url: Str) -> Line {
       :itself => url
       :https => "https://moc.go.th{url}"
     },
-    user_agent: if @is_robot { "Googlebot/2.1" } else { "Mozilla/5.0" },
+    user_agent: user_agent_of(@is_robot),
     time: match @stamp {
       :absent => none
       :ago(span) => now - span.length

@@ -1,5 +1,6 @@
 import ./hit { Line, Status }
 import ./links { Hosts }
+import ./log_lines { line_for, user_agent_of }
 import ./model { Event, Outcome, ShownRule, Website }
 import ./search
 import ./site
@@ -338,7 +339,7 @@ fn Logged.hits(self, now: Moment) -> List<Hit?> {
     url: "/{@name}/",
     status: @kind.status,
     location: "/",
-    user_agent: if @kind is :by_robot { "Googlebot/2.1" } else { "Mozilla/5.0" },
+    user_agent: user_agent_of(@kind is :by_robot),
     time: now - @age.length,
   }
 
@@ -456,22 +457,29 @@ type Reply = served | missing(is_robot: Bool) | moved(Url, is_temporary: Bool) |
 type Hours = Int where 0 <= it <= 168
 data Late { url: Url, reply: Reply, hours_ago: Hours }
 
-fn Late.as_posted(self) -> (Line, Event) {
-  (url, time) = (@url.text, start - @hours_ago * 1h)
-  (line, outcome): (Line, Outcome) = match @reply {
-    :served => (Line { url, status: 200 }, :served)
-    :missing(_) => (Line { url, status: 404 }, :missing)
-    :moved(to, is_temporary) => (
-      Line { url, status: if is_temporary { 302 } else { 301 }, location: to.text },
-      :moved(to.text, is_temporary),
-    )
-    :password => (Line { url, status: 401 }, :asks_for_password)
-    :form => (Line { url, status: 200, method: "POST" }, :form_accepted)
+fn Late.event(self) -> Event {
+  outcome: Outcome = match @reply {
+    :served => :served
+    :missing(_) => :missing
+    :moved(to, is_temporary) => :moved(to.text, is_temporary)
+    :password => :asks_for_password
+    :form => :form_accepted
   }
 
-  is_robot = @reply is :missing(true)
-  user_agent = if is_robot { "Googlebot/2.1" } else { "Mozilla/5.0" }
-  (Line { ..line, time, user_agent }, Event { address: url, outcome, is_robot, time })
+  Event {
+    address: @url.text,
+    outcome,
+    is_robot: @reply is :missing(true),
+    time: start - @hours_ago * 1h,
+  }
+}
+
+fn line_of(event: Event) -> Line {
+  Line {
+    ..line_for(event.address, event.outcome),
+    time: event.time,
+    user_agent: user_agent_of(event.is_robot),
+  }
 }
 
 // Returns how many rules there are in the end. /old/a.html takes a place, and always suggests some.
@@ -481,8 +489,8 @@ fn rules_after(room: Int, log: [Late]) -> Int {
   for _ in 0..10 { traffic.add(at("/old/a.html", visit(:missing)), start) }
 
   for entry in log {
-    (line, event) = entry.as_posted()
-    traffic.add_batch([hit_of(line)], start, 1, () => listed)
+    event = entry.event()
+    traffic.add_batch([hit_of(line_of(event))], start, 1, () => listed)
     events.push(event)
     if traffic.gap is not none { return 0 }
 
