@@ -10,6 +10,8 @@ pub fn moved(url: Str, location: Str) -> Line { Line { url, status: 301, locatio
 
 pub fn posted(url: Str, status: Status) -> Line { Line { url, status, method: "POST" } }
 
+pub fn ago(age: Duration, line: Line) -> Line { Line { ..line, time: Clock.now() - age } }
+
 pub fn user_agent_of(is_robot: Bool) -> Str {
   if is_robot { "Googlebot/2.1" } else { "Mozilla/5.0" }
 }

@@ -3,8 +3,13 @@ import json
 import tasks
 import server/scenarios { Reply, TestClient, anonymous, as_user, kill, power_loss, start, wait }
 import ./hit { Line, Status }
-import ./log_lines { line_for, missing, moved, posted, served, user_agent_of }
+import ./log_lines { ago, line_for, missing, moved, posted, served, user_agent_of }
 import ./model { Event, Outcome, Shown, Website }
+import ./scenes/calls {
+  clear, dead_visits, failed, forgotten_visits, post, post_in_any_order, proposed, put_pages,
+  web_server, webmaster,
+}
+import ./scenes/examples { fifty, only_html, plans_in_tis620, whole_folder }
 
 with scenarios
 
@@ -14,22 +19,6 @@ const environment: List<Str> = [
 ]
 
 fn with_server(scene: fn()) { scenarios.run(main, settings: environment, scene) }
-
-fn webmaster() -> TestClient {
-  as_user("malee").with_header("authorization", "Bearer [REDACTED]")
-}
-
-fn web_server() -> TestClient {
-  as_user("web1").with_header("authorization", "Bearer [REDACTED]")
-}
-
-fn post(lines: List<Line>, client: TestClient = web_server()) -> Reply {
-  client.post("/requests", json.object().put("requests", lines).finish())
-}
-
-fn put_pages(live: List<Text>) -> Reply {
-  webmaster().put("/pages", json.object().put("pages", live).finish())
-}
 
 test "a list of pages replaces the last one, and survives a crash" {
   with_server(() => {
@@ -292,20 +281,6 @@ test "a picture that's still served isn't captured, until a week has passed with
   })
 }
 
-// Returns each proposed rule with the visits that it rescues.
-fn proposed() -> List<Text> {
-  reply = webmaster().get("/proposals")
-  List.filled_by(reply.int_at("rules.size"), i => {
-    (from, to) = (reply.text_at("rules.{i}.from"), reply.text_at("rules.{i}.to"))
-    "{from} {to} {reply.int_at("rules.{i}.visits")}"
-  })
-}
-
-fn dead_visits() -> Int { webmaster().get("/proposals").int_at("dead_visits") }
-
-const only_html = "/old/*.html /new/*.html 1"
-const whole_folder = "/old/* /new/* 1"
-
 const download_in_utf8 = "/old/%E0%B8%82%E0%B9%88%E0%B8%B2%E0%B8%A7.pdf"
 const download_in_tis620 = "/old/%A2%E8%D2%C7.pdf"
 
@@ -448,11 +423,9 @@ test "nobody is rescued to a listed page that fails, until it's served again" {
       List.filled(3, missing("/old/a.html")) + [missing("/old/b.html"), missing("/new/a.html")]
     )
     expect proposed() == [whole_folder] and dead_visits() == 4
-    expect webmaster().get("/proposals").int_at("rules.0.addresses") == 1
 
     _ = post([Line { url: "/new/a.html", status: 200 }])
-    expect proposed() == ["/old/* /new/* 4"]
-    expect webmaster().get("/proposals").int_at("rules.0.addresses") == 2
+    expect proposed() == ["/old/* /new/* 4 2"]
   })
 }
 
@@ -480,20 +453,13 @@ test "a chain to a listed page that fails ends dead, until it's served again" {
   })
 }
 
-fn Line.ago(self, age: Duration) -> Line { Line { ..self, time: Clock.now() - age } }
-
-// The test runs once for each order of the batches.
-fn post_in_any_order(take batches: List<Line>) {
-  while not batches.is_empty() { _ = post([batches.remove(each(0..batches.size))]) }
-}
-
 test "a late log doesn't hide a loop behind a redirect that a robot has found gone" {
   with_server(() => {
     _ = put_pages(["/new/a.html"])
     post_in_any_order([
       missing("/old/a.html"),
-      Line { ..missing("/old/b.html"), user_agent: "Googlebot/2.1" }.ago(1h),
-      moved("/old/b.html", "/x").ago(50h),
+      ago(1h, Line { ..missing("/old/b.html"), user_agent: "Googlebot/2.1" }),
+      ago(50h, moved("/old/b.html", "/x")),
       moved("/new/b.html", "/old/b.html"),
     ])
 
@@ -509,8 +475,8 @@ test "a late log doesn't show a working page with a query as failing" {
     _ = put_pages([page])
     post_in_any_order([
       missing("/old/p.php?id=1"),
-      Line { url: page, status: 200 }.ago(1h),
-      missing(page).ago(50h),
+      ago(1h, Line { url: page, status: 200 }),
+      ago(50h, missing(page)),
     ])
 
     expect proposed() == [whole_folder]
@@ -781,7 +747,7 @@ test "one rule rescues every visit to a folder that was renamed" (
     }))
 
     history.check()
-    expect proposed() == ["{from.path}* {to.path}* {pages.size}"]
+    expect proposed() == ["{from.path}* {to.path}* {pages.size} {history.website.failures().size}"]
   })
 }
 
@@ -798,7 +764,7 @@ test "a rule that others have taken over from leaves no trace in the reply" {
     }
 
     history.check()
-    expect proposed() == ["/old/* /new/* 21", "/old/x/p/* /c/p/* 6", "/old/x/q/* /d/q/* 6"]
+    expect proposed() == ["/old/* /new/* 21 2", "/old/x/p/* /c/p/* 6 2", "/old/x/q/* /d/q/* 6 2"]
   })
 }
 
@@ -824,10 +790,6 @@ test "a rule doesn't close a loop with a redirect that adds a query" {
   })
 }
 
-// แผน in TIS-620 is also Ἱ in UTF-8. Beside a Latin letter, it's only read as Thai if the address
-// has more Thai.
-const plans_in_tis620 = "%E1%BC%B9"
-
 test "a folder in use isn't captured because its bytes were read in the other code" {
   (dead_name, used_name) = each(("1", "%A2%E8%D2%C7"), ("%A2%E8%D2%C7", "1"))
   is_listed = each(true, false)
@@ -839,7 +801,7 @@ test "a folder in use isn't captured because its bytes were read in the other co
     if not is_listed { _ = post([Line { url: download, status: 200 }]) }
 
     folder = if dead_name == "1" { "\u{1F39}" } else { "แผน" }
-    expect proposed() == ["/old{folder}/*.html /new/*.html 1"]
+    expect proposed() == ["/old{folder}/*.html /new/*.html 1 1"]
   })
 }
 
@@ -848,7 +810,7 @@ test "a folder named แผน is one folder, in plain Thai and in TIS-620" {
     _ = put_pages(["/new/1.pdf"])
     _ = post([missing("/แผน/1.pdf"), missing("/{plans_in_tis620}/1.pdf")])
     expect webmaster().get("/failures").int_at("total") == 1
-    expect proposed() == ["/แผน/* /new/* 2"]
+    expect proposed() == ["/แผน/* /new/* 2 1"]
   })
 }
 
@@ -857,23 +819,7 @@ test "a rule doesn't close a loop through a folder that's read in two ways" {
   with_server(() => {
     _ = put_pages(["/new/1.html"])
     _ = post([missing("{folder}/1.html"), moved("/new/{news}", "{folder}/{news}")])
-    expect proposed() == ["/old\u{1F39}/*.html /new/*.html 1"]
-  })
-}
-
-// Returns each rule with its visits and addresses, and then each exception as (path covers why).
-fn with_exceptions(max_count: Int) -> List<Text> {
-  reply = webmaster().get("/proposals?exceptions={max_count}")
-  List.filled_by(reply.int_at("rules.size"), i => {
-    var text = "{reply.text_at("rules.{i}.from")} {reply.text_at("rules.{i}.to")}"
-    text.add(" {reply.int_at("rules.{i}.visits")} {reply.int_at("rules.{i}.addresses")}")
-    for j in 0..reply.int_at("rules.{i}.except.size") {
-      at = "rules.{i}.except.{j}"
-      (path, why) = (reply.text_at("{at}.path"), reply.text_at("{at}.why"))
-      text.add(" ({path} {reply.int_at("{at}.covers")} {why})")
-    }
-
-    text
+    expect proposed() == ["/old\u{1F39}/*.html /new/*.html 1 1"]
   })
 }
 
@@ -890,11 +836,11 @@ test "a rule excepts a form and a subfolder, and less of that once it holds some
     (law, search) = ("/law/*.asp /new/*.php", "(/law/search.asp 1 in_use)")
     _ = put_pages(["/new/a.php", "/new/b.php", "/new/c.php", "/new/admin/d.php"])
     _ = post(List.filled(3, missing("/law/a.asp")) + [posted("/law/search.asp", 200)])
-    expect with_exceptions(1).is_empty()
+    expect proposed(exceptions: 1).is_empty()
 
     _ = post([missing("/law/b.asp")])
-    expect with_exceptions(1) == ["{law} 4 2 {search}"]
-    expect with_exceptions(0).is_empty() and proposed().is_empty()
+    expect proposed(exceptions: 1) == ["{law} 4 2 {search}"]
+    expect proposed(exceptions: 0).is_empty() and proposed().is_empty()
 
     _ = post([
       missing("/law/c.asp"),
@@ -903,14 +849,14 @@ test "a rule excepts a form and a subfolder, and less of that once it holds some
       Line { url: "/law/admin/users/y.asp", status: 401 },
     ])
 
-    expect with_exceptions(2) == ["{law} 5 3 (/law/admin/* 2 in_use) {search}"]
-    expect with_exceptions(1).is_empty()
+    expect proposed(exceptions: 2) == ["{law} 5 3 (/law/admin/* 2 in_use) {search}"]
+    expect proposed(exceptions: 1).is_empty()
 
     _ = post([missing("/law/admin/d.asp")])
-    expect with_exceptions(3)
+    expect proposed(exceptions: 3)
       == ["{law} 6 4 (/law/admin/users/* 1 in_use) (/law/admin/x.asp 1 in_use) {search}"]
 
-    expect with_exceptions(2).is_empty()
+    expect proposed(exceptions: 2).is_empty()
   })
 }
 
@@ -918,8 +864,8 @@ test "pages that moved into a subfolder get a rule that excepts it" {
   with_server(() => {
     _ = put_pages(["/", "/th/about.html", "/th/contact.html", "/th/map.pdf"])
     _ = post([missing("/about.html"), missing("/contact.html"), missing("/map.pdf")])
-    expect with_exceptions(2) == ["/* /th/* 3 3 (/ 1 listed) (/th/* 3 listed)"]
-    expect with_exceptions(1) == ["/*.html /th/*.html 2 2 (/th/* 2 listed)"]
+    expect proposed(exceptions: 2) == ["/* /th/* 3 3 (/ 1 listed) (/th/* 3 listed)"]
+    expect proposed(exceptions: 1) == ["/*.html /th/*.html 2 2 (/th/* 2 listed)"]
   })
 }
 
@@ -927,7 +873,7 @@ test "of two rules that rescue as much, the one with fewer exceptions wins" {
   with_server(() => {
     _ = put_pages(["/new/a.html", "/new/b.html"])
     _ = post([missing("/old/a.html"), missing("/old/b.html"), served("/old/report.pdf")])
-    expect with_exceptions(5) == ["/old/*.html /new/*.html 2 2"]
+    expect proposed(exceptions: 5) == ["/old/*.html /new/*.html 2 2"]
   })
 }
 
@@ -939,7 +885,7 @@ test "an exception holds for every query and spelling, while its path is in use"
     search = served("/%A2%E8%D2%C7/%A4%E9%B9%CB%D2.asp?q=1")
     _ = post([Line { ..search, time: Clock.now() - days_ago * 24h }])
     expect webmaster().get("/proposals?exceptions=1").int_at("dead_visits") == 3
-    expect with_exceptions(1) == ["/ข่าว/*.asp /news/*.php {rest}"]
+    expect proposed(exceptions: 1) == ["/ข่าว/*.asp /news/*.php {rest}"]
   })
 }
 
@@ -947,10 +893,10 @@ test "an exception isn't made just to break a loop, but one that's needed may" {
   with_server(() => {
     _ = put_pages(["/new/a.html", "/new/b.html"])
     _ = post([missing("/old/a.html"), missing("/old/b.html"), moved("/new/c.html", "/old/c.html")])
-    expect with_exceptions(5).is_empty()
+    expect proposed(exceptions: 5).is_empty()
 
     _ = post([served("/old/c.html")])
-    expect with_exceptions(5) == ["/old/* /new/* 2 2 (/old/c.html 1 in_use)"]
+    expect proposed(exceptions: 5) == ["/old/* /new/* 2 2 (/old/c.html 1 in_use)"]
   })
 }
 
@@ -959,7 +905,7 @@ test "a path counts once, whatever its queries and readings" {
     _ = put_pages(["/new/a.php", "/new/b.php", "/new/c.php", "/law/x/รถ.asp?q=1", "/law/y/z.pdf"])
     _ = post([missing("/law/a.asp"), missing("/law/b.asp"), missing("/law/c.asp")])
     _ = post([served("/law/x/รถ.asp?q=2"), served("/law/x/a.asp"), served("/law/แผน.asp")])
-    expect with_exceptions(2)
+    expect proposed(exceptions: 2)
       == ["/law/*.asp /new/*.php 3 3 (/law/x/* 2 listed) (/law/แผน.asp 1 in_use)"]
   })
 }
@@ -970,19 +916,7 @@ test "an exception doesn't take a folder from its rule by way of the folder's ot
     _ = put_pages(["/new/1.php", "/new/2.php", "/new/{folder}/3.php"])
     _ = post([missing("/a/1.asp"), missing("/a/2.asp"), missing("/a/{folder}/3.asp")])
     _ = post([served("/a/{folder}/%A2%E8%D2%C7.asp")])
-    expect with_exceptions(1) == ["/a/*.asp /new/*.php 3 3 (/a/oldแผน/ข่าว.asp 1 in_use)"]
-  })
-}
-
-fn clear(folder: Str) -> Reply {
-  webmaster().delete("/failures?folder={folder.percent_encode()}")
-}
-
-// Returns each address in /failures with its visits.
-fn failed() -> List<Text> {
-  reply = webmaster().get("/failures")
-  List.filled_by(reply.int_at("total"), i => {
-    "{reply.text_at("failures.{i}.address")} {reply.int_at("failures.{i}.visits")}"
+    expect proposed(exceptions: 1) == ["/a/*.asp /new/*.php 3 3 (/a/oldแผน/ข่าว.asp 1 in_use)"]
   })
 }
 
@@ -1021,9 +955,9 @@ test "cleared visits earn no rule, and the list of pages is kept" {
   with_server(() => {
     _ = put_pages(["/new/a.html", "/new/b.html"])
     _ = post(List.filled(3, missing("/old/a.html")) + List.filled(2, missing("/past/b.html")))
-    expect proposed() == ["/old/* /new/* 3", "/past/* /new/* 2"]
+    expect proposed() == ["/old/* /new/* 3 1", "/past/* /new/* 2 1"]
     expect clear("/old/").body == `{"addresses":1,"visits":3}`
-    expect proposed() == ["/past/* /new/* 2"]
+    expect proposed() == ["/past/* /new/* 2 1"]
     expect clear("/").body == `{"addresses":1,"visits":2}`
     expect failed().is_empty() and proposed().is_empty()
     expect webmaster().get("/pages").json_at("pages") == `["/new/a.html","/new/b.html"]`
@@ -1112,9 +1046,9 @@ test "a redirect still holds back a rule that would loop, once its failures are 
 test "a late log doesn't hide a loop behind a redirect that a cleared visit found gone" {
   with_server(() => {
     _ = put_pages(["/new/a.html"])
-    _ = post([missing("/old/a.html"), missing("/old/x/b.html").ago(1h)])
+    _ = post([missing("/old/a.html"), ago(1h, missing("/old/x/b.html"))])
     expect clear("/old/x/").body == `{"addresses":1,"visits":1}`
-    _ = post([moved("/old/x/b.html", "/x").ago(50h), moved("/new/x/b.html", "/old/x/b.html")])
+    _ = post([ago(50h, moved("/old/x/b.html", "/x")), moved("/new/x/b.html", "/old/x/b.html")])
     expect proposed().is_empty()
   })
 }
@@ -1138,8 +1072,6 @@ fn fill_board(count: Size) {
   _ = post(List.filled_by(count, n => Line { ..missing("/board/{n}"), referrer: "/" }))
   _ = post([missing("/law/a.asp")])
 }
-
-fn forgotten_visits() -> Int { webmaster().get("/totals").int_at("forgotten_visits") }
 
 test "two calls that clear a folder while a batch arrives count each visit once" {
   set_time_limit(120s)
@@ -1206,7 +1138,7 @@ test "whatever cuts a fresh count short, no rule captures a form, and a retry fi
     expect webmaster().delete("/requests").status() == 204
     expect proposed().is_empty()
     _ = post(old_pages.map(missing))
-    expect proposed() == ["/old/*.asp /new/*.php 2"]
+    expect proposed() == ["/old/*.asp /new/*.php 2 2"]
   })
 }
 
@@ -1226,18 +1158,15 @@ test "while a fresh count takes several changes, no rule captures a form and no 
   })
 }
 
-// Returns fifty addresses, with a number from 1 in place of the #.
-fn fifty(address: Str) -> List<Text> { List.filled_by(50, n => address.replace("#", "{n + 1}")) }
-
 test "one page that's failing doesn't send its folder to another year" {
   with_server(() => {
     _ = put_pages(fifty("/new/2020/#.html") + fifty("/new/2021/#.html"))
     _ = post(fifty("/old/2020/#.html").map(missing))
-    expect proposed() == ["/old/* /new/* 50"]
+    expect proposed() == ["/old/* /new/* 50 50"]
     _ = post([missing("/new/2020/1.html")])
-    expect proposed() == ["/old/* /new/* 49"]
+    expect proposed() == ["/old/* /new/* 49 49"]
     _ = post([served("/new/2020/1.html")])
-    expect proposed() == ["/old/* /new/* 50"]
+    expect proposed() == ["/old/* /new/* 50 50"]
   })
 }
 
@@ -1253,7 +1182,7 @@ test "an address that's most like a failing page may still be rescued by another
   with_server(() => {
     _ = put_pages(["/new/2020/a.html", "/new/2021/a.html", "/new/2021/b.html"])
     _ = post(["/old/2020/a.html", "/old/2020/b.html", "/new/2020/a.html"].map(missing))
-    expect proposed() == ["/old/2020/* /new/2021/* 2"]
+    expect proposed() == ["/old/2020/* /new/2021/* 2 2"]
   })
 }
 
@@ -1290,11 +1219,11 @@ test "another site's referrer is shown with its port, unless that's a usual one"
 
 test "a renamed folder gets its rule if its pages are index pages with a query" {
   (dead, live, rule) = each(
-    ("/web/index.php?id=#", "/main/index.php?id=#", "/web/* /main/* 50"),
-    ("/web/Default.aspx?tabid=#", "/main/Default.aspx?tabid=#", "/web/* /main/* 50"),
-    ("/web/?p=#", "/main/?p=#", "/web/* /main/* 50"),
-    ("/web/index.asp?id=#", "/main/index.php?id=#", "/web/*.asp /main/*.php 50"),
-    ("/web/index.php?id=#", "/index.php?id=#", "/web/* /* 50"),
+    ("/web/index.php?id=#", "/main/index.php?id=#", "/web/* /main/* 50 50"),
+    ("/web/Default.aspx?tabid=#", "/main/Default.aspx?tabid=#", "/web/* /main/* 50 50"),
+    ("/web/?p=#", "/main/?p=#", "/web/* /main/* 50 50"),
+    ("/web/index.asp?id=#", "/main/index.php?id=#", "/web/*.asp /main/*.php 50 50"),
+    ("/web/index.php?id=#", "/index.php?id=#", "/web/* /* 50 50"),
   )
 
   with_server(() => {
@@ -1330,6 +1259,6 @@ test "a popular page that's gone doesn't take away its folder's rule" {
   with_server(() => {
     _ = put_pages(fifty("/new/#.html") + contacts)
     _ = post(fifty("/old/#.html").map(missing) + List.filled(51, missing("/old/contact.html")))
-    expect dead_visits() == 101 and proposed() == ["/old/* /new/* 50"]
+    expect dead_visits() == 101 and proposed() == ["/old/* /new/* 50 50"]
   })
 }
