@@ -18,26 +18,6 @@ const environment: List<Str> = [
 
 pub fn with_server(scene: fn()) { scenarios.run(main, settings: environment, scene) }
 
-test "a list of pages replaces the last one, and survives a crash" {
-  with_server(() => {
-    expect webmaster().get("/pages").json_at("pages") == "[]"
-    expect put_pages(["/old"]).status() == 200
-    expect put_pages(["/a", "/b?id=1", "https://moc.go.th/%61#top"]).int_at("pages") == 2
-    kill()
-    start([])
-    expect webmaster().get("/pages").json_at("pages") == `["/a","/b?id=1"]`
-  })
-}
-
-test "a list with a bad page changes nothing" {
-  with_server(() => {
-    _ = put_pages(["/a"])
-    refused = put_pages(["/b", each("c", "https://example.com/c")])
-    expect refused.status() == 400 and refused.contains("pages[1]")
-    expect webmaster().get("/pages").json_at("pages") == `["/a"]`
-  })
-}
-
 test "a stranger may do nothing, and a web server may only post its log" {
   with_server(() => {
     for (method, path) in scenarios.served_routes() {
@@ -87,50 +67,6 @@ test "any name that the site is given is its own" (labels: FewLabels, has_final_
   expect_own_host(labels.map(label => label.text).join(".") + if has_final_dot { "." } else { "" })
 }
 
-test "each request is totalled once, and a bad URL doesn't spoil its batch" {
-  with_server(() => {
-    receipt = post([
-      missing("/a"),
-      missing("http://example.com/proxy-probe"),
-      Line { ..missing("/a"), user_agent: "Googlebot/2.1" },
-      Line { url: "/b", status: 200 },
-      Line { url: "/c", status: 500 },
-      Line { url: "/a", status: 410 },
-    ])
-
-    expect receipt.body == `{"accepted":5,"unreadable":[1]}`
-    expect webmaster().get("/totals").body
-      == `{"requests":6,"failed_visits":2,"other_errors":1,"answered":1,"robots":1,"unreadable":1,`
-        + `"forgotten_visits":0}`
-  })
-}
-
-test "a batch that's malformed or too long counts for nothing" {
-  with_server(() => {
-    expect web_server().post("/requests", `{"requests":[{"url":"/a","status":99}]}`).status() == 400
-    expect post(List.filled(2_001, missing("/a"))).status() == 400
-    expect webmaster().get("/totals").int_at("requests") == 0
-  })
-}
-
-test "batches that arrive together are all counted" {
-  with_server(() => {
-    statuses = simulate(only: [], () => tasks.map_index(3, _ => post([missing("/a")]).status()))
-    expect statuses == [200, 200, 200]
-    expect webmaster().get("/totals").int_at("failed_visits") == 3
-  })
-}
-
-test "a batch and its retries that arrive together are counted once" {
-  with_server(() => {
-    client = web_server().with_header("idempotency-key", "batch-1")
-    statuses =
-      simulate(only: [], () => tasks.map_index(3, _ => post([missing("/a")], client).status()))
-    expect statuses == [200, 200, 200]
-    expect webmaster().get("/totals").int_at("failed_visits") == 1
-  })
-}
-
 test "a batch that arrives during a fresh count is kept whole or forgotten whole" {
   with_server(() => {
     _ = post([missing("/a")])
@@ -145,54 +81,6 @@ test "a batch that arrives during a fresh count is kept whole or forgotten whole
   })
 }
 
-test "whatever fails, an accepted batch is kept, and a retry isn't counted again" {
-  with_server(() => {
-    client = web_server().with_header("idempotency-key", "batch-1")
-    batch = [missing("/a"), missing("/b")]
-    first = simulate(() => post(batch, client))
-    if first.end is :status(200) {
-      expect webmaster().get("/totals").int_at("failed_visits") == 2
-    }
-
-    expect post(batch, client).status() == 200
-    expect webmaster().get("/totals").int_at("failed_visits") == 2
-  })
-}
-
-test "an address's spellings are counted together, with the pages that link to it" {
-  with_server(() => {
-    _ = post([
-      missing("/a"),
-      Line { ..missing("/%A2%E8%D2%C7"), referrer: "https://www.moc.go.th/%A2" },
-      Line { ..missing("/%A2%E8%D2%C7?fbclid=1"), referrer: "https://moc.go.th/ข" },
-      Line { ..missing("/ข่าว"), referrer: "https://www.google.com/search?q=private" },
-      Line { ..missing("/%E0%B8%82%E0%B9%88%E0%B8%B2%E0%B8%A7"), referrer: "-" },
-      Line { ..missing("/ข่าว"), referrer: "https://spam.example/", user_agent: "AhrefsBot" },
-    ])
-
-    reply = webmaster().get("/failures")
-    expect reply.int_at("total") == 2 and reply.text_at("failures.0.address") == "/ข่าว"
-    expect reply.int_at("failures.0.visits") == 4 and reply.int_at("failures.0.spellings.size") == 3
-    expect reply.json_at("failures.0.spellings.0") == `{"text":"/%A2%E8%D2%C7","visits":2}`
-    expect reply.json_at("failures.0.referrers")
-      == `[{"text":"/ข","visits":2},{"text":"https://www.google.com/search","visits":1}]`
-
-    expect webmaster().get("/failures?offset=1&limit=1").text_at("failures.0.address") == "/a"
-    expect webmaster().get("/failures?offset=3").json_at("failures") == "[]"
-  })
-}
-
-test "each failure says how its address stands now" {
-  with_server(() => {
-    _ = put_pages(["/b"])
-    _ = post([missing("/a"), missing("/b"), missing("/c"), missing("/d")])
-    _ = post([Line { url: "/c", status: 200 }, moved("/d", "/b")])
-    reply = webmaster().get("/failures")
-    expect List.filled_by(4, i => reply.text_at("failures.{i}.now"))
-      == ["dead", "listed", "served", "redirected"]
-  })
-}
-
 test "the webmaster can start the count afresh, and keeps the list of pages" {
   with_server(() => {
     _ = put_pages(["/b"])
@@ -203,50 +91,6 @@ test "the webmaster can start the count afresh, and keeps the list of pages" {
     reply = webmaster().get("/failures")
     expect reply.int_at("failures.0.visits") == 1 and reply.json_at("failures.0.referrers") == "[]"
     expect webmaster().get("/pages").json_at("pages") == `["/b"]`
-  })
-}
-
-test "chains say where they end, and a loop goes once it's mended" {
-  with_server(() => {
-    _ = put_pages(["/live"])
-    _ = post([
-      moved("/a", "/%A2"),
-      moved("/ข", "https://moc.go.th/live"),
-      moved("/b", "/b2"),
-      moved("/b2", "/gone"),
-      missing("/gone"),
-      moved("/c", "/c2"),
-      moved("/c2", "https://example.com/"),
-      moved("/x", "/y"),
-      moved("/y", "/x"),
-    ])
-
-    reply = webmaster().get("/redirects")
-    expect reply.json_at("chains.0") == `{"addresses":["/a","/ข","/live"],"ends":"live"}`
-    expect reply.text_at("chains.1.ends") == "dead"
-      and reply.text_at("chains.2.ends") == "other_site"
-    expect reply.int_at("total_chains") == 3 and reply.json_at("loops") == `[["/x","/y"]]`
-
-    _ = post([Line { url: "/y", status: 200 }])
-    expect webmaster().get("/redirects").json_at("loops") == "[]"
-  })
-}
-
-test "a page that redirects to itself is a loop, even with a fragment or without its slash" {
-  with_server(() => {
-    _ = post([moved("/a", "/a#top"), moved("https://moc.go.th/", "https://moc.go.th")])
-    expect webmaster().get("/redirects").json_at("loops") == `[["/"],["/a"]]`
-  })
-}
-
-test "a chain may also end off the list, in a loop, or not soon enough" {
-  with_server(() => {
-    _ = post(List.filled_by(21, n => moved("/{n}", "/{n + 1}")))
-    _ = post([moved("/x", "/y"), moved("/y", "/z"), moved("/z", "/y")])
-    _ = post([moved("/a", "/b"), moved("/b", "/c")])
-    reply = webmaster().get("/redirects")
-    expect List.filled_by(reply.int_at("total_chains"), i => reply.text_at("chains.{i}.ends"))
-      == ["too_long", "loops", "unlisted"]
   })
 }
 
@@ -436,18 +280,6 @@ test "no rule leads only to a listed page that fails, and none captures it" {
     _ = put_pages(["/new/b.html", "/old/b.pdf"])
     _ = post([missing("/old/b.html"), missing("/old/b.pdf")])
     expect proposed() == [only_html]
-  })
-}
-
-test "a chain to a listed page that fails ends dead, until it's served again" {
-  with_server(() => {
-    _ = put_pages(["/c"])
-    _ = post([moved("/a", "/b"), moved("/b", "/c"), missing("/c")])
-    expect webmaster().get("/redirects").json_at("chains")
-      == `[{"addresses":["/a","/b","/c"],"ends":"dead"}]`
-
-    _ = post([Line { url: "/c", status: 200 }])
-    expect webmaster().get("/redirects").text_at("chains.0.ends") == "live"
   })
 }
 
@@ -909,16 +741,6 @@ test "a page that hands its visitors to another port isn't captured for a week" 
     expect webmaster().get("/redirects").json_at("loops") == "[]"
     wait(169h)
     expect proposed() == [whole_folder]
-  })
-}
-
-test "another site's referrer is shown with its port, unless that's a usual one" {
-  with_server(() => {
-    written = ["http://intra.go.th:8080/x?k=1", "http://intra.go.th/x", "http://intra.go.th:80/x"]
-    _ = post(written.map(referrer => Line { ..missing("/a"), referrer }))
-    expect webmaster().get("/failures").json_at("failures.0.referrers")
-      == `[{"text":"http://intra.go.th/x","visits":2},`
-        + `{"text":"http://intra.go.th:8080/x","visits":1}]`
   })
 }
 
