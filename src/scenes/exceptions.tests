@@ -104,3 +104,12 @@ test "an exception doesn't take a folder from its rule by way of the folder's ot
     expect proposed(exceptions: 1) == ["/a/*.asp /new/*.php 3 3 (/a/oldแผน/ข่าว.asp 1 in_use)"]
   })
 }
+
+test "a space stays escaped in an exception" {
+  with_server(() => {
+    _ = put_pages(["/new/a.php", "/new/b.php", "/law/my form.asp"])
+    _ = post([missing("/law/a.asp"), missing("/law/b.asp")])
+    expect proposed().is_empty()
+    expect proposed(exceptions: 1) == ["/law/*.asp /new/*.php 2 2 (/law/my%20form.asp 1 listed)"]
+  })
+}

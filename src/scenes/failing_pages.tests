@@ -72,3 +72,24 @@ test "an address that's most like a failing page may still be rescued by another
     expect proposed() == ["/old/2020/* /new/2021/* 2 2"]
   })
 }
+
+test "one index page that's failing costs its folder's rule only that page" {
+  with_server(() => {
+    _ = put_pages(fifty("/main/index.php?id=#"))
+    _ = post(fifty("/web/index.php?id=#").map(missing) + [missing("/main/index.php?id=1")])
+    expect dead_visits() == 50 and proposed() == ["/web/* /main/* 49 49"]
+  })
+}
+
+// README.md warns of this, in its part on installing the rules.
+test "a failing page doesn't win a tie, so it can tip the rule to another language" {
+  with_server(() => {
+    _ = put_pages(fifty("/th/new/#.html") + fifty("/en/new/#.html"))
+    _ = post(fifty("/th/old/#.html").map(missing))
+    expect proposed() == ["/th/old/* /th/new/* 50 50"]
+    _ = post([missing("/th/new/1.html")])
+    expect proposed() == ["/th/old/* /en/new/* 50 50"]
+    _ = post([served("/th/new/1.html")])
+    expect proposed() == ["/th/old/* /th/new/* 50 50"]
+  })
+}

@@ -3,7 +3,7 @@ import server/scenarios
 import ../hit { Line }
 import ../log_lines { missing, moved, served }
 import ../main { with_server }
-import ./calls { post, put_pages, webmaster }
+import ./calls { failed, post, put_pages, webmaster }
 
 with scenarios
 
@@ -48,5 +48,17 @@ test "another site's referrer is shown with its port, unless that's a usual one"
     expect webmaster().get("/failures").json_at("failures.0.referrers")
       == `[{"text":"http://intra.go.th/x","visits":2},`
         + `{"text":"http://intra.go.th:8080/x","visits":1}]`
+  })
+}
+
+test "only an address's five commonest referrers are shown" {
+  with_server(() => {
+    for n in 1..=6 {
+      _ = post(List.filled(n, Line { ..missing("/a"), referrer: "https://example.com/{n}" }))
+    }
+
+    shown = [6, 5, 4, 3, 2].map(n => "\{\"text\":\"https://example.com/{n}\",\"visits\":{n}\}")
+    expect failed() == ["/a 21"]
+    expect webmaster().get("/failures").json_at("failures.0.referrers") == "[{shown.join(",")}]"
   })
 }

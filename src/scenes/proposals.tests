@@ -3,7 +3,7 @@ import server/scenarios
 import ../hit { Line }
 import ../log_lines { ago, missing, moved, served }
 import ../main { with_server }
-import ./calls { dead_visits, post, post_in_any_order, proposed, put_pages, webmaster }
+import ./calls { dead_visits, failed, post, post_in_any_order, proposed, put_pages, webmaster }
 import ./examples { fifty, only_html, plans_in_tis620 }
 
 with scenarios
@@ -24,6 +24,25 @@ test "rules are ranked by people's visits, in any spelling, and say what order t
     expect reply.text_at("rules.1.from") == "/*.asp" and reply.int_at("rules.1.visits") == 1
     expect webmaster().get("/proposals?limit=1").int_at("rules.size") == 1
     expect webmaster().get("/proposals?limit=0").status() == 400
+  })
+}
+
+test "a rule is no longer proposed once the logs show it installed" {
+  with_server(() => {
+    _ = put_pages(["/new/a.php", "/new/b.php"])
+    _ = post([missing("/law/a.asp"), missing("/law/b.asp")])
+    expect webmaster().get("/proposals?examples=0").json_at("rules")
+      == `[{"from":"/law/*.asp","to":"/new/*.php","except":[],"order":1,"visits":2,"addresses":2,`
+        + `"examples":[]}]`
+
+    _ = post([moved("/law/a.asp", "/new/a.php")])
+    expect dead_visits() == 1 and proposed() == ["/law/*.asp /new/*.php 1 1"]
+
+    _ = post([moved("/law/b.asp", "/new/b.php")])
+    expect dead_visits() == 0 and proposed().is_empty()
+    expect failed() == ["/law/a.asp 1", "/law/b.asp 1"]
+    reply = webmaster().get("/failures")
+    expect [0, 1].all(i => reply.text_at("failures.{i}.now") == "redirected")
   })
 }
 

@@ -2,7 +2,7 @@
 import server/scenarios
 import ../log_lines { missing, moved, served }
 import ../main { with_server }
-import ./calls { post, put_pages, webmaster }
+import ./calls { clear, post, put_pages, webmaster }
 
 with scenarios
 
@@ -59,5 +59,32 @@ test "a chain to a listed page that fails ends dead, until it's served again" {
 
     _ = post([served("/c")])
     expect webmaster().get("/redirects").text_at("chains.0.ends") == "live"
+  })
+}
+
+test "a chain to a dead address ends off the list once that's cleared" {
+  with_server(() => {
+    _ = post([moved("/a", "/b"), moved("/b", "/gone/c"), missing("/gone/c")])
+    expect webmaster().get("/redirects").json_at("chains")
+      == `[{"addresses":["/a","/b","/gone/c"],"ends":"dead"}]`
+
+    expect clear("/gone/").status() == 200
+    expect webmaster().get("/redirects").json_at("chains")
+      == `[{"addresses":["/a","/b","/gone/c"],"ends":"unlisted"}]`
+  })
+}
+
+test "a limit keeps the longest chains and the first loops, and the totals count them all" {
+  with_server(() => {
+    _ = post([moved("/a", "/b"), moved("/b", "/c")])
+    _ = post([moved("/d", "/e"), moved("/e", "/f"), moved("/f", "/g")])
+    _ = post([moved("/p", "/q"), moved("/q", "/p"), moved("/x", "/y"), moved("/y", "/x")])
+    expect webmaster().get("/redirects?limit=1").body
+      == `{"total_chains":2,"chains":[{"addresses":["/d","/e","/f","/g"],"ends":"unlisted"}],`
+        + `"total_loops":2,"loops":[["/p","/q"]]}`
+
+    for limit in [0, 1_001] {
+      expect webmaster().get("/redirects?limit={limit}").status() == 400
+    }
   })
 }
