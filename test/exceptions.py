@@ -1,29 +1,6 @@
 #!/usr/bin/env python3
 # Asks the built server for rules with exceptions, when its list and its addresses are full.
-import time
-
-from service import call, moved, post, posted, start
-
-
-def missing(path):
-    return {"url": path, "status": 404}
-
-
-def served(path):
-    return {"url": path, "status": 200}
-
-
-def begin(pages):
-    call("DELETE", "/requests", status=204)
-    call("PUT", "/pages", {"pages": pages})
-
-
-def rules(exceptions):
-    return call("GET", f"/proposals?limit=50&exceptions={exceptions}")["rules"]
-
-
-def in_brief(rule):
-    return rule["from"], rule["to"], rule["visits"], [tuple(it.values()) for it in rule["except"]]
+from service import Rule, Server, begin, missing, moved, post, posted, rules, served, within
 
 
 def fifty_forms_are_excepted_from_a_full_folder():
@@ -32,11 +9,11 @@ def fifty_forms_are_excepted_from_a_full_folder():
     forms = [f"/law/form{n}.asp" for n in range(1, 51)]
     post([posted(path) for path in forms])
 
-    rule = ("/law/*.asp", "/new/*.php", 100_000, [(path, 1, "in_use") for path in sorted(forms)])
+    except_forms = [(path, 1, "in_use") for path in sorted(forms)]
+    rule = Rule("/law/*.asp", "/new/*.php", 100_000, except_forms)
     for exceptions, expected in [(50, [rule]), (49, [])]:
-        began = time.monotonic()
-        assert [in_brief(it) for it in rules(exceptions)] == expected
-        assert time.monotonic() - began < 10
+        with within(10):
+            assert rules(limit=50, exceptions=exceptions) == expected
 
 
 def a_whole_site_moves_under_a_language():
@@ -50,8 +27,9 @@ def a_whole_site_moves_under_a_language():
     folders = [(f"/files{n}/*", 2_500, "in_use") for n in range(24)]
     folders += [(f"/แบบฟอร์ม{n}/*", 8_000, "in_use") for n in range(25)]
     folders += [("/th/*", 100_000, "listed")]
-    assert [in_brief(it) for it in rules(50)] == [("/*", "/th/*", 100_000, sorted(folders))]
-    assert [(it["visits"], it["except"]) for it in rules(49)] == [(2_500, [])] * 40
+    assert rules(limit=50, exceptions=50) == [Rule("/*", "/th/*", 100_000, sorted(folders))]
+    found = rules(limit=50, exceptions=49)
+    assert [(it.visits, it.exceptions) for it in found] == [(2_500, [])] * 40
 
 
 def fifty_rules_have_fifty_exceptions_each():
@@ -62,14 +40,11 @@ def fifty_rules_have_fifty_exceptions_each():
     post([missing(f"/old{tail(n)}.asp") for n in range(100_000)])
     post([moved(f"/go/{n}", f"/old{n % 50}/a/b/c/d/form49/{n}/index.asp") for n in range(100_000)])
     post([posted(f"/old{n % 50}/a/b/c/d/form{n // 50 % 50}/{n}/index.asp") for n in range(200_000)])
-    assert [(it["visits"], len(it["except"])) for it in rules(50)] == [(2_000, 50)] * 50
+    found = rules(limit=50, exceptions=50)
+    assert [(it.visits, len(it.exceptions)) for it in found] == [(2_000, 50)] * 50
 
 
-server = start()
-try:
+with Server():
     fifty_forms_are_excepted_from_a_full_folder()
     a_whole_site_moves_under_a_language()
     fifty_rules_have_fifty_exceptions_each()
-finally:
-    server.kill()
-    server.wait()

@@ -2,14 +2,16 @@
 # Asks the built server for rules while it forgets 150,000 addresses, and after a kill partway.
 from concurrent.futures import ThreadPoolExecutor
 
-from service import call, post, posted, start
+from service import Rule, Server, begin, call, forget, missing, post, posted, rules
 
-old_pages = [{"url": f"/old/{name}.asp", "status": 404} for name in "ab"]
-board = [{"url": f"/board/{n}.html", "status": 404, "referrer": "/"} for n in range(150_000)]
+old_pages = [missing(f"/old/{name}.asp") for name in "ab"]
+board = [missing(f"/board/{n}.html", "/") for n in range(150_000)]
 
 
-def rules():
-    return [(it["from"], it["to"], it["visits"]) for it in call("GET", "/proposals")["rules"]]
+def post_a_form_beside_a_full_board():
+    begin(["/new/a.php", "/new/b.php"])
+    post(old_pages + [posted("/old/form.asp")] + board)
+    assert rules() == []
 
 
 def expect_no_rule():
@@ -17,39 +19,36 @@ def expect_no_rule():
     assert reply.get("rules") == [] or reply.get("error") == "incomplete", reply
 
 
-def forget():
-    call("DELETE", "/requests", status=204)
+def expect_a_fresh_count():
+    assert rules() == []
+    post(old_pages)
+    assert rules() == [Rule("/old/*.asp", "/new/*.php", 2)]
 
 
-def while_it_runs(forgotten):
-    while not forgotten.done():
-        expect_no_rule()
+def no_rule_is_proposed_while_it_forgets():
+    post_a_form_beside_a_full_board()
+    with ThreadPoolExecutor(1) as webmaster:
+        forgotten = webmaster.submit(forget)
+        while not forgotten.done():
+            expect_no_rule()
+
     forgotten.result()
+    expect_a_fresh_count()
 
 
-def after_a_kill(forgotten):
-    global server
-    while not forgotten.done() and call("GET", "/totals")["failed_visits"] >= len(board):
-        pass
-    server.kill()
-    server.wait()
-    server = start()
+def no_rule_is_proposed_after_a_kill_partway(server):
+    post_a_form_beside_a_full_board()
+    with ThreadPoolExecutor(1) as webmaster:
+        forgotten = webmaster.submit(forget)
+        while not forgotten.done() and call("GET", "/totals")["failed_visits"] >= len(board):
+            pass
+        server.kill_and_restart()
+
     expect_no_rule()
     forget()
+    expect_a_fresh_count()
 
 
-server = start()
-try:
-    call("PUT", "/pages", {"pages": ["/new/a.php", "/new/b.php"]})
-    for ask in [while_it_runs, after_a_kill]:
-        post(old_pages + [posted("/old/form.asp")] + board)
-        assert rules() == []
-        with ThreadPoolExecutor(1) as webmaster:
-            ask(webmaster.submit(forget))
-
-        assert rules() == []
-        post(old_pages)
-        assert rules() == [("/old/*.asp", "/new/*.php", 2)]
-finally:
-    server.kill()
-    server.wait()
+with Server() as server:
+    no_rule_is_proposed_while_it_forgets()
+    no_rule_is_proposed_after_a_kill_partway(server)

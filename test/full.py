@@ -3,11 +3,8 @@
 from concurrent.futures import ThreadPoolExecutor
 from datetime import datetime, timedelta, timezone
 
-from service import call, moved, post, posted, start
-
-
-def missing(path):
-    return {"url": path, "status": 404}
+from service import Rule, Server, begin, call, failures, forget, missing, moved
+from service import post, posted, proposals, rules, served
 
 
 def by_robot(line):
@@ -18,32 +15,10 @@ def hours_ago(hours, line):
     return {**line, "time": (datetime.now(timezone.utc) - timedelta(hours=hours)).isoformat()}
 
 
-def begin(pages=()):
-    call("DELETE", "/requests", status=204)
-    call("PUT", "/pages", {"pages": ["/new/a.html", *pages]})
-
-
-def restart():
-    global server
-    server.kill()
-    server.wait()
-    server = start()
-
-
-def rules():
-    return [(it["from"], it["to"], it["visits"]) for it in call("GET", "/proposals")["rules"]]
-
-
 def refusal():
     reply = call("GET", "/proposals", status=409)
     assert reply["error"] == "incomplete", reply
     return reply["message"]
-
-
-def failures(count):
-    """Returns the total, and the visits and standing of the most visited addresses."""
-    reply = call("GET", f"/failures?limit={count}")
-    return reply["total"], {it["address"]: (it["visits"], it["now"]) for it in reply["failures"]}
 
 
 def visits():
@@ -51,21 +26,21 @@ def visits():
     return totals["failed_visits"], totals["forgotten_visits"]
 
 
-def the_oldest_of_the_least_visited_gives_way():
+def the_oldest_of_the_least_visited_gives_way(server):
     def check():
-        assert rules() == [("/old/*.html", "/new/*.html", 6)]
-        assert call("GET", "/proposals")["dead_visits"] == 200_004
+        assert rules() == [Rule("/old/*.html", "/new/*.html", 6)]
+        assert proposals()["dead_visits"] == 200_004
         assert visits() == (200_005, 1)
 
-    begin()
+    begin(["/new/a.html"])
     junk = [missing(f"/junk/{n}") for n in range(1, 200_000)]
     junk[6] = hours_ago(1, junk[6])
     post([missing("/old/a.html")] * 5 + junk)
-    post([missing("/old/a.html"), {"url": "/old/report.pdf", "status": 200}])
+    post([missing("/old/a.html"), served("/old/report.pdf")])
     check()
     post([by_robot(missing(f"/scan/{n}")) for n in range(2_000)])
     check()
-    restart()
+    server.kill_and_restart()
     check()
 
     # Addresses with as many visits are in order, so /junk/7 would be just before /junk/70.
@@ -77,7 +52,7 @@ def the_oldest_of_the_least_visited_gives_way():
 
 
 def a_redirect_and_a_listed_page_stay():
-    begin(["/docs/b.html"])
+    begin(["/new/a.html", "/docs/b.html"])
     post([missing("/old/a.html"), missing("/files/b.html")] * 2)
     post([missing("/docs/b.html"), moved("/new/c.html", "/old/c.html")])
     junk = [missing(f"/junk/{n}") for n in range(1, 250_001)]
@@ -90,30 +65,30 @@ def a_redirect_and_a_listed_page_stay():
     assert visits() == (250_005, 50_004)
 
 
-def a_redirect_that_goes_unkept_stops_the_proposals():
-    begin()
+def a_redirect_that_goes_unkept_stops_the_proposals(server):
+    begin(["/new/a.html"])
     post([missing("/old/a.html")] * 10)
     post([by_robot(moved(f"/cal?d={n}", "/")) for n in range(1, 200_000)])
-    assert rules() == [("/old/*", "/new/*", 10)]
+    assert rules() == [Rule("/old/*", "/new/*", 10)]
     post([by_robot(moved("/cal?d=200000", "/"))])
     assert "redirect" in refusal()
-    restart()
+    server.kill_and_restart()
     assert "until DELETE /requests" in refusal()
     assert failures(1) == (1, {"/old/a.html": (10, "dead")})
     assert call("GET", "/redirects")["total_loops"] == 0
-    call("DELETE", "/requests", status=204)
+    forget()
     assert rules() == []
 
 
 def a_form_that_goes_unkept_stops_them_for_a_week():
     for hours in [None, 8 * 24]:
-        begin()
+        begin(["/new/a.html"])
         post([missing("/old/a.html")] + [posted(f"/junk/{n}") for n in range(1, 200_001)])
         form = posted("/old/send.php")
         post([missing("/old/a.html"), hours_ago(hours, form) if hours else form])
         assert failures(1) == (1, {"/old/a.html": (2, "dead")})
         if hours:
-            assert rules() == [("/old/*", "/new/*", 2)]
+            assert rules() == [Rule("/old/*", "/new/*", 2)]
         else:
             assert "form" in refusal()
 
@@ -121,9 +96,9 @@ def a_form_that_goes_unkept_stops_them_for_a_week():
 def the_largest_addresses_give_way_in_one_batch():
     def spelled(n, way):
         url = f"/{n}/{'x' * (1_000 - way)}{'%78' * (970 + way)}"
-        return {**missing(url), "referrer": f"/{way}/{pad}"}
+        return missing(url, f"/{way}/{pad}")
 
-    begin()
+    begin(["/new/a.html"])
     pad = "x" * 1_970
     post([spelled(n, way) for n in range(2_000) for way in range(9)])
     post([moved(f"/{n}", "/") for n in range(198_000)])
@@ -134,13 +109,9 @@ def the_largest_addresses_give_way_in_one_batch():
     call("PUT", "/pages", {"pages": [f"/{n}/{pad}" for n in range(35_000)]}, status=413)
 
 
-server = start()
-try:
-    the_oldest_of_the_least_visited_gives_way()
+with Server() as server:
+    the_oldest_of_the_least_visited_gives_way(server)
     a_redirect_and_a_listed_page_stay()
-    a_redirect_that_goes_unkept_stops_the_proposals()
+    a_redirect_that_goes_unkept_stops_the_proposals(server)
     a_form_that_goes_unkept_stops_them_for_a_week()
     the_largest_addresses_give_way_in_one_batch()
-finally:
-    server.kill()
-    server.wait()

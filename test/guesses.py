@@ -1,22 +1,17 @@
 #!/usr/bin/env python3
 # Fills the built server with guesses that can't be proposed, and looks for the one rule that can.
-import time
-
-from service import call, moved, post, posted, start
+from service import Rule, Server, begin, missing, moved, post, posted, proposals, rules_in, within
 
 
 def expect_only_the_good_rule(pages, dead, others=()):
     """The good rule's one address has the fewest visits, so it's the last to suggest anything."""
-    call("DELETE", "/requests", status=204)
-    call("PUT", "/pages", {"pages": [*pages, "/new/good.html"]})
-    post([{"url": path, "status": 404} for path in dead * 2 + ["/old/good.html"]] + list(others))
+    begin([*pages, "/new/good.html"])
+    post([missing(path) for path in dead * 2 + ["/old/good.html"]] + list(others))
     for exceptions in [0, 1]:
-        began = time.monotonic()
-        reply = call("GET", f"/proposals?exceptions={exceptions}")
-        assert time.monotonic() - began < 30
+        with within(30):
+            reply = proposals(exceptions=exceptions)
         assert reply["dead_visits"] == 2 * len(dead) + 1
-        found = [(it["from"], it["to"], it["visits"]) for it in reply["rules"]]
-        assert found == [("/old/*", "/new/*", 1)], found
+        assert rules_in(reply) == [Rule("/old/*", "/new/*", 1)], reply
 
 
 def each_address_could_be_in_sixteen_places():
@@ -40,12 +35,8 @@ def each_guess_captures_a_form():
     expect_only_the_good_rule(pages, dead, [posted(path.replace("index", "x/index")) for path in dead])
 
 
-server = start()
-try:
+with Server():
     each_address_could_be_in_sixteen_places()
     each_guess_closes_a_loop(lambda n: "/old/")
     each_guess_closes_a_loop(lambda n: f"/old{n}/")
     each_guess_captures_a_form()
-finally:
-    server.kill()
-    server.wait()

@@ -2,7 +2,7 @@
 # Fills the built server to its limits over a real socket, kills it, and checks its reports.
 from urllib.parse import quote
 
-from service import call, moved, post, posted, start
+from service import Server, call, missing, moved, post, posted
 
 
 def spelled(path, n):
@@ -10,8 +10,9 @@ def spelled(path, n):
     return [path, quote(path), quote(path, encoding="cp874")][n % 3]
 
 
-def missing(path, n):
-    return {"url": spelled(path, n), "status": 404, "referrer": f"https://pantip.com/topic/{n}"}
+def linked(path, n):
+    """Returns a failed visit in the nth spelling, from the nth page that links to it."""
+    return missing(spelled(path, n), f"https://pantip.com/topic/{n}")
 
 
 def tail(n):
@@ -22,28 +23,25 @@ def tail(n):
 pages = [f"/กรม{n % 40}/{tail(n)}.php" for n in range(100_000)]
 
 # 200,000 addresses: renamed, with the old ending, gone for good, and redirected in chains of two.
-lines = [missing(f"/เก่า{n % 40}/{tail(n)}.php", n) for n in range(80_000)]
-lines += [missing(f"/กรม{n % 40}/{tail(n)}.asp", n) for n in range(50_000)]
-lines += [missing(f"/ลบแล้ว/{n}/หาย.html", n) for n in range(30_000)]
+lines = [linked(f"/เก่า{n % 40}/{tail(n)}.php", n) for n in range(80_000)]
+lines += [linked(f"/กรม{n % 40}/{tail(n)}.asp", n) for n in range(50_000)]
+lines += [linked(f"/ลบแล้ว/{n}/หาย.html", n) for n in range(30_000)]
 for n in range(20_000):
     lines.append(moved(f"/go/{n}", f"/via/{n}"))
     lines.append(moved(f"/via/{n}", f"/เก่า{n % 40}/{tail(n)}.php"))
 
 # The same dead addresses in another spelling have to fit, as they need no more room.
-lines += [missing(f"/เก่า{n % 40}/{tail(n)}.php", n + 1) for n in range(2_000)]
+lines += [linked(f"/เก่า{n % 40}/{tail(n)}.php", n + 1) for n in range(2_000)]
 
 # 200,000 forms, which have room of their own. The last is in the first department's old folder.
 forms = [f"/แบบฟอร์ม/{n}/send.php" for n in range(199_999)] + ["/เก่า0/send.cgi"]
 
-server = start()
-try:
+with Server() as server:
     assert call("PUT", "/pages", {"pages": [quote(page) for page in pages]}) == {"pages": 100_000}
     post(lines)
     post([posted(path) for path in forms])
 
-    server.kill()
-    server.wait()
-    server = start()
+    server.kill_and_restart()
     assert call("GET", "/pages")["pages"] == pages
     assert call("GET", "/totals")["failed_visits"] == 162_000
 
@@ -65,7 +63,7 @@ try:
 
     # The longest addresses, in a full batch.
     deep = "/ก" * 495
-    post([{**missing(f"{deep}/{n}.asp", 0), "referrer": deep} for n in range(2_000)])
+    post([{**linked(f"{deep}/{n}.asp", 0), "referrer": deep} for n in range(2_000)])
     call("PUT", "/pages", {"pages": [f"{deep}/{n}.php" for n in range(2_000)]})
     assert call("GET", "/proposals")["rescued_visits"] == 2_000
     call("DELETE", "/requests", status=204)
@@ -73,7 +71,7 @@ try:
     # The longest forms, each in a dozen folders of its own.
     folders = f"/{'a' * 160}" * 12
     post([posted(f"/{n}{folders}.php") for n in range(200_000)])
-    post([missing(f"{deep}/0.asp", 0)])
+    post([linked(f"{deep}/0.asp", 0)])
     assert call("GET", "/proposals")["rescued_visits"] == 1
     call("DELETE", "/requests", status=204)
 
@@ -84,16 +82,13 @@ try:
 
     # Each of these folders suggests a rule that would close a loop.
     call("PUT", "/pages", {"pages": [f"/new{n}/{n}.html" for n in range(100_000)]})
-    post([missing(f"/old{n}/{n}.html", 0) for n in range(100_000)])
+    post([linked(f"/old{n}/{n}.html", 0) for n in range(100_000)])
     post([moved(f"/new{n}/y.html", f"/old{n}/y.html") for n in range(100_000)])
     assert call("GET", "/proposals")["rules"] == []
     call("DELETE", "/requests", status=204)
 
     # Each address has 16 lookalikes, and hundreds of rules that lead to them.
     call("PUT", "/pages", {"pages": [f"/s{n}/a/b/c/d/e/{n // 16}/index.php" for n in range(100_000)]})
-    post([missing(f"/o{n}/a/b/c/d/e/{n % 6_250}/index.asp", n) for n in range(200_000)])
+    post([linked(f"/o{n}/a/b/c/d/e/{n % 6_250}/index.asp", n) for n in range(200_000)])
     proposals = call("GET", "/proposals")
     assert (proposals["dead_visits"], proposals["rules"]) == (200_000, [])
-finally:
-    server.kill()
-    server.wait()

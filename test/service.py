@@ -1,10 +1,13 @@
-# Lets the scripts start the built server and call it.
+# Lets the scripts start the built server, call it and write log lines.
 import http.client
 import json
 import os
 import socket
 import subprocess
 import time
+from collections import namedtuple
+from contextlib import contextmanager
+from urllib.parse import urlencode
 
 PORT = int(os.environ["PORT"])
 WEBMASTER, WEB_SERVER = "token-of-the-webmaster", "token-of-a-web-server"
@@ -15,15 +18,40 @@ SETTINGS = {
 }
 
 
-def start():
-    server = subprocess.Popen([os.environ["PROGRAM"]], env={**os.environ, **SETTINGS})
-    while server.poll() is None:
-        try:
-            socket.create_connection(("127.0.0.1", PORT)).close()
-            return server
-        except ConnectionRefusedError:
-            time.sleep(0.05)
-    raise AssertionError("the server didn't start")
+class Server:
+    """Runs the built server for the length of a `with` block."""
+
+    def __enter__(self):
+        self._start()
+        return self
+
+    def __exit__(self, *_):
+        self._kill()
+
+    def kill_and_restart(self):
+        self._kill()
+        self._start()
+
+    def _start(self):
+        self._process = subprocess.Popen([os.environ["PROGRAM"]], env={**os.environ, **SETTINGS})
+        while self._process.poll() is None:
+            try:
+                socket.create_connection(("127.0.0.1", PORT)).close()
+                return
+            except ConnectionRefusedError:
+                time.sleep(0.05)
+        raise AssertionError("the server didn't start")
+
+    def _kill(self):
+        self._process.kill()
+        self._process.wait()
+
+
+@contextmanager
+def within(seconds):
+    began = time.monotonic()
+    yield
+    assert time.monotonic() - began < seconds
 
 
 def call(method, path, body=None, token=WEBMASTER, status=200):
@@ -42,9 +70,52 @@ def call(method, path, body=None, token=WEBMASTER, status=200):
     return json.loads(text) if text else None
 
 
+def forget():
+    call("DELETE", "/requests", status=204)
+
+
+def begin(pages=()):
+    """Leaves the service with these pages and no requests, whatever the last scenario did."""
+    forget()
+    assert call("PUT", "/pages", {"pages": pages}) == {"pages": len(pages)}
+
+
 def post(lines):
     for at in range(0, len(lines), 2_000):
         call("POST", "/requests", {"requests": lines[at : at + 2_000]}, WEB_SERVER)
+
+
+# Each exception is its `path`, `covers` and `why`.
+Rule = namedtuple("Rule", ["source", "target", "visits", "exceptions"], defaults=[[]])
+
+
+def proposals(**query):
+    return call("GET", f"/proposals?{urlencode(query)}".removesuffix("?"))
+
+
+def rules_in(reply):
+    return [
+        Rule(it["from"], it["to"], it["visits"], [tuple(each.values()) for each in it["except"]])
+        for it in reply["rules"]
+    ]
+
+
+def rules(**query):
+    return rules_in(proposals(**query))
+
+
+def failures(limit=1_000):
+    """Returns the total, and the visits and standing of the most visited addresses."""
+    reply = call("GET", f"/failures?limit={limit}")
+    return reply["total"], {it["address"]: (it["visits"], it["now"]) for it in reply["failures"]}
+
+
+def served(path):
+    return {"url": path, "status": 200}
+
+
+def missing(path, referrer=None):
+    return {"url": path, "status": 404, "referrer": referrer}
 
 
 def moved(path, location):
