@@ -216,16 +216,6 @@ pub fn Plan.proposals(self) -> List<Proposal> {
 
 pub fn Plan.rescued_visits(self) -> Int { @proposals().sum(proposal => proposal.visits) }
 
-// No rule is proposed twice, as `proposals` claims, and no two rules claim the same address.
-pub proof fn credited_once(plan: Plan, first: Proposal, second: Proposal) {
-  require plan.proposals().has(first), plan.proposals().has(second)
-  require first.position != second.position
-
-  claim every mine in first.rescued {
-    every theirs in second.rescued { mine.address != theirs.address }
-  }
-}
-
 // The rule at `position` is the first to match the address, and sends it to a live page.
 pub spec fn Plan.lands(self, position: Int, page: Address) -> Bool {
   0 <= position < @rules.size

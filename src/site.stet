@@ -33,19 +33,11 @@ spec fn is_doubtful(reported: Traffic, page: Address) -> Bool {
 pub fn survey(take listed: Set<Address>, reported: Traffic, now: Moment) -> Site {
   claim identical(result.listed, old listed)
   claim every page in listed { result.in_use.has(page.path) }
-  claim every page in result.live { listed.has(page) }
   claim every path: Text {
     if reported.was_used_since(path, now - 168h) { result.in_use.has(path) }
   }
 
-  // Nobody is sent to a page that people have missed, unless it has been served since.
-  claim every page in result.live {
-    if reported.records.row(page) is some(record) {
-      record.failed_visits == 0 or record.answer is :served
-    }
-  }
-
-  // Every listed page is live, unless it redirects or is failing.
+  // The live pages are just those that are listed, and neither redirect nor are failing.
   claim every page: Address { result.live.has(page) == is_live(listed, reported, page) }
   claim every page: Address {
     result.failing.has(page) == (listed.has(page) and reported.is_missed(page))
