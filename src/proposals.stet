@@ -47,15 +47,17 @@ fn proposals_for(state: State, wanted: Wanted, now: Moment) -> Proposals {
 }
 
 fn explain(gap: Gap) -> error.Sentence {
-  (unkept, end): (error.Sentence, error.Sentence) = match gap {
-    :redirect => ("a redirect", "DELETE /requests")
-    :address(until) => ("a use of a path or a failed visit", "{until}, or DELETE /requests")
-    :form(until) => ("a form", "{until}, or DELETE /requests")
-    :partly_forgotten => {
-      return "the requests are only partly forgotten: wait for DELETE /requests, or call it again"
-    }
+  match gap {
+    :redirect => no_room_for("a redirect", "DELETE /requests")
+    :address(until) =>
+      no_room_for("a use of a path or a failed visit", "{until}, or DELETE /requests")
+    :form(until) => no_room_for("a form", "{until}, or DELETE /requests")
+    :partly_forgotten =>
+      "the requests are only partly forgotten: wait for DELETE /requests, or call it again"
   }
+}
 
+fn no_room_for(unkept: error.Sentence, end: error.Sentence) -> error.Sentence {
   "there was no room to keep {unkept}, so no rule can be shown to be safe until {end}"
 }
 

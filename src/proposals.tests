@@ -125,3 +125,17 @@ test "a renamed folder gets its rule whenever it rescues more than it has to exc
   reply = write_out(search.best_plan(surveyed(website), 1, max_count), 0)
   expect (reply.rescued_visits == 8) == (count <= max_count)
 }
+
+test "a refusal says what's missing, and what ends it" {
+  (gap, reason) = each<(Gap, Str)>(
+    (:redirect, "a redirect, so no rule can be shown to be safe until DELETE /requests"),
+    (
+      :address(now),
+      "a failed visit, so no rule can be shown to be safe until {now}, or DELETE /requests",
+    ),
+    (:form(now), "a form, so no rule can be shown to be safe until {now}, or DELETE /requests"),
+    (:partly_forgotten, "partly forgotten: wait for DELETE /requests, or call it again"),
+  )
+
+  expect "{explain(gap)}".ends_with(reason)
+}
