@@ -1,7 +1,7 @@
 // Turns a line of a web server's log into what it says about the site.
 import json { Json }
 import ./address { Address, any_query }
-import ./links { Hosts, Link }
+import ./links { Hosts, Link, Redirect }
 import ./robots
 
 pub type Status = Int where 100 <= it <= 599
@@ -36,7 +36,11 @@ pub fn Hit.is_failed_visit(self) -> Bool { @answer is some(:missing) and not @is
 // A server whose clock is ahead mustn't keep its answer the latest for ever.
 pub fn Hit.time_at(self, now: Moment) -> Moment { min(@time else now, now) }
 
-// Returns none if the line isn't about this site, or is a redirect that doesn't say where to.
+// Returns none if the line can't be read, which is when:
+// - its URL isn't one of this site's, or its path is too long;
+// - it's a redirect of a GET or a HEAD, and has no location; or
+// - its query is too long, or it's such a redirect whose location can't be read in full, unless the
+//   line shows its path to be in use.
 pub fn read(hosts: Hosts, line: Line) -> Hit? {
   claim if result is some(hit) {
     is_fetch = line.method == "GET" or line.method == "HEAD"
@@ -67,7 +71,9 @@ pub fn read(hosts: Hosts, line: Line) -> Hit? {
       == ((line.method == "GET" or line.method == "HEAD")
         and (hit.answer is some(:served)
           or line.status == 401
-          or (is_temporary and (leads_on(hosts, line) or changes_port(line)))))
+          or (is_temporary
+            and line.redirect(hosts) is some(it)
+            and (it.leads_on() or it.changes_port()))))
   }
 
   // A link's redirect is taken for one, unless it leads to its own address. One that can't be read
@@ -77,7 +83,7 @@ pub fn read(hosts: Hosts, line: Line) -> Hit? {
       and (301 <= line.status <= 303 or line.status == 307 or line.status == 308)
 
     if is_redirect {
-      if hosts.address(line.url) is not none and target_of(hosts, line) is some(target) {
+      if hosts.address(line.url) is not none and line.redirect(hosts)?.target() is some(target) {
         hit.answer == some(Answer.moved(target)) or target == Link.here(hit.address)
       } else {
         hit.protects and hit.answer is none
@@ -99,7 +105,9 @@ pub fn read(hosts: Hosts, line: Line) -> Hit? {
       and (200 <= line.status < 300
         or line.status == 304
         or line.status == 401
-        or (is_temporary and (leads_on(hosts, line) or changes_port(line))))
+        or (is_temporary
+          and line.redirect(hosts) is some(it)
+          and (it.leads_on() or it.changes_port())))
 
     is_posted_to = line.method == "POST"
       and (200 <= line.status < 300 or line.status == 302 or line.status == 303)
@@ -107,66 +115,62 @@ pub fn read(hosts: Hosts, line: Line) -> Hit? {
     not works and not is_posted_to
   }
 
-  protects = line.method is "GET" | "HEAD" and match line.status {
-    200..=299 | 304 | 401 => true
-    302 | 303 | 307 => leads_on(hosts, line) or changes_port(line)
-    else => false
-  }
-
-  is_accepted_post = line.method == "POST" and line.status is 200..=299 | 302 | 303
   spelling = line.url.cut('?').0
   whole_address = hosts.address(line.url)
+  meaning = try meaning_of(hosts, line, whole_address)
   page = whole_address else {
     // The query may be too long to keep, but it's the path that has to be protected.
-    if not (protects or is_accepted_post) { return none }
+    if not (meaning.protects or meaning.is_accepted_post) { return none }
     Address { path: (try hosts.address(spelling)).path, query: any_query }
-  }
-
-  // A form's response says nothing about where a link to the same address leads.
-  answer: Answer? = match line.status {
-    _ if line.method is not "GET" | "HEAD" => none
-    200..=299 | 304 => :served
-    404 | 410 => :missing
-    301 | 302 | 303 | 307 | 308 => match target_of(hosts, line) {
-      some(target) if whole_address is not none => {
-        if target == :here(page) and not leads_on(hosts, line) { none } else { :moved(target) }
-      }
-      _ if protects => none
-      else => return none
-    }
-    else => none
   }
 
   Hit {
     address: page,
     spelling,
     referrer: if line.referrer is some(written) { hosts.link(written) } else { none },
-    answer,
-    protects,
-    is_accepted_post,
+    answer: meaning.answer,
+    protects: meaning.protects,
+    is_accepted_post: meaning.is_accepted_post,
     is_error: line.status >= 400,
     is_robot: robots.is_robot(line.method, page.path, line.user_agent),
     time: line.time,
   }
 }
 
-fn Line.given_location(self) -> Str? {
+// The part of a Hit that comes from the response.
+data Meaning { answer: Answer? = none, protects: Bool = false, is_accepted_post: Bool = false }
+
+// `page` is none if the line's URL couldn't be read in full.
+fn meaning_of(hosts: Hosts, line: Line, page: Address?) -> Meaning? {
+  match line.method {
+    "GET" | "HEAD" => match line.status {
+      200..=299 | 304 => Meaning { answer: :served, protects: true }
+      301 | 308 => meaning_of_redirect(try line.redirect(hosts), page, is_temporary: false)
+      302 | 303 | 307 => meaning_of_redirect(try line.redirect(hosts), page, is_temporary: true)
+      401 => Meaning { protects: true }
+      404 | 410 => Meaning { answer: :missing }
+      else => Meaning {}
+    }
+
+    // A form's response says nothing about where a link to the same address leads.
+    "POST" => Meaning { is_accepted_post: line.status is 200..=299 | 302 | 303 }
+    else => Meaning {}
+  }
+}
+
+fn meaning_of_redirect(redirect: Redirect, page: Address?, is_temporary: Bool) -> Meaning? {
+  protects = is_temporary and (redirect.leads_on() or redirect.changes_port())
+  if page is some(source) and redirect.target() is some(target) {
+    is_ignored = target == :here(source) and not redirect.leads_on()
+    return Meaning { answer: if is_ignored { none } else { :moved(target) }, protects }
+  }
+
+  // Without both of its ends, a redirect is only of use for the path that it protects.
+  if protects { Meaning { protects } } else { none }
+}
+
+// Returns none if the line has no location, which a log may write as a blank or a dash.
+fn Line.redirect(self, hosts: Hosts) -> Redirect? {
   location = try @location
-  if location.trim() is "" | "-" { none } else { location }
-}
-
-fn target_of(hosts: Hosts, line: Line) -> Link? {
-  hosts.link(try links.resolve(line.url, try line.given_location()))
-}
-
-// Returns whether a redirect says where it leads, and changes more than the scheme, the host name,
-// the port or the spelling.
-fn leads_on(hosts: Hosts, line: Line) -> Bool {
-  location = line.given_location() else return false
-  whole = links.resolve(line.url, location) else return true
-  not hosts.is_same_address(line.url, whole) or links.is_same_url(line.url, location)
-}
-
-fn changes_port(line: Line) -> Bool {
-  links.changes_port(line.url, line.given_location() else return false)
+  if location.trim() is "" | "-" { none } else { hosts.redirect(@url, location) }
 }

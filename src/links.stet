@@ -79,28 +79,41 @@ pub fn Hosts.address(self, written: Str) -> Address? {
 
 // Returns whether two URLs are one address of this site. Queries that are too long to read are
 // compared as they're written.
-pub fn Hosts.is_same_address(self, first: Str, second: Str) -> Bool {
+fn Hosts.is_same_address(self, first: Str, second: Str) -> Bool {
   if @address(first) is some(page) { return @address(second) == page }
   @address(first.cut('?').0) is some(page)
     and @address(second.cut('?').0) == page
     and escaped(first).cut('?').1 == escaped(second).cut('?').1
 }
 
-// Returns the whole URL that a Location header names, in the response to `requested`.
-pub fn resolve(requested: Str, location: Str) -> Text? {
-  url.resolve_as_written(whole_url(requested), escaped(location))
+// `destination` is the whole URL that the visitor is sent to, or none if the location isn't a URL.
+pub type Redirect { hosts: read Hosts, requested: Str, destination: Text? }
+
+// Reads the Location header of the response to `requested`.
+pub fn Hosts.redirect(self, requested: Str, location: Str) -> Redirect {
+  destination = url.resolve_as_written(whole_url(requested), escaped(location))
+  Redirect { hosts: self, requested, destination }
 }
 
-// Returns whether a redirect certainly asks for the very URL that was just requested. One that
-// only changes the scheme, the host or the spelling leads to the same address, but isn't a loop.
-pub fn is_same_url(requested: Str, location: Str) -> Bool {
-  first = request_for(whole_url(requested)) else return false
-  request_for(resolve(requested, location) else return false) == first
+// Returns none if the destination can't be read in full.
+pub fn Redirect.target(self) -> Link? { @hosts.link(try @destination) }
+
+// Returns false if it only changes the scheme, the host name, the port or the spelling. Such a
+// redirect comes back to the same address, but isn't a loop as one to the very same URL is.
+pub fn Redirect.leads_on(self) -> Bool {
+  not @hosts.is_same_address(@requested, @destination else return true) or @is_to_same_url()
 }
 
-// Returns whether a redirect hands the visitor to a service on another port.
-pub fn changes_port(requested: Str, location: Str) -> Bool {
-  first = request_for(whole_url(requested)) else return false
-  second = request_for(resolve(requested, location) else return false) else return false
-  first.own_port() != second.own_port()
+// Returns whether it hands the visitor to a service on another port.
+pub fn Redirect.changes_port(self) -> Bool {
+  @requests() is some((first, second)) and first.own_port() != second.own_port()
+}
+
+fn Redirect.is_to_same_url(self) -> Bool {
+  @requests() is some((first, second)) and first == second
+}
+
+// Returns what the browser asked for, and what it asks for next.
+fn Redirect.requests(self) -> (Request, Request)? {
+  (try request_for(whole_url(@requested)), try request_for(try @destination))
 }

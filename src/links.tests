@@ -28,13 +28,17 @@ test "what isn't a URL isn't read" {
 }
 
 fn destination(requested: Str, location: Str) -> Text? {
-  (try hosts.link(try resolve(requested, location))).text()
+  (try hosts.redirect(requested, location).target()).text()
 }
 
 test "a location is relative to the request" {
   expect destination("/a/b/c", "../ข่าว") == "/a/ข่าว"
   expect destination("/a/b?x=1", "?x=2") == "/a/b?x=2"
   expect destination("https://moc.go.th/a", "//example.com/b") == "https://example.com/b"
+}
+
+fn is_same_url(requested: Str, location: Str) -> Bool {
+  hosts.redirect(requested, location).is_to_same_url()
 }
 
 test "a redirect to another scheme or spelling isn't one to the same URL" {
