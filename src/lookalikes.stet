@@ -70,6 +70,18 @@ pub fn closeness(dead: Str, live: Str) -> (Int, Bool) {
   (min(folders, path_parts.max_depth + 1), stem_and_ending(dead).1 == stem_and_ending(live).1)
 }
 
+// What a rule between two paths keeps out of its star at the end of each.
+data Endings { dead: Str, live: Str }
+
+// A rule is a narrower form of another if it moves some text from the star into both its endings.
+// So between /old/a/index.asp and /new/a/index.php, *index.asp to *index.php is a narrower form of
+// *.asp to *.php. The paths agree on that text, so only its size has to be compared.
+fn Endings.are_as_narrow_as(self, other: Endings) -> Bool {
+  moved_in_dead = @dead.size - other.dead.size
+  moved_in_live = @live.size - other.live.size
+  moved_in_dead >= 0 and moved_in_live == moved_in_dead
+}
+
 // Returns the rules that send the dead path to the live one, from the widest to the narrowest,
 // since a wide one may turn out to capture a live page. `starts` has some of the dead path's
 // patterns, in order. If a rule doesn't rescue enough, nor would its narrower forms, so those
@@ -80,25 +92,22 @@ pub fn rules_between(
   starts: [Pattern],
   rescues_enough: fn(Pattern, Pattern) -> Bool,
 ) -> List<Rule> {
-  endings = path_parts.endings_of(live)
-  var rules = List<Rule>(), refused = List<(Size, Size)>()
+  live_endings = path_parts.endings_of(live)
+  var rules = List<Rule>(), refused = List<Endings>()
   for from in starts {
     middle = dead[from.folder.size..dead.size - from.ending.size]
-    for ending in endings {
+    for ending in live_endings {
       // An ending can't be added to everything, as the rule would then match its own results.
       if from.ending == "" and ending != "" { continue }
 
-      // A narrower form has as much more of the dead path in its ending as of the live one.
-      if refused.any(sizes => 0 <= from.ending.size - sizes.0 == ending.size - sizes.1) { continue }
+      // The patterns are in order, so this folder is at least as deep as any that was refused.
+      endings = Endings { dead: from.ending, live: ending }
+      if refused.any(wider => endings.are_as_narrow_as(wider)) { continue }
       folder = live[..live.size - ending.size].strip_suffix(middle) else continue
       if not folder.ends_with("/") { continue }
       to = Pattern { folder, ending }
       if to == from { continue }
-      if rescues_enough(from, to) {
-        rules.push(Rule { from, to })
-      } else {
-        refused.push((from.ending.size, ending.size))
-      }
+      if rescues_enough(from, to) { rules.push(Rule { from, to }) } else { refused.push(endings) }
     }
   }
 
