@@ -162,4 +162,8 @@ pub fn Traffic.paths_in_use(self, now: Moment) -> Set<Text> {
 
 fn is_recent(time: Moment, now: Moment) -> Bool { time >= now - use_lasts }
 
+fn is_recent_use(request: Hit, now: Moment) -> Bool {
+  request.protects and is_recent(request.time_at(now), now)
+}
+
 fn latest(known: Moment?, time: Moment) -> Moment { max(known else time, time) }

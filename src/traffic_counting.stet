@@ -69,7 +69,7 @@ pub fn Traffic.add_batch(
       continue
     }
 
-    if @is_full() and @needs_place(request, now) {
+    if @lacks_place(request, now) {
       // A line can take two addresses out of the queue: the keeper of its path, and one other.
       var waiting = in_turn.take() else Queue(@records, listed(), now - use_lasts, 2 * lines.size)
       @make_room(edit waiting)
@@ -155,31 +155,7 @@ pub fn Traffic.add(edit self, request: Hit, now: Moment) {
   @totals.count(request)
   time = request.time_at(now)
   if request.is_accepted_post and is_recent(time, now) { @add_form(request.address.path, time) }
-
-  if @is_full() and not @records.has(request.address) and request.answer is not none {
-    @forgotten_until = latest(@forgotten_until, time)
-  }
-
-  if @is_full() and @needs_place(request, now) {
-    @totals.forgotten_visits += Int(request.is_failed_visit())
-    is_redirect = request.answer is some(:moved(_))
-    @gap = gap.longer(@gap, if is_redirect { :redirect } else { :address(time + use_lasts) })
-    return
-  }
-
-  keeper: Address? = if request.protects and is_recent(time, now) {
-    @keeper_for(request)
-  } else {
-    none
-  }
-
-  if request.answer is some(answer) {
-    is_keeper = keeper == request.address
-    @add_answer(request, answer, time, is_keeper)
-    if is_keeper { return }
-  }
-
-  if keeper is some(page) { @add_use(page, time) }
+  if @lacks_place(request, now) { @leave_gap(request, time) } else { @add_to_records(request, now) }
 }
 
 fn Traffic.add_form(edit self, path: Text, time: Moment) {
@@ -190,15 +166,30 @@ fn Traffic.add_form(edit self, path: Text, time: Moment) {
   }
 }
 
-fn Traffic.new_record(self, answer: Answer, answered_at: Moment) -> Record {
-  Record { failed_visits: 0, answer, answered_at, used_at: none, forgotten_until: @forgotten_until }
+// Notes that a line which had to be kept found no place.
+fn Traffic.leave_gap(edit self, request: Hit, time: Moment) {
+  if request.answer is not none { @note_forgotten(time) }
+  @totals.forgotten_visits += Int(request.is_failed_visit())
+  is_redirect = request.answer is some(:moved(_))
+  @gap = gap.longer(@gap, if is_redirect { :redirect } else { :address(time + use_lasts) })
+}
+
+// The line's answer goes in its address's record, and its use of the path in the keeper's.
+fn Traffic.add_to_records(edit self, request: Hit, now: Moment) {
+  time = request.time_at(now)
+  keeper: Address? = if is_recent_use(request, now) { @keeper_for(request) } else { none }
+
+  // Those are usually one record, and it's quicker to write that once.
+  is_one_record = request.answer is not none and keeper == request.address
+  if request.answer is some(answer) { @add_answer(request, answer, time, is_keeper: is_one_record) }
+  if keeper is some(page) and not is_one_record { @add_use(page, time) }
 }
 
 fn Traffic.add_answer(edit self, request: Hit, answer: Answer, time: Moment, is_keeper: Bool) {
   page = request.address
   var record = @records.get(page) else {
     // A line that needs a place has one by now. Any other only matters to a late log.
-    if @is_full() { return }
+    if @is_full() { return @note_forgotten(time) }
     @new_record(answer, time)
   }
 
@@ -213,25 +204,33 @@ fn Traffic.add_answer(edit self, request: Hit, answer: Answer, time: Moment, is_
   @records.put(page, record)
 }
 
-// Returns the address whose record has the path's protection. All the path's queries use that one,
-// so that a protection only takes one place.
+fn Traffic.add_use(edit self, keeper: Address, time: Moment) {
+  // Only the stand-in from `keeper_for` can have no record yet. A record needs an answer, and
+  // `served` is neither a failure nor a redirect, so the stand-in never shows in a report.
+  record = @records.get(keeper) else @new_record(:served, time)
+  @records.put(keeper, Record { ..record, used_at: latest(record.used_at, time) })
+}
+
+fn Traffic.new_record(self, answer: Answer, answered_at: Moment) -> Record {
+  Record { failed_visits: 0, answer, answered_at, used_at: none, forgotten_until: @forgotten_until }
+}
+
+// A path's keeper is the address whose record has its protection. All the path's queries use that
+// one, so that a protection only takes one place.
 fn Traffic.keeper_of(self, path: Text) -> Address? {
   claim if result is some(page) { page.path == path and @records.row(page) is not none }
 
   @records.all_with_key(it => it.protects, path).limit(1).keys().first()
 }
 
+// Returns the keeper of the line's path, or else the address that's to become it.
 fn Traffic.keeper_for(self, request: Hit) -> Address {
   if @keeper_of(request.address.path) is some(page) { return page }
 
-  // If nothing is known of the address, its path's protection mustn't give it an answer.
+  // If nothing is known of the address, its path's protection mustn't give it an answer. So that
+  // goes to a stand-in, with a query that no real address has.
   is_known = request.answer is not none or @records.has(request.address)
   if is_known { request.address } else { Address { ..request.address, query: any_query } }
-}
-
-fn Traffic.add_use(edit self, keeper: Address, time: Moment) {
-  record = @records.get(keeper) else @new_record(:served, time)
-  @records.put(keeper, Record { ..record, used_at: latest(record.used_at, time) })
 }
 
 fn Totals.count(edit self, request: Hit) {

@@ -3,14 +3,13 @@ part of traffic
 
 fn Traffic.is_full(self) -> Bool { @records.size() >= @records.max_rows }
 
-// Returns whether the line says something that has to be kept, and there's no record to keep it in.
-fn Traffic.needs_place(self, request: Hit, now: Moment) -> Bool {
-  if @records.has(request.address) { return false }
+// Returns whether the line says something that has to be kept, and there's neither a record to keep
+// it in nor room for a new one.
+fn Traffic.lacks_place(self, request: Hit, now: Moment) -> Bool {
+  if not @is_full() or @records.has(request.address) { return false }
   request.is_failed_visit()
     or request.answer is some(:moved(_))
-    or (request.protects
-      and is_recent(request.time_at(now), now)
-      and @keeper_of(request.address.path) is none)
+    or (is_recent_use(request, now) and @keeper_of(request.address.path) is none)
 }
 
 // Makes room, by dropping up to `limit` records and as many forms that no longer say anything.
@@ -72,5 +71,11 @@ fn Traffic.make_room(edit self, edit waiting: Queue) {
   _ = @referrers.forget(page)
   _ = @spellings.forget(page)
   @totals.forgotten_visits += record.failed_visits
-  @forgotten_until = latest(@forgotten_until, record.answered_at)
+  @note_forgotten(record.answered_at)
+}
+
+// Notes that a response from this time isn't on record, so that an older one that arrives late
+// is marked as doubtful.
+fn Traffic.note_forgotten(edit self, time: Moment) {
+  @forgotten_until = latest(@forgotten_until, time)
 }
