@@ -35,7 +35,7 @@ fn add_batch(caller: SignedIn<Text>, request: Request, batch: Batch) -> Response
   }
 
   database.write(request, caller, (state, tx) => {
-    state.add_batch(hits, tx.now, max_batch)
+    state.add_batch(hits, tx.now, max_expired: max_batch)
     http.json_of(200, Receipt { accepted: hits.size - unreadable.size, unreadable })
   })
 }

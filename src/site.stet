@@ -25,9 +25,7 @@ pub spec fn is_dead(listed: Set<Address>, reported: Traffic, page: Address) -> B
 }
 
 spec fn is_doubtful(reported: Traffic, page: Address) -> Bool {
-  reported.records.row(page) is some(record)
-    and record.answer is :moved(_)
-    and record.may_be_out_of_date()
+  reported.records.row(page) is some(record) and record.answer is :moved(_) and record.is_doubtful()
 }
 
 pub fn survey(take listed: Set<Address>, reported: Traffic, now: Moment) -> Site {
@@ -75,7 +73,7 @@ pub fn survey(take listed: Set<Address>, reported: Traffic, now: Moment) -> Site
       :served => {}
       :moved(target) => {
         redirects[page] = target
-        if record.may_be_out_of_date() { doubtful.add(page) }
+        if record.is_doubtful() { doubtful.add(page) }
       }
       :missing => if record.failed_visits > 0 {
         if listed.has(page) {

@@ -43,9 +43,9 @@ pub spec fn State.lists(self, page: Address) -> Bool {
   }
 }
 
-pub fn State.add_batch(edit self, lines: [Hit?], now: Moment, room: Int) {
+pub fn State.add_batch(edit self, lines: [Hit?], now: Moment, max_expired: Int) {
   before = copy self
-  @traffic.add_batch(lines, now, room, () => before.live_pages())
+  @traffic.add_batch(lines, now, max_expired, () => before.live_pages())
 }
 
 // Returns the pages that the webmaster says are live.

@@ -39,9 +39,8 @@ pub data Record {
   forgotten_until: Moment? = none,
 }
 
-pub fn Record.may_be_out_of_date(self) -> Bool {
-  @forgotten_until is some(time) and time > @answered_at
-}
+// Returns whether a later response for the address may have been forgotten.
+pub fn Record.is_doubtful(self) -> Bool { @forgotten_until is some(time) and time > @answered_at }
 
 pub Record is store.Row {
   version = 2

@@ -2,13 +2,13 @@
 part of traffic
 
 // Counts a web server's batch, in which a line that couldn't be read is none. It first drops up
-// to `room` expired rows. The list of pages is slow to read, so it's only asked for if an address
-// has to give way.
+// to `max_expired` expired rows. The list of pages is slow to read, so it's only asked for if an
+// address has to give way.
 pub fn Traffic.add_batch(
   edit self,
   lines: [Hit?],
   now: Moment,
-  room: Int,
+  max_expired: Int,
   listed: pure fn() -> Set<Address>,
 ) {
   // No batch overfills a table, which would have the store refuse it.
@@ -28,7 +28,7 @@ pub fn Traffic.add_batch(
   claim if listed() returns pages { @keeps_held_visits(old self, lines, pages) }
   claim if (old self).has_room_for(lines.size) { @keeps_everything(old self, lines, now) }
 
-  @drop_expired(now, room)
+  @drop_expired(now, max_expired)
   var in_turn: Queue? = none
   for done, line in lines {
     invariant @records.size() <= max((old @records).size(), @records.max_rows)

@@ -12,6 +12,9 @@ pub fn Traffic.forget_some(edit self, rows: Int) -> Bool {
     if removed >= rows { break }
     @records.remove(page)
     removed += 1 + @referrers.forget(page) + @spellings.forget(page)
+
+    // /totals still answers between the parts, so it has to add up: `failed_visits` is a sum over
+    // the records, and `requests` is a sum that includes it.
     @totals.failed_visits -= record.failed_visits
     @totals.requests -= record.failed_visits
   }
