@@ -8,6 +8,22 @@ import ./examples { fifty, only_html, plans_in_tis620 }
 
 with scenarios
 
+test "the example in README.md gets the answer that it shows" {
+  with_server(() => {
+    _ = put_pages(["/news/1.php", "/news/2.php"])
+    _ = post([
+      Line { ..missing("/ข่าว/1.asp"), referrer: "https://pantip.com/topic/1" },
+      Line { ..missing("/%A2%E8%D2%C7/1.asp"), user_agent: "Mozilla/5.0" },
+      Line { ..missing("/ข่าว/2.asp"), user_agent: "Googlebot/2.1" },
+    ])
+
+    expect webmaster().get("/proposals").body
+      == `{"dead_visits":2,"rescued_visits":2,"rules":[{"from":"/ข่าว/*.asp","to":"/news/*.php",`
+        + `"except":[],"order":1,"visits":2,"addresses":1,`
+        + `"examples":[{"from":"/ข่าว/1.asp","to":"/news/1.php","visits":2}]}]}`
+  })
+}
+
 test "rules are ranked by people's visits, in any spelling, and say what order to install them in" {
   with_server(() => {
     _ = put_pages(["/", "/news/1.html", "/news/2.html", "/about/history.php"])
